@@ -1,0 +1,43 @@
+// A slow referee for the tests, written from the spec's words. It shares no code with the real one.
+
+// Every stutter as (phrase length, start), in that order, by comparing each phrase with the next.
+pub fn stutters(beats: [u8]) -> List<(Int, Int)> {
+  var found = List<(Int, Int)>()
+  for length in 1..=beats.size / 2 {
+    for start in 0..=beats.size - 2 * length {
+      middle = start + length
+      if beats[start..middle] == beats[middle..middle + length] { found.push((length, start)) }
+    }
+  }
+
+  found
+}
+
+// Random beats hardly ever have a long stutter, so generated performances also replay their own
+// ends.
+pub type Move = kick | snare | hat | replay(Lookback, Count)
+pub type Moves = List<Move> where it.size <= 16
+pub type Lookback = Int where 1 <= it <= 24
+pub type Count = Int where 1 <= it <= 24
+
+pub fn play(moves: [Move]) -> List<u8> {
+  var beats = List<u8>()
+  for move in moves {
+    match move {
+      :kick => beats.push('K')
+      :snare => beats.push('S')
+      :hat => beats.push('H')
+      :replay(lookback, count) => if lookback <= beats.size {
+        for _ in 0..count { beats.push(beats[beats.size - lookback]) }
+      }
+    }
+  }
+
+  beats
+}
+
+// The performance of this size whose beats are the digits of `number`, in a base of that many
+// drums.
+pub fn numbered(number: Int, size: Size, drums: [u8]) -> List<u8> {
+  List.filled_by(size, at => drums[number / drums.size.pow(at) % drums.size])
+}

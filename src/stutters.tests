@@ -1,0 +1,71 @@
+import ./slow
+
+// Each range as (length, first start, last start), in that order.
+fn ranges_of(beats: [u8], edit scratch: Scratch) -> List<(Int, Int, Int)> {
+  var ranges = List<(Int, Int, Int)>()
+  each_range(beats, edit scratch, range => {
+    ranges.push((range.length, range.first_start, range.last_start))
+  })
+
+  ranges.sorted()
+}
+
+fn ranges(beats: [u8]) -> List<(Int, Int, Int)> {
+  var scratch = Scratch.new()
+  ranges_of(beats, edit scratch)
+}
+
+// The lists are compared item by item, so a stutter that's counted twice fails too.
+fn check(beats: [u8], edit scratch: Scratch) {
+  found = ranges_of(beats, edit scratch)
+  var expanded = List<(Int, Int)>()
+  for (length, first, last) in found {
+    // A range's neighbour would have been part of it.
+    expect expanded.last() != (length, first - 1)
+    for start in first..=last { expanded.push((length, start)) }
+  }
+
+  expect expanded == slow.stutters(beats)
+}
+
+test "ranges, worked by hand" {
+  expect ranges("") == [] and ranges("K") == [] and ranges("KSHKSK") == []
+  expect ranges("KK") == [(1, 0, 0)]
+  expect ranges("HKSKSKH") == [(2, 1, 2)]
+  expect ranges("KKSKKS") == [(1, 0, 0), (1, 3, 3), (3, 0, 0)]
+}
+
+test "every short performance has exactly the slow comparison's stutters" {
+  (drums, longest) = each(("KS", 13), ("KSH", 8))
+  var scratch = Scratch.new()
+  for size in 0..=longest {
+    for number in 0..drums.size.pow(size) {
+      check(slow.numbered(number, size, drums), edit scratch)
+    }
+  }
+}
+
+test "longer performances do too, whoever used the scratch space before" (
+  first: slow.Moves,
+  second: slow.Moves,
+) {
+  var scratch = Scratch.new()
+  check(slow.play(first), edit scratch)
+  check(slow.play(second), edit scratch)
+}
+
+test "any bytes can be drums" (beats: List<u8>) {
+  var scratch = Scratch.new()
+  check(beats + beats, edit scratch)
+}
+
+test "a Fibonacci word, which is dense with stutters of many lengths" {
+  var shorter = "K", longer = "KS"
+  while longer.size < 600 { (shorter, longer) = (longer, longer + shorter) }
+  var scratch = Scratch.new()
+  check(longer, edit scratch)
+}
+
+test "hammering one drum gives one range for each length" {
+  expect ranges("K".repeat(5000)) == List.filled_by(2500, i => (i + 1, 0, 5000 - 2 * (i + 1)))
+}
