@@ -13,6 +13,16 @@ pub fn stutters(beats: [u8]) -> List<(Int, Int)> {
   found
 }
 
+// Listens a beat at a time, and returns the stutters that end on the first beat where any does.
+pub fn first_stutters(beats: [u8]) -> List<(Int, Int)> {
+  for heard in 1..=beats.size {
+    found = stutters(beats[..heard])
+    if not found.is_empty() { return found }
+  }
+
+  []
+}
+
 // Random beats hardly ever have a long stutter, so generated performances also replay their own
 // ends.
 pub type Move = kick | snare | hat | replay(Lookback, Count)

@@ -1,0 +1,92 @@
+// The rules of the duel: what an audit finds in one performance, and who loses.
+import ./stutters
+
+// A phrase of `length` beats that's played at `start`, counting from 0, and at once again.
+pub data Stutter { start: Size, length: Size }
+
+// The number of the beat that completes the stutter, counting from 1.
+pub fn Stutter.finish(self) -> Int { @start + 2 * @length }
+
+// `first` is the stutter that finished first. Two can't tie for that: if they ended on one beat,
+// the longer would hold a third that ended sooner.
+pub data Audit { stutter_count: Int, first: Stutter? }
+
+spec fn is_played_twice(beats: [u8], start: Int, length: Int) -> Bool {
+  start >= 0
+    and length >= 1
+    and start + 2 * length <= beats.size
+    and beats[start..start + length] == beats[start + length..start + 2 * length]
+}
+
+// Every performance gets this audit, the referee's solo included.
+pub fn audit(beats: [u8], edit scratch: stutters.Scratch) -> Audit {
+  // Nobody is accused of a stutter that they didn't play.
+  claim if result.first is some(first) { is_played_twice(beats, first.start, first.length) }
+
+  var stutter_count = 0, first: Stutter? = none
+  stutters.each_range(beats, edit scratch, range => {
+    stutter_count += range.last_start - range.first_start + 1
+    earliest = Stutter { start: range.first_start, length: range.length }
+    if first is not some(best) or earliest.finish() < best.finish() { first = earliest }
+  })
+
+  // The search isn't proved, so its evidence is heard again before it can cost anyone the duel.
+  if first is some(stutter) {
+    middle = stutter.start + stutter.length
+    if stutter.length == 0 or beats[stutter.start..middle] != beats[middle..stutter.finish()] {
+      panic("the search reported a stutter that wasn't played")
+    }
+  }
+
+  Audit { stutter_count, first }
+}
+
+// Returns the positions of the players who lose, in order. Those whose first stutters finish on the
+// same beat lose together.
+pub fn losers(audits: [Audit]) -> List<Size> {
+  // A player loses exactly when they stuttered, and nobody finished a stutter sooner.
+  claim every player, audit in audits {
+    result.has(player) == (audit.first is some(own) and finishes_first(own, audits))
+  }
+
+  // If anybody stuttered, then somebody loses.
+  claim result.is_empty() == every audit in audits { audit.first is none }
+
+  losing_beat = first_finish(audits) else return []
+  var players = List<Size>()
+  for player, audit in audits {
+    invariant every loser in players { loser < player }
+    invariant every i in 0..player { players.has(i) == audits[i].finishes_on(losing_beat) }
+
+    if audit.finishes_on(losing_beat) { players.push(player) }
+  }
+
+  players
+}
+
+fn Audit.finishes_on(self, beat: Int) -> Bool { @first is some(first) and first.finish() == beat }
+
+// Returns the first beat on which anybody finishes a stutter.
+fn first_finish(audits: [Audit]) -> Int? {
+  claim if result is some(beat) {
+    any audit in audits { audit.finishes_on(beat) }
+  }
+
+  claim every audit in audits {
+    if audit.first is some(first) { result is some(beat) and beat <= first.finish() }
+  }
+
+  var earliest: Int? = none
+  for audit in audits {
+    stutter = audit.first else continue
+    if earliest is not some(beat) or stutter.finish() < beat { earliest = stutter.finish() }
+  }
+
+  earliest
+}
+
+spec fn finishes_first(own: Stutter, audits: [Audit]) -> Bool {
+  every other in audits {
+    if other.first is some(rival) { own.start + 2 * own.length <= rival.start + 2 * rival.length }
+  }
+}
