@@ -1,0 +1,64 @@
+// Judges a duel, and puts the result in words. People count beats from 1.
+import ./duel
+import ./stutters
+
+// A phrase longer than this is shown by its two ends.
+const longest_shown = 48
+
+pub data Player { name: Str, beats: [u8] }
+pub data Verdict { text: Text, has_loser: Bool }
+
+pub fn judge(players: [Player]) -> Verdict {
+  var scratch = stutters.Scratch.new(), text = ""
+  audits = players.map(player => duel.audit(player.beats, edit scratch))
+  for i, player in players { text.add(summary(player, audits[i])) }
+
+  losers = duel.losers(audits)
+  if losers.is_empty() {
+    text.add("\nNobody loses: no phrase was played twice running.\n")
+  }
+
+  if losers.size > 1 {
+    text.add("\nIt's a tie: {losers.size} players stuttered on the same beat.\n")
+  }
+
+  for i in losers {
+    stutter = audits[i].first else panic("a loser has a stutter")
+    text.add(evidence(players[i], stutter))
+  }
+
+  Verdict { text, has_loser: not losers.is_empty() }
+}
+
+fn summary(player: Player, audit: duel.Audit) -> Text {
+  finding = if audit.first is some(first) {
+    "{audit.stutter_count.with_noun("stutter")}, the first ending on beat {first.finish().with_commas()}"
+  } else {
+    "clean"
+  }
+
+  "{player.name}: {player.beats.size.with_noun("beat")}, {finding}\n"
+}
+
+// Shows the phrase and its repeat, one above the other.
+fn evidence(loser: Player, stutter: duel.Stutter) -> Text {
+  var text = "\n{loser.name} loses on beat {stutter.finish().with_commas()}, "
+  text.add("for playing {stutter.length.with_noun("beat")} twice running:\n")
+  for start in [stutter.start, stutter.start + stutter.length] {
+    end = start + stutter.length
+    text.add("  {shortened(loser.beats[start..end])}  ({positions(start, end - 1)})\n")
+  }
+
+  text
+}
+
+fn shortened(phrase: [u8]) -> Text {
+  if phrase.size <= longest_shown { return phrase.utf8_lossy() }
+  half = longest_shown / 2
+  "{phrase[..half].utf8_lossy()}...{phrase[phrase.size - half..].utf8_lossy()}"
+}
+
+fn positions(first: Int, last: Int) -> Text {
+  if first == last { return "beat {(first + 1).with_commas()}" }
+  "beats {(first + 1).with_commas()} to {(last + 1).with_commas()}"
+}
