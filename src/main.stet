@@ -12,6 +12,7 @@ type Command =
 
 data Judge {
   file: cli.FileOrDash?,  // lines such as "Ann: KSHK", from standard input if it's left out
+  all: Bool,              // list every stutter, with neighbours of one length as a range
 }
 
 Command is cli.Cli
@@ -31,8 +32,8 @@ fn read_score(file: cli.FileOrDash?) -> score.Score {
 }
 
 // Prints the verdict, and returns the exit code.
-fn announce(players: [Player]) -> u8 {
-  result = verdict.judge(players)
+fn announce(players: [Player], lists_ranges: Bool) -> u8 {
+  result = verdict.judge(players, lists_ranges)
   io.write_stdout(result.text)
   if result.has_loser { 1 } else { 0 }
 }
@@ -43,7 +44,7 @@ fn run(command: Command) -> u8 {
       duel = read_score(options.file)
       var players = List<Player>()
       for name, beats in duel.performances { players.push(Player { name, beats }) }
-      announce(players)
+      announce(players, options.all)
     }
   }
 }

@@ -77,6 +77,25 @@ test "a thousand-beat phrase is shown by its ends" with scenarios {
   })
 }
 
+test "--all lists each player's ranges" with scenarios {
+  with_referee(() => {
+    expect run_command("judge --all", input: "Ann: KSKSKHH\nBo: KSH\nCy: KKKKKK") == lost([
+      "Ann: 7 beats, 3 stutters, the first ending on beat 4",
+      "  2 beats twice, starting on beats 1 to 2",
+      "  1 beat twice, starting on beat 6",
+      "Bo: 3 beats, clean",
+      "Cy: 6 beats, 9 stutters, the first ending on beat 2",
+      "  1 beat twice, starting on beats 1 to 5",
+      "  2 beats twice, starting on beats 1 to 3",
+      "  3 beats twice, starting on beat 1",
+      "",
+      "Cy loses on beat 2, for playing 1 beat twice running:",
+      "  K  (beat 1)",
+      "  K  (beat 2)",
+    ])
+  })
+}
+
 type Band = List<(slow.Count, slow.Moves)> where 1 <= it.size <= 4
 
 test "the losers are those whom a listener would stop first" (band: Band) with scenarios {

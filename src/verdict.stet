@@ -8,10 +8,13 @@ const longest_shown = 48
 pub data Player { name: Str, beats: [u8] }
 pub data Verdict { text: Text, has_loser: Bool }
 
-pub fn judge(players: [Player]) -> Verdict {
+pub fn judge(players: [Player], lists_ranges: Bool) -> Verdict {
   var scratch = stutters.Scratch.new(), text = ""
   audits = players.map(player => duel.audit(player.beats, edit scratch))
-  for i, player in players { text.add(summary(player, audits[i])) }
+  for i, player in players {
+    text.add(summary(player, audits[i]))
+    if lists_ranges { list_ranges(player.beats, edit scratch, edit text) }
+  }
 
   losers = duel.losers(audits)
   if losers.is_empty() {
@@ -38,6 +41,18 @@ fn summary(player: Player, audit: duel.Audit) -> Text {
   }
 
   "{player.name}: {player.beats.size.with_noun("beat")}, {finding}\n"
+}
+
+// Lists every range, in the order that their first stutters finish, and then by length. An audit
+// doesn't keep them, so this searches again.
+fn list_ranges(beats: [u8], edit scratch: stutters.Scratch, edit text: Text) {
+  var ranges = List<stutters.Range>()
+  stutters.each_range(beats, edit scratch, range => ranges.push(range))
+  ranges.sort_by(range => (range.first_start + 2 * range.length, range.length))
+  for range in ranges {
+    starts = positions(range.first_start, range.last_start)
+    text.add("  {range.length.with_noun("beat")} twice, starting on {starts}\n")
+  }
 }
 
 // Shows the phrase and its repeat, one above the other.
