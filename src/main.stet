@@ -4,19 +4,34 @@ import cli
 import io
 import system
 import ./score
+import ./solo
 import ./verdict { Player }
+
+const soloist = "Referee"
 
 // Referees drumming duels, in which you lose the moment you play any phrase twice in a row.
 type Command =
   | judge(Judge)  // name the loser of a duel, and show the stutter that finished first
+  | boast(Boast)  // compose a million-beat solo, and audit it like anyone's playing
+  | solo          // print that solo, in the notation that judge reads
 
 data Judge {
   file: cli.FileOrDash?,  // lines such as "Ann: KSHK", from standard input if it's left out
   all: Bool,              // list every stutter, with neighbours of one length as a range
 }
 
+data Boast {
+  plant: (SoloBeats, SoloBeats)?,  // first spoil it, by repeating the LENGTH beats from beat START
+  all: Bool,                       // list every stutter, with neighbours of one length as a range
+}
+  where plant is not some((start, length)) or start - 1 + 2 * length <= solo.full_size,
+    "--plant: the phrase and its repeat don't fit in the solo"
+
+type SoloBeats = Int where 1 <= it <= solo.full_size
+
 Command is cli.Cli
 Judge is cli.Cli { file as "FILE" }
+Boast is cli.Cli { plant as "--plant START LENGTH" }
 
 type BadScore { message: Text }
 
@@ -34,7 +49,7 @@ fn read_score(file: cli.FileOrDash?) -> score.Score {
 // Prints the verdict, and returns the exit code.
 fn announce(players: [Player], lists_ranges: Bool) -> u8 {
   result = verdict.judge(players, lists_ranges)
-  io.write_stdout(result.text)
+  io.with_stdout(add => add(result.text))
   if result.has_loser { 1 } else { 0 }
 }
 
@@ -45,6 +60,16 @@ fn run(command: Command) -> u8 {
       var players = List<Player>()
       for name, beats in duel.performances { players.push(Player { name, beats }) }
       announce(players, options.all)
+    }
+    :boast(options) => {
+      var beats = solo.compose(solo.full_size)
+      if options.plant is some((start, length)) { solo.plant(edit beats, start - 1, length) }
+      announce([Player { name: soloist, beats }], options.all)
+    }
+    :solo => {
+      notation = score.write(soloist, solo.compose(solo.full_size), solo.bar_size)
+      io.with_stdout(add => add(notation))
+      0
     }
   }
 }

@@ -1,5 +1,5 @@
 // These tests run the real main on a simulated machine.
-import server/scenarios { CommandResult, run_command }
+import server/scenarios { CommandResult, run_command, start_command }
 import ./slow
 import ./solo
 
@@ -132,5 +132,40 @@ test "a score that can't be read gets no verdict" with scenarios {
       == refused("line 3: expected a name, a colon and beats, as in \"Ann: KSHK\"")
     expect run_command("judge", input: "Ann: K-S")
       == refused("line 1: '-' in column 7 isn't a beat: a beat is a letter from A to Z or a digit")
+  })
+}
+
+test "the million-beat solo passes its audit" with scenarios {
+  set_time_limit(120s)
+  with_referee(() => {
+    expect run_command("boast") == CommandResult {
+      stdout: "Referee: 1,000,000 beats, clean\n\nNobody loses: no phrase was played twice running.\n",
+    }
+  })
+}
+
+test "a repeat planted on the solo's last beat is caught" with scenarios {
+  set_time_limit(120s)
+  with_referee(() => {
+    result = run_command("boast --plant 999999 1 --all")
+    expect result.exit_code == 1
+    expect result.stdout.contains("\n  1 beat twice, starting on beat 999,999\n")
+    expect result.stdout.contains("\nReferee loses on beat 1,000,000,")
+  })
+}
+
+test "a repeat can't be planted outside the solo" with scenarios {
+  numbers = each("0 1", "1 0", "1000000 1", "2 500000", "1 9223372036854775807")
+  with_referee(() => {
+    result = run_command("boast --plant {numbers}")
+    expect result.exit_code == 2 and result.stdout == "" and result.stderr.contains("--plant")
+  })
+}
+
+test "a reader that has heard enough of the solo ends it quietly" with scenarios {
+  with_referee(() => {
+    process = start_command("solo")
+    process.close_output()
+    expect process.wait_for_exit(1m) == 141
   })
 }
