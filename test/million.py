@@ -1,0 +1,59 @@
+#!/usr/bin/env python3
+# Runs million-beat performances through the built program, $PROGRAM.
+import os
+import random
+import re
+import subprocess
+
+SIZE = 1_000_000
+
+
+def run(*arguments, score=""):
+    # A run takes well under a second, and a quadratic search would take many minutes.
+    done = subprocess.run(
+        [os.environ["PROGRAM"], *map(str, arguments)],
+        input=score, capture_output=True, text=True, timeout=20,
+    )
+    assert done.stderr == "", done.stderr
+    return done.returncode, done.stdout
+
+
+def ranges(verdict):
+    """Returns the listed ranges as (length, first start, last start), counting from 0."""
+    lines = re.findall(r"(\d+) beats? twice starting on beats? (\d+)(?: to (\d+))?", verdict.replace(",", ""))
+    return [(int(length), int(first) - 1, int(last or first) - 1) for length, first, last in lines]
+
+
+# The printed solo is a million beats on three drums, and judge says of it just what boast does.
+code, score = run("solo")
+solo = score.replace("Referee:", "").replace(" ", "").replace("\n", "")
+assert code == 0 and len(solo) == SIZE and set(solo) == set("KSH")
+clean = (0, "Referee: 1,000,000 beats, clean\n\nNobody loses: no phrase was played twice running.\n")
+assert run("boast") == clean
+assert run("judge", score=score) == clean
+
+# Repeats are planted at both ends, on and around the top splits, over the whole solo, and at random.
+plants = [(0, 1), (SIZE - 2, 1), (0, SIZE // 2), (1, SIZE // 2 - 1), (499_999, 1), (249_999, 1)]
+plants += [(500_000 - offset, 1000) for offset in (0, 1, 999, 1000, 1001, 1999, 2000)]
+rng = random.Random(1)
+for scale in range(1, 19):
+    length = rng.randint(1 << (scale - 1), 1 << scale)
+    plants.append((rng.randint(0, SIZE - 2 * length), length))
+
+for start, length in plants:
+    spoiled = solo[:start + length] + solo[start:start + length] + solo[start + 2 * length:]
+    code, verdict = run("boast", "--all", "--plant", start + 1, length)
+    assert code == 1 and "\nReferee loses on beat " in verdict, (start, length)
+    assert run("judge", "--all", score="Referee: " + spoiled) == (code, verdict), (start, length)
+
+    # The joins can make other stutters, so losing isn't enough: the planted one has to be listed.
+    found = ranges(verdict)
+    assert sum(size == length and first <= start <= last for size, first, last in found) == 1, (start, length)
+    for size, first, last in found:
+        assert spoiled[first:last + size] == spoiled[first + size:last + 2 * size], (start, length)
+
+# Hammering one drum makes 250 billion stutters, which come as one range for each length.
+code, verdict = run("judge", "--all", score="Animal: " + "K" * SIZE)
+assert code == 1
+assert verdict.startswith("Animal: 1,000,000 beats, 250,000,000,000 stutters, the first ending on beat 2\n")
+assert ranges(verdict) == [(length, 0, SIZE - 2 * length) for length in range(1, SIZE // 2 + 1)]
