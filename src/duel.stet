@@ -23,6 +23,9 @@ pub fn audit(beats: [u8], edit scratch: stutters.Scratch) -> Audit {
   // Nobody is accused of a stutter that they didn't play.
   claim if result.first is some(first) { is_played_twice(beats, first.start, first.length) }
 
+  // The scratch space is all the memory that it needs, besides the stack.
+  claim never allocates
+
   var stutter_count = 0, first: Stutter? = none
   stutters.each_range(beats, edit scratch, range => {
     stutter_count += range.last_start - range.first_start + 1

@@ -2,7 +2,7 @@ import ./slow
 import ./solo
 
 fn audit_all(performances: [Str]) -> List<Audit> {
-  var scratch = stutters.Scratch.new()
+  var scratch = stutters.Scratch.new(performances.sum(beats => beats.size))
   performances.map(beats => audit(beats, edit scratch))
 }
 
@@ -22,7 +22,7 @@ test "an audit agrees with a listener who stops at the first stutter" (
 ) {
   clean = solo.compose(opening)
   beats = clean + clean.last_items(lookback) + slow.play(moves)
-  var scratch = stutters.Scratch.new()
+  var scratch = stutters.Scratch.new(beats.size)
   found = audit(beats, edit scratch)
   first = found.first else panic("the replayed phrase was missed")
   expect [(first.length, first.start)] == slow.first_stutters(beats)

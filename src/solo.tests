@@ -38,7 +38,7 @@ fn is_caught(size: Size, start: Size, length: Size, edit scratch: stutters.Scrat
 
 test "a repeat of every length is caught at every place in the opening" {
   size = 101
-  var scratch = stutters.Scratch.new()
+  var scratch = stutters.Scratch.new(size)
   for length in 1..=size / 2 {
     for start in 0..=size - 2 * length { expect is_caught(size, start, length, edit scratch) }
   }
@@ -48,6 +48,6 @@ type Length = Int where 1 <= it <= 1500
 
 test "a long repeat is caught too" (length: Length, place: u16) {
   size = 3001
-  var scratch = stutters.Scratch.new()
+  var scratch = stutters.Scratch.new(size)
   expect is_caught(size, Int(place) % (size - 2 * length + 1), length, edit scratch)
 }

@@ -10,21 +10,26 @@ import ./z_array
 pub data Range { length: Size, first_start: Size, last_start: Size }
   where length >= 1, first_start <= last_start
 
-// The search's working memory. It grows to fit the longest performance, and then serves every split
-// of every search.
-pub type Scratch { reversed: List<u8> = [], z: List<Size> = [] }
+// The search's working memory, which serves every split of every search.
+pub type Scratch { reversed: List<u8>, z: List<Size> } where reversed.size == z.size
 
-pub fn Scratch.new() -> Scratch { Scratch {} }
+// Makes room for performances of up to `longest` beats.
+pub fn Scratch.new(longest: Size) -> Scratch {
+  Scratch { reversed: List.filled(longest, u8(0)), z: List<Size>.filled(longest, 0) }
+}
+
+pub fn Scratch.capacity(self) -> Size { @z.size }
 
 // Calls visit with ranges that hold each stutter exactly once. Every range is as wide as it can be.
 // They come in no useful order.
 pub fn each_range(beats: [u8], edit scratch: Scratch, visit: fn(Range)) {
-  scratch.reversed.clear()
-  scratch.reversed.extend(beats)
-  scratch.reversed.reverse()
-  scratch.z.grow_to(beats.size, 0)
+  require beats.size <= scratch.capacity()
 
-  search(beats, scratch.reversed, 0, edit scratch.z[..beats.size], (length, start, end) => {
+  edit reversed = scratch.reversed[..beats.size]
+  reversed.copy_from(beats)
+  reversed.reverse()
+
+  search(beats, reversed, 0, edit scratch.z[..beats.size], (length, start, end) => {
     // If the edge of a part cut the stretch short, then it crosses an earlier split, and was
     // reported whole from there.
     if is_whole(beats, length, start, end) {
@@ -43,8 +48,6 @@ fn is_whole(beats: [u8], length: Size, start: Size, end: Size) -> Bool {
 // with the phrase length, start and end of each stretch that repeats a phrase at least twice and
 // crosses a split, as far as the stretch stays inside the part that was split.
 fn search(beats: [u8], reversed: [u8], low: Size, edit z: [Size], found: fn(Size, Size, Size)) {
-  claim never allocates
-
   if z.size < 2 { return }
   high = low + z.size
   half = z.size / 2

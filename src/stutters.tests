@@ -11,7 +11,7 @@ fn ranges_of(beats: [u8], edit scratch: Scratch) -> List<(Int, Int, Int)> {
 }
 
 fn ranges(beats: [u8]) -> List<(Int, Int, Int)> {
-  var scratch = Scratch.new()
+  var scratch = Scratch.new(beats.size)
   ranges_of(beats, edit scratch)
 }
 
@@ -37,7 +37,7 @@ test "ranges, worked by hand" {
 
 test "every short performance has exactly the slow comparison's stutters" {
   (drums, longest) = each(("KS", 13), ("KSH", 8))
-  var scratch = Scratch.new()
+  var scratch = Scratch.new(longest)
   for size in 0..=longest {
     for number in 0..drums.size.pow(size) {
       check(slow.numbered(number, size, drums), edit scratch)
@@ -49,20 +49,21 @@ test "longer performances do too, whoever used the scratch space before" (
   first: slow.Moves,
   second: slow.Moves,
 ) {
-  var scratch = Scratch.new()
-  check(slow.play(first), edit scratch)
-  check(slow.play(second), edit scratch)
+  (earlier, later) = (slow.play(first), slow.play(second))
+  var scratch = Scratch.new(max(earlier.size, later.size))
+  check(earlier, edit scratch)
+  check(later, edit scratch)
 }
 
 test "any bytes can be drums" (beats: List<u8>) {
-  var scratch = Scratch.new()
+  var scratch = Scratch.new(2 * beats.size)
   check(beats + beats, edit scratch)
 }
 
 test "a Fibonacci word, which is dense with stutters of many lengths" {
   var shorter = "K", longer = "KS"
   while longer.size < 600 { (shorter, longer) = (longer, longer + shorter) }
-  var scratch = Scratch.new()
+  var scratch = Scratch.new(longer.size)
   check(longer, edit scratch)
 }
 

@@ -9,7 +9,8 @@ pub data Player { name: Str, beats: [u8] }
 pub data Verdict { text: Text, has_loser: Bool }
 
 pub fn judge(players: [Player], lists_ranges: Bool) -> Verdict {
-  var scratch = stutters.Scratch.new(), text = ""
+  longest = players.map(player => player.beats.size).max() else 0
+  var scratch = stutters.Scratch.new(longest), text = ""
   audits = players.map(player => duel.audit(player.beats, edit scratch))
   for i, player in players {
     text.add(summary(player, audits[i]))
