@@ -130,6 +130,9 @@ test "a score that can't be read gets no verdict" with scenarios {
     expect run_command("judge", input: "# Nobody came\n") == refused("there are no players")
     expect run_command("judge", input: "Ann: KK\n\nKSH")
       == refused("line 3: expected a name, a colon and beats, as in \"Ann: KSHK\"")
+    expect run_command("judge", input: [0xff]) == refused("line 1: the line isn't UTF-8")
+    expect run_command("judge", input: "A\u{1b}nn: K")
+      == refused("line 1: the name has a character that can't be printed")
     expect run_command("judge", input: "Ann: K-S")
       == refused("line 1: '-' in column 7 isn't a beat: a beat is a letter from A to Z or a digit")
   })
