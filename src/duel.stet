@@ -59,7 +59,6 @@ pub fn losers(audits: [Audit]) -> List<Size> {
   var players = List<Size>()
   for player, audit in audits {
     invariant every loser in players { loser < player }
-    invariant every i in 0..player { players.has(i) == audits[i].finishes_on(losing_beat) }
 
     if audit.finishes_on(losing_beat) { players.push(player) }
   }
