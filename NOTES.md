@@ -12,3 +12,11 @@
 5. The solo is a million beats on three drums, with no stutter.
 6. The solo gets the same audit as anyone's playing, and a repeat planted anywhere in it is caught.
 7. The audit takes seconds at most, and reuses its scratch space. Nothing left there by one player changes another's verdict.
+
+## Other rules
+- Names are compared exactly, apart from the space around them, so "Ann" and "ann" are two players, and two people who share a name are taken for one. A name can't hold a colon or a control character, or start with `#`.
+- There are no rests. Any other character among the beats refuses the whole score, with its line and column. So does a score with no players.
+- Stutters that overlap, or lie inside others, all count: `KKKK` has four.
+- `--all` orders a player's ranges by the beat on which each one's first stutter finishes, and then by length.
+- A phrase of more than 48 beats is shown by its first and last 24.
+- `--plant` refuses a phrase whose repeat would run past the end of the solo.
