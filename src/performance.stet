@@ -1,0 +1,173 @@
+// One player's beats, packed so that 64 of them can be compared at once. Positions count from 0.
+//
+// The drums are numbered in the order that they're first played, and a *plane* holds one bit of
+// each beat's number. Three drums need two planes, so a million beats take 250 KB.
+import masks
+
+pub const word_size = 64
+
+// Word i of plane p is words[i * depth + p]. The bits after the last beat are zeros, and there are
+// enough of them to read a whole word from any position up to the end.
+pub type Performance {
+  pub readonly size: Size = 0,
+  pub readonly depth: Depth = 0,
+  drums: List<u8> = [],
+  words: List<u64> = [],
+}
+
+// The number of planes.
+pub type Depth = Int where 0 <= it <= max_depth
+pub const max_depth = 8
+
+pub fn Performance.new() -> Performance { Performance {} }
+
+pub fn Performance.of(beats: [u8]) -> Performance {
+  var packed = Performance.new()
+  packed.extend(beats)
+  packed
+}
+
+pub simd fn Performance.extend(edit self, beats: [u8]) {
+  var at: Size = 0
+  while at < beats.size {
+    count = @add_familiar(beats[at..])
+    if count == 0 { @add_drum(beats[at]) }
+    at += count
+  }
+}
+
+// Gives a number to a drum that hasn't been played yet.
+pub fn Performance.add_drum(edit self, drum: u8) {
+  require not @drums.has(drum)
+
+  @drums.push(drum)
+  if @drums.size <= 1 << @depth { return }
+  var deeper = List.filled(padded_words(@size) * (@depth + 1), u64(0))
+  for index in 0..padded_words(@size) {
+    for plane in 0..@depth { deeper[index * (@depth + 1) + plane] = @word(plane, index) }
+  }
+
+  @words = deeper
+  @depth += 1
+}
+
+fn padded_words(size: Size) -> Size { size / word_size + 2 }
+
+// Adds up to 64 beats from the start of `bytes`, stopping at any byte that isn't one of the drums
+// so far. Returns how many it added.
+pub inline fn Performance.add_familiar(edit self, bytes: [u8]) -> Size {
+  var block = [u8(0); word_size]
+  if bytes.size >= word_size {
+    for k in 0..word_size { block[k] = bytes[k] }
+  } else {
+    block = padded_block(bytes)
+  }
+
+  var familiar: u64 = 0, planes = [u64(0); max_depth]
+  for number, drum in @drums {
+    played = masks.bitmask_x64(k => block[k] == drum)
+    familiar |= played
+    for plane in 0..@depth { planes[plane] |= played & all_if((number >> plane) & 1 == 1) }
+  }
+
+  count = min((~familiar).trailing_zeros(), bytes.size)
+  @add_word(count, plane => planes[plane] & low_bits(count))
+  count
+}
+
+fn padded_block(bytes: [u8]) -> [u8; word_size] {
+  var block = [u8(0); word_size]
+  block[..bytes.size].copy_from(bytes)
+  block
+}
+
+// Adds up to 64 beats, given their bits in each plane.
+inline fn Performance.add_word(edit self, count: Size, bits_in: fn(Size) -> u64) {
+  first = @size / word_size * @depth
+  shift = @size % word_size
+  @size += count
+  @words.grow_to(padded_words(@size) * @depth, 0)
+  for plane in 0..@depth {
+    bits = bits_in(plane)
+    @words[first + plane] |= bits <<% shift
+    @words[first + @depth + plane] = bits >> 1 >> (63 - shift)
+  }
+}
+
+// Returns the drums that are played from start up to end.
+pub fn Performance.beats(self, start: Size, end: Size) -> List<u8> {
+  require start <= end <= @size
+
+  List.filled_by(end - start, i => @beat(start + i))
+}
+
+pub fn Performance.beat(self, at: Size) -> u8 {
+  require at < @size
+
+  var number = 0
+  for plane in 0..@depth {
+    number += Int((@word(plane, at / word_size) >> (at % word_size)) & 1) << plane
+  }
+
+  @drums[number]
+}
+
+pub inline fn Performance.word(self, plane: Size, index: Size) -> u64 {
+  @words[index * @depth + plane]
+}
+
+// Returns how many beats in a row are the same from the two positions on, up to `limit`.
+pub inline fn Performance.match_ahead(self, first: Size, second: Size, limit: Size) -> Size {
+  var length: Size = 0
+  while length < limit {
+    differences = @differences(first + length, second + length)
+    if differences != 0 { return min(length + differences.trailing_zeros(), limit) }
+    length += word_size
+  }
+
+  limit
+}
+
+// The same, going back from just before the two positions.
+pub inline fn Performance.match_behind(self, first: Size, second: Size, limit: Size) -> Size {
+  var length: Size = 0
+  while length < limit {
+    count = min(word_size, limit - length)
+    differences =
+      @differences(first - length - count, second - length - count) <<% (word_size - count)
+    if differences != 0 { return length + differences.leading_zeros() }
+    length += count
+  }
+
+  limit
+}
+
+// Bit k says whether the beats that come k after the two positions differ.
+inline fn Performance.differences(self, first: Size, second: Size) -> u64 {
+  var differences: u64 = 0
+  for plane in 0..@depth {
+    differences |= @bits_from(plane, first) ^ @bits_from(plane, second)
+  }
+
+  differences
+}
+
+inline fn Performance.bits_from(self, plane: Size, at: Size) -> u64 {
+  index = at / word_size
+  straddle(@word(plane, index), @word(plane, index + 1), at % word_size)
+}
+
+pub type Shift = Int where 0 <= it < word_size
+
+// Returns the 64 bits that start `shift` bits into the first of two neighbouring words.
+pub inline fn straddle(low: u64, high: u64, shift: Shift) -> u64 {
+  (low >> shift) | (high <<% 1 <<% (63 - shift))
+}
+
+pub inline fn low_bits(count: Size) -> u64 {
+  if count >= word_size { u64.max_value() } else { (u64(1) << count) - 1 }
+}
+
+inline fn all_if(condition: Bool) -> u64 {
+  if condition { u64.max_value() } else { 0 }
+}
