@@ -4,10 +4,18 @@
 pub fn stutters(beats: [u8]) -> List<(Int, Int)> {
   var found = List<(Int, Int)>()
   for length in 1..=beats.size / 2 {
-    for start in 0..=beats.size - 2 * length {
-      middle = start + length
-      if beats[start..middle] == beats[middle..middle + length] { found.push((length, start)) }
-    }
+    for start in starts(beats, length) { found.push((length, start)) }
+  }
+
+  found
+}
+
+// Where the stutters of one length start.
+pub fn starts(beats: [u8], length: Size) -> List<Int> {
+  var found = List<Int>()
+  for start in 0..=beats.size - 2 * length {
+    middle = start + length
+    if beats[start..middle] == beats[middle..middle + length] { found.push(start) }
   }
 
   found
@@ -50,4 +58,13 @@ pub fn play(moves: [Move]) -> List<u8> {
 // drums.
 pub fn numbered(number: Int, size: Size, drums: [u8]) -> List<u8> {
   List.filled_by(size, at => drums[number / drums.size.pow(at) % drums.size])
+}
+
+// Plays a phrase twice at `start`, between two cowbells, so that it has no neighbours of its
+// length.
+pub fn lone_repeat(take beats: List<u8>, start: Size, length: Size) -> List<u8> {
+  for at in start..start + length { beats[at + length] = beats[at] }
+  if start > 0 { beats[start - 1] = 'C' }
+  if start + 2 * length < beats.size { beats[start + 2 * length] = 'C' }
+  beats
 }

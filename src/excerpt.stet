@@ -1,0 +1,255 @@
+// Compares a few thousand beats with themselves at one distance, 512 beats at a time. That's the
+// quickest way to look for phrases of a given length, so long as there are few lengths to try.
+//
+// A beat *matches* if it's played again that distance later, so a stutter of length L starts
+// wherever L beats in a row match.
+import ./performance { Performance, Depth, low_bits, max_depth, straddle, word_size }
+
+// A row of words fills the widest vector.
+const row_words = 8
+const row_size = row_words * word_size
+type Row = [u64; row_words]
+
+const max_rows = 16
+pub const max_size = max_rows * row_size
+
+// Comparisons run on for a row after the excerpt, and read into the row after that.
+const padded_rows = max_rows + 2
+pub type Length = Int where 1 <= it <= row_size / 2
+
+// A *track* is a plane in bytes, once for each shift from 0 to 7 bits. So a row that starts on any
+// beat is a single load.
+const shift_bytes = padded_rows * row_size / 8
+const track_bytes = 8 * shift_bytes
+
+type Rows = Int where 0 <= it <= max_rows
+
+pub type Excerpt {
+  origin: Size = 0,
+  size: Size where it <= max_size = 0,
+  remaining: Size = 0,  // the beats from the origin to the end of the performance
+  rows: Rows = 0,
+  depth: Depth = 0,
+  tracks: List<u8>,                       // the blend of all the planes, and then each of them
+  marks: [u64; padded_rows * row_words],  // a bit for each beat, from the last `mark_stutters`
+} where tracks.size == (1 + max_depth) * track_bytes
+
+pub fn Excerpt.new() -> Excerpt {
+  Excerpt {
+    tracks: List.filled((1 + max_depth) * track_bytes, u8(0)),
+    marks: [0; padded_rows * row_words],
+  }
+}
+
+// Takes the beats from `origin` on, as far as `end` or as many as fit.
+pub simd fn Excerpt.load(edit self, beats: Performance, origin: Size, end: Size) {
+  require origin % word_size == 0, origin <= end <= beats.size
+
+  @origin = origin
+  @size = min(end - origin, max_size)
+  @remaining = beats.size - origin
+  @rows = @size.ceil_div(row_size)
+  @depth = beats.depth
+
+  // Each bit of the blend depends on two neighbouring beats. A single plane would be a poorer
+  // stand-in for them all, since two drums can't avoid stutters as three can.
+  var words = [u64(0); padded_rows * row_words + 1], blend = [u64(0); padded_rows * row_words + 1]
+  count = min(@remaining.ceil_div(word_size), (@rows + 2) * row_words)
+  for plane in 0..@depth {
+    for i in 0..count { words[i] = beats.word(plane, origin / word_size + i) }
+    for i in 0..count { blend[i] ^= straddle(words[i], words[i + 1], plane % 2) }
+    fill_track(edit @tracks.chunk(1 + plane, track_bytes), words, count)
+  }
+
+  fill_track(edit @tracks.chunk(0, track_bytes), blend, count)
+}
+
+inline fn fill_track(edit track: [u8], words: [u64; padded_rows * row_words + 1], count: Size) {
+  require track.size == track_bytes, count <= padded_rows * row_words
+
+  for row in 0..count.ceil_div(row_words) {
+    at = row * row_words
+    for shift in 0..8 {
+      var shifted: Row = [0; row_words]
+      for k in 0..row_words {
+        shifted[k] = straddle(words[at + k], words[at + k + 1], shift)
+      }
+
+      for k in 0..row_words {
+        track.store_le64(shift * shift_bytes + 8 * (at + k), shifted[k])
+      }
+    }
+  }
+}
+
+// Returns a bit for each beat of a row, once that's been moved on by `offset` beats.
+inline fn read_row(track: [u8], row: Rows, offset: Size) -> Row {
+  require track.size == track_bytes, offset <= row_size
+
+  at = offset % 8 * shift_bytes + offset / 8 + row * (row_size / 8)
+  var bits: Row = [0; row_words]
+  for k in 0..row_words { bits[k] = track.load_le64(at + 8 * k) }
+  bits
+}
+
+// Returns a bit for each beat that doesn't match, in a row that's been moved on by `offset`.
+inline fn Excerpt.mismatches(self, depth: Depth, row: Rows, offset: Size, length: Length) -> Row {
+  require offset + length <= row_size
+
+  var differences: Row = [0; row_words]
+  for plane in 0..depth {
+    track = @tracks.chunk(1 + plane, track_bytes)
+    early = read_row(track, row, offset)
+    late = read_row(track, row, offset + length)
+    for k in 0..row_words { differences[k] |= early[k] ^ late[k] }
+  }
+
+  differences
+}
+
+// Words that are cut into fields, whose width is a power of two. `low` and `high` have the lowest
+// and the highest bit of each field.
+data Fields { width: Size, low: u64, high: u64 }
+
+inline fn Fields.widest_within(limit: Length) -> Fields {
+  order = min(limit.bit_width() - 1, 6)
+  Fields {
+    width: 1 << order,
+    low: field_ones[order],
+    high: field_ones[order] << ((1 << order) - 1),
+  }
+}
+
+const field_ones: List<u64> = List.filled_by(7, order => u64.max_value() / low_bits(1 << order))
+
+// The result has one of the `high` bits set exactly if some field of the word is zero.
+inline fn Fields.find_zero(self, word: u64) -> u64 { (word -% @low) & ~word }
+
+inline fn union(row: Row) -> u64 {
+  var bits: u64 = 0
+  for k in 0..row_words { bits |= row[k] }
+  bits
+}
+
+// Returns the next length below `limit` for which a stutter may start in the excerpt, or on the
+// beat after it. It never passes over one that does, and seldom stops at one that doesn't.
+pub simd fn Excerpt.next_suspect(self, first: Length, limit: Length) -> Length? {
+  for length in first..min(limit, @remaining / 2 + 1) {
+    if @may_stutter(length) { return length }
+  }
+
+  none
+}
+
+inline fn Excerpt.may_stutter(self, length: Length) -> Bool {
+  if length >= 16 and not @blend_has_echo(length) { return false }
+
+  // Three or four drums are the usual kit, and a constant depth unrolls the loop over planes.
+  if @depth == 2 { @has_matching_ends(2, length) } else { @has_matching_ends(@depth, length) }
+}
+
+// A stutter's matches cover a whole field of half its length, wherever they start.
+inline fn Excerpt.blend_has_echo(self, length: Length) -> Bool {
+  require length >= 2
+
+  fields = Fields.widest_within(length / 2)
+  blend = @tracks.chunk(0, track_bytes)
+  var found: Row = [0; row_words]
+  for row in 0..=@rows {
+    early = read_row(blend, row, 0)
+    late = read_row(blend, row, length)
+    for k in 0..row_words { found[k] |= fields.find_zero(early[k] ^ late[k]) }
+  }
+
+  union(found) & fields.high != 0
+}
+
+// If a stutter starts partway into a field, then the rest of that field matches, and so does the
+// first part of the field that's a phrase later, and all that's between them. Of what's between,
+// this tests only one field's width, which is all of it for lengths up to 128.
+inline fn Excerpt.has_matching_ends(self, depth: Depth, length: Length) -> Bool {
+  fields = Fields.widest_within(length)
+  between = fields.low *% low_bits(length - fields.width)
+  var found: Row = [0; row_words]
+  for row in 0..@rows {
+    head = @mismatches(depth, row, 0, length)
+    middle = @mismatches(depth, row, fields.width, length)
+    tail = @mismatches(depth, row, length, length)
+    for k in 0..row_words {
+      // Negating each field sets all of its bits from the first mismatch up.
+      spoiled = tail[k] | ((fields.high -% (tail[k] & ~fields.high)) ^ fields.high)
+      found[k] |= fields.find_zero((head[k] & spoiled) | (middle[k] & between))
+    }
+  }
+
+  union(found) & fields.high != 0
+}
+
+// Marks the start of each stutter of this length, in the excerpt and on the beat after it.
+pub simd fn Excerpt.mark_stutters(edit self, length: Length) {
+  require 2 * length <= @remaining
+
+  for row in 0..=@rows {
+    differences = @mismatches(@depth, row, 0, length)
+    for k in 0..row_words { @marks[row * row_words + k] = ~differences[k] }
+  }
+
+  // Near the end of the performance, there's no later beat to match.
+  valid = @remaining - length
+  end = (@rows + 1) * row_words
+  if valid / word_size < end {
+    @marks[valid / word_size] &= low_bits(valid % word_size)
+    @marks[valid / word_size + 1..end].fill(0)
+  }
+
+  // A mark stands for `run` matches in a row. Two marks that far apart make a run twice as long.
+  var run = 1
+  while run < length {
+    step = min(run, length - run)
+    @keep_pairs(step)
+    run += step
+  }
+}
+
+// Keeps the marks that have another `step` beats later.
+inline fn Excerpt.keep_pairs(edit self, step: Length) {
+  skip = step / word_size
+  for row in 0..=@rows {
+    at = row * row_words
+    var kept: Row = [0; row_words]
+    for k in 0..row_words {
+      kept[k] = @marks[at + k]
+        & straddle(@marks[at + skip + k], @marks[at + skip + k + 1], step % word_size)
+    }
+
+    for k in 0..row_words { @marks[at + k] = kept[k] }
+  }
+}
+
+// Returns how many of the excerpt's beats are marked.
+pub simd fn Excerpt.count_marks(self) -> Int {
+  var count = (@marks[@size / word_size] & low_bits(@size % word_size)).count_ones()
+  for word in @marks[..@size / word_size] { count += word.count_ones() }
+  count
+}
+
+// Returns the position of the excerpt's first marked beat.
+pub fn Excerpt.first_mark(self) -> Size? {
+  index = try @marks[..@size.ceil_div(word_size)].find_where(word => word != 0)
+  at = index * word_size + @marks[index].trailing_zeros()
+  if at < @size { @origin + at } else { none }
+}
+
+// Calls visit with the position of each mark that follows an unmarked beat of the excerpt. So the
+// origin is left out, and the beat after the excerpt is included.
+pub inline fn Excerpt.each_range_start(self, visit: fn(Size)) {
+  for index in 0..@size.ceil_div(word_size) {
+    var edges = ~@marks[index]
+      & straddle(@marks[index], @marks[index + 1], 1)
+      & low_bits(@size - index * word_size)
+    while edges != 0 {
+      visit(@origin + index * word_size + edges.trailing_zeros() + 1)
+      edges &= edges - 1
+    }
+  }
+}
