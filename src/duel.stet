@@ -1,4 +1,7 @@
 // The rules of the duel: what an audit finds in one performance, and who loses.
+import ./excerpt { Excerpt }
+import ./performance { Performance }
+import ./splits { Range }
 import ./stutters
 
 // A phrase of `length` beats that's played at `start`, counting from 0, and at once again.
@@ -11,37 +14,52 @@ pub fn Stutter.finish(self) -> Int { @start + 2 * @length }
 // the longer would hold a third that ended sooner.
 pub data Audit { stutter_count: Int, first: Stutter? }
 
-spec fn is_played_twice(beats: [u8], start: Int, length: Int) -> Bool {
+spec fn is_played_twice(beats: Performance, start: Int, length: Int) -> Bool {
   start >= 0
     and length >= 1
     and start + 2 * length <= beats.size
-    and beats[start..start + length] == beats[start + length..start + 2 * length]
+    and every at in start..start + length { beats.beat(at) == beats.beat(at + length) }
 }
 
 // Every performance gets this audit, the referee's solo included.
-pub fn audit(beats: [u8], edit scratch: stutters.Scratch) -> Audit {
+pub fn audit(beats: Performance, edit scratch: stutters.Scratch) -> Audit {
   // Nobody is accused of a stutter that they didn't play.
-  claim if result.first is some(first) { is_played_twice(beats, first.start, first.length) }
+  tested claim if result.first is some(first) { is_played_twice(beats, first.start, first.length) }
 
   // The scratch space is all the memory that it needs, besides the stack.
   claim never allocates
 
-  var stutter_count = 0, first: Stutter? = none
-  stutters.each_range(beats, edit scratch, range => {
-    stutter_count += range.last_start - range.first_start + 1
-    earliest = Stutter { start: range.first_start, length: range.length }
-    if first is not some(best) or earliest.finish() < best.finish() { first = earliest }
-  })
+  var found = Audit { stutter_count: 0, first: none }
+  stutters.search(beats, edit scratch, edit found)
 
   // The search isn't proved, so its evidence is heard again before it can cost anyone the duel.
-  if first is some(stutter) {
-    middle = stutter.start + stutter.length
-    if stutter.length == 0 or beats[stutter.start..middle] != beats[middle..stutter.finish()] {
-      panic("the search reported a stutter that wasn't played")
+  if found.first is some(stutter) {
+    if stutter.length == 0 or stutter.finish() > beats.size { panic(false_report) }
+    for at in stutter.start..stutter.start + stutter.length {
+      if beats.beat(at) != beats.beat(at + stutter.length) { panic(false_report) }
     }
   }
 
-  Audit { stutter_count, first }
+  found
+}
+
+const false_report = "the search reported a stutter that wasn't played"
+
+pub Audit is stutters.Listener {
+  fn hear_short(edit self, excerpt: Excerpt, length: Size) {
+    start = excerpt.first_mark() else return
+    @hear(excerpt.count_marks(), Stutter { start, length })
+  }
+
+  fn hear_range(edit self, range: Range) {
+    earliest = Stutter { start: range.first_start, length: range.length }
+    @hear(range.last_start - range.first_start + 1, earliest)
+  }
+}
+
+inline fn Audit.hear(edit self, count: Int, earliest: Stutter) {
+  @stutter_count += count
+  if @first is not some(best) or earliest.finish() < best.finish() { @first = earliest }
 }
 
 // Returns the positions of the players who lose, in order. Those whose first stutters finish on the

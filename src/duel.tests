@@ -3,7 +3,7 @@ import ./solo
 
 fn audit_all(performances: [Str]) -> List<Audit> {
   var scratch = stutters.Scratch.new(performances.sum(beats => beats.size))
-  performances.map(beats => audit(beats, edit scratch))
+  performances.map(beats => audit(Performance.of(beats), edit scratch))
 }
 
 test "the first stutter is the one that finishes first, even if another starts sooner" {
@@ -23,7 +23,7 @@ test "an audit agrees with a listener who stops at the first stutter" (
   clean = solo.compose(opening)
   beats = clean + clean.last_items(lookback) + slow.play(moves)
   var scratch = stutters.Scratch.new(beats.size)
-  found = audit(beats, edit scratch)
+  found = audit(Performance.of(beats), edit scratch)
   first = found.first else panic("the replayed phrase was missed")
   expect [(first.length, first.start)] == slow.first_stutters(beats)
   expect found.stutter_count == slow.stutters(beats).size

@@ -3,6 +3,7 @@
 import cli
 import io
 import system
+import ./performance { Performance }
 import ./score
 import ./solo
 import ./verdict { Player }
@@ -58,13 +59,16 @@ fn run(command: Command) -> u8 {
     :judge(options) => {
       duel = read_score(options.file)
       var players = List<Player>()
-      for name, beats in duel.performances { players.push(Player { name, beats }) }
+      for name, beats in duel.performances {
+        players.push(Player { name, beats: Performance.of(beats) })
+      }
+
       announce(players, options.all)
     }
     :boast(options) => {
       var beats = solo.compose(solo.full_size)
       if options.plant is some((start, length)) { solo.plant(edit beats, start - 1, length) }
-      announce([Player { name: soloist, beats }], options.all)
+      announce([Player { name: soloist, beats: Performance.of(beats) }], options.all)
     }
     :solo => {
       notation = score.write(soloist, solo.compose(solo.full_size), solo.bar_size)

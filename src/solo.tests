@@ -1,3 +1,4 @@
+import ./performance { Performance }
 import ./slow
 import ./stutters
 
@@ -29,9 +30,9 @@ test "the slow comparison finds no stutter in the solo's opening" {
 fn is_caught(size: Size, start: Size, length: Size, edit scratch: stutters.Scratch) -> Bool {
   var beats = compose(size), catches = 0
   plant(edit beats, start, length)
-  stutters.each_range(beats, edit scratch, range => {
+  for range in stutters.all_ranges(Performance.of(beats), edit scratch) {
     if range.length == length and range.first_start <= start <= range.last_start { catches += 1 }
-  })
+  }
 
   catches == 1
 }

@@ -1,102 +1,141 @@
 // Finds every stutter, which is a phrase that's played twice running, by Main-Lorentz search.
 //
-// The search halves the performance, finds the stutters that cross the split, and does the same in
-// each half. A split takes linear time, so n beats take O(n log n), however many stutters they
-// have. Positions count from 0.
-import ./z_array
+// The search halves the performance again and again, and finds the stutters that cross each split
+// (splits.stet). Each round of halving takes linear time, so n beats take O(n log n), however many
+// stutters they have. It stops at stutters that fit in one word, which are found by comparing words
+// (excerpt.stet). Positions count from 0.
+import ./excerpt { Excerpt }
+import ./performance { Performance, word_size }
+import ./splits { Level, Range }
 
-// Neighbouring stutters: a phrase of `length` beats is played twice from each position between the
-// two starts, inclusive.
-pub data Range { length: Size, first_start: Size, last_start: Size }
-  where length >= 1, first_start <= last_start
+// Phrases of fewer beats than this are *short*.
+pub const short_limit = word_size / 2
+
+// The last round of halving. Its lengths are few enough for excerpts to try each one, and say which
+// splits have anything to find.
+const finest = Level { spacing: short_limit, shortest: short_limit, limit: 192 }
 
 // The search's working memory, which serves every split of every search.
-pub type Scratch { reversed: List<u8>, z: List<Size> } where reversed.size == z.size
+pub type Scratch { pub readonly capacity: Size, excerpt: Excerpt, splits: splits.Scratch }
 
 // Makes room for performances of up to `longest` beats.
 pub fn Scratch.new(longest: Size) -> Scratch {
-  Scratch { reversed: List.filled(longest, u8(0)), z: List<Size>.filled(longest, 0) }
+  // A coarse level's lengths are at most half of the performance, and differ by less than double.
+  most_lengths = max(longest / 4 + 1, finest.limit)
+  Scratch { capacity: longest, excerpt: Excerpt.new(), splits: splits.Scratch.new(most_lengths) }
 }
 
-pub fn Scratch.capacity(self) -> Size { @z.size }
+// Hears of each stutter exactly once, in no useful order.
+pub trait Listener {
+  // The excerpt has just marked its stutters of a short length. They can be too many to hear
+  // singly.
+  hear_short(edit self, excerpt: Excerpt, length: Size)
 
-// Calls visit with ranges that hold each stutter exactly once. Every range is as wide as it can be.
-// They come in no useful order.
-pub fn each_range(beats: [u8], edit scratch: Scratch, visit: fn(Range)) {
-  require beats.size <= scratch.capacity()
+  // The range is as wide as it can be.
+  hear_range(edit self, range: Range)
+}
 
-  edit reversed = scratch.reversed[..beats.size]
-  reversed.copy_from(beats)
-  reversed.reverse()
+pub fn search<L: Listener>(beats: Performance, edit scratch: Scratch, edit listener: L) {
+  require beats.size <= scratch.capacity
 
-  search(beats, reversed, 0, edit scratch.z[..beats.size], (length, start, end) => {
-    // If the edge of a part cut the stretch short, then it crosses an earlier split, and was
-    // reported whole from there.
-    if is_whole(beats, length, start, end) {
-      visit(Range { length, first_start: start, last_start: end - 2 * length })
+  search_excerpts(beats, edit scratch, edit listener)
+  var level = Level { spacing: 128, shortest: finest.limit, limit: 2 * finest.limit }
+  while 2 * level.shortest <= beats.size {
+    search_level(beats, level, edit scratch, edit listener)
+    level = Level { spacing: 2 * level.spacing, shortest: level.limit, limit: 2 * level.limit }
+  }
+}
+
+// Finds the short stutters, and those of the finest level.
+fn search_excerpts<L: Listener>(beats: Performance, edit scratch: Scratch, edit listener: L) {
+  var search = splits.Search.new(finest)
+  search_split(beats, 0, edit search, edit scratch.splits, edit listener)
+  edit part = scratch.excerpt
+  for origin in 0..beats.size by excerpt.max_size {
+    part.load(beats, origin, beats.size)
+
+    // Item i is for the split that ends the excerpt's ith part.
+    var has_stretch = [false; excerpt.max_size / short_limit], next = 1
+    while part.next_suspect(next, finest.limit) is some(length) {
+      next = length + 1
+      if length >= short_limit and is_groove(beats, origin, length) { break }
+      part.mark_stutters(length)
+      if length < short_limit {
+        listener.hear_short(part, length)
+      } else {
+        part.each_range_start(start => {
+          has_stretch[(start - 1 - origin) / finest.spacing] = true
+        })
+      }
     }
-  })
+
+    if next <= short_limit { continue }
+    for i, is_wanted in has_stretch {
+      split = origin + (i + 1) * finest.spacing
+      if is_wanted {
+        search_split(beats, split, edit search, edit scratch.splits, edit listener)
+      }
+    }
+  }
 }
 
-// Whether a stretch that repeats every `length` beats stops doing so at both of its ends.
-fn is_whole(beats: [u8], length: Size, start: Size, end: Size) -> Bool {
-  (start == 0 or beats[start - 1] != beats[start - 1 + length])
-    and (end == beats.size or beats[end] != beats[end - length])
+// Whether an excerpt repeats every `length` beats, and goes on doing so for long enough that none
+// of the finest level's stretches of that length or more can start after its origin.
+fn is_groove(beats: Performance, origin: Size, length: Size) -> Bool {
+  needed = min(excerpt.max_size + finest.limit, beats.size - origin - length)
+  beats.match_ahead(origin, origin + length, needed) == needed
 }
 
-// Searches the part of the performance that starts at `low` and is as long as z. It calls found
-// with the phrase length, start and end of each stretch that repeats a phrase at least twice and
-// crosses a split, as far as the stretch stays inside the part that was split.
-fn search(beats: [u8], reversed: [u8], low: Size, edit z: [Size], found: fn(Size, Size, Size)) {
-  if z.size < 2 { return }
-  high = low + z.size
-  half = z.size / 2
-  cross_split(
-    beats[low..high],
-    reversed[beats.size - high..beats.size - low],
-    half,
-    edit z,
-    (length, start, end) => found(length, low + start, low + end),
-  )
-
-  search(beats, reversed, low, edit z[..half], found)
-  search(beats, reversed, low + half, edit z[half..], found)
-}
-
-// Finds the stretches of a part that cross its split. For a phrase length, such a stretch also
-// reaches the point that far before the split, or else the one that far after it. Z-arrays say how
-// many beats match `behind` and `ahead` of the split and that point, and there's a stutter if those
-// add up to a whole phrase.
-inline fn cross_split(
-  part: [u8],
-  reversed: [u8],
+fn search_split<L: Listener>(
+  beats: Performance,
   split: Size,
-  edit z: [Size],
-  found: fn(Size, Size, Size),
+  edit search: splits.Search,
+  edit scratch: splits.Scratch,
+  edit listener: L,
 ) {
-  require reversed.size == part.size, z.size == part.size, split <= part.size
+  search.begin(beats, split)
+  var length = search.level.shortest
+  while length < search.limit {
+    search.try_length(beats, edit scratch, length, range => listener.hear_range(range))
+    length += 1
+  }
 
-  // Both halves are read outward from the split.
-  right = part[split..]
-  left = reversed[right.size..]
-  z_array.fill(left, edit z[..split])
-  z_array.fill(right, edit z[split..])
-  left_z = z[..split]
-  right_z = z[split..]
+  search.finish(beats, edit scratch, range => listener.hear_range(range))
+}
 
-  // Stretches with a whole phrase before the split.
-  z_array.each_match(right, right_z, part, left.size, (at, ahead) => {
-    length = left.size - at
-    behind = if length < left.size { left_z[length] } else { 0 }
-    if behind + ahead >= length and ahead > 0 { found(length, at - behind, split + ahead) }
-  })
+fn search_level<L: Listener>(
+  beats: Performance,
+  level: Level,
+  edit scratch: Scratch,
+  edit listener: L,
+) {
+  var search = splits.Search.new(level)
+  for split in 0..beats.size by level.spacing {
+    search_split(beats, split, edit search, edit scratch.splits, edit listener)
+  }
+}
 
-  // Stretches with only part of a phrase before it.
-  z_array.each_match(left, left_z, reversed, right.size, (at, behind) => {
-    length = right.size - at
-    ahead = if length < right.size { right_z[length] } else { 0 }
-    if behind + ahead >= length and 0 < behind < length {
-      found(length, split - behind, split + length + ahead)
-    }
-  })
+// Returns ranges that hold each stutter exactly once. Every range is as wide as it can be. They
+// come in no useful order.
+pub fn all_ranges(beats: Performance, edit scratch: Scratch) -> List<Range> {
+  var collector = Collector { beats, ranges: [] }
+  search(beats, edit scratch, edit collector)
+  collector.ranges
+}
+
+type Collector { beats: read Performance, ranges: List<Range> }
+
+Collector is Listener {
+  fn hear_short(edit self, excerpt: Excerpt, length: Size) {
+    if excerpt.first_mark() == 0 { @ranges.push(range_from(@beats, 0, length)) }
+    excerpt.each_range_start(start => @ranges.push(range_from(@beats, start, length)))
+  }
+
+  fn hear_range(edit self, range: Range) { @ranges.push(range) }
+}
+
+fn range_from(beats: Performance, start: Size, length: Size) -> Range {
+  end = start + 2 * length
+  last_start = start + beats.match_ahead(end - length, end, beats.size - end)
+  Range { length, first_start: start, last_start }
 }

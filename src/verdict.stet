@@ -1,11 +1,12 @@
 // Judges a duel, and puts the result in words. People count beats from 1.
 import ./duel
+import ./performance { Performance }
 import ./stutters
 
 // A phrase longer than this is shown by its two ends.
 const longest_shown = 48
 
-pub data Player { name: Str, beats: [u8] }
+pub data Player { name: Str, beats: Performance }
 pub data Verdict { text: Text, has_loser: Bool }
 
 pub fn judge(players: [Player], lists_ranges: Bool) -> Verdict {
@@ -46,9 +47,8 @@ fn summary(player: Player, audit: duel.Audit) -> Text {
 
 // Lists every range, in the order that their first stutters finish, and then by length. An audit
 // doesn't keep them, so this searches again.
-fn list_ranges(beats: [u8], edit scratch: stutters.Scratch, edit text: Text) {
-  var ranges = List<stutters.Range>()
-  stutters.each_range(beats, edit scratch, range => ranges.push(range))
+fn list_ranges(beats: Performance, edit scratch: stutters.Scratch, edit text: Text) {
+  var ranges = stutters.all_ranges(beats, edit scratch)
   ranges.sort_by(range => (range.first_start + 2 * range.length, range.length))
   for range in ranges {
     starts = positions(range.first_start, range.last_start)
@@ -62,7 +62,7 @@ fn evidence(loser: Player, stutter: duel.Stutter) -> Text {
   text.add("for playing {stutter.length.with_noun("beat")} twice running:\n")
   for start in [stutter.start, stutter.start + stutter.length] {
     end = start + stutter.length
-    text.add("  {shortened(loser.beats[start..end])}  ({positions(start, end - 1)})\n")
+    text.add("  {shortened(loser.beats.beats(start, end))}  ({positions(start, end - 1)})\n")
   }
 
   text

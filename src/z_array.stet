@@ -1,50 +1,85 @@
-// The Z algorithm, which finds how far a pattern matches at every position of a text, in linear
-// time. A pattern's Z-array holds those lengths for the pattern itself, taken as the text.
+// The Z algorithm, which finds how far a pattern matches at positions of a text, in linear time. A
+// pattern's Z-array holds those lengths for the pattern itself, taken as the text.
+//
+// The search asks about few positions, so the Z-array is filled only as far as it's needed.
+import ./performance { Performance, word_size }
 
-const word_size = 8
+pub type Direction = ahead | behind
 
-// Writes the pattern's Z-array into z.
-pub fn fill(pattern: [u8], edit z: [Size]) {
-  require z.size == pattern.size
-  claim never allocates
+// Beats that are read from a point between two beats, in a direction that's given separately.
+pub data Reading { origin: Size, size: Size }
 
-  if pattern.is_empty() { return }
-  z[0] = pattern.size
-  var window = Window {}
-  for at in 1..pattern.size { z[at] = window.match_at(pattern, z, pattern, at) }
+pub type Matcher {
+  pattern: Reading,
+  text: Reading,
+  window: Window = Window {},
+  filled: Size = 1,                // z is ready below this index
+  own_window: Window = Window {},  // for matching the pattern against itself
 }
 
-// Calls visit with each of the text's first `count` positions, and the number of bytes from there
-// that match the start of the pattern. z has to be the pattern's Z-array.
-pub inline fn each_match(pattern: [u8], z: [Size], text: [u8], count: Size, visit: fn(Size, Size)) {
-  require z.size == pattern.size, count <= text.size
+// A stretch of the text that's known to equal the start of the pattern, and the position that was
+// asked about last.
+type Window { start: Size = 0, end: Size = 0, last: Size = 0 }
 
-  var window = Window {}
-  for at in 0..count { visit(at, window.match_at(pattern, z, text, at)) }
-}
+pub inline fn Matcher.new(pattern: Reading, text: Reading) -> Matcher { Matcher { pattern, text } }
 
-// A stretch of the text that's known to equal the start of the pattern.
-type Window { start: Size = 0, end: Size = 0 }
-
-// Returns how many bytes of text[at..] match the pattern. Each call needs a larger `at`.
-inline fn Window.match_at(edit self, pattern: [u8], z: [Size], text: [u8], at: Size) -> Size {
-  // Most matches are short. Comparing one word settles those with no branch that's hard to predict.
-  if pattern.size >= word_size and at + word_size <= text.size {
-    difference = pattern.load_le64(0) ^ text.load_le64(at)
-    if difference != 0 { return difference.trailing_zeros() / 8 }
+// Returns how many beats match the pattern from `at` beats into the text. Each call needs a larger
+// `at`, the same direction, and the same z, which has to reach from the first `at` to the last.
+pub inline fn Matcher.match_at(
+  edit self,
+  beats: Performance,
+  direction: Direction,
+  edit z: [Size],
+  at: Size,
+) -> Size {
+  if @window.needs_z(at) and at - @window.start >= @filled {
+    @fill(beats, direction, edit z, at - @window.start)
   }
 
-  // Inside the window the text is a copy of the pattern, so z already has the answer, as far as the
-  // window's end. Never comparing those bytes again is what keeps the time linear.
+  @window.match_at(beats, direction, @pattern, z, @text, at)
+}
+
+// Fills the Z-array up to and including `last`.
+fn Matcher.fill(edit self, beats: Performance, direction: Direction, edit z: [Size], last: Size) {
+  for at in @filled..=last {
+    z[at] = @own_window.match_at(beats, direction, @pattern, z, @pattern, at)
+  }
+
+  @filled = last + 1
+}
+
+// Inside the window the text is a copy of the pattern, so z has the answer as far as the window's
+// end. Not comparing those beats again is what keeps the time linear. It stays linear if we compare
+// a word of them for each position since the last call, and that's quicker than filling z.
+inline fn Window.needs_z(self, at: Size) -> Bool { (@end - at) / word_size > at - @last }
+
+inline fn Window.match_at(
+  edit self,
+  beats: Performance,
+  direction: Direction,
+  pattern: Reading,
+  z: [Size],
+  text: Reading,
+  at: Size,
+) -> Size {
   var length: Size = 0
-  if at < @end {
+  needs_z = @needs_z(at)
+  @last = at
+  if needs_z {
     length = @end - at
     if z[at - @start] < length { return z[at - @start] }
   }
 
-  limit = min(pattern.size, text.size - at)
-  while length < limit and pattern[length] == text[at + length] { length += 1 }
-  @start = at
-  @end = at + length
+  room = min(pattern.size, text.size - at) - length
+  length += match direction {
+    :ahead => beats.match_ahead(pattern.origin + length, text.origin + at + length, room)
+    :behind => beats.match_behind(pattern.origin - length, text.origin - at - length, room)
+  }
+
+  if at + length >= @end {
+    @start = at
+    @end = at + length
+  }
+
   length
 }

@@ -1,14 +1,39 @@
-fn z_array_of(pattern: [u8]) -> List<Size> {
-  var z = List<Size>.filled(pattern.size, 99)
-  fill(pattern, edit z)
-  z
+// Asks about every `step`th position. It does so in both directions, which have to agree.
+fn matches(pattern: [u8], text: [u8], step: Size = 1) -> List<Size> {
+  whole = concat([pattern, text])
+  ahead = matches_in(whole, :ahead, (0, pattern.size), (pattern.size, text.size), step)
+  expect ahead == matches_in(
+    whole.reversed(),
+    :behind,
+    (whole.size, pattern.size),
+    (text.size, text.size),
+    step,
+  )
+  ahead
 }
 
-fn matches(pattern: [u8], text: [u8]) -> List<Size> {
-  var lengths = List<Size>()
-  each_match(pattern, z_array_of(pattern), text, text.size, (_, length) => lengths.push(length))
+fn matches_in(
+  beats: [u8],
+  direction: Direction,
+  pattern: (Size, Size),
+  text: (Size, Size),
+  step: Size,
+) -> List<Size> {
+  packed = Performance.of(beats)
+  var z = List<Size>.filled(text.1, 99), lengths = List<Size>()
+  var matcher = Matcher.new(
+    Reading { origin: pattern.0, size: pattern.1 },
+    Reading { origin: text.0, size: text.1 },
+  )
+
+  for at in 0..text.1 by step {
+    lengths.push(matcher.match_at(packed, direction, edit z, at))
+  }
+
   lengths
 }
+
+fn z_array_of(pattern: [u8]) -> List<Size> { matches(pattern, pattern) }
 
 fn slow_matches(pattern: [u8], text: [u8]) -> List<Size> {
   List.filled_by(text.size, at => {
@@ -45,4 +70,15 @@ test "the lengths are those that a slow comparison finds" (
   text = joined(second) + pattern
   expect z_array_of(pattern) == slow_matches(pattern, pattern)
   expect matches(pattern, text) == slow_matches(pattern, text)
+}
+
+// Only a match of several words makes the matcher fill its Z-array.
+test "so are long matches, even if positions are skipped" (first: List<Piece>, last: Piece) {
+  bar = joined(first.first_items(3)) + "a"
+  bars = bar.repeat(300 / bar.size)
+  pattern = bars + last.text + bars
+  text = bars + pattern + bars
+  step = each(1, 2, 7)
+  expect matches(pattern, text, step)
+    == List.filled_by(text.size.ceil_div(step), i => text[i * step..].common_prefix(pattern).size)
 }
