@@ -116,6 +116,17 @@ pub inline fn Performance.word(self, plane: Size, index: Size) -> u64 {
   @words[index * @depth + plane]
 }
 
+// Returns one word that stands in for all the planes. Each bit depends on its own beat and the
+// next. A single plane would do worse, since two drums can't avoid stutters as three can.
+pub inline fn Performance.blend(self, index: Size) -> u64 {
+  var bits: u64 = 0
+  for plane in 0..@depth {
+    bits ^= straddle(@word(plane, index), @word(plane, index + 1), plane % 2)
+  }
+
+  bits
+}
+
 // Returns how many beats in a row are the same from the two positions on, up to `limit`.
 pub inline fn Performance.match_ahead(self, first: Size, second: Size, limit: Size) -> Size {
   var length: Size = 0

@@ -6,6 +6,7 @@
 // (excerpt.stet). Positions count from 0.
 import ./excerpt { Excerpt }
 import ./performance { Performance, word_size }
+import ./prints { Prints }
 import ./splits { Level, Range }
 
 // Phrases of fewer beats than this are *short*.
@@ -16,13 +17,23 @@ pub const short_limit = word_size / 2
 const finest = Level { spacing: short_limit, shortest: short_limit, limit: 192 }
 
 // The search's working memory, which serves every split of every search.
-pub type Scratch { pub readonly capacity: Size, excerpt: Excerpt, splits: splits.Scratch }
+pub type Scratch {
+  pub readonly capacity: Size,
+  excerpt: Excerpt,
+  prints: Prints,
+  splits: splits.Scratch,
+}
 
 // Makes room for performances of up to `longest` beats.
 pub fn Scratch.new(longest: Size) -> Scratch {
   // A coarse level's lengths are at most half of the performance, and differ by less than double.
   most_lengths = max(longest / 4 + 1, finest.limit)
-  Scratch { capacity: longest, excerpt: Excerpt.new(), splits: splits.Scratch.new(most_lengths) }
+  Scratch {
+    capacity: longest,
+    excerpt: Excerpt.new(),
+    prints: Prints.new(longest),
+    splits: splits.Scratch.new(most_lengths),
+  }
 }
 
 // Hears of each stutter exactly once, in no useful order.
@@ -39,12 +50,28 @@ pub fn search<L: Listener>(beats: Performance, edit scratch: Scratch, edit liste
   require beats.size <= scratch.capacity
 
   search_excerpts(beats, edit scratch, edit listener)
-  var level = Level { spacing: 128, shortest: finest.limit, limit: 2 * finest.limit }
+  if 2 * finest.limit > beats.size { return }
+
+  scratch.prints.take_from(beats)
+  var level = coarse_level(2 * prints.min_window)
   while 2 * level.shortest <= beats.size {
+    scratch.prints.widen(window_for(level.spacing))
     search_level(beats, level, edit scratch, edit listener)
-    level = Level { spacing: 2 * level.spacing, shortest: level.limit, limit: 2 * level.limit }
+    level = coarse_level(2 * level.spacing)
   }
 }
+
+// A coarse level's phrases are longer than its spacing by a *window*. So whichever stretch a split
+// has to report, the window after the split is played again a phrase later.
+fn coarse_level(spacing: Size) -> Level {
+  Level {
+    spacing,
+    shortest: spacing + window_for(spacing),
+    limit: 2 * spacing + window_for(2 * spacing),
+  }
+}
+
+fn window_for(spacing: Size) -> Size { min(spacing / 2, prints.max_window) }
 
 // Finds the short stutters, and those of the finest level.
 fn search_excerpts<L: Listener>(beats: Performance, edit scratch: Scratch, edit listener: L) {
@@ -103,7 +130,7 @@ fn search_split<L: Listener>(
   search.finish(beats, edit scratch, range => listener.hear_range(range))
 }
 
-fn search_level<L: Listener>(
+simd fn search_level<L: Listener>(
   beats: Performance,
   level: Level,
   edit scratch: Scratch,
@@ -111,7 +138,18 @@ fn search_level<L: Listener>(
 ) {
   var search = splits.Search.new(level)
   for split in 0..beats.size by level.spacing {
-    search_split(beats, split, edit search, edit scratch.splits, edit listener)
+    search.begin(beats, split)
+    scratch.prints.each_echo(split, level.shortest, search.limit, length => {
+      // This is the last window that a stretch is sure to match.
+      last = split + length - level.shortest
+      if scratch.prints.agree(last, last + length) {
+        search.try_length(beats, edit scratch.splits, length, range => listener.hear_range(range))
+      }
+
+      length < search.limit
+    })
+
+    search.finish(beats, edit scratch.splits, range => listener.hear_range(range))
   }
 }
 
