@@ -3,13 +3,12 @@
 //
 // A beat *matches* if it's played again that distance later, so a stutter of length L starts
 // wherever L beats in a row match.
-import ./performance { Performance, Depth, low_bits, max_depth, straddle, word_size }
+import masks
+import ./performance {
+  Performance, Depth, Row, low_bits, max_depth, row_words, straddle, word_size,
+}
 
-// A row of words fills the widest vector.
-const row_words = 8
 const row_size = row_words * word_size
-type Row = [u64; row_words]
-
 const max_rows = 16
 pub const max_size = max_rows * row_size
 
@@ -51,30 +50,31 @@ pub simd fn Excerpt.load(edit self, beats: Performance, origin: Size, end: Size)
   @rows = @size.ceil_div(row_size)
   @depth = beats.depth
 
-  // Each bit of the blend depends on two neighbouring beats. A single plane would be a poorer
-  // stand-in for them all, since two drums can't avoid stutters as three can.
-  var words = [u64(0); padded_rows * row_words + 1], blend = [u64(0); padded_rows * row_words + 1]
-  count = min(@remaining.ceil_div(word_size), (@rows + 2) * row_words)
+  first = origin / word_size
+  rows = min(@remaining.ceil_div(row_size), @rows + 2)
+  fill_track(edit @tracks.chunk(0, track_bytes), rows, index => beats.blend_row(first + index))
   for plane in 0..@depth {
-    for i in 0..count { words[i] = beats.word(plane, origin / word_size + i) }
-    for i in 0..count { blend[i] ^= straddle(words[i], words[i + 1], plane % 2) }
-    fill_track(edit @tracks.chunk(1 + plane, track_bytes), words, count)
+    edit track = @tracks.chunk(1 + plane, track_bytes)
+    fill_track(edit track, rows, index => beats.plane_row(plane, first + index))
   }
-
-  fill_track(edit @tracks.chunk(0, track_bytes), blend, count)
 }
 
-inline fn fill_track(edit track: [u8], words: [u64; padded_rows * row_words + 1], count: Size) {
-  require track.size == track_bytes, count <= padded_rows * row_words
+inline fn fill_track(edit track: [u8], rows: Size, row_from: fn(Size) -> Row) {
+  require track.size == track_bytes, rows <= padded_rows
 
-  for row in 0..count.ceil_div(row_words) {
+  var next = row_from(0)
+  for row in 0..rows {
     at = row * row_words
+    low = next
+    next = row_from(at + row_words)
+    var high: Row = [0; row_words]
+    for k in 0..row_words {
+      high[k] = if k + 1 < row_words { low[(k + 1) % row_words] } else { next[0] }
+    }
+
     for shift in 0..8 {
       var shifted: Row = [0; row_words]
-      for k in 0..row_words {
-        shifted[k] = straddle(words[at + k], words[at + k + 1], shift)
-      }
-
+      for k in 0..row_words { shifted[k] = straddle(low[k], high[k], shift) }
       for k in 0..row_words {
         track.store_le64(shift * shift_bytes + 8 * (at + k), shifted[k])
       }
@@ -125,43 +125,44 @@ const field_ones: List<u64> = List.filled_by(7, order => u64.max_value() / low_b
 // The result has one of the `high` bits set exactly if some field of the word is zero.
 inline fn Fields.find_zero(self, word: u64) -> u64 { (word -% @low) & ~word }
 
-inline fn union(row: Row) -> u64 {
-  var bits: u64 = 0
-  for k in 0..row_words { bits |= row[k] }
-  bits
+// Whether `find_zero` found any, in a row of its results.
+inline fn Fields.any_zero(self, found: Row) -> Bool {
+  masks.bitmask_x16(k => k < row_words and found[k % row_words] & @high != 0) != 0
 }
 
 // Returns the next length below `limit` for which a stutter may start in the excerpt, or on the
 // beat after it. It never passes over one that does, and seldom stops at one that doesn't.
 pub simd fn Excerpt.next_suspect(self, first: Length, limit: Length) -> Length? {
+  // These stay in registers. Any rows after the excerpt's own can only raise a false alarm.
+  var blend = [[u64(0); row_words]; max_rows + 1]
+  for row in 0..=max_rows { blend[row] = read_row(@tracks.chunk(0, track_bytes), row, 0) }
+
   for length in first..min(limit, @remaining / 2 + 1) {
-    if @may_stutter(length) { return length }
+    if length >= 16 and not @has_echo(blend, length) { continue }
+
+    // Three or four drums are the usual kit, and a constant depth unrolls the loop over planes.
+    if @depth == 2 {
+      if @has_matching_ends(2, length) { return length }
+    } else if @has_matching_ends(@depth, length) {
+      return length
+    }
   }
 
   none
 }
 
-inline fn Excerpt.may_stutter(self, length: Length) -> Bool {
-  if length >= 16 and not @blend_has_echo(length) { return false }
-
-  // Three or four drums are the usual kit, and a constant depth unrolls the loop over planes.
-  if @depth == 2 { @has_matching_ends(2, length) } else { @has_matching_ends(@depth, length) }
-}
-
 // A stutter's matches cover a whole field of half its length, wherever they start.
-inline fn Excerpt.blend_has_echo(self, length: Length) -> Bool {
+inline fn Excerpt.has_echo(self, blend: [Row; max_rows + 1], length: Length) -> Bool {
   require length >= 2
 
   fields = Fields.widest_within(length / 2)
-  blend = @tracks.chunk(0, track_bytes)
   var found: Row = [0; row_words]
-  for row in 0..=@rows {
-    early = read_row(blend, row, 0)
-    late = read_row(blend, row, length)
-    for k in 0..row_words { found[k] |= fields.find_zero(early[k] ^ late[k]) }
+  for row in 0..=max_rows {
+    late = read_row(@tracks.chunk(0, track_bytes), row, length)
+    for k in 0..row_words { found[k] |= fields.find_zero(blend[row][k] ^ late[k]) }
   }
 
-  union(found) & fields.high != 0
+  fields.any_zero(found)
 }
 
 // If a stutter starts partway into a field, then the rest of that field matches, and so does the
@@ -182,7 +183,7 @@ inline fn Excerpt.has_matching_ends(self, depth: Depth, length: Length) -> Bool 
     }
   }
 
-  union(found) & fields.high != 0
+  fields.any_zero(found)
 }
 
 // Marks the start of each stutter of this length, in the excerpt and on the beat after it.

@@ -6,6 +6,10 @@ import masks
 
 pub const word_size = 64
 
+// A row of words fills the widest vector.
+pub const row_words = 8
+pub type Row = [u64; row_words]
+
 // Word i of plane p is words[i * depth + p]. The bits after the last beat are zeros, and there are
 // enough of them to read a whole word from any position up to the end.
 pub type Performance {
@@ -112,35 +116,88 @@ pub fn Performance.beat(self, at: Size) -> u8 {
   @drums[number]
 }
 
-pub inline fn Performance.word(self, plane: Size, index: Size) -> u64 {
-  @words[index * @depth + plane]
-}
+inline fn Performance.word(self, plane: Size, index: Size) -> u64 { @words[index * @depth + plane] }
 
-// Returns one word that stands in for all the planes. Each bit depends on its own beat and the
-// next. A single plane would do worse, since two drums can't avoid stutters as three can.
-pub inline fn Performance.blend(self, index: Size) -> u64 {
-  var bits: u64 = 0
-  for plane in 0..@depth {
-    bits ^= straddle(@word(plane, index), @word(plane, index + 1), plane % 2)
+// Returns a row of one plane's words, from word `index` on. Any after the end are zeros.
+pub inline fn Performance.plane_row(self, plane: Depth, index: Size) -> Row {
+  var row: Row = [0; row_words]
+  if @depth == 2 and 2 * (index + row_words) < @words.size {
+    // With the usual three or four drums, this is two loads and a shuffle.
+    pairs = @words[2 * index + plane..][..2 * row_words]
+    for k in 0..row_words { row[k] = pairs[2 * k] }
+  } else {
+    for k in 0..row_words {
+      row[k] = if index + k < padded_words(@size) { @word(plane, index + k) } else { 0 }
+    }
   }
 
-  bits
+  row
+}
+
+// Returns a row that stands in for all the planes. Each bit depends on its own beat and the next.
+// A single plane would do worse, since two drums can't avoid stutters as three can.
+pub inline fn Performance.blend_row(self, index: Size) -> Row {
+  var blend: Row = [0; row_words]
+  for plane in 0..@depth {
+    low = @plane_row(plane, index)
+    if plane % 2 == 0 {
+      for k in 0..row_words { blend[k] ^= low[k] }
+    } else {
+      high = @plane_row(plane, index + 1)
+      for k in 0..row_words { blend[k] ^= straddle(low[k], high[k], 1) }
+    }
+  }
+
+  blend
 }
 
 // Returns how many beats in a row are the same from the two positions on, up to `limit`.
 pub inline fn Performance.match_ahead(self, first: Size, second: Size, limit: Size) -> Size {
+  if @depth == 0 { return limit }
   var length: Size = 0
   while length < limit {
     differences = @differences(first + length, second + length)
     if differences != 0 { return min(length + differences.trailing_zeros(), limit) }
     length += word_size
+    length += word_size * @equal_words(first + length, second + length, limit - length)
   }
 
   limit
 }
 
-// The same, going back from just before the two positions.
+// Returns a number of words that are the same from the two positions on. It takes a row at a time,
+// so it may stop short at the end of the performance, or go past `wanted` beats.
+inline fn Performance.equal_words(self, first: Size, second: Size, wanted: Int) -> Size {
+  depth = @depth
+  (early, late) = (first / word_size * depth, second / word_size * depth)
+  end = min(wanted / word_size * depth, @words.size - max(early, late) - depth - row_words)
+  var at = 0
+  while at < end {
+    (a, b) = (@row_from(early + at, first % word_size), @row_from(late + at, second % word_size))
+    unequal = masks.bitmask_x16(k => k < row_words and a[k % row_words] != b[k % row_words])
+    if unequal != 0 {
+      at += unequal.trailing_zeros()
+      break
+    }
+
+    at += row_words
+  }
+
+  if depth == 2 { at / 2 } else { at / depth }
+}
+
+// Returns a row of `words`, with each moved on by `shift` beats in its own plane.
+inline fn Performance.row_from(self, at: Int, shift: Shift) -> Row {
+  (low, high) = (@words[at..at + row_words], @words[at + @depth..at + @depth + row_words])
+  var row: Row = [0; row_words]
+  for k in 0..row_words { row[k] = straddle(low[k], high[k], shift) }
+  row
+}
+
+// The same as `match_ahead`, going back from just before the two positions.
 pub inline fn Performance.match_behind(self, first: Size, second: Size, limit: Size) -> Size {
+  require limit <= first, limit <= second
+
   var length: Size = 0
   while length < limit {
     count = min(word_size, limit - length)
@@ -154,18 +211,25 @@ pub inline fn Performance.match_behind(self, first: Size, second: Size, limit: S
 }
 
 // Bit k says whether the beats that come k after the two positions differ.
-inline fn Performance.differences(self, first: Size, second: Size) -> u64 {
+pub inline fn Performance.differences(self, first: Size, second: Size) -> u64 {
+  // Three or four drums are the usual kit, and a constant depth unrolls the loop over planes.
+  if @depth == 2 {
+    @differences_in(2, first, second)
+  } else {
+    @differences_in(@depth, first, second)
+  }
+}
+
+inline fn Performance.differences_in(self, depth: Depth, first: Size, second: Size) -> u64 {
+  early = @words[first / word_size * depth..][..2 * depth]
+  late = @words[second / word_size * depth..][..2 * depth]
   var differences: u64 = 0
-  for plane in 0..@depth {
-    differences |= @bits_from(plane, first) ^ @bits_from(plane, second)
+  for plane in 0..depth {
+    differences |= straddle(early[plane], early[depth + plane], first % word_size)
+      ^ straddle(late[plane], late[depth + plane], second % word_size)
   }
 
   differences
-}
-
-inline fn Performance.bits_from(self, plane: Size, at: Size) -> u64 {
-  index = at / word_size
-  straddle(@word(plane, index), @word(plane, index + 1), at % word_size)
 }
 
 pub type Shift = Int where 0 <= it < word_size

@@ -5,13 +5,11 @@
 // There's one bit for each beat, which is a mix of that beat and some of the `span` after it. The
 // print at a position is the 16 bits from there on.
 import masks
-import ./performance { Performance, straddle, word_size }
+import ./performance { Performance, Row, row_words, straddle }
 
 const print_size = 16
-
-// A row of prints fills the widest vector.
-const row_prints = 32
-const row_bytes = 2 * row_prints
+const row_bytes = 8 * row_words
+const row_prints = row_bytes / 2
 
 // Prints are only compared within this many beats of where a match is sure to start.
 pub const min_window = 64
@@ -26,9 +24,8 @@ pub fn Prints.new(longest: Size) -> Prints {
 
 // Takes prints that cover `min_window` beats.
 pub simd fn Prints.take_from(edit self, beats: Performance) {
-  @used = beats.size.ceil_div(word_size) * 8
-  edit bits = @bits[..@used]
-  for index in 0..bits.size / 8 { bits.store_le64(8 * index, beats.blend(index)) }
+  @used = beats.size.ceil_div(8)
+  for at in 0..@used by row_bytes { @store_row(at, beats.blend_row(at / 8)) }
   @mix(11, 31)
   @span = 32
 }
@@ -46,18 +43,22 @@ pub simd fn Prints.widen(edit self, window: Size) {
 // Mixes each bit with two later ones. With only one, a steady groove would cancel itself out.
 inline fn Prints.mix(edit self, near: Size, far: Size) {
   for at in 0..@used by row_bytes {
-    var mixed = [u64(0); row_bytes / 8]
+    var mixed: Row = [0; row_words]
     (own, second, third) = (@row_at(8 * at), @row_at(8 * at + near), @row_at(8 * at + far))
-    for k in 0..row_bytes / 8 { mixed[k] = own[k] ^ second[k] ^ third[k] }
-    edit row = @bits[at..at + row_bytes]
-    for k in 0..row_bytes / 8 { row.store_le64(8 * k, mixed[k]) }
+    for k in 0..row_words { mixed[k] = own[k] ^ second[k] ^ third[k] }
+    @store_row(at, mixed)
   }
 }
 
-inline fn Prints.row_at(self, position: Size) -> [u64; row_bytes / 8] {
+inline fn Prints.store_row(edit self, at: Size, row: Row) {
+  edit bytes = @bits[at..at + row_bytes]
+  for k in 0..row_words { bytes.store_le64(8 * k, row[k]) }
+}
+
+inline fn Prints.row_at(self, position: Size) -> Row {
   bytes = @bits[position / 8..position / 8 + row_bytes + 8]
-  var row = [u64(0); row_bytes / 8]
-  for k in 0..row_bytes / 8 {
+  var row: Row = [0; row_words]
+  for k in 0..row_words {
     row[k] = straddle(bytes.load_le64(8 * k), bytes.load_le64(8 * k + 8), position % 8)
   }
 

@@ -3,7 +3,7 @@
 // A *stretch* repeats a phrase at least twice, and is as long as it can be. For a phrase length,
 // Z-arrays say how many beats match `ahead` of and `behind` the split and the point that far after
 // it. There's a stretch if those add up to a whole phrase.
-import ./performance { Performance }
+import ./performance { Performance, low_bits }
 import ./z_array { Matcher, Reading }
 
 // Neighbouring stutters: a phrase of `length` beats is played twice from each position between the
@@ -95,11 +95,16 @@ pub inline fn Search.try_length(
     }
   }
 
-  if ahead + @level.spacing > length {
-    scratch.lengths[@waiting] = length
-    scratch.aheads[@waiting] = ahead
-    @waiting += 1
-  }
+  // Clean playing is full of repeats that fall a few beats short. Those fail at their far end, so
+  // one word from there saves measuring them from the split.
+  needed = max(length - ahead, 0)
+  if needed >= @level.spacing { return }
+  start = @split - needed
+  if beats.differences(start, start + length) & low_bits(needed) != 0 { return }
+
+  scratch.lengths[@waiting] = length
+  scratch.aheads[@waiting] = ahead
+  @waiting += 1
 }
 
 // Going backward, the Z algorithm has to take the lengths from long to short.
