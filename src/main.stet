@@ -4,6 +4,7 @@ import cli
 import io
 import system
 import ./performance { Performance }
+import ./reading
 import ./score
 import ./solo
 import ./verdict { Player }
@@ -34,19 +35,6 @@ Command is cli.Cli
 Judge is cli.Cli { file as "FILE" }
 Boast is cli.Cli { plant as "--plant START LENGTH" }
 
-type BadScore { message: Text }
-
-fn read_score(file: cli.FileOrDash?) -> score.Score {
-  var duel = score.Score.new(), line_number = 0
-  io.reader_or_stdin(file?.path()).each_line(line => {
-    line_number += 1
-    duel.add_line(line) catch mistake { fail BadScore { message: "line {line_number}: {mistake}" } }
-  })
-
-  if duel.performances.is_empty() { fail BadScore { message: "there are no players" } }
-  duel
-}
-
 // Prints the verdict, and returns the exit code.
 fn announce(players: [Player], lists_ranges: Bool) -> u8 {
   result = verdict.judge(players, lists_ranges)
@@ -57,18 +45,17 @@ fn announce(players: [Player], lists_ranges: Bool) -> u8 {
 fn run(command: Command) -> u8 {
   match command {
     :judge(options) => {
-      duel = read_score(options.file)
+      duel = reading.read_score(options.file?.path())
       var players = List<Player>()
-      for name, beats in duel.performances {
-        players.push(Player { name, beats: Performance.of(beats) })
-      }
+      for name, beats in duel.performances { players.push(Player { name, beats }) }
 
       announce(players, options.all)
     }
     :boast(options) => {
       var beats = solo.compose(solo.full_size)
       if options.plant is some((start, length)) { solo.plant(edit beats, start - 1, length) }
-      announce([Player { name: soloist, beats: Performance.of(beats) }], options.all)
+      packed = Performance.of(beats)
+      announce([Player { name: soloist, beats: packed }], options.all)
     }
     :solo => {
       notation = score.write(soloist, solo.compose(solo.full_size), solo.bar_size)
@@ -78,11 +65,14 @@ fn run(command: Command) -> u8 {
   }
 }
 
+fn refuse(message: Text) -> u8 { io.report(2, "referee: {system.unquoted_line(message)}") }
+
 fn main() -> u8 {
   command = cli.read<Command>("referee") catch e { return cli.report(e) }
   run(command) catch e {
     match e {
-      BadScore(bad) => io.report(2, "referee: {system.unquoted_line(bad.message)}")
+      score.BadLine(bad) => refuse("line {bad.number}: {bad.mistake}")
+      reading.NoPlayers(_) => refuse("there are no players")
       io.Error(error) => io.report(2, "referee: {error}")
     }
   }

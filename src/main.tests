@@ -34,6 +34,15 @@ test "the loser is named, with the stutter that finished first" with scenarios {
   })
 }
 
+test "a byte-order mark is dropped from the start, and the last line needs no ending"
+    with scenarios {
+  with_referee(() => {
+    expect run_command("judge", input: "\u{feff}Ann: K\r\nAnn: S").stdout
+      .starts_with("Ann: 2 beats, clean\n\n")
+    expect run_command("judge", input: "\u{feff}") == refused("there are no players")
+  })
+}
+
 test "nobody loses a clean duel" with scenarios {
   with_referee(() => {
     expect run_command("judge", input: "Ann: KSkS\nBo: K\nCy:") == CommandResult {

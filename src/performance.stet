@@ -33,15 +33,23 @@ pub fn Performance.of(beats: [u8]) -> Performance {
 
 pub simd fn Performance.extend(edit self, beats: [u8]) {
   var at: Size = 0
-  while at < beats.size {
-    count = @add_familiar(beats[at..])
-    if count == 0 { @add_drum(beats[at]) }
-    at += count
+  while at < beats.size { at += @add_some(beats[at..]) }
+}
+
+// Adds the first of these bytes as a beat. It goes on for up to 64, but stops before any that isn't
+// one of the drums so far. Returns how many it added.
+pub inline fn Performance.add_some(edit self, bytes: [u8]) -> Size {
+  require not bytes.is_empty()
+
+  loop {
+    count = @add_familiar(bytes)
+    if count > 0 { return count }
+    @add_drum(bytes[0])
   }
 }
 
 // Gives a number to a drum that hasn't been played yet.
-pub fn Performance.add_drum(edit self, drum: u8) {
+fn Performance.add_drum(edit self, drum: u8) {
   require not @drums.has(drum)
 
   @drums.push(drum)
@@ -57,9 +65,7 @@ pub fn Performance.add_drum(edit self, drum: u8) {
 
 fn padded_words(size: Size) -> Size { size / word_size + 2 }
 
-// Adds up to 64 beats from the start of `bytes`, stopping at any byte that isn't one of the drums
-// so far. Returns how many it added.
-pub inline fn Performance.add_familiar(edit self, bytes: [u8]) -> Size {
+inline fn Performance.add_familiar(edit self, bytes: [u8]) -> Size {
   var block = [u8(0); word_size]
   if bytes.size >= word_size {
     for k in 0..word_size { block[k] = bytes[k] }
@@ -67,16 +73,32 @@ pub inline fn Performance.add_familiar(edit self, bytes: [u8]) -> Size {
     block = padded_block(bytes)
   }
 
+  // Three or four drums are the usual kit.
+  if @depth == 2 {
+    (zero, one, two) =
+      (played(block, @drums[0]), played(block, @drums[1]), played(block, @drums[2]))
+    three = if @drums.size > 3 { played(block, @drums[3]) } else { 0 }
+    count = min((~(zero | one | two | three)).trailing_zeros(), bytes.size)
+    @add_word(2, count, plane => three | if plane == 0 { one } else { two })
+    return count
+  }
+
   var familiar: u64 = 0, planes = [u64(0); max_depth]
   for number, drum in @drums {
-    played = masks.bitmask_x64(k => block[k] == drum)
-    familiar |= played
-    for plane in 0..@depth { planes[plane] |= played & all_if((number >> plane) & 1 == 1) }
+    hits = played(block, drum)
+    familiar |= hits
+    for plane in 0..@depth {
+      planes[plane] |= if (number >> plane) & 1 == 1 { hits } else { 0 }
+    }
   }
 
   count = min((~familiar).trailing_zeros(), bytes.size)
-  @add_word(count, plane => planes[plane] & low_bits(count))
+  @add_word(@depth, count, plane => planes[plane])
   count
+}
+
+inline fn played(block: [u8; word_size], drum: u8) -> u64 {
+  masks.bitmask_x64(k => block[k] == drum)
 }
 
 fn padded_block(bytes: [u8]) -> [u8; word_size] {
@@ -85,16 +107,22 @@ fn padded_block(bytes: [u8]) -> [u8; word_size] {
   block
 }
 
-// Adds up to 64 beats, given their bits in each plane.
-inline fn Performance.add_word(edit self, count: Size, bits_in: fn(Size) -> u64) {
-  first = @size / word_size * @depth
+// Adds up to 64 beats, given a word for each plane that starts with their bits.
+inline fn Performance.add_word(edit self, depth: Depth, count: Size, word_in: fn(Size) -> u64) {
+  require depth == @depth, count <= word_size
+
+  first = @size / word_size * depth
   shift = @size % word_size
   @size += count
-  @words.grow_to(padded_words(@size) * @depth, 0)
-  for plane in 0..@depth {
-    bits = bits_in(plane)
-    @words[first + plane] |= bits <<% shift
-    @words[first + @depth + plane] = bits >> 1 >> (63 - shift)
+  if shift + count >= word_size {
+    for _ in 0..depth { @words.push(0) }
+  }
+
+  edit last_words = @words[first..first + 2 * depth]
+  for plane in 0..depth {
+    bits = word_in(plane) & low_bits(count)
+    last_words[plane] |= bits <<% shift
+    last_words[depth + plane] = bits >> 1 >> (63 - shift)
   }
 }
 
@@ -241,8 +269,4 @@ pub inline fn straddle(low: u64, high: u64, shift: Shift) -> u64 {
 
 pub inline fn low_bits(count: Size) -> u64 {
   if count >= word_size { u64.max_value() } else { (u64(1) << count) - 1 }
-}
-
-inline fn all_if(condition: Bool) -> u64 {
-  if condition { u64.max_value() } else { 0 }
 }

@@ -8,10 +8,16 @@
 // Each ASCII letter or digit is one beat on the drum that it stands for. Spaces, tabs and bar lines
 // are only for the eye. A name that comes up again carries on with the same performance.
 import unicode
+import ./performance { Performance }
 
 // Each player's beats, in the order that the players first appear.
-pub type Score { pub readonly performances: Map<Text, List<u8>> }
+pub type Score {
+  pub readonly performances: Map<Text, Performance>,
+  line_count: Int = 0,
+  last_player: Size = 0,
+}
 
+pub data BadLine { number: Int, mistake: Mistake }
 pub type Mistake = not_utf8 | no_name | unprintable_name | not_a_beat(column: Int, found: Char)
 
 pub Mistake is Shown {
@@ -30,22 +36,93 @@ pub Mistake is Shown {
 
 pub fn Score.new() -> Score { Score { performances: Map() } }
 
-pub fn Score.add_line(edit self, line: [u8]) {
-  text = line.utf8() else fail Mistake.not_utf8
-  if text.is_blank() or text.trim_start().starts_with("#") { return }
+// Reads whole lines, each of which ends with LF or CR LF, unless it's the last of the score.
+pub simd fn Score.add_lines(edit self, text: [u8]) {
+  var start: Size = 0
+  while start < text.size {
+    rest = text[start..]
+    @line_count += 1
+    (player, label_size) = @expected_label(rest) else @read_label(first_line(rest)) else {
+      start += rest.find_or_end('\n') + 1
+      continue
+    }
 
-  (label, some(notation)) = text.cut(':') else fail Mistake.no_name
+    @last_player = player
+    end = add_beats(edit @performances.value_at(player), rest, label_size)
+    ending = line_ending(rest[end..]) else fail @bad_line(bad_beat(first_line(rest), end))
+    start += end + ending
+  }
+}
+
+fn Score.bad_line(self, mistake: Mistake) -> BadLine { BadLine { number: @line_count, mistake } }
+
+fn first_line(text: [u8]) -> [u8] { text[..text.find_or_end('\n')] }
+
+// Returns the size of the line ending that the text starts with.
+inline fn line_ending(text: [u8]) -> Size? {
+  match text {
+    [] => 0
+    ['\n', ..] => 1
+    ['\r', '\n', ..] => 2
+    else => none
+  }
+}
+
+// Players usually take their lines in turn, or else carry on. If the text starts with the name of
+// such a player, this returns their position and where their beats start. That name has been
+// checked already.
+inline fn Score.expected_label(self, text: [u8]) -> (Size, Size)? {
+  if @performances.is_empty() or text.starts_with("#") { return none }
+  next = if @last_player + 1 < @performances.size { @last_player + 1 } else { 0 }
+  @label_of(next, text) else @label_of(@last_player, text)
+}
+
+inline fn Score.label_of(self, player: Size, text: [u8]) -> (Size, Size)? {
+  name = @performances.key_at(player)
+  if not text.starts_with(name) { return none }
+  var colon = name.size
+  while text.get(colon) == ' ' { colon += 1 }
+  if text.get(colon) == ':' { (player, colon + 1) } else { none }
+}
+
+// The same for any name, which may be a new player's. Returns none for a line that has no beats.
+fn Score.read_label(edit self, line: [u8]) -> (Size, Size)? {
+  text = line.utf8() else fail @bad_line(:not_utf8)
+  if text.is_blank() or text.trim_start().starts_with("#") { return none }
+
+  (label, some(_)) = text.cut(':') else fail @bad_line(:no_name)
   name = unicode.trim(label)
-  if name.is_empty() { fail Mistake.no_name }
-  if name.char_list().any(c => c.is_unsafe_to_print()) { fail Mistake.unprintable_name }
-
-  if notation.bytes.find_where(c => not is_beat(c) and not is_spacing(c)) is some(at) {
-    // All that comes before it in the notation is ASCII, so a character starts here.
-    (found, _) = notation.decode_char(at) else panic("the line is UTF-8")
-    fail Mistake.not_a_beat(label.char_count() + 1 + at + 1, found)
+  if name.is_empty() { fail @bad_line(:no_name) }
+  for c in name.chars {
+    if c.is_unsafe_to_print() { fail @bad_line(:unprintable_name) }
   }
 
-  @performances.get_or_insert(name, []).append(notation.bytes.filter(c => is_beat(c)))
+  (@performances.position_or_insert(name, Performance.new()), label.size + 1)
+}
+
+// Adds the beats from `start` on, and returns where there's something other than a beat or spacing.
+inline fn add_beats(edit beats: Performance, text: [u8], start: Size) -> Size {
+  var at = start
+  while at < text.size {
+    c = text[at]
+    if is_spacing(c) {
+      at += 1
+    } else if is_beat(c) {
+      at += beats.add_some(text[at..])
+    } else {
+      break
+    }
+  }
+
+  at
+}
+
+fn bad_beat(line: [u8], at: Size) -> Mistake {
+  text = line.utf8() else return :not_utf8
+
+  // All that comes before it in the notation is ASCII, so a character starts here.
+  (found, _) = text.decode_char(at) else panic("the line is UTF-8")
+  :not_a_beat(text[..at].char_count() + 1, found)
 }
 
 fn is_beat(c: u8) -> Bool { c.is_letter() or c.is_digit() }

@@ -1,9 +1,10 @@
+import sim
 import ./slow
 
 fn read(notation: [u8]) -> List<(Text, Text)> {
   var score = Score.new()
-  for line in notation.split('\n') { score.add_line(line) }
-  score.performances.map((name, beats) => (copy name, beats.utf8_lossy()))
+  score.add_lines(notation) catch bad { fail bad.mistake }
+  score.performances.map((name, beats) => (copy name, beats.beats(0, beats.size).utf8_lossy()))
 }
 
 test "spacing and comments are skipped, and a name that comes up again carries on" {
@@ -32,4 +33,64 @@ test "a performance is written in bars" {
 test "what's written reads back the same" (moves: slow.Moves, bar_size: slow.Count) {
   beats = slow.play([:kick]) + slow.play(moves)
   expect read(write("Ann", beats, bar_size)) == [("Ann", beats.utf8_lossy())]
+}
+
+// The plain reader, which takes a line at a time and checks all of it.
+fn plain_read(notation: [u8]) -> List<(Text, Text)> {
+  var performances = Map<Text, Text>()
+  for index, line in notation.lines() {
+    plain_add_line(edit performances, line) catch mistake {
+      fail BadLine { number: index + 1, mistake }
+    }
+  }
+
+  performances.into_list()
+}
+
+fn plain_add_line(edit performances: Map<Text, Text>, line: [u8]) {
+  text = line.utf8() else fail Mistake.not_utf8
+  if text.is_blank() or text.trim_start().starts_with("#") { return }
+
+  (label, some(notation)) = text.cut(':') else fail Mistake.no_name
+  name = unicode.trim(label)
+  if name.is_empty() { fail Mistake.no_name }
+  if name.char_list().any(c => c.is_unsafe_to_print()) { fail Mistake.unprintable_name }
+
+  if notation.bytes.find_where(c => not is_beat(c) and not is_spacing(c)) is some(at) {
+    // All that comes before it in the notation is ASCII, so a character starts here.
+    (found, _) = notation.decode_char(at) else panic("the line is UTF-8")
+    fail Mistake.not_a_beat(label.char_count() + 1 + at + 1, found)
+  }
+
+  performances.get_or_insert(name, "").add(notation.bytes.filter(c => is_beat(c)).utf8_lossy())
+}
+
+fn any_line() -> List<u8> {
+  labels = ["Ann:", "Ann:", "Bo:", "Bo  :", " Bo:", "Anna:", "Zoë:", "\u{a0}#1:", "#1:", "\u{c}#"]
+  var line = copy sim.one_of(labels).bytes
+  for _ in 0..Sim.below(5) {
+    line.extend(sim.one_of([" ", "\t|", "K", "KSH", "T", "c0w8e11", "KSHS".repeat(16)]))
+  }
+
+  if Sim.below(12) == 0 {
+    line.insert(Sim.below(line.size + 1), sim.one_of([u8(0), 0x1b, 0xff, '\r', '\n', ':', '-']))
+  }
+
+  line + sim.one_of(["\n", "\r\n", "\n \r\n"]).bytes
+}
+
+test "a score reads as it would a line at a time, mistakes and all" (lines: u8) {
+  whole = List.filled_by(lines % 16, _ => any_line()).flatten()
+  notation = whole[..max(whole.size - Sim.below(3), 0)]
+  expected = plain_read(notation) catch bad {
+    var score = Score.new()
+    score.add_lines(notation) catch found {
+      expect found == bad
+      return
+    }
+
+    panic("the mistake was missed")
+  }
+
+  expect read(notation) == expected
 }

@@ -6,7 +6,7 @@ import ./stutters
 // A phrase longer than this is shown by its two ends.
 const longest_shown = 48
 
-pub data Player { name: Str, beats: Performance }
+pub data Player { name: Str, beats: read Performance }
 pub data Verdict { text: Text, has_loser: Bool }
 
 pub fn judge(players: [Player], lists_ranges: Bool) -> Verdict {
