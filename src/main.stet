@@ -42,6 +42,13 @@ fn announce(players: [Player], lists_ranges: Bool) -> u8 {
   if result.has_loser { 1 } else { 0 }
 }
 
+fn boasted_solo(plant: (SoloBeats, SoloBeats)?) -> Performance {
+  (start, length) = plant else return solo.perform(solo.full_size)
+  var beats = solo.compose(solo.full_size)
+  solo.plant(edit beats, start - 1, length)
+  Performance.of(beats)
+}
+
 fn run(command: Command) -> u8 {
   match command {
     :judge(options) => {
@@ -52,10 +59,8 @@ fn run(command: Command) -> u8 {
       announce(players, options.all)
     }
     :boast(options) => {
-      var beats = solo.compose(solo.full_size)
-      if options.plant is some((start, length)) { solo.plant(edit beats, start - 1, length) }
-      packed = Performance.of(beats)
-      announce([Player { name: soloist, beats: packed }], options.all)
+      beats = boasted_solo(options.plant)
+      announce([Player { name: soloist, beats }], options.all)
     }
     :solo => {
       notation = score.write(soloist, solo.compose(solo.full_size), solo.bar_size)

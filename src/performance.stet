@@ -31,6 +31,11 @@ pub fn Performance.of(beats: [u8]) -> Performance {
   packed
 }
 
+// Makes room for this many beats in all, on the drums so far.
+pub fn Performance.reserve(edit self, size: Size) {
+  @words.reserve_exact(max(padded_words(size) * @depth - @words.size, 0))
+}
+
 pub simd fn Performance.extend(edit self, beats: [u8]) {
   var at: Size = 0
   while at < beats.size { at += @add_some(beats[at..]) }

@@ -2,6 +2,7 @@
 //
 // It comes from Leech's substitution (1957), which replaces each beat with a bar of 13, and turns
 // any performance that has no stutter into another. The solo is what one kick grows into.
+import ./performance { Performance }
 
 pub const full_size = 1_000_000
 pub const bar_size = 13
@@ -28,6 +29,29 @@ pub fn compose(size: Size) -> List<u8> {
   beats.truncate(size)
   beats
 }
+
+// Returns the same beats packed, without holding them all as bytes on the way.
+pub fn perform(size: Size) -> Performance {
+  var beats = Performance.new()
+  for seed in compose(size.ceil_div(section_size)) {
+    section = match seed {
+      'K' => sections[0]
+      'S' => sections[1]
+      else => sections[2]
+    }
+
+    beats.extend(section.first_items(size - beats.size))
+    beats.reserve(size)
+  }
+
+  beats
+}
+
+// What three substitutions make of the kick, the snare and the hi-hat.
+const sections = ["K", "S", "H"].map(seed => substitute(substitute(substitute(seed))))
+const section_size = bar_size * bar_size * bar_size
+
+fn substitute(beats: [u8]) -> List<u8> { beats.flat_map(beat => copy bar_for(beat).bytes) }
 
 // Spoils a performance, by playing a phrase again over the beats that follow it.
 pub fn plant(edit beats: [u8], start: Size, length: Size) {

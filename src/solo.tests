@@ -1,13 +1,16 @@
-import ./performance { Performance }
 import ./slow
 import ./stutters
-
-fn substitute(beats: [u8]) -> List<u8> { beats.flat_map(beat => copy bar_for(beat).bytes) }
 
 test "the solo is what the substitution makes of one kick" {
   grown = substitute(substitute(substitute("K")))
   expect compose(grown.size) == grown
   for size in 0..=40 { expect compose(size) == grown[..size] }
+}
+
+test "the packed solo is the same" {
+  size = each(0, 1, section_size - 1, section_size, section_size + 1, 40 * section_size)
+  packed = perform(size)
+  expect packed.beats(0, packed.size) == compose(size)
 }
 
 // By Crochemore's theorem (1982), a substitution whose bars are all one size never makes a stutter
