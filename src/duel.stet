@@ -29,18 +29,23 @@ pub fn audit(beats: Performance, edit scratch: stutters.Scratch) -> Audit {
   // The scratch space is all the memory that it needs, besides the stack.
   claim never allocates
 
-  var found = Audit { stutter_count: 0, first: none }
+  var found = Audit.new()
   stutters.search(beats, edit scratch, edit found)
-
-  // The search isn't proved, so its evidence is heard again before it can cost anyone the duel.
-  if found.first is some(stutter) {
-    if stutter.length == 0 or stutter.finish() > beats.size { panic(false_report) }
-    for at in stutter.start..stutter.start + stutter.length {
-      if beats.beat(at) != beats.beat(at + stutter.length) { panic(false_report) }
-    }
-  }
-
+  found.confirm(beats)
   found
+}
+
+pub fn Audit.new() -> Audit { Audit { stutter_count: 0, first: none } }
+
+// The search isn't proved, so its evidence is heard again before it can cost anyone the duel.
+pub fn Audit.confirm(self, beats: Performance) {
+  tested claim if @first is some(first) { is_played_twice(beats, first.start, first.length) }
+
+  stutter = @first else return
+  if stutter.length == 0 or stutter.finish() > beats.size { panic(false_report) }
+  for at in stutter.start..stutter.start + stutter.length {
+    if beats.beat(at) != beats.beat(at + stutter.length) { panic(false_report) }
+  }
 }
 
 const false_report = "the search reported a stutter that wasn't played"

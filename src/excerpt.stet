@@ -24,8 +24,8 @@ const track_bytes = 8 * shift_bytes
 type Rows = Int where 0 <= it <= max_rows
 
 pub type Excerpt {
-  origin: Size = 0,
-  size: Size where it <= max_size = 0,
+  pub readonly origin: Size = 0,
+  pub readonly size: Size where it <= max_size = 0,
   remaining: Size = 0,  // the beats from the origin to the end of the performance
   rows: Rows = 0,
   depth: Depth = 0,

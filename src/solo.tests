@@ -1,3 +1,4 @@
+import ./found
 import ./slow
 import ./stutters
 
@@ -33,8 +34,8 @@ test "the slow comparison finds no stutter in the solo's opening" {
 fn is_caught(size: Size, start: Size, length: Size, edit scratch: stutters.Scratch) -> Bool {
   var beats = compose(size), catches = 0
   plant(edit beats, start, length)
-  for range in stutters.all_ranges(Performance.of(beats), edit scratch) {
-    if range.length == length and range.first_start <= start <= range.last_start { catches += 1 }
+  for (listed, first, last) in found.ranges(beats, edit scratch) {
+    if listed == length and first <= start <= last { catches += 1 }
   }
 
   catches == 1

@@ -152,28 +152,3 @@ simd fn search_level<L: Listener>(
     search.finish(beats, edit scratch.splits, range => listener.hear_range(range))
   }
 }
-
-// Returns ranges that hold each stutter exactly once. Every range is as wide as it can be. They
-// come in no useful order.
-pub fn all_ranges(beats: Performance, edit scratch: Scratch) -> List<Range> {
-  var collector = Collector { beats, ranges: [] }
-  search(beats, edit scratch, edit collector)
-  collector.ranges
-}
-
-type Collector { beats: read Performance, ranges: List<Range> }
-
-Collector is Listener {
-  fn hear_short(edit self, excerpt: Excerpt, length: Size) {
-    if excerpt.first_mark() == 0 { @ranges.push(range_from(@beats, 0, length)) }
-    excerpt.each_range_start(start => @ranges.push(range_from(@beats, start, length)))
-  }
-
-  fn hear_range(edit self, range: Range) { @ranges.push(range) }
-}
-
-fn range_from(beats: Performance, start: Size, length: Size) -> Range {
-  end = start + 2 * length
-  last_start = start + beats.match_ahead(end - length, end, beats.size - end)
-  Range { length, first_start: start, last_start }
-}

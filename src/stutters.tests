@@ -1,13 +1,13 @@
 import sim
+import ./found
+import ./medleys
 import ./plain
 import ./slow
 import ./solo
 
 // Each range as (length, first start, last start), in that order.
 fn ranges_of(beats: [u8], edit scratch: Scratch) -> List<(Int, Int, Int)> {
-  all_ranges(Performance.of(beats), edit scratch)
-    .map(range => (Int(range.length), Int(range.first_start), Int(range.last_start)))
-    .sorted()
+  found.ranges(beats, edit scratch).sorted()
 }
 
 fn ranges(beats: [u8]) -> List<(Int, Int, Int)> {
@@ -17,9 +17,8 @@ fn ranges(beats: [u8]) -> List<(Int, Int, Int)> {
 
 // The lists are compared item by item, so a stutter that's counted twice fails too.
 fn check(beats: [u8], edit scratch: Scratch) {
-  found = ranges_of(beats, edit scratch)
   var expanded = List<(Int, Int)>()
-  for (length, first, last) in found {
+  for (length, first, last) in ranges_of(beats, edit scratch) {
     // A range's neighbour would have been part of it.
     expect expanded.last() != (length, first - 1)
     for start in first..=last { expanded.push((length, start)) }
@@ -71,33 +70,10 @@ test "hammering one drum gives one range for each length" {
   expect ranges("K".repeat(5000)) == List.filled_by(2500, i => (i + 1, 0, 5000 - 2 * (i + 1)))
 }
 
-// Clean passages, grooves and replays of all sizes, which reach every level of the search.
-fn any_medley(size: Size) -> List<u8> {
-  clean = solo.compose(size)
-  drums = sim.one_of(["K", "KS", "KSH", "KSHTC", "0123456789"])
-  var beats = List<u8>()
-  while beats.size < size {
-    count = 1 + Sim.below(1 << Sim.below(size.bit_width()))
-    match Sim.below(4) {
-      0 => beats.extend(clean[Sim.below(size)..].first_items(count))
-      1 => for _ in 0..count % 8 { beats.push(drums[Sim.below(drums.size)]) }
-      else => if not beats.is_empty() {
-        lookback = min(beats.size, 1 + Sim.below(1 << Sim.below(size.bit_width())))
-        for _ in 0..sim.one_of([count, lookback - 1, lookback, lookback + count]) {
-          beats.push(beats[beats.size - lookback])
-        }
-      }
-    }
-  }
-
-  beats.truncate(size)
-  beats
-}
-
 test "long medleys have the plain search's ranges, whoever used the scratch space" (extra: u8) {
   size = sim.one_of([400, 1500, 4000, 9000]) + extra
   var scratch = Scratch.new(size)
-  for beats in [any_medley(size), any_medley(size / 3)] {
+  for beats in [medleys.any_medley(size), medleys.any_medley(size / 3)] {
     expect ranges_of(beats, edit scratch) == plain.ranges(beats)
   }
 }

@@ -1,6 +1,8 @@
 // Judges a duel, and puts the result in words. People count beats from 1.
 import ./duel
+import ./listing { Listing }
 import ./performance { Performance }
+import ./splits { Range }
 import ./stutters
 
 // A phrase longer than this is shown by its two ends.
@@ -12,10 +14,19 @@ pub data Verdict { text: Text, has_loser: Bool }
 pub fn judge(players: [Player], lists_ranges: Bool) -> Verdict {
   longest = players.map(player => player.beats.size).max() else 0
   var scratch = stutters.Scratch.new(longest), text = ""
-  audits = players.map(player => duel.audit(player.beats, edit scratch))
+  var page_scratch = listing.Scratch.new()
+  listings = players.map(player => examine(player.beats, lists_ranges, edit scratch))
+  audits = listings.map(listed => listed.audit)
   for i, player in players {
     text.add(summary(player, audits[i]))
-    if lists_ranges { list_ranges(player.beats, edit scratch, edit text) }
+    for number in listings[i].page_numbers() {
+      listings[i].each_range(
+        player.beats,
+        number,
+        edit page_scratch,
+        range => text.add(range_line(range)),
+      )
+    }
   }
 
   losers = duel.losers(audits)
@@ -35,6 +46,11 @@ pub fn judge(players: [Player], lists_ranges: Bool) -> Verdict {
   Verdict { text, has_loser: not losers.is_empty() }
 }
 
+fn examine(beats: Performance, lists_ranges: Bool, edit scratch: stutters.Scratch) -> Listing {
+  if lists_ranges { return Listing.of(beats, edit scratch) }
+  Listing.blank(duel.audit(beats, edit scratch))
+}
+
 fn summary(player: Player, audit: duel.Audit) -> Text {
   finding = if audit.first is some(first) {
     "{audit.stutter_count.with_noun("stutter")}, the first ending on beat {first.finish().with_commas()}"
@@ -45,15 +61,9 @@ fn summary(player: Player, audit: duel.Audit) -> Text {
   "{player.name}: {player.beats.size.with_noun("beat")}, {finding}\n"
 }
 
-// Lists every range, in the order that their first stutters finish, and then by length. An audit
-// doesn't keep them, so this searches again.
-fn list_ranges(beats: Performance, edit scratch: stutters.Scratch, edit text: Text) {
-  var ranges = stutters.all_ranges(beats, edit scratch)
-  ranges.sort_by(range => (range.first_start + 2 * range.length, range.length))
-  for range in ranges {
-    starts = positions(range.first_start, range.last_start)
-    text.add("  {range.length.with_noun("beat")} twice, starting on {starts}\n")
-  }
+fn range_line(range: Range) -> Text {
+  starts = positions(range.first_start, range.last_start)
+  "  {range.length.with_noun("beat")} twice, starting on {starts}\n"
 }
 
 // Shows the phrase and its repeat, one above the other.

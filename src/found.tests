@@ -1,0 +1,18 @@
+// What the real search finds, in a form that tests can compare.
+import ./listing { Listing }
+import ./performance { Performance }
+import ./stutters
+
+// Each range as (length, first start, last start), in the order that they're listed.
+pub fn ranges(beats: [u8], edit scratch: stutters.Scratch) -> List<(Int, Int, Int)> {
+  packed = Performance.of(beats)
+  listed = Listing.of(packed, edit scratch)
+  var found = List<(Int, Int, Int)>(), page_scratch = listing.Scratch.new()
+  for number in listed.page_numbers() {
+    listed.each_range(packed, number, edit page_scratch, range => {
+      found.push((range.length, range.first_start, range.last_start))
+    })
+  }
+
+  found
+}

@@ -1,0 +1,185 @@
+// An audit that remembers enough to list every range afterward, in the order that their first
+// stutters finish, and then by length.
+//
+// The list comes in pages, each for the ranges whose first stutters finish in a few thousand beats.
+// Pages don't depend on each other, and only the one that's being read has its ranges spelled out.
+import ./duel { Audit }
+import ./excerpt { Excerpt }
+import ./performance { Performance, word_size }
+import ./splits { Range }
+import ./stutters
+
+// A short stutter starts less than a word before its page, so one excerpt holds both.
+const page_size = excerpt.max_size - word_size
+
+pub type Listing { pub readonly audit: Audit, pages: List<Page> }
+
+type Page {
+  // Bit L is set if there may be ranges of that short length. They're quicker to find again than
+  // to store.
+  short_lengths: u32 = 0,
+  series: List<Series> = [],
+}
+
+// Ranges that cover the same beats, with lengths that go up or down by `step`. A groove has one for
+// each multiple of its own length.
+type Series { start: Size, end: Size, last_length: Int, step: Int = 0, count: Int = 1 }
+
+pub fn Listing.of(beats: Performance, edit scratch: stutters.Scratch) -> Listing {
+  var listing = Listing { audit: Audit.new(), pages: [] }
+  stutters.search(beats, edit scratch, edit listing)
+  listing.audit.confirm(beats)
+  listing
+}
+
+// The listing of an audit that was made without one, which has no pages.
+pub fn Listing.blank(audit: Audit) -> Listing { Listing { audit, pages: [] } }
+
+Listing is stutters.Listener {
+  fn hear_short(edit self, part: Excerpt, length: Size) {
+    @audit.hear_short(part, length)
+    first_finish = part.origin + 2 * length
+    for number in first_finish / page_size..=(first_finish + part.size) / page_size {
+      @pages.grow_to(number + 1, Page {})
+      @pages[number].short_lengths |= u32(1) << length
+    }
+  }
+
+  fn hear_range(edit self, range: Range) {
+    @audit.hear_range(range)
+    number = finish(range) / page_size
+    if number >= @pages.size { @pages.grow_to(number + 1, Page {}) }
+    @pages[number].add(range)
+  }
+}
+
+fn finish(range: Range) -> Int { range.first_start + 2 * range.length }
+
+inline fn Page.add(edit self, range: Range) {
+  end = range.last_start + 2 * range.length
+  if edit @series.last() is some(last) and last.start == range.first_start and last.end == end {
+    step = range.length - last.last_length
+    if last.count == 1 or step == last.step {
+      last = Series { ..last, last_length: range.length, step, count: last.count + 1 }
+      return
+    }
+  }
+
+  @series.push(Series { start: range.first_start, end, last_length: range.length })
+}
+
+// Returns the numbers of the pages that may have ranges, in order.
+pub fn Listing.page_numbers(self) -> List<Size> {
+  var numbers = List<Size>()
+  for number, page in @pages {
+    if page.short_lengths != 0 or not page.series.is_empty() { numbers.push(number) }
+  }
+
+  numbers
+}
+
+// Working memory for reading pages. A beat's *offset* counts from the first finish on the page.
+pub type Scratch {
+  excerpt: Excerpt,
+  lengths_at: List<u32>,  // for each offset, a bit for each short range that finishes there
+  offsets: List<u64>,     // a bit for each offset that has any
+  long_ranges: List<Range>,
+}
+
+pub fn Scratch.new() -> Scratch {
+  Scratch {
+    excerpt: Excerpt.new(),
+    lengths_at: List.filled(page_size, u32(0)),
+    offsets: List.filled(page_size / word_size, u64(0)),
+    long_ranges: [],
+  }
+}
+
+// Calls visit with each range on a page, in order. The beats have to be the ones that were audited.
+pub inline fn Listing.each_range(
+  self,
+  beats: Performance,
+  number: Size,
+  edit scratch: Scratch,
+  visit: fn(Range),
+) {
+  first_finish = number * page_size
+  scratch.spell_out(@pages[number].series)
+  words = scratch.find_short(beats, first_finish, @pages[number].short_lengths)
+  long = scratch.long_ranges[..]
+  var next_long: Size = 0
+
+  // This leaves the bits clear for the next page.
+  for index in 0..words {
+    var offsets = replace(edit scratch.offsets[index], 0)
+    while offsets != 0 {
+      offset = index * word_size + offsets.trailing_zeros()
+      offsets &= offsets - 1
+      end = first_finish + offset
+      while next_long < long.size and finish(long[next_long]) < end {
+        visit(long[next_long])
+        next_long += 1
+      }
+
+      var lengths = replace(edit scratch.lengths_at[offset], 0)
+      while lengths != 0 {
+        length = lengths.trailing_zeros()
+        lengths &= lengths - 1
+        start = end - 2 * length
+        neighbours = beats.match_ahead(end - length, end, beats.size - end)
+        visit(Range { length, first_start: start, last_start: start + neighbours })
+      }
+    }
+  }
+
+  for range in long[next_long..] { visit(range) }
+}
+
+fn Scratch.spell_out(edit self, all_series: [Series]) {
+  @long_ranges.clear()
+  for series in all_series {
+    for i in reverse 0..series.count {
+      length = series.last_length - i * series.step
+      @long_ranges.push(Range {
+        length,
+        first_start: series.start,
+        last_start: series.end - 2 * length,
+      })
+    }
+  }
+
+  if not @long_ranges.is_sorted_by(range => (finish(range), range.length)) {
+    @long_ranges.sort_by(range => (finish(range), range.length))
+  }
+}
+
+// Sets the bits for a page's short ranges, and returns how many words of `offsets` it used.
+simd fn Scratch.find_short(
+  edit self,
+  beats: Performance,
+  first_finish: Size,
+  lengths: u32,
+) -> Size {
+  if lengths == 0 or first_finish > beats.size { return 0 }
+  origin = max(first_finish - word_size, 0)
+  @excerpt.load(beats, origin, beats.size)
+  for length in 1..min(stutters.short_limit, (beats.size - origin) / 2 + 1) {
+    if lengths & (u32(1) << length) == 0 { continue }
+    @excerpt.mark_stutters(length)
+    if first_finish == 0 and @excerpt.first_mark() == 0 {
+      set_bits(edit @offsets, edit @lengths_at, 2 * length, length)
+    }
+
+    @excerpt.each_range_start(start => {
+      offset = start + 2 * length - first_finish
+      if 0 <= offset < page_size { set_bits(edit @offsets, edit @lengths_at, offset, length) }
+    })
+  }
+
+  min(beats.size + 1 - first_finish, page_size).ceil_div(word_size)
+}
+
+inline fn set_bits(edit offsets: [u64], edit lengths_at: [u32], offset: Size, length: Size) {
+  offsets[offset / word_size] |= u64(1) << (offset % word_size)
+  lengths_at[offset] |= u32(1) << length
+}

@@ -1,0 +1,25 @@
+import sim
+import ./solo
+
+// Clean passages, grooves and replays of all sizes, which reach every level of the search.
+pub fn any_medley(size: Size) -> List<u8> {
+  clean = solo.compose(size)
+  drums = sim.one_of(["K", "KS", "KSH", "KSHTC", "0123456789"])
+  var beats = List<u8>()
+  while beats.size < size {
+    count = 1 + Sim.below(1 << Sim.below(size.bit_width()))
+    match Sim.below(4) {
+      0 => beats.extend(clean[Sim.below(size)..].first_items(count))
+      1 => for _ in 0..count % 8 { beats.push(drums[Sim.below(drums.size)]) }
+      else => if not beats.is_empty() {
+        lookback = min(beats.size, 1 + Sim.below(1 << Sim.below(size.bit_width())))
+        for _ in 0..sim.one_of([count, lookback - 1, lookback, lookback + count]) {
+          beats.push(beats[beats.size - lookback])
+        }
+      }
+    }
+  }
+
+  beats.truncate(size)
+  beats
+}
