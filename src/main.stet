@@ -38,7 +38,15 @@ Boast is cli.Cli { plant as "--plant START LENGTH" }
 // Prints the verdict, and returns the exit code.
 fn announce(players: [Player], lists_ranges: Bool) -> u8 {
   result = verdict.judge(players, lists_ranges)
-  io.with_stdout(add => add(result.text))
+  var writer = verdict.Writer.new()
+  io.with_stdout(
+    add => for passage in result.passages {
+      writer.clear()
+      writer.add(result, players, passage)
+      add(writer.text())
+    }
+  )
+
   if result.has_loser { 1 } else { 0 }
 }
 

@@ -2,30 +2,30 @@
 import ./duel
 import ./listing { Listing }
 import ./performance { Performance }
-import ./splits { Range }
+import ./range_text { RangeText }
 import ./stutters
 
 // A phrase longer than this is shown by its two ends.
 const longest_shown = 48
 
 pub data Player { name: Str, beats: read Performance }
-pub data Verdict { text: Text, has_loser: Bool }
+
+// With every range listed, the text can be too large to hold, so it comes in passages.
+pub type Verdict { pub passages: List<Passage>, pub has_loser: Bool, listings: List<Listing> }
+pub type Passage = words(Text) | page(player: Size, number: Size)
 
 pub fn judge(players: [Player], lists_ranges: Bool) -> Verdict {
   longest = players.map(player => player.beats.size).max() else 0
-  var scratch = stutters.Scratch.new(longest), text = ""
-  var page_scratch = listing.Scratch.new()
+  var scratch = stutters.Scratch.new(longest)
   listings = players.map(player => examine(player.beats, lists_ranges, edit scratch))
   audits = listings.map(listed => listed.audit)
+
+  var passages = List<Passage>(), text = ""
   for i, player in players {
     text.add(summary(player, audits[i]))
     for number in listings[i].page_numbers() {
-      listings[i].each_range(
-        player.beats,
-        number,
-        edit page_scratch,
-        range => text.add(range_line(range)),
-      )
+      if not text.is_empty() { passages.push(:words(replace(edit text, ""))) }
+      passages.push(:page(i, number))
     }
   }
 
@@ -43,8 +43,30 @@ pub fn judge(players: [Player], lists_ranges: Bool) -> Verdict {
     text.add(evidence(players[i], stutter))
   }
 
-  Verdict { text, has_loser: not losers.is_empty() }
+  passages.push(:words(text))
+  Verdict { passages, has_loser: not losers.is_empty(), listings }
 }
+
+// Spells out passages, in memory that it reuses.
+pub type Writer { scratch: listing.Scratch? = none, lines: RangeText = RangeText.new() }
+
+pub fn Writer.new() -> Writer { Writer {} }
+
+// Takes the next passage of a verdict on these players.
+pub simd fn Writer.add(edit self, verdict: Verdict, players: [Player], passage: Passage) {
+  match passage {
+    :words(words) => @lines.add_words(words)
+    :page(player, number) => {
+      if @scratch is none { @scratch = listing.Scratch.new() }
+      edit scratch = @scratch else panic("it was just made")
+      beats = players[player].beats
+      verdict.listings[player].each_range(beats, number, edit scratch, range => @lines.add(range))
+    }
+  }
+}
+
+pub fn Writer.text(self) -> [u8] { @lines.text() }
+pub fn Writer.clear(edit self) { @lines.clear() }
 
 fn examine(beats: Performance, lists_ranges: Bool, edit scratch: stutters.Scratch) -> Listing {
   if lists_ranges { return Listing.of(beats, edit scratch) }
@@ -59,11 +81,6 @@ fn summary(player: Player, audit: duel.Audit) -> Text {
   }
 
   "{player.name}: {player.beats.size.with_noun("beat")}, {finding}\n"
-}
-
-fn range_line(range: Range) -> Text {
-  starts = positions(range.first_start, range.last_start)
-  "  {range.length.with_noun("beat")} twice, starting on {starts}\n"
 }
 
 // Shows the phrase and its repeat, one above the other.
