@@ -3,11 +3,12 @@
 import cli
 import io
 import system
+import ./panel { Player }
 import ./performance { Performance }
 import ./reading
 import ./score
 import ./solo
-import ./verdict { Player }
+import ./verdict
 
 const soloist = "Referee"
 

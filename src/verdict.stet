@@ -1,23 +1,18 @@
 // Judges a duel, and puts the result in words. People count beats from 1.
 import ./duel
 import ./listing { Listing }
-import ./performance { Performance }
+import ./panel { Player }
 import ./range_text { RangeText }
-import ./stutters
 
 // A phrase longer than this is shown by its two ends.
 const longest_shown = 48
-
-pub data Player { name: Str, beats: read Performance }
 
 // With every range listed, the text can be too large to hold, so it comes in passages.
 pub type Verdict { pub passages: List<Passage>, pub has_loser: Bool, listings: List<Listing> }
 pub type Passage = words(Text) | page(player: Size, number: Size)
 
 pub fn judge(players: [Player], lists_ranges: Bool) -> Verdict {
-  longest = players.map(player => player.beats.size).max() else 0
-  var scratch = stutters.Scratch.new(longest)
-  listings = players.map(player => examine(player.beats, lists_ranges, edit scratch))
+  listings = panel.audit_all(players, lists_ranges)
   audits = listings.map(listed => listed.audit)
 
   var passages = List<Passage>(), text = ""
@@ -67,11 +62,6 @@ pub simd fn Writer.add(edit self, verdict: Verdict, players: [Player], passage: 
 
 pub fn Writer.text(self) -> [u8] { @lines.text() }
 pub fn Writer.clear(edit self) { @lines.clear() }
-
-fn examine(beats: Performance, lists_ranges: Bool, edit scratch: stutters.Scratch) -> Listing {
-  if lists_ranges { return Listing.of(beats, edit scratch) }
-  Listing.blank(duel.audit(beats, edit scratch))
-}
 
 fn summary(player: Player, audit: duel.Audit) -> Text {
   finding = if audit.first is some(first) {
