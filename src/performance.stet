@@ -83,8 +83,17 @@ inline fn Performance.add_familiar(edit self, bytes: [u8]) -> Size {
     (zero, one, two) =
       (played(block, @drums[0]), played(block, @drums[1]), played(block, @drums[2]))
     three = if @drums.size > 3 { played(block, @drums[3]) } else { 0 }
-    count = min((~(zero | one | two | three)).trailing_zeros(), bytes.size)
-    @add_word(2, count, plane => three | if plane == 0 { one } else { two })
+    (low, high) = (one | three, two | three)
+    strangers = ~(zero | low | high)
+
+    // Here the caller doesn't have to wait for the comparisons to know where it's got to.
+    if strangers == 0 and bytes.size >= word_size {
+      @add_word(2, word_size, plane => if plane == 0 { low } else { high })
+      return word_size
+    }
+
+    count = min(strangers.trailing_zeros(), bytes.size)
+    @add_word(2, count, plane => if plane == 0 { low } else { high })
     return count
   }
 
@@ -92,9 +101,7 @@ inline fn Performance.add_familiar(edit self, bytes: [u8]) -> Size {
   for number, drum in @drums {
     hits = played(block, drum)
     familiar |= hits
-    for plane in 0..@depth {
-      planes[plane] |= if (number >> plane) & 1 == 1 { hits } else { 0 }
-    }
+    for plane in 0..@depth { planes[plane] |= hits & spread_bit(number, plane) }
   }
 
   count = min((~familiar).trailing_zeros(), bytes.size)
@@ -123,13 +130,84 @@ inline fn Performance.add_word(edit self, depth: Depth, count: Size, word_in: fn
     for _ in 0..depth { @words.push(0) }
   }
 
-  edit last_words = @words[first..first + 2 * depth]
-  for plane in 0..depth {
-    bits = word_in(plane) & low_bits(count)
-    last_words[plane] |= bits <<% shift
-    last_words[depth + plane] = bits >> 1 >> (63 - shift)
+  merge(edit @words[first..], depth, shift, plane => word_in(plane) & low_bits(count))
+}
+
+// Carries on with another performance's beats.
+pub simd fn Performance.append(edit self, later: Performance) {
+  for drum in later.drums {
+    if not @drums.has(drum) { @add_drum(drum) }
+  }
+
+  // For each of the later performance's numbers, the one that the same drum has here.
+  var numbers = [u8(0); 1 << max_depth]
+  for number, drum in later.drums {
+    numbers[number] = u8(@drums.find(drum) else panic("it was just added"))
+  }
+
+  if @depth == 2 and later.depth == 2 {
+    // Renumbering two bits always comes to flipping some bits for each that's set.
+    (base, for_low, for_high) = (numbers[0], numbers[0] ^ numbers[1], numbers[0] ^ numbers[2])
+    @add_words(2, later.size, (index, plane) => {
+      spread_bit(base, plane)
+        ^ (spread_bit(for_low, plane) & later.words[2 * index])
+        ^ (spread_bit(for_high, plane) & later.words[2 * index + 1])
+    })
+  } else {
+    @add_words(@depth, later.size, (index, plane) => {
+      var bits: u64 = 0
+      for number in 0..later.drums.size {
+        if spread_bit(numbers[number], plane) != 0 { bits |= later.played_in(index, number) }
+      }
+
+      bits
+    })
   }
 }
+
+// Returns a bit for each beat of a word that's on the drum with this number.
+inline fn Performance.played_in(self, index: Size, number: Size) -> u64 {
+  var hits = u64.max_value()
+  for plane in 0..@depth { hits &= ~@word(plane, index) ^ spread_bit(number, plane) }
+  hits
+}
+
+// Adds any number of beats, given each of their words by its index and its plane.
+inline fn Performance.add_words(
+  edit self,
+  depth: Depth,
+  count: Size,
+  word_at: fn(Size, Size) -> u64,
+) {
+  require depth == @depth
+
+  first = @size / word_size * depth
+  shift = @size % word_size
+  whole = count / word_size
+  @size += count
+  @words.grow_to(padded_words(@size) * depth, 0)
+  edit words = @words[first..]
+  for index in 0..whole {
+    merge(edit words[index * depth..], depth, shift, plane => word_at(index, plane))
+  }
+
+  rest = low_bits(count % word_size)
+  merge(edit words[whole * depth..], depth, shift, plane => word_at(whole, plane) & rest)
+}
+
+// Puts a word in each plane, after the first `shift` beats of these words.
+inline fn merge(edit words: [u64], depth: Depth, shift: Shift, word_in: fn(Size) -> u64) {
+  require words.size >= 2 * depth
+
+  for plane in 0..depth {
+    bits = word_in(plane)
+    words[plane] |= bits <<% shift
+    words[depth + plane] = bits >> 1 >> (63 - shift)
+  }
+}
+
+// Returns a word whose bits are all a number's bit for this plane.
+inline fn spread_bit(number: Int, plane: Depth) -> u64 { 0 -% u64((number >> plane) & 1) }
 
 // Returns the drums that are played from start up to end.
 pub fn Performance.beats(self, start: Size, end: Size) -> List<u8> {

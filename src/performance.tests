@@ -8,6 +8,16 @@ test "any bytes come back as they went in, however they're cut up" (pieces: List
   expect unpacked(packed) == pieces.flatten()
 }
 
+test "or however they were numbered before they were joined" (
+  pieces: List<slow.Moves>,
+  noise: List<u8>,
+) {
+  parts = pieces.map(slow.play) + [noise] + pieces.map(slow.play)
+  var packed = Performance.new()
+  for part in parts { packed.append(Performance.of(part)) }
+  expect packed == Performance.of(parts.flatten())
+}
+
 test "drums that come in late leave the earlier beats as they were" {
   beats =
     List.filled_by(256 * 35, at => u8(at % (at / 35 + 1))) + List.filled_by(256, drum => u8(drum))

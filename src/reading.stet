@@ -1,32 +1,101 @@
-// Reads a score from a file or standard input, without ever holding all of its text.
+// Reads a score from a file or standard input, without ever holding all of its text. A large file
+// is read in pieces, on all cores.
+import cores
 import io
+import system
 import ./score { Score }
 
 const byte_order_mark = "\u{feff}"
 
+// A piece is large enough to be worth handing to a core.
+const piece_bytes = 512 * 1024
+
 pub type NoPlayers {}
 
-pub fn read_score(path: Path?) -> Score {
-  duel = read_in_order(io.reader_or_stdin(path))
+pub fn read_score(path: Path?, piece_size: Size = piece_bytes) -> Score {
+  require piece_size >= 1
+
+  file = if path is some(name) { io.open(name) } else { io.open_stdin() }
+  duel = match take file {
+    some(opened) if is_large(opened, piece_size) => read_in_pieces(opened, piece_size)
+    some(opened) => read_lines(opened.into_reader())
+    none => read_lines(io.stdin())
+  }
+
   if duel.performances.is_empty() { fail NoPlayers {} }
   duel
 }
 
-fn read_in_order(take input: io.Reader) -> Score {
+fn is_large(file: io.File, piece_size: Size) -> Bool {
+  stat = file.stat()
+  stat.kind is :file and stat.size > 4 * piece_size
+}
+
+// Reads the lines that start before the position `end`.
+fn read_lines(take input: io.Reader, end: Size = system.no_limit) -> Score {
   var duel = Score.new(), unfinished = 0
-  loop {
+  while input.position() < end {
     is_over = input.fill(unfinished + 1) <= unfinished
     text = input.buffered()
-    last_newline = text[unfinished..].find_last('\n')
-    end = if is_over { text.size } else { last_newline.map(at => unfinished + at + 1) else 0 }
-    duel.add_lines(without_mark(text[..end], input.position()))
-    if is_over { return duel }
-    unfinished = text.size - end
-    input.skip(end)
+    size = if is_over { text.size } else { whole_lines(text, unfinished, end - input.position()) }
+    duel.add_lines(without_mark(text[..size], input.position()))
+    if is_over { break }
+    unfinished = text.size - size
+    input.skip(size)
   }
+
+  duel
+}
+
+// Returns the size of the whole lines that start before `end`. None ends in the first `unfinished`
+// bytes.
+fn whole_lines(text: [u8], unfinished: Size, end: Size) -> Size {
+  last = min(max(end - 1, unfinished), text.size)
+  if text[last..].find('\n') is some(at) { return last + at + 1 }
+  text[unfinished..last].find_last('\n').map(at => unfinished + at + 1) else 0
 }
 
 // Drops any byte-order mark from lines that come at the very start of the input.
 fn without_mark(lines: [u8], position: Int) -> [u8] {
   if position == 0 { lines.strip_prefix(byte_order_mark) else lines } else { lines }
+}
+
+// A piece can't know its line numbers, so its mistake waits until the earlier pieces are joined.
+type Piece = read(Score) | refused(score.BadLine)
+
+fn read_in_pieces(file: io.File, piece_size: Size) -> Score {
+  size = file.size()
+  piece_count = size.ceil_div(piece_size)
+  cores.fold(
+    List.filled_by(piece_count, number => number * piece_size),
+    :in_order,
+    Score.new(),
+    start => read_piece(file, start, min(start + piece_size, size), size),
+    (edit duel, take piece) => match take piece {
+      :refused(bad) => fail score.BadLine { ..bad, number: duel.line_count + bad.number }
+      :read(more) => {
+        is_first = duel.performances.is_empty()
+        duel.append(more)
+
+        // The rest of the file is likely to be much the same. Room that's never used costs nothing.
+        if is_first { duel.reserve_times(piece_count + 1) }
+      }
+    },
+  )
+}
+
+// Reads the lines that start from `start` up to `end`, in a file of this size.
+fn read_piece(file: io.File, start: Size, end: Size, size: Size) -> Piece {
+  // The byte before says whether a line starts on the first.
+  before = max(start - 1, 0)
+  var input = file.reader(at: before, max_bytes: size - before), is_mid_line = start > 0
+  while is_mid_line and input.position() < end and input.fill(1) > 0 {
+    newline = input.buffered().find('\n')
+    is_mid_line = newline is none
+    input.skip(newline.map(at => at + 1) else input.buffered().size)
+  }
+
+  // The reader only notices a file that has become shorter since it was made.
+  if file.size() < size { fail file.error(:busy) }
+  :read(read_lines(input, end) catch score.BadLine(bad) { return :refused(bad) })
 }

@@ -13,7 +13,7 @@ import ./performance { Performance }
 // Each player's beats, in the order that the players first appear.
 pub type Score {
   pub readonly performances: Map<Text, Performance>,
-  line_count: Int = 0,
+  pub readonly line_count: Int = 0,
   last_player: Size = 0,
 }
 
@@ -51,6 +51,26 @@ pub simd fn Score.add_lines(edit self, text: [u8]) {
     end = add_beats(edit @performances.value_at(player), rest, label_size)
     ending = line_ending(rest[end..]) else fail @bad_line(bad_beat(first_line(rest), end))
     start += end + ending
+  }
+}
+
+// Carries on with the score that was read from the lines after these.
+pub fn Score.append(edit self, take later: Score) {
+  @line_count += later.line_count
+  for (name, beats) in take later.performances.into_list() {
+    if edit @performances.get(name) is some(earlier) {
+      earlier.append(beats)
+    } else {
+      @performances[name] = beats
+    }
+  }
+}
+
+// Makes room for each performance to become this many times as long.
+pub fn Score.reserve_times(edit self, factor: Size) {
+  for position in 0..@performances.size {
+    edit beats = @performances.value_at(position)
+    beats.reserve(beats.size * factor)
   }
 }
 
@@ -105,10 +125,11 @@ inline fn add_beats(edit beats: Performance, text: [u8], start: Size) -> Size {
   var at = start
   while at < text.size {
     c = text[at]
-    if is_spacing(c) {
-      at += 1
-    } else if is_beat(c) {
+    if c == '\n' { break }
+    if is_beat(c) {
       at += beats.add_some(text[at..])
+    } else if is_spacing(c) {
+      at += 1
     } else {
       break
     }

@@ -1,0 +1,49 @@
+import sim
+import system { FakeDisk }
+
+with Fs, Disk, FileInfo, FileControl = FakeDisk.new()
+
+fn any_text(lines: Size) -> List<u8> {
+  var text = copy sim.one_of(["", byte_order_mark]).bytes
+  for _ in 0..lines {
+    text.extend(sim.one_of(["Ann:", "Bo:", "Cy: ", "#", "\u{feff}Ann:"]))
+    for _ in 0..Sim.below(4) {
+      text.extend(sim.one_of(["K", "SH", " | ", "HKS", "TC", "SKHS".repeat(20)]))
+    }
+
+    if Sim.below(25) == 0 { text.push(sim.one_of([u8('-'), 0xff])) }
+    text.extend(sim.one_of(["\n", "\r\n", "\n\n"]))
+  }
+
+  concat([text, sim.one_of(["Di: K", "Di: K\n"])])
+}
+
+test "a file reads the same wherever it's cut into pieces, mistakes and all" (lines: u8) {
+  text = any_text(lines % 16)
+  Fs.files["score"] = text
+  piece_size = sim.one_of([1, 2, 5, 23, 100])
+  var whole = Score.new()
+  whole.add_lines(without_mark(text, 0)) catch bad {
+    _ = read_score("score", piece_size) catch score.BadLine(found) {
+      expect found == bad
+      return
+    }
+
+    panic("the mistake was missed")
+  }
+
+  expect read_score("score", piece_size).performances.into_list() == whole.performances.into_list()
+}
+
+test "a line can be longer than the reader's buffer, and than a piece" {
+  beats = "KSHKHS".repeat(2500)
+  Fs.files["score"] = copy "Ann: {beats}\nBo: K\nAnn: {beats}".bytes
+  duel = read_score("score", each(5000, piece_bytes))
+  expect duel.performances.map((name, played) => (copy name, played.beats(0, played.size)))
+    == [("Ann", beats.bytes.repeat(2)), ("Bo", ['K'])]
+}
+
+test "a file that becomes shorter gets no verdict" {
+  Fs.files["score"] = copy "Ann: KSH\n".bytes
+  expect read_piece(io.open("score"), 0, 10, 20) fails io.Error { reason: :busy, .. }
+}
