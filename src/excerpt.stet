@@ -31,11 +31,12 @@ pub type Excerpt {
   depth: Depth = 0,
   tracks: List<u8>,                       // the blend of all the planes, and then each of them
   marks: [u64; padded_rows * row_words],  // a bit for each beat, from the last `mark_stutters`
-} where tracks.size == (1 + max_depth) * track_bytes
+} where tracks.size >= (1 + depth) * track_bytes
 
-pub fn Excerpt.new() -> Excerpt {
+// Makes room for performances with up to this many planes.
+pub fn Excerpt.new(depth: Depth = max_depth) -> Excerpt {
   Excerpt {
-    tracks: List.filled((1 + max_depth) * track_bytes, u8(0)),
+    tracks: List.filled((1 + depth) * track_bytes, u8(0)),
     marks: [0; padded_rows * row_words],
   }
 }
@@ -43,6 +44,7 @@ pub fn Excerpt.new() -> Excerpt {
 // Takes the beats from `origin` on, as far as `end` or as many as fit.
 pub simd fn Excerpt.load(edit self, beats: Performance, origin: Size, end: Size) {
   require origin % word_size == 0, origin <= end <= beats.size
+  require @tracks.size >= (1 + beats.depth) * track_bytes
 
   @origin = origin
   @size = min(end - origin, max_size)

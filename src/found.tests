@@ -7,9 +7,9 @@ import ./stutters
 pub fn ranges(beats: [u8], edit scratch: stutters.Scratch) -> List<(Int, Int, Int)> {
   packed = Performance.of(beats)
   listed = Listing.of(packed, edit scratch)
-  var found = List<(Int, Int, Int)>(), page_scratch = listing.Scratch.new()
+  var found = List<(Int, Int, Int)>()
   for number in listed.page_numbers() {
-    listed.each_range(packed, number, edit page_scratch, range => {
+    listed.each_range(packed, number, range => {
       found.push((range.length, range.first_start, range.last_start))
     })
   }

@@ -10,7 +10,7 @@ import ./splits { Range }
 import ./stutters
 
 // A short stutter starts less than a word before its page, so one excerpt holds both.
-const page_size = excerpt.max_size - word_size
+pub const page_size = excerpt.max_size - word_size
 
 pub type Listing { pub readonly audit: Audit, pages: List<Page> }
 
@@ -68,6 +68,8 @@ inline fn Page.add(edit self, range: Range) {
   @series.push(Series { start: range.first_start, end, last_length: range.length })
 }
 
+pub fn Listing.page_count(self) -> Size { @pages.size }
+
 // Returns the numbers of the pages that may have ranges, in order.
 pub fn Listing.page_numbers(self) -> List<Size> {
   var numbers = List<Size>()
@@ -78,40 +80,14 @@ pub fn Listing.page_numbers(self) -> List<Size> {
   numbers
 }
 
-// Working memory for reading pages. A beat's *offset* counts from the first finish on the page.
-pub type Scratch {
-  excerpt: Excerpt,
-  lengths_at: List<u32>,  // for each offset, a bit for each short range that finishes there
-  offsets: List<u64>,     // a bit for each offset that has any
-  long_ranges: List<Range>,
-}
-
-pub fn Scratch.new() -> Scratch {
-  Scratch {
-    excerpt: Excerpt.new(),
-    lengths_at: List.filled(page_size, u32(0)),
-    offsets: List.filled(page_size / word_size, u64(0)),
-    long_ranges: [],
-  }
-}
-
 // Calls visit with each range on a page, in order. The beats have to be the ones that were audited.
-pub inline fn Listing.each_range(
-  self,
-  beats: Performance,
-  number: Size,
-  edit scratch: Scratch,
-  visit: fn(Range),
-) {
+pub inline fn Listing.each_range(self, beats: Performance, number: Size, visit: fn(Range)) {
   first_finish = number * page_size
-  scratch.spell_out(@pages[number].series)
-  words = scratch.find_short(beats, first_finish, @pages[number].short_lengths)
-  long = scratch.long_ranges[..]
+  long = spell_out(@pages[number].series)
+  short = find_short(beats, first_finish, @pages[number].short_lengths)
   var next_long: Size = 0
-
-  // This leaves the bits clear for the next page.
-  for index in 0..words {
-    var offsets = replace(edit scratch.offsets[index], 0)
+  for index, word in short.offsets {
+    var offsets = word
     while offsets != 0 {
       offset = index * word_size + offsets.trailing_zeros()
       offsets &= offsets - 1
@@ -121,7 +97,7 @@ pub inline fn Listing.each_range(
         next_long += 1
       }
 
-      var lengths = replace(edit scratch.lengths_at[offset], 0)
+      var lengths = short.lengths_at[offset]
       while lengths != 0 {
         length = lengths.trailing_zeros()
         lengths &= lengths - 1
@@ -135,51 +111,54 @@ pub inline fn Listing.each_range(
   for range in long[next_long..] { visit(range) }
 }
 
-fn Scratch.spell_out(edit self, all_series: [Series]) {
-  @long_ranges.clear()
+fn spell_out(all_series: [Series]) -> List<Range> {
+  var ranges = List<Range>()
+  ranges.reserve_exact(all_series.sum(series => series.count))
   for series in all_series {
     for i in reverse 0..series.count {
       length = series.last_length - i * series.step
-      @long_ranges.push(Range {
-        length,
-        first_start: series.start,
-        last_start: series.end - 2 * length,
-      })
+      ranges.push(Range { length, first_start: series.start, last_start: series.end - 2 * length })
     }
   }
 
-  if not @long_ranges.is_sorted_by(range => (finish(range), range.length)) {
-    @long_ranges.sort_by(range => (finish(range), range.length))
+  if not ranges.is_sorted_by(range => (finish(range), range.length)) {
+    ranges.sort_by(range => (finish(range), range.length))
   }
+
+  ranges
 }
 
-// Sets the bits for a page's short ranges, and returns how many words of `offsets` it used.
-simd fn Scratch.find_short(
-  edit self,
-  beats: Performance,
-  first_finish: Size,
-  lengths: u32,
-) -> Size {
-  if lengths == 0 or first_finish > beats.size { return 0 }
+// Where a page's short ranges finish their first stutters, as offsets from the page's first beat.
+type ShortRanges {
+  offsets: List<u64> = [],     // a bit for each offset that has any
+  lengths_at: List<u32> = [],  // for each offset, a bit for each length
+}
+
+inline fn ShortRanges.add(edit self, offset: Size, length: Size) {
+  @offsets[offset / word_size] |= u64(1) << (offset % word_size)
+  @lengths_at[offset] |= u32(1) << length
+}
+
+simd fn find_short(beats: Performance, first_finish: Size, lengths: u32) -> ShortRanges {
+  if lengths == 0 or first_finish > beats.size { return ShortRanges {} }
+  size = min(beats.size + 1 - first_finish, page_size)
+  var short = ShortRanges {
+    offsets: List.filled(size.ceil_div(word_size), u64(0)),
+    lengths_at: List.filled(size, u32(0)),
+  }
+
   origin = max(first_finish - word_size, 0)
-  @excerpt.load(beats, origin, beats.size)
+  var part = Excerpt.new(beats.depth)
+  part.load(beats, origin, beats.size)
   for length in 1..min(stutters.short_limit, (beats.size - origin) / 2 + 1) {
     if lengths & (u32(1) << length) == 0 { continue }
-    @excerpt.mark_stutters(length)
-    if first_finish == 0 and @excerpt.first_mark() == 0 {
-      set_bits(edit @offsets, edit @lengths_at, 2 * length, length)
-    }
-
-    @excerpt.each_range_start(start => {
+    part.mark_stutters(length)
+    if first_finish == 0 and part.first_mark() == 0 { short.add(2 * length, length) }
+    part.each_range_start(start => {
       offset = start + 2 * length - first_finish
-      if 0 <= offset < page_size { set_bits(edit @offsets, edit @lengths_at, offset, length) }
+      if 0 <= offset < size { short.add(offset, length) }
     })
   }
 
-  min(beats.size + 1 - first_finish, page_size).ceil_div(word_size)
-}
-
-inline fn set_bits(edit offsets: [u64], edit lengths_at: [u32], offset: Size, length: Size) {
-  offsets[offset / word_size] |= u64(1) << (offset % word_size)
-  lengths_at[offset] |= u32(1) << length
+  short
 }

@@ -1,6 +1,7 @@
 // The referee's command line. It exits with 0 if nobody loses, 1 if somebody does, and 2 if it
 // can't give a verdict.
 import cli
+import cores
 import io
 import system
 import ./panel { Player }
@@ -11,6 +12,9 @@ import ./solo
 import ./verdict
 
 const soloist = "Referee"
+
+// It isn't worth starting the other cores for fewer than this.
+const few_passages = 16
 
 // Referees drumming duels, in which you lose the moment you play any phrase twice in a row.
 type Command =
@@ -39,14 +43,19 @@ Boast is cli.Cli { plant as "--plant START LENGTH" }
 // Prints the verdict, and returns the exit code.
 fn announce(players: [Player], lists_ranges: Bool) -> u8 {
   result = verdict.judge(players, lists_ranges)
-  var writer = verdict.Writer.new()
-  io.with_stdout(
-    add => for passage in result.passages {
-      writer.clear()
-      writer.add(result, players, passage)
-      add(writer.text())
-    }
-  )
+  if result.passages.size < few_passages {
+    io.with_stdout(
+      add => for passage in result.passages { add(result.spell_out(players, passage)) }
+    )
+  } else {
+    cores.fold(
+      result.passages,
+      :in_order,
+      (),
+      passage => result.spell_out(players, passage),
+      (_, take text) => io.with_stdout(add => add(text)),
+    )
+  }
 
   if result.has_loser { 1 } else { 0 }
 }

@@ -9,8 +9,11 @@ const longest_line = 48 + 3 * 26 + 8
 pub type RangeText { bytes: List<u8> = [], size: Size = 0 }
 
 pub fn RangeText.new() -> RangeText { RangeText {} }
-pub fn RangeText.text(self) -> [u8] { @bytes[..@size] }
-pub fn RangeText.clear(edit self) { @size = 0 }
+
+pub fn RangeText.into_bytes(take self) -> List<u8> {
+  @bytes.truncate(@size)
+  @bytes
+}
 
 pub fn RangeText.add_words(edit self, words: Str) {
   @bytes.grow_to(@size + words.size, 0)

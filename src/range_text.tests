@@ -8,7 +8,7 @@ fn plain_line(range: Range) -> Text {
 test "lines read as the library would write them" (ranges: List<Range>) {
   var lines = RangeText.new()
   for range in ranges { lines.add(range) }
-  expect lines.text() == ranges.map(plain_line).join("").bytes
+  expect lines.into_bytes() == ranges.map(plain_line).join("").bytes
 }
 
 test "so do numbers on both sides of each power of ten, and the largest" {
@@ -24,5 +24,5 @@ test "so do numbers on both sides of each power of ten, and the largest" {
     }
   }
 
-  expect lines.text() == expected.bytes
+  expect lines.into_bytes() == expected.bytes
 }

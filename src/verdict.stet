@@ -8,22 +8,22 @@ import ./range_text { RangeText }
 const longest_shown = 48
 
 // With every range listed, the text can be too large to hold, so it comes in passages.
-pub type Verdict { pub passages: List<Passage>, pub has_loser: Bool, listings: List<Listing> }
-pub type Passage = words(Text) | page(player: Size, number: Size)
+pub type Verdict {
+  pub passages: List<Passage>,
+  pub has_loser: Bool,
+  listings: List<Listing>,
+  ruling: Text,
+}
+
+pub type Passage =
+  | players(first: Size, end: Size)   // each one's summary, and the first page of their ranges
+  | page(player: Size, number: Size)  // a later page
+  | ruling
 
 pub fn judge(players: [Player], lists_ranges: Bool) -> Verdict {
   listings = panel.audit_all(players, lists_ranges)
   audits = listings.map(listed => listed.audit)
-
-  var passages = List<Passage>(), text = ""
-  for i, player in players {
-    text.add(summary(player, audits[i]))
-    for number in listings[i].page_numbers() {
-      if not text.is_empty() { passages.push(:words(replace(edit text, ""))) }
-      passages.push(:page(i, number))
-    }
-  }
-
+  var text = ""
   losers = duel.losers(audits)
   if losers.is_empty() {
     text.add("\nNobody loses: no phrase was played twice running.\n")
@@ -38,30 +38,45 @@ pub fn judge(players: [Player], lists_ranges: Bool) -> Verdict {
     text.add(evidence(players[i], stutter))
   }
 
-  passages.push(:words(text))
-  Verdict { passages, has_loser: not losers.is_empty(), listings }
+  passages = divide(players, listings)
+  Verdict { passages, has_loser: not losers.is_empty(), listings, ruling: text }
 }
 
-// Spells out passages, in memory that it reuses.
-pub type Writer { scratch: listing.Scratch? = none, lines: RangeText = RangeText.new() }
-
-pub fn Writer.new() -> Writer { Writer {} }
-
-// Takes the next passage of a verdict on these players.
-pub simd fn Writer.add(edit self, verdict: Verdict, players: [Player], passage: Passage) {
-  match passage {
-    :words(words) => @lines.add_words(words)
-    :page(player, number) => {
-      if @scratch is none { @scratch = listing.Scratch.new() }
-      edit scratch = @scratch else panic("it was just made")
-      beats = players[player].beats
-      verdict.listings[player].each_range(beats, number, edit scratch, range => @lines.add(range))
-    }
+// Each passage is about a page of work, at most. A summary counts for as much as a few beats.
+fn divide(players: [Player], listings: [Listing]) -> List<Passage> {
+  var passages = List<Passage>(), first: Size = 0, work = 0
+  for i, listed in listings {
+    later_pages = listed.page_numbers().filter(number => number > 0)
+    work += 8 + if listed.page_count() > 0 { players[i].beats.size } else { 0 }
+    if work < listing.page_size and later_pages.is_empty() and i + 1 < players.size { continue }
+    passages.push(:players(first, i + 1))
+    for number in later_pages { passages.push(:page(i, number)) }
+    (first, work) = (i + 1, 0)
   }
+
+  passages.push(:ruling)
+  passages
 }
 
-pub fn Writer.text(self) -> [u8] { @lines.text() }
-pub fn Writer.clear(edit self) { @lines.clear() }
+// Returns the text of a passage from the verdict on these players.
+pub fn Verdict.spell_out(self, players: [Player], passage: Passage) -> List<u8> {
+  var lines = RangeText.new()
+  match passage {
+    :players(first, end) => for i in first..end {
+      listed = @listings[i]
+      lines.add_words(summary(players[i], listed.audit))
+      if listed.page_count() > 0 { add_page(players[i], listed, 0, edit lines) }
+    }
+    :page(i, number) => add_page(players[i], @listings[i], number, edit lines)
+    :ruling => lines.add_words(@ruling)
+  }
+
+  lines.into_bytes()
+}
+
+simd fn add_page(player: Player, listed: Listing, number: Size, edit lines: RangeText) {
+  listed.each_range(player.beats, number, range => lines.add(range))
+}
 
 fn summary(player: Player, audit: duel.Audit) -> Text {
   finding = if audit.first is some(first) {
