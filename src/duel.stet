@@ -2,7 +2,7 @@
 import ./excerpt { Excerpt }
 import ./performance { Performance }
 import ./splits { Range }
-import ./stutters
+import ./stutters { Share }
 
 // A phrase of `length` beats that's played at `start`, counting from 0, and at once again.
 pub data Stutter { start: Size, length: Size }
@@ -22,7 +22,7 @@ spec fn is_played_twice(beats: Performance, start: Int, length: Int) -> Bool {
 }
 
 // Every performance gets this audit, the referee's solo included.
-pub fn audit(beats: Performance, edit scratch: stutters.Scratch) -> Audit {
+pub fn audit(beats: Performance, edit scratch: stutters.Scratch, share: Share = Share {}) -> Audit {
   // Nobody is accused of a stutter that they didn't play.
   tested claim if result.first is some(first) { is_played_twice(beats, first.start, first.length) }
 
@@ -30,7 +30,7 @@ pub fn audit(beats: Performance, edit scratch: stutters.Scratch) -> Audit {
   claim never allocates
 
   var found = Audit.new()
-  stutters.search(beats, edit scratch, edit found)
+  stutters.search(beats, share, edit scratch, edit found)
   found.confirm(beats)
   found
 }
@@ -60,6 +60,11 @@ pub Audit is stutters.Listener {
     earliest = Stutter { start: range.first_start, length: range.length }
     @hear(range.last_start - range.first_start + 1, earliest)
   }
+}
+
+// Takes in the audit of another share of the same performance.
+pub fn Audit.join(edit self, other: Audit) {
+  if other.first is some(first) { @hear(other.stutter_count, first) }
 }
 
 inline fn Audit.hear(edit self, count: Int, earliest: Stutter) {

@@ -7,7 +7,7 @@ import ./duel { Audit }
 import ./excerpt { Excerpt }
 import ./performance { Performance, word_size }
 import ./splits { Range }
-import ./stutters
+import ./stutters { Share }
 
 // A short stutter starts less than a word before its page, so one excerpt holds both.
 pub const page_size = excerpt.max_size - word_size
@@ -25,15 +25,34 @@ type Page {
 // each multiple of its own length.
 type Series { start: Size, end: Size, last_length: Int, step: Int = 0, count: Int = 1 }
 
-pub fn Listing.of(beats: Performance, edit scratch: stutters.Scratch) -> Listing {
+pub fn Listing.of(
+  beats: Performance,
+  edit scratch: stutters.Scratch,
+  share: Share = Share {},
+) -> Listing {
   var listing = Listing { audit: Audit.new(), pages: [] }
-  stutters.search(beats, edit scratch, edit listing)
+  stutters.search(beats, share, edit scratch, edit listing)
   listing.audit.confirm(beats)
   listing
 }
 
 // The listing of an audit that was made without one, which has no pages.
 pub fn Listing.blank(audit: Audit) -> Listing { Listing { audit, pages: [] } }
+
+// Takes in the listing of another share of the same performance.
+pub fn Listing.join(edit self, take other: Listing) {
+  @audit.join(other.audit)
+  if @pages.is_empty() {
+    @pages = other.pages
+    return
+  }
+
+  @pages.grow_to(other.pages.size, Page {})
+  for number, page in take other.pages {
+    @pages[number].short_lengths |= page.short_lengths
+    @pages[number].series.append(page.series)
+  }
+}
 
 Listing is stutters.Listener {
   fn hear_short(edit self, part: Excerpt, length: Size) {

@@ -1,17 +1,41 @@
-import ./slow
-import ./solo
+import sim
+import ./medleys
+import ./splits { Range }
 
-test "a crowd that takes several jobs is audited in order, each as if alone" (moves: slow.Moves) {
-  set_time_limit(120s)
-  played = solo.compose(7) + slow.play(moves)
-  crowd = List.filled_by(job_beats / player_beats + 9, i => {
-    Performance.of(played.last_items(i % 13 + i / 400 * 50))
-  })
-
-  listings = audit_all(crowd.map(beats => Player { name: "", beats }), each(false, true))
-  expect listings.size == crowd.size
-  for i, beats in crowd {
-    var scratch = stutters.Scratch.new(beats.size)
-    if i % 37 == 0 or i >= 390 { expect listings[i].audit == duel.audit(beats, edit scratch) }
+fn ranges(listed: Listing, beats: Performance) -> List<Range> {
+  var found = List<Range>()
+  for number in listed.page_numbers() {
+    listed.each_range(beats, number, range => found.push(range))
   }
+
+  found
+}
+
+test "however the work is divided, each player is audited as if alone" (extra: u8) {
+  set_time_limit(120s)
+  sizes = [40, 0, 300, 2 * stutters.share_unit + Int(extra), 12, 700, 5]
+  band = sizes.map(size => Performance.of(medleys.any_medley(size)))
+  players = band.map(beats => Player { name: "", beats })
+  lists_ranges = Sim.below(4) > 0
+  jobs = plan(players, sim.one_of([1, 1200]), sim.one_of([1, 2, 4]))
+  listings = run_jobs(players, sim.one_of([jobs, jobs.reversed()]), lists_ranges, 3)
+  expect listings.size == band.size
+  for i, beats in band {
+    var scratch = stutters.Scratch.new(beats.size)
+    alone = Listing.of(beats, edit scratch)
+    expect listings[i].audit == alone.audit
+    expect ranges(listings[i], beats) == if lists_ranges { ranges(alone, beats) } else { [] }
+  }
+}
+
+test "a long performance is shared out, and short ones go together" {
+  unit = stutters.share_unit
+  band = [1, 1, 1, 2 * unit, 1].map(size => Performance.of("K".repeat(size)))
+  expect plan(band.map(beats => Player { name: "", beats }), 2 * player_beats, 4) == [
+    Job { first: 0, end: 2 },
+    Job { first: 2, end: 3 },
+    Job { first: 3, end: 4, share: Share { start: 0, end: unit } },
+    Job { first: 3, end: 4, share: Share { start: unit, end: 2 * unit } },
+    Job { first: 4, end: 5 },
+  ]
 }

@@ -5,7 +5,7 @@
 // There's one bit for each beat, which is a mix of that beat and some of the `span` after it. The
 // print at a position is the 16 bits from there on.
 import masks
-import ./performance { Performance, Row, row_words, straddle }
+import ./performance { Performance, Row, row_words, straddle, word_size }
 
 const print_size = 16
 const row_bytes = 8 * row_words
@@ -15,17 +15,21 @@ const row_prints = row_bytes / 2
 pub const min_window = 64
 pub const max_window = 1024
 
-pub type Prints { bits: List<u8>, used: Size = 0, span: Size = 0 }
+// The prints that have been taken are in bits[first..used].
+pub type Prints { bits: List<u8>, first: Size = 0, used: Size = 0, span: Size = 0 }
 
 // Makes room for performances of up to `longest` beats.
 pub fn Prints.new(longest: Size) -> Prints {
   Prints { bits: List.filled(longest / 8 + max_window / 8 + 2 * row_bytes, u8(0)) }
 }
 
-// Takes prints that cover `min_window` beats.
-pub simd fn Prints.take_from(edit self, beats: Performance) {
+// Takes prints that cover `min_window` beats, at the positions from `start` on.
+pub simd fn Prints.take_from(edit self, beats: Performance, start: Size = 0) {
+  require start % word_size == 0
+
+  @first = start / 8
   @used = beats.size.ceil_div(8)
-  for at in 0..@used by row_bytes { @store_row(at, beats.blend_row(at / 8)) }
+  for at in @first..@used by row_bytes { @store_row(at, beats.blend_row(at / 8)) }
   @mix(11, 31)
   @span = 32
 }
@@ -42,7 +46,7 @@ pub simd fn Prints.widen(edit self, window: Size) {
 
 // Mixes each bit with two later ones. With only one, a steady groove would cancel itself out.
 inline fn Prints.mix(edit self, near: Size, far: Size) {
-  for at in 0..@used by row_bytes {
+  for at in @first..@used by row_bytes {
     var mixed: Row = [0; row_words]
     (own, second, third) = (@row_at(8 * at), @row_at(8 * at + near), @row_at(8 * at + far))
     for k in 0..row_words { mixed[k] = own[k] ^ second[k] ^ third[k] }

@@ -46,17 +46,29 @@ pub trait Listener {
   hear_range(edit self, range: Range)
 }
 
-pub fn search<L: Listener>(beats: Performance, edit scratch: Scratch, edit listener: L) {
+// A share of the search: the splits in part of the performance, and the short stutters that start
+// there. Shares that cover the performance between them find each stutter once.
+pub data Share { start: Size = 0, end: Size = 1 << 56 }
+  where start % share_unit == 0, end % share_unit == 0
+
+pub const share_unit = excerpt.max_size
+
+pub fn search<L: Listener>(
+  beats: Performance,
+  share: Share,
+  edit scratch: Scratch,
+  edit listener: L,
+) {
   require beats.size <= scratch.capacity
 
-  search_excerpts(beats, edit scratch, edit listener)
+  search_excerpts(beats, share, edit scratch, edit listener)
   if 2 * finest.limit > beats.size { return }
 
-  scratch.prints.take_from(beats)
+  scratch.prints.take_from(beats, share.start)
   var level = coarse_level(2 * prints.min_window)
   while 2 * level.shortest <= beats.size {
     scratch.prints.widen(window_for(level.spacing))
-    search_level(beats, level, edit scratch, edit listener)
+    search_level(beats, share, level, edit scratch, edit listener)
     level = coarse_level(2 * level.spacing)
   }
 }
@@ -74,11 +86,19 @@ fn coarse_level(spacing: Size) -> Level {
 fn window_for(spacing: Size) -> Size { min(spacing / 2, prints.max_window) }
 
 // Finds the short stutters, and those of the finest level.
-fn search_excerpts<L: Listener>(beats: Performance, edit scratch: Scratch, edit listener: L) {
+fn search_excerpts<L: Listener>(
+  beats: Performance,
+  share: Share,
+  edit scratch: Scratch,
+  edit listener: L,
+) {
   var search = splits.Search.new(finest)
-  search_split(beats, 0, edit search, edit scratch.splits, edit listener)
+  if share.start == 0 {
+    search_split(beats, 0, edit search, edit scratch.splits, edit listener)
+  }
+
   edit part = scratch.excerpt
-  for origin in 0..beats.size by excerpt.max_size {
+  for origin in share.start..min(share.end, beats.size) by excerpt.max_size {
     part.load(beats, origin, beats.size)
 
     // Item i is for the split that ends the excerpt's ith part.
@@ -132,12 +152,13 @@ fn search_split<L: Listener>(
 
 simd fn search_level<L: Listener>(
   beats: Performance,
+  share: Share,
   level: Level,
   edit scratch: Scratch,
   edit listener: L,
 ) {
   var search = splits.Search.new(level)
-  for split in 0..beats.size by level.spacing {
+  for split in share.start.round_up(level.spacing)..min(share.end, beats.size) by level.spacing {
     search.begin(beats, split)
     scratch.prints.each_echo(split, level.shortest, search.limit, length => {
       // This is the last window that a stretch is sure to match.
