@@ -8,7 +8,7 @@ import ./score { Score }
 const byte_order_mark = "\u{feff}"
 
 // A piece is large enough to be worth handing to a core.
-const piece_bytes = 512 * 1024
+const piece_bytes = 256 * 1024
 
 pub type NoPlayers {}
 
@@ -78,7 +78,7 @@ fn read_in_pieces(file: io.File, piece_size: Size) -> Score {
         duel.append(more)
 
         // The rest of the file is likely to be much the same. Room that's never used costs nothing.
-        if is_first { duel.reserve_times(piece_count + 1) }
+        if is_first { duel.reserve(piece_count + 1, size) }
       }
     },
   )

@@ -66,8 +66,12 @@ pub fn Score.append(edit self, take later: Score) {
   }
 }
 
-// Makes room for each performance to become this many times as long.
-pub fn Score.reserve_times(edit self, factor: Size) {
+// Makes room for each performance to become `times` as long, but for no more than `most_beats` in
+// all.
+pub fn Score.reserve(edit self, times: Size, most_beats: Size) {
+  var total = 1
+  for _, beats in @performances { total += beats.size }
+  factor = min(times, most_beats / total)
   for position in 0..@performances.size {
     edit beats = @performances.value_at(position)
     beats.reserve(beats.size * factor)
