@@ -24,7 +24,7 @@ spec fn is_played_twice(beats: Performance, start: Int, length: Int) -> Bool {
 // Every performance gets this audit, the referee's solo included.
 pub fn audit(beats: Performance, edit scratch: stutters.Scratch, share: Share = Share {}) -> Audit {
   // Nobody is accused of a stutter that they didn't play.
-  tested claim if result.first is some(first) { is_played_twice(beats, first.start, first.length) }
+  claim if result.first is some(first) { is_played_twice(beats, first.start, first.length) }
 
   // The scratch space is all the memory that it needs, besides the stack.
   claim never allocates
@@ -39,7 +39,7 @@ pub fn Audit.new() -> Audit { Audit { stutter_count: 0, first: none } }
 
 // The search isn't proved, so its evidence is heard again before it can cost anyone the duel.
 pub fn Audit.confirm(self, beats: Performance) {
-  tested claim if @first is some(first) { is_played_twice(beats, first.start, first.length) }
+  claim if @first is some(first) { is_played_twice(beats, first.start, first.length) }
 
   stutter = @first else return
   if stutter.length == 0 or stutter.finish() > beats.size { panic(false_report) }

@@ -1,0 +1,53 @@
+#!/usr/bin/env python3
+# Runs a contest that's large enough to be read, audited and printed on several cores at once,
+# through the built program, $PROGRAM.
+import os
+import random
+import subprocess
+
+SIZE = 300_000
+
+
+def run(*arguments, score=None, cores="4"):
+    done = subprocess.run(
+        [os.environ["PROGRAM"], *arguments],
+        input=score, capture_output=True, timeout=60, env={**os.environ, "STET_CORES": cores},
+    )
+    return done.returncode, done.stdout.decode(), done.stderr.decode()
+
+
+rng = random.Random(2)
+solo = run("solo")[1].replace("Referee:", "").replace(" ", "").replace("\n", "")
+players = {
+    "Clean": solo[123:123 + SIZE],
+    "Forgetful": solo[:200_000] + solo[130_000:200_000] + solo[:30_000],
+    "Three": "".join(rng.choices("KSH", k=SIZE)),
+    "Five": "".join(rng.choices("KSHTC", k=SIZE)),
+    "Groove": "KHSHKKSH" * (SIZE // 8),
+    "Animal": "K" * SIZE,
+    "Zoë": solo[5:SIZE].replace("K", "T") + "0123",
+    "Late": solo[:SIZE - 1] + solo[SIZE - 2],
+}
+lines = [f"{name}: {beats[at:at + 61]}\n" for at in range(0, SIZE, 61) for name, beats in players.items()]
+score = "".join(lines).encode()
+with open("contest", "wb") as file:
+    file.write(score)
+
+# A file on several cores gets the verdict that a pipe does on one.
+code, verdict, errors = run("judge", "--all", "contest")
+assert (code, errors) == (1, "")
+assert run("judge", "--all", score=score, cores="1") == (code, verdict, errors)
+
+# Each player's part is what they get alone, and without --all only the ranges are left out.
+alone = [run("judge", "--all", score=f"{name}: {beats}".encode())[1] for name, beats in players.items()]
+assert verdict.startswith("".join(part[:part.index("\n\n") + 1] for part in alone) + "\n")
+brief = "".join(line for line in verdict.splitlines(True) if " twice, starting on " not in line)
+assert run("judge", "contest") == (code, brief, errors)
+
+# Of two mistakes in different pieces, the first is reported, with its line.
+for number in (30_000, 35_000):
+    lines[number - 1] = "Animal: K-K\n"
+with open("contest", "wb") as file:
+    file.write("".join(lines).encode())
+code, verdict, errors = run("judge", "contest")
+assert (code, verdict) == (2, "") and errors.startswith("referee: line 30000: '-' in column 10 "), errors
