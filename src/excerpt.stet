@@ -41,14 +41,14 @@ pub fn Excerpt.new(depth: Depth = max_depth) -> Excerpt {
   }
 }
 
-// Takes the beats from `origin` on, as far as `end` or as many as fit.
-pub simd fn Excerpt.load(edit self, beats: Performance, origin: Size, end: Size) {
-  require origin % word_size == 0, origin <= end <= beats.size
+// Takes the beats from `origin` on, or as many of them as fit.
+pub simd fn Excerpt.load(edit self, beats: Performance, origin: Size) {
+  require origin % word_size == 0, origin <= beats.size
   require @tracks.size >= (1 + beats.depth) * track_bytes
 
   @origin = origin
-  @size = min(end - origin, max_size)
   @remaining = beats.size - origin
+  @size = min(@remaining, max_size)
   @rows = @size.ceil_div(row_size)
   @depth = beats.depth
 

@@ -10,7 +10,7 @@ fn check(beats: [u8], length: Length, edit excerpt: Excerpt) {
   packed = Performance.of(beats)
   starts = slow.starts(beats, length)
   for origin in 0..=beats.size - 2 * length by max_size {
-    excerpt.load(packed, origin, beats.size)
+    excerpt.load(packed, origin)
     end = origin + excerpt.size
     if starts.any(start => origin <= start <= end) { expect is_suspect(excerpt, length) }
 
@@ -44,7 +44,7 @@ test "a lone repeat is suspected wherever it starts in a word" {
   var excerpt = Excerpt.new()
   length = each(1, 2, 3, 4, 7, 8, 15, 16, 31, 32, 63, 64, 65, 127, 128, 129, 255)
   for start in 0..=word_size {
-    excerpt.load(Performance.of(slow.lone_repeat(solo.compose(1100), start, length)), 0, 512)
+    excerpt.load(Performance.of(slow.lone_repeat(solo.compose(1100), start, length)), 0)
     expect is_suspect(excerpt, length)
   }
 }
@@ -58,6 +58,6 @@ test "a repeat is found where one excerpt ends and the next begins" {
 
 test "clean playing isn't suspected" {
   var excerpt = Excerpt.new()
-  excerpt.load(Performance.of(solo.compose(4000)), 0, 2048)
+  excerpt.load(Performance.of(solo.compose(2 * max_size)), 0)
   expect excerpt.next_suspect(1, 129) is none
 }

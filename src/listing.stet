@@ -168,7 +168,7 @@ simd fn find_short(beats: Performance, first_finish: Size, lengths: u32) -> Shor
 
   origin = max(first_finish - word_size, 0)
   var part = Excerpt.new(beats.depth)
-  part.load(beats, origin, beats.size)
+  part.load(beats, origin)
   for length in 1..min(stutters.short_limit, (beats.size - origin) / 2 + 1) {
     if lengths & (u32(1) << length) == 0 { continue }
     part.mark_stutters(length)

@@ -41,7 +41,7 @@ pub fn perform(size: Size) -> Performance {
     }
 
     beats.extend(section.first_items(size - beats.size))
-    beats.reserve(size)
+    beats.reserve(size)  // How much room it takes isn't known until the drums have been played.
   }
 
   beats

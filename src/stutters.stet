@@ -83,6 +83,8 @@ fn coarse_level(spacing: Size) -> Level {
   }
 }
 
+expect coarse_level(2 * prints.min_window).shortest == finest.limit
+
 fn window_for(spacing: Size) -> Size { min(spacing / 2, prints.max_window) }
 
 // Finds the short stutters, and those of the finest level.
@@ -99,7 +101,7 @@ fn search_excerpts<L: Listener>(
 
   edit part = scratch.excerpt
   for origin in share.start..min(share.end, beats.size) by excerpt.max_size {
-    part.load(beats, origin, beats.size)
+    part.load(beats, origin)
 
     // Item i is for the split that ends the excerpt's ith part.
     var has_stretch = [false; excerpt.max_size / short_limit], next = 1

@@ -84,3 +84,15 @@ test "so do grooves that slip, which are the worst case for the Z-arrays" {
   beats = concat([each("", "C"), bars, groove.first_items(3), "T", bars, "T", bars, each("", "C")])
   expect ranges(beats) == plain.ranges(beats)
 }
+
+test "a lone repeat is found at the edges of each level's lengths and of each split's reach" {
+  level = each(finest, coarse_level(128), coarse_level(256), coarse_level(2048))
+  var scratch = Scratch.new(7 * level.spacing + 2 * finest.limit)
+  clean = solo.compose(scratch.capacity)
+  for length in [level.shortest, level.limit - 1] {
+    for start in [0, 1, level.spacing - 1, level.spacing, clean.size - 2 * length] {
+      found_ranges = ranges_of(slow.lone_repeat(clean, start, length), edit scratch)
+      expect found_ranges.filter(range => range.0 == length) == [(length, start, start)]
+    }
+  }
+}
