@@ -3,6 +3,7 @@
 ## Open questions
 - Should stopping early lose? The brief only punishes repeats, so a player who plays three clean beats, or none, can't lose.
 - Do players take turns? We take them to play side by side, so "finished first" compares beat numbers, each counted from the start of that player's own performance.
+- How far down must the halving and the Z-arrays go? We take the brief to allow a base case and filters: Z-arrays find every stutter whose phrase has 32 beats or more, at the splits and lengths that a quicker test can't rule out, and shorter ones are found by comparing words.
 
 ## Rules that must always hold
 1. Nobody loses for a phrase that they didn't play twice running.
@@ -12,6 +13,7 @@
 5. The solo is a million beats on three drums, with no stutter.
 6. The solo gets the same audit as anyone's playing, and a repeat planted anywhere in it is caught.
 7. The audit takes seconds at most, and reuses its scratch space. Nothing left there by one player changes another's verdict.
+8. The verdict, and which mistake in a score is reported, don't depend on the number of cores.
 
 ## Other rules
 - Names are compared exactly, apart from the space around them, so "Ann" and "ann" are two players, and two people who share a name are taken for one. A name can't hold a colon or a control character, or start with `#`.

@@ -49,21 +49,39 @@ The solo grows from one kick by Leech's substitution, on kick, snare and hi-hat.
       S  (beat 500,999)
       S  (beat 501,000)
 
-The search (src/stutters.stet) is Main-Lorentz: it halves the performance, and uses Z-arrays to find the repeats that cross each split. It takes O(n log n) time, and 9 bytes of scratch space for each beat. We measured under 0.2 seconds for the solo, and about the same for a million beats on one drum, which hold 250 billion stutters.
+## How it works, and how fast
+
+The search (src/stutters.stet) is Main-Lorentz: it halves the performance, and uses Z-arrays to find the repeats that cross each split, in O(n log n) time. Four things make it quick:
+
+- Beats are packed into bits, two for each beat on three drums, and compared up to 512 at a time (src/performance.stet).
+- The halving stops at stutters that fit in a 64-bit word. Those, with phrases of up to 31 beats, are found by comparing words (src/excerpt.stet).
+- Nearly every longer phrase is ruled out before the Z-arrays are asked about it, by the same comparisons or by fingerprints (src/prints.stet). The Z-arrays are filled only as far as they're needed.
+- Reading a large file, auditing and listing use all cores. Each core has its own scratch space. Set `STET_CORES` to use fewer.
+
+We measured these on four cores with AVX-512, with the output thrown away. The contest is 32 players with a million beats each, in a 38 MB file. `bench/load.py FOLDER ./referee` writes it and times all three.
+
+| Command | Time | Peak memory |
+|-|-|-|
+| `boast` | 2.4 ms | 3.4 MB |
+| `judge` on the contest | 27 ms | 14 MB |
+| `judge --all` on the contest, which prints about 60 MB | 36 ms | 19 MB |
+
+A million beats on one drum, which hold 250 billion stutters, take 8 ms. The slowest million that we found, which is one drum with a slip every few thousand beats, takes 35 ms. src/main.counts is a profile for the compiler, and `stet build --profile` takes a new one.
 
 ## How sure it is
 
 **Proved**
 - Given each player's first stutter, a player loses exactly when they have one and nobody's finished sooner. If anybody has one, somebody loses. Finding those stutters and printing the verdict are only tested.
-- An audit allocates no memory: it works in the scratch space that it's given.
-- The composer returns as many beats as it's asked for, each on one of the three drums.
+- Without `--all`, the audit of a performance, or of one core's share of it, allocates no memory: it works in the scratch space that it's given.
+- The composer that `solo` and `--plant` use returns as many beats as it's asked for, each on one of the three drums. A plain `boast` composes straight into packed beats, and that's only tested to give the same ones.
 - Planting makes the phrase repeat, and changes no beat outside the repeat.
 
 **Checked on every run**
-- Each player's first stutter is compared with their beats again, so a bug in the search would stop the program before it accused anyone falsely.
+- Each player's first stutter is compared with their packed beats again, one at a time, so a bug in the search would stop the program before it accused anyone falsely. Packing the beats is only tested.
 
 **Only tested**
-- The ranges expand to exactly the stutters that a slow comparison finds, each once, and no two ranges could be joined. That's tried on every performance of up to 13 beats on two drums or 8 on three, and on longer generated ones that share scratch space.
+- The ranges expand to exactly the stutters that a slow comparison finds, each once, and no two ranges could be joined. That's tried on every performance of up to 13 beats on two drums or 8 on three, and on longer generated ones that share scratch space. Generated ones of up to about 9,000 beats are compared with a plain Main-Lorentz search (src/plain.tests).
 - The solo has no stutter. It passes the full audit, and the substitution passes Crochemore's test, which doesn't use the search.
 - A planted repeat is caught. That's tried at every place and length in the first 101 beats, on generated ones in the first 3,001, and on 31 in the whole million, from 1 to 500,000 beats long.
+- The verdict is the same however the file is cut into pieces and the work is shared among cores.
 - The notation, the wording, the exit codes and the speed.
