@@ -1,5 +1,4 @@
 // Writes the lines of --all, which can number millions, straight into a buffer.
-import hint
 import ./splits { Range }
 
 // The line's words and three numbers, with room for a whole store after the last.
@@ -58,10 +57,8 @@ inline fn put_number(edit line: [u8], at: Int, number: Int) -> Int {
   comma + 4
 }
 
-fn put_large(edit line: [u8], at: Int, number: Int) -> Int {
-  hint.no_inline()
-  put_number(edit line, at, number)
-}
+// An inline function can't call itself, so numbers of a million or more come through here.
+fn put_large(edit line: [u8], at: Int, number: Int) -> Int { put_number(edit line, at, number) }
 
 inline fn put_leading(edit line: [u8], at: Int, number: Int) -> Int {
   require 0 <= number < 1000
