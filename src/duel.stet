@@ -1,6 +1,7 @@
 // The rules of the duel: what an audit finds in one performance, and who loses.
 import ./excerpt { Excerpt }
 import ./performance { Performance }
+import ./repeats { is_played_twice }
 import ./splits { Range }
 import ./stutters { Share }
 
@@ -14,17 +15,10 @@ pub fn Stutter.finish(self) -> Int { @start + 2 * @length }
 // the longer would hold a third that ended sooner.
 pub data Audit { stutter_count: Int, first: Stutter? }
 
-spec fn is_played_twice(beats: Performance, start: Int, length: Int) -> Bool {
-  start >= 0
-    and length >= 1
-    and start + 2 * length <= beats.size
-    and every at in start..start + length { beats.beat(at) == beats.beat(at + length) }
-}
-
 // Every performance gets this audit, the referee's solo included.
 pub fn audit(beats: Performance, edit scratch: stutters.Scratch, share: Share = Share {}) -> Audit {
   // Nobody is accused of a stutter that they didn't play.
-  claim if result.first is some(first) { is_played_twice(beats, first.start, first.length) }
+  claim if result.first is some(first) { is_played_twice(beats.played, first.start, first.length) }
 
   // The scratch space is all the memory that it needs, besides the stack.
   claim never allocates
@@ -39,7 +33,7 @@ pub fn Audit.new() -> Audit { Audit { stutter_count: 0, first: none } }
 
 // The search isn't proved, so its evidence is heard again before it can cost anyone the duel.
 pub fn Audit.confirm(self, beats: Performance) {
-  claim if @first is some(first) { is_played_twice(beats, first.start, first.length) }
+  claim if @first is some(first) { is_played_twice(beats.played, first.start, first.length) }
 
   stutter = @first else return
   if stutter.length == 0 or stutter.finish() > beats.size { panic(false_report) }

@@ -4,9 +4,8 @@
 // A beat *matches* if it's played again that distance later, so a stutter of length L starts
 // wherever L beats in a row match.
 import masks
-import ./performance {
-  Performance, Depth, Row, low_bits, max_depth, row_words, straddle, word_size,
-}
+import ./bits { Row, low_bits, row_words, straddle, word_size }
+import ./performance { Performance, Depth, max_depth }
 
 const row_size = row_words * word_size
 const max_rows = 16
@@ -89,9 +88,9 @@ inline fn read_row(track: [u8], row: Rows, offset: Size) -> Row {
   require track.size == track_bytes, offset <= row_size
 
   at = offset % 8 * shift_bytes + offset / 8 + row * (row_size / 8)
-  var bits: Row = [0; row_words]
-  for k in 0..row_words { bits[k] = track.load_le64(at + 8 * k) }
-  bits
+  var words: Row = [0; row_words]
+  for k in 0..row_words { words[k] = track.load_le64(at + 8 * k) }
+  words
 }
 
 // Returns a bit for each beat that doesn't match, in a row that's been moved on by `offset`.

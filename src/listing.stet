@@ -3,9 +3,10 @@
 //
 // The list comes in pages, each for the ranges whose first stutters finish in a few thousand beats.
 // Pages don't depend on each other, and only the one that's being read has its ranges spelled out.
+import ./bits { word_size }
 import ./duel { Audit }
 import ./excerpt { Excerpt }
-import ./performance { Performance, word_size }
+import ./performance { Performance }
 import ./splits { Range }
 import ./stutters { Share }
 

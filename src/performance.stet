@@ -2,30 +2,42 @@
 //
 // The drums are numbered in the order that they're first played, and a *plane* holds one bit of
 // each beat's number. Three drums need two planes, so a million beats take 250 KB.
+part proofs/performance
+
 import masks
-
-pub const word_size = 64
-
-// A row of words fills the widest vector.
-pub const row_words = 8
-pub type Row = [u64; row_words]
+import ./bits { Row, Shift, bit, low_bits, lowest_bit, row_words, straddle, word_size }
 
 // Word i of plane p is words[i * depth + p]. The bits after the last beat are zeros, and there are
 // enough of them to read a whole word from any position up to the end.
 pub type Performance {
   pub readonly size: Size = 0,
   pub readonly depth: Depth = 0,
-  drums: List<u8> = [],
+  pub readonly drums: List<u8> = [],
   words: List<u64> = [],
+
+  // The beats as they were given, which all the claims are about. They take no memory.
+  pub readonly played: ProofOnly<List<u8>> = proof_only([]),
 }
+  claim @played.size == @size
+  claim is_kit(@drums, @depth) and is_played_on(@drums, @played)
+  claim packs(@words, @depth, @drums, @played)
 
 // The number of planes.
 pub type Depth = Int where 0 <= it <= max_depth
 pub const max_depth = 8
 
-pub fn Performance.new() -> Performance { Performance {} }
+// A word for each plane.
+type Planes = [u64; max_depth]
+
+pub fn Performance.new() -> Performance {
+  claim result.played == [] and result.drums == []
+
+  Performance {}
+}
 
 pub fn Performance.of(beats: [u8]) -> Performance {
+  claim result.played == beats
+
   var packed = Performance.new()
   packed.extend(beats)
   packed
@@ -33,20 +45,34 @@ pub fn Performance.of(beats: [u8]) -> Performance {
 
 // Makes room for this many beats in all, on the drums so far.
 pub fn Performance.reserve(edit self, size: Size) {
+  claim @played == old @played and @drums == old @drums
+
   @words.reserve_exact(max(padded_words(size) * @depth - @words.size, 0))
 }
 
 pub simd fn Performance.extend(edit self, beats: [u8]) {
+  claim @played == old @played + beats
+
   var at: Size = 0
-  while at < beats.size { at += @add_some(beats[at..]) }
+  while at < beats.size {
+    invariant at <= beats.size and @played == old @played + beats[..at]
+
+    at += @add_some(beats[at..])
+  }
 }
 
 // Adds the first of these bytes as a beat. It goes on for up to 64, but stops before any that isn't
 // one of the drums so far. Returns how many it added.
 pub inline fn Performance.add_some(edit self, bytes: [u8]) -> Size {
   require not bytes.is_empty()
+  claim 1 <= result <= bytes.size and @played == old @played + bytes[..result]
+  claim every k in 0..result { @drums.has(bytes[k]) }
+  claim every drum in @drums { drum == bytes[0] or (old @drums).has(drum) }
 
   loop {
+    invariant @played == old @played
+    invariant every drum in @drums { drum == bytes[0] or (old @drums).has(drum) }
+
     count = @add_familiar(bytes)
     if count > 0 { return count }
     @add_drum(bytes[0])
@@ -56,181 +82,387 @@ pub inline fn Performance.add_some(edit self, bytes: [u8]) -> Size {
 // Gives a number to a drum that hasn't been played yet.
 fn Performance.add_drum(edit self, drum: u8) {
   require not @drums.has(drum)
+  claim @played == old @played and @drums == old @drums + [drum]
 
+  proof new_drum_keeps_numbers(@words, @depth, @drums, @played, drum)
   @drums.push(drum)
   if @drums.size <= 1 << @depth { return }
-  var deeper = List.filled(padded_words(@size) * (@depth + 1), u64(0))
-  for index in 0..padded_words(@size) {
-    for plane in 0..@depth { deeper[index * (@depth + 1) + plane] = @word(plane, index) }
-  }
-
+  deeper = with_another_plane(@words, @depth, padded_words(@size))
+  proof new_plane_is_empty(@words, deeper, @depth, old @drums, @played, drum)
   @words = deeper
   @depth += 1
+}
+
+// Copies the first `count` words of each plane, and adds a plane of zeros.
+fn with_another_plane(words: [u64], depth: Depth, count: Size) -> List<u64> {
+  claim is_deepened(words, result, depth, count, 0)
+
+  var deeper = List.filled(count * (depth + 1), u64(0))
+  for index in 0..count {
+    invariant is_deepened(words, deeper, depth, index, 0)
+
+    for plane in 0..depth {
+      invariant is_deepened(words, deeper, depth, index, plane)
+
+      put_word(edit deeper, depth + 1, plane, index, word_in(words, depth, plane, index))
+    }
+  }
+
+  deeper
 }
 
 fn padded_words(size: Size) -> Size { size / word_size + 2 }
 
 inline fn Performance.add_familiar(edit self, bytes: [u8]) -> Size {
-  var block = [u8(0); word_size]
-  if bytes.size >= word_size {
-    for k in 0..word_size { block[k] = bytes[k] }
-  } else {
-    block = padded_block(bytes)
-  }
+  claim result <= bytes.size and @played == old @played + bytes[..result] and @drums == old @drums
+  claim every k in 0..result { @drums.has(bytes[k]) }
+
+  block = first_block(bytes)
 
   // Three or four drums are the usual kit.
   if @depth == 2 {
-    (zero, one, two) =
-      (played(block, @drums[0]), played(block, @drums[1]), played(block, @drums[2]))
-    three = if @drums.size > 3 { played(block, @drums[3]) } else { 0 }
-    (low, high) = (one | three, two | three)
-    strangers = ~(zero | low | high)
+    (familiar, planes) = sort_usual_kit(block, @drums)
 
     // Here the caller doesn't have to wait for the comparisons to know where it's got to.
-    if strangers == 0 and bytes.size >= word_size {
-      @add_word(2, word_size, plane => if plane == 0 { low } else { high })
+    if ~familiar == 0 and bytes.size >= word_size {
+      proof familiar_beats_are_spelled(familiar, planes, 2, @drums, block, bytes, word_size)
+      @add_word(2, word_size, planes, proof_only(bytes[..word_size]))
       return word_size
     }
 
-    count = min(strangers.trailing_zeros(), bytes.size)
-    @add_word(2, count, plane => if plane == 0 { low } else { high })
+    count = min(lowest_bit(~familiar), bytes.size)
+    proof familiar_beats_are_spelled(familiar, planes, 2, @drums, block, bytes, count)
+    @add_word(2, count, planes, proof_only(bytes[..count]))
     return count
   }
 
-  var familiar: u64 = 0, planes = [u64(0); max_depth]
-  for number, drum in @drums {
-    hits = played(block, drum)
-    familiar |= hits
-    for plane in 0..@depth { planes[plane] |= hits & spread_bit(number, plane) }
-  }
-
-  count = min((~familiar).trailing_zeros(), bytes.size)
-  @add_word(@depth, count, plane => planes[plane])
+  (familiar, planes) = sort_any_kit(block, @drums, @depth)
+  count = min(lowest_bit(~familiar), bytes.size)
+  proof familiar_beats_are_spelled(familiar, planes, @depth, @drums, block, bytes, count)
+  @add_word(@depth, count, planes, proof_only(bytes[..count]))
   count
 }
 
-inline fn played(block: [u8; word_size], drum: u8) -> u64 {
+// Each of these returns a bit for each byte that's one of the drums, and those drums' numbers.
+inline fn sort_usual_kit(block: Block, drums: [u8]) -> (u64, Planes) {
+  proved require is_kit(drums, 2)
+  claim is_sorted_out(result.0, result.1, 2, drums, drums.size, block)
+
+  (zero, one, two) = (hits(block, drums[0]), hits(block, drums[1]), hits(block, drums[2]))
+  three = if drums.size > 3 { hits(block, drums[3]) } else { 0 }
+  (low, high) = (one | three, two | three)
+  prove not number_bit(0, 0) and number_bit(1, 0) and not number_bit(2, 0) and number_bit(3, 0)
+  prove not number_bit(0, 1) and not number_bit(1, 1) and number_bit(2, 1) and number_bit(3, 1)
+  (zero | low | high, two_planes(low, high))
+}
+
+inline fn sort_any_kit(block: Block, drums: [u8], depth: Depth) -> (u64, Planes) {
+  proved require is_kit(drums, depth)
+  claim is_sorted_out(result.0, result.1, depth, drums, drums.size, block)
+
+  var familiar: u64 = 0, planes: Planes = [0; max_depth]
+  for number, drum in drums {
+    invariant is_sorted_out(familiar, planes, depth, drums, number, block)
+
+    found = hits(block, drum)
+    prove every k in 0..word_size { bit(found, k) == (number_of(drums, block[k]) == number) }
+    familiar |= found
+    spec before = planes
+    for plane in 0..depth {
+      invariant every p in 0..max_depth {
+        planes[p] == if p < plane { before[p] | (found & spread_bit(number, p)) } else { before[p] }
+      }
+
+      planes[plane] |= found & spread_bit(number, plane)
+    }
+  }
+
+  (familiar, planes)
+}
+
+inline fn two_planes(low: u64, high: u64) -> Planes { [low, high, 0, 0, 0, 0, 0, 0] }
+
+type Block = [u8; word_size]
+
+inline fn hits(block: Block, drum: u8) -> u64 {
+  claim every k in 0..word_size { bit(result, k) == (block[k] == drum) }
+
   masks.bitmask_x64(k => block[k] == drum)
 }
 
-fn padded_block(bytes: [u8]) -> [u8; word_size] {
-  var block = [u8(0); word_size]
+inline fn first_block(bytes: [u8]) -> Block {
+  claim every k in 0..min(bytes.size, word_size) { result[k] == bytes[k] }
+
+  if bytes.size < word_size { return padded_block(bytes) }
+  var block: Block = [0; word_size]
+  for k in 0..word_size { block[k] = bytes[k] }
+  block
+}
+
+fn padded_block(bytes: [u8]) -> Block {
+  var block: Block = [0; word_size]
   block[..bytes.size].copy_from(bytes)
   block
 }
 
 // Adds up to 64 beats, given a word for each plane that starts with their bits.
-inline fn Performance.add_word(edit self, depth: Depth, count: Size, word_in: fn(Size) -> u64) {
+inline fn Performance.add_word(
+  edit self,
+  depth: Depth,
+  count: Size,
+  planes: Planes,
+  more: ProofOnly<List<u8>>,
+) {
   require depth == @depth, count <= word_size
+  proved require count == more.size, spells(planes, depth, @drums, more)
+  claim @played == old @played + more and @drums == old @drums
 
-  first = @size / word_size * depth
-  shift = @size % word_size
-  @size += count
-  if shift + count >= word_size {
-    for _ in 0..depth { @words.push(0) }
+  if @size % word_size + count >= word_size {
+    for _ in 0..depth {
+      invariant packs(@words, depth, @drums, @played)
+
+      spec before = @words
+      @words.push(0)
+      proof zeros_change_nothing(before, @words, depth, @drums, @played)
+    }
   }
 
-  merge(edit @words[first..], depth, shift, plane => word_in(plane) & low_bits(count))
+  @merge(depth, count, planes, more)
+}
+
+// The same, when there's room for them already.
+inline fn Performance.merge(
+  edit self,
+  depth: Depth,
+  count: Size,
+  planes: Planes,
+  more: ProofOnly<List<u8>>,
+) {
+  require depth == @depth, count <= word_size
+  proved require count == more.size, spells(planes, depth, @drums, more)
+  claim @played == old @played + more and @drums == old @drums and @depth == depth
+
+  (index, shift) = (@size / word_size, @size % word_size)
+  for plane in 0..depth {
+    invariant is_merged(old @words, @words, depth, plane, @size, count, planes)
+
+    word = planes[plane] & low_bits(count)
+    low = word_in(@words, depth, plane, index) | (word <<% shift)
+    put_word(edit @words, depth, plane, index, low)
+    put_word(edit @words, depth, plane, index + 1, word >> 1 >> (63 - shift))
+  }
+
+  proof merging_adds_beats(old @words, @words, depth, @drums, @played, planes, more)
+  @size += count
+  @played = proof_only(@played + more)
 }
 
 // Carries on with another performance's beats.
 pub simd fn Performance.append(edit self, later: Performance) {
-  for drum in later.drums {
+  claim @played == old @played + later.played
+  claim every drum in @drums { (old @drums).has(drum) or later.drums.has(drum) }
+
+  for number, drum in later.drums {
+    invariant @played == old @played
+    invariant every earlier in 0..number { @drums.has(later.drums[earlier]) }
+    invariant every known in @drums { (old @drums).has(known) or later.drums.has(known) }
+
     if not @drums.has(drum) { @add_drum(drum) }
   }
 
-  // For each of the later performance's numbers, the one that the same drum has here.
-  var numbers = [u8(0); 1 << max_depth]
-  for number, drum in later.drums {
-    numbers[number] = u8(@drums.find(drum) else panic("it was just added"))
+  numbers = numbers_in(@drums, later.drums)
+  spec before = @words
+  @words.grow_to(padded_words(@size + later.size) * @depth, 0)
+  proof zeros_change_nothing(before, @words, @depth, @drums, @played)
+  if @depth == 2 and later.depth == 2 {
+    @add_renumbered(2, true, later, numbers)
+  } else {
+    @add_renumbered(@depth, false, later, numbers)
+  }
+}
+
+// For each of another performance's numbers, the one that the same drum has here.
+type Numbers = [u8; 1 << max_depth]
+
+fn numbers_in(drums: [u8], others: [u8]) -> Numbers {
+  claim renumbers(result, drums, others)
+
+  var numbers: Numbers = [0; 1 << max_depth]
+  for number, drum in others {
+    invariant renumbers(numbers, drums, others[..number])
+
+    numbers[number] = u8(drums.find(drum) else panic("it was just added"))
   }
 
-  if @depth == 2 and later.depth == 2 {
-    // Renumbering two bits always comes to flipping some bits for each that's set.
-    (base, for_low, for_high) = (numbers[0], numbers[0] ^ numbers[1], numbers[0] ^ numbers[2])
-    @add_words(2, later.size, (index, plane) => {
-      spread_bit(base, plane)
-        ^ (spread_bit(for_low, plane) & later.words[2 * index])
-        ^ (spread_bit(for_high, plane) & later.words[2 * index + 1])
-    })
-  } else {
-    @add_words(@depth, later.size, (index, plane) => {
-      var bits: u64 = 0
-      for number in 0..later.drums.size {
-        if spread_bit(numbers[number], plane) != 0 { bits |= later.played_in(index, number) }
+  numbers
+}
+
+inline fn Performance.add_renumbered(
+  edit self,
+  depth: Depth,
+  are_usual_kits: Bool,
+  later: Performance,
+  numbers: Numbers,
+) {
+  require depth == @depth
+  proved require renumbers(numbers, @drums, later.drums)
+  proved require if are_usual_kits { depth == 2 and later.depth == 2 }
+  claim @played == old @played + later.played and @drums == old @drums
+
+  for index in 0..later.size.ceil_div(word_size) {
+    invariant @depth == depth and @drums == old @drums
+    invariant @played == old @played + later.played[..min(index * word_size, later.size)]
+
+    count = min(later.size - index * word_size, word_size)
+    planes = if are_usual_kits {
+      proof usual_kits_are_renumbered_by_flips(numbers, @drums, later.drums)
+      later.renumbered_by_flips(index, numbers)
+    } else {
+      later.renumbered(index, numbers, depth)
+    }
+
+    spec more = later.played[index * word_size..index * word_size + count]
+    proof renumbered_beats_are_spelled(later, index, numbers, planes, depth, @drums, more)
+    @merge(depth, count, planes, proof_only(more))
+  }
+}
+
+// Returns a word of the beats, as it would be if their drums had these numbers.
+inline fn Performance.renumbered(self, index: Size, numbers: Numbers, depth: Depth) -> Planes {
+  claim @is_renumbered(index, numbers, result, depth, @drums.size)
+
+  var planes: Planes = [0; max_depth]
+  for number in 0..@drums.size {
+    invariant @is_renumbered(index, numbers, planes, depth, number)
+
+    found = @played_in(index, number)
+    spec before = planes
+    for plane in 0..depth {
+      invariant every p in 0..max_depth {
+        planes[p]
+          == if p < plane {
+            before[p] | (found & spread_bit(numbers[number], p))
+          } else {
+            before[p]
+          }
       }
 
-      bits
-    })
+      planes[plane] |= found & spread_bit(numbers[number], plane)
+    }
   }
+
+  planes
+}
+
+// Renumbering two bits always comes to flipping some bits for each that's set.
+inline fn Performance.renumbered_by_flips(self, index: Size, numbers: Numbers) -> Planes {
+  proved require @depth == 2, is_made_of_flips(numbers, @drums.size)
+  claim @is_renumbered(index, numbers, result, 2, @drums.size)
+
+  (low, high) = (@word(2, 0, index), @word(2, 1, index))
+  two_planes(flipped(numbers, 0, low, high), flipped(numbers, 1, low, high))
+}
+
+inline fn flipped(numbers: Numbers, plane: Depth, low: u64, high: u64) -> u64 {
+  claim every k in 0..word_size {
+    bit(result, k) == flipped_bit(numbers, plane, bit(low, k), bit(high, k))
+  }
+
+  base = spread_bit(numbers[0], plane)
+  base
+    ^ ((base ^ spread_bit(numbers[1], plane)) & low)
+    ^ ((base ^ spread_bit(numbers[2], plane)) & high)
 }
 
 // Returns a bit for each beat of a word that's on the drum with this number.
 inline fn Performance.played_in(self, index: Size, number: Size) -> u64 {
-  var hits = u64.max_value()
-  for plane in 0..@depth { hits &= ~@word(plane, index) ^ spread_bit(number, plane) }
-  hits
-}
-
-// Adds any number of beats, given each of their words by its index and its plane.
-inline fn Performance.add_words(
-  edit self,
-  depth: Depth,
-  count: Size,
-  word_at: fn(Size, Size) -> u64,
-) {
-  require depth == @depth
-
-  first = @size / word_size * depth
-  shift = @size % word_size
-  whole = count / word_size
-  @size += count
-  @words.grow_to(padded_words(@size) * depth, 0)
-  edit words = @words[first..]
-  for index in 0..whole {
-    merge(edit words[index * depth..], depth, shift, plane => word_at(index, plane))
+  proved require number < @drums.size
+  claim every k in 0..min(@size - index * word_size, word_size) {
+    bit(result, k) == (@number_at(index * word_size + k) == number)
   }
 
-  rest = low_bits(count % word_size)
-  merge(edit words[whole * depth..], depth, shift, plane => word_at(whole, plane) & rest)
-}
+  var found = low_bits(word_size)
+  for plane in 0..@depth {
+    invariant every k in 0..min(@size - index * word_size, word_size) {
+      bit(found, k) == have_same_bits(@number_at(index * word_size + k), number, plane)
+    }
 
-// Puts a word in each plane, after the first `shift` beats of these words.
-inline fn merge(edit words: [u64], depth: Depth, shift: Shift, word_in: fn(Size) -> u64) {
-  require words.size >= 2 * depth
-
-  for plane in 0..depth {
-    bits = word_in(plane)
-    words[plane] |= bits <<% shift
-    words[depth + plane] = bits >> 1 >> (63 - shift)
+    found &= ~@word(@depth, plane, index) ^ spread_bit(number, plane)
   }
+
+  prove every k in 0..min(@size - index * word_size, word_size) {
+    bit(found, k) == (@number_at(index * word_size + k) == number)
+  } by {
+    same_bits_make_same_number(@number_at(index * word_size + k), number, @depth)
+  }
+
+  found
 }
 
 // Returns a word whose bits are all a number's bit for this plane.
-inline fn spread_bit(number: Int, plane: Depth) -> u64 { 0 -% u64((number >> plane) & 1) }
+inline fn spread_bit(number: Size, plane: Depth) -> u64 {
+  claim every k in 0..word_size { bit(result, k) == number_bit(number, plane) }
+
+  0 -% u64((number >> plane) & 1)
+}
 
 // Returns the drums that are played from start up to end.
 pub fn Performance.beats(self, start: Size, end: Size) -> List<u8> {
   require start <= end <= @size
+  claim result == @played[start..end]
 
   List.filled_by(end - start, i => @beat(start + i))
 }
 
 pub fn Performance.beat(self, at: Size) -> u8 {
   require at < @size
+  claim result == @played[at]
 
   var number = 0
   for plane in 0..@depth {
-    number += Int((@word(plane, at / word_size) >> (at % word_size)) & 1) << plane
+    invariant 0 <= number < 1 << plane and have_same_bits(number, @number_at(at), plane)
+
+    word = @word(@depth, plane, at / word_size)
+    is_set = (word >> (at % word_size)) & 1 == 1
+    prove is_set == bit(word, at % word_size)
+    proof next_bit_is_added(number, plane, is_set)
+    number += Int(is_set) << plane
   }
 
+  proof same_bits_make_same_number(number, @number_at(at), @depth)
   @drums[number]
 }
 
-inline fn Performance.word(self, plane: Size, index: Size) -> u64 { @words[index * @depth + plane] }
+// The depth is a parameter so that it can be a constant.
+inline fn Performance.word(self, depth: Depth, plane: Size, index: Size) -> u64 {
+  proved require depth == @depth, plane < depth
+  claim every k in 0..word_size { bit(result, k) == @plane_bit(plane, index * word_size + k) }
+
+  word_in(@words, depth, plane, index)
+}
+
+inline fn word_in(words: [u64], depth: Size, plane: Size, index: Size) -> u64 {
+  claim result == word_of(words, depth, plane, index)
+
+  words[index * depth + plane]
+}
+
+inline fn put_word(edit words: [u64], depth: Size, plane: Size, index: Size, word: u64) {
+  proved require plane < depth
+  claim every p in 0..depth {
+    every i: Size {
+      word_of(words, depth, p, i)
+        == if p == plane and i == index { word } else { word_of(old words, depth, p, i) }
+    }
+  }
+
+  words[index * depth + plane] = word
+}
 
 // Returns a row of one plane's words, from word `index` on. Any after the end are zeros.
 pub inline fn Performance.plane_row(self, plane: Depth, index: Size) -> Row {
+  proved require plane < @depth
+
   var row: Row = [0; row_words]
   if @depth == 2 and 2 * (index + row_words) < @words.size {
     // With the usual three or four drums, this is two loads and a shuffle.
@@ -238,7 +470,7 @@ pub inline fn Performance.plane_row(self, plane: Depth, index: Size) -> Row {
     for k in 0..row_words { row[k] = pairs[2 * k] }
   } else {
     for k in 0..row_words {
-      row[k] = if index + k < padded_words(@size) { @word(plane, index + k) } else { 0 }
+      row[k] = if index + k < padded_words(@size) { @word(@depth, plane, index + k) } else { 0 }
     }
   }
 
@@ -341,15 +573,4 @@ inline fn Performance.differences_in(self, depth: Depth, first: Size, second: Si
   }
 
   differences
-}
-
-pub type Shift = Int where 0 <= it < word_size
-
-// Returns the 64 bits that start `shift` bits into the first of two neighbouring words.
-pub inline fn straddle(low: u64, high: u64, shift: Shift) -> u64 {
-  (low >> shift) | (high <<% 1 <<% (63 - shift))
-}
-
-pub inline fn low_bits(count: Size) -> u64 {
-  if count >= word_size { u64.max_value() } else { (u64(1) << count) - 1 }
 }

@@ -15,7 +15,9 @@ test "or however they were numbered before they were joined" (
   parts = pieces.map(slow.play) + [noise] + pieces.map(slow.play)
   var packed = Performance.new()
   for part in parts { packed.append(Performance.of(part)) }
-  expect packed == Performance.of(parts.flatten())
+  whole = Performance.of(parts.flatten())
+  expect (packed.size, packed.depth) == (whole.size, whole.depth)
+  expect packed.drums == whole.drums and packed.words == whole.words
 }
 
 test "drums that come in late leave the earlier beats as they were" {

@@ -5,7 +5,8 @@
 // There's one bit for each beat, which is a mix of that beat and some of the `span` after it. The
 // print at a position is the 16 bits from there on.
 import masks
-import ./performance { Performance, Row, row_words, straddle, word_size }
+import ./bits { Row, row_words, straddle, word_size }
+import ./performance { Performance }
 
 const print_size = 16
 const row_bytes = 8 * row_words

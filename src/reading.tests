@@ -18,6 +18,10 @@ fn any_text(lines: Size) -> List<u8> {
   concat([text, sim.one_of(["Di: K", "Di: K\n"])])
 }
 
+fn unpacked(duel: Score) -> List<(Text, List<u8>, List<u8>)> {
+  duel.performances.map((name, beats) => (copy name, copy beats.drums, beats.beats(0, beats.size)))
+}
+
 test "a file reads the same wherever it's cut into pieces, mistakes and all" (lines: u8) {
   text = any_text(lines % 16)
   Fs.files["score"] = text
@@ -32,7 +36,7 @@ test "a file reads the same wherever it's cut into pieces, mistakes and all" (li
     panic("the mistake was missed")
   }
 
-  expect read_score("score", piece_size).performances.into_list() == whole.performances.into_list()
+  expect unpacked(read_score("score", piece_size)) == unpacked(whole)
 }
 
 test "a line can be longer than the reader's buffer, and than a piece" {

@@ -3,7 +3,8 @@
 // A *stretch* repeats a phrase at least twice, and is as long as it can be. For a phrase length,
 // Z-arrays say how many beats match `ahead` of and `behind` the split and the point that far after
 // it. There's a stretch if those add up to a whole phrase.
-import ./performance { Performance, low_bits }
+import ./bits { low_bits }
+import ./performance { Performance }
 import ./z_array { Matcher, Reading }
 
 // Neighbouring stutters: a phrase of `length` beats is played twice from each position between the

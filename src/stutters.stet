@@ -4,8 +4,9 @@
 // (splits.stet). Each round of halving takes linear time, so n beats take O(n log n), however many
 // stutters they have. It stops at stutters that fit in one word, which are found by comparing words
 // (excerpt.stet). Positions count from 0.
+import ./bits { word_size }
 import ./excerpt { Excerpt }
-import ./performance { Performance, word_size }
+import ./performance { Performance }
 import ./prints { Prints }
 import ./splits { Level, Range }
 

@@ -2,7 +2,8 @@
 // pattern's Z-array holds those lengths for the pattern itself, taken as the text.
 //
 // The search asks about few positions, so the Z-array is filled only as far as it's needed.
-import ./performance { Performance, word_size }
+import ./bits { word_size }
+import ./performance { Performance }
 
 pub type Direction = ahead | behind
 

@@ -1,0 +1,38 @@
+// What it means to stutter, in the words that the claims use. Nothing here is ever run, or knows of
+// packing or searching. Positions count from 0.
+
+// The beat at `at` is played again `distance` beats later, or sooner if that's negative.
+pub spec fn echoes(played: [u8], at: Int, distance: Int) -> Bool {
+  opaque
+
+  claim if result { 0 <= at < played.size and 0 <= at + distance < played.size }
+
+  0 <= at < played.size and 0 <= at + distance < played.size and played[at] == played[at + distance]
+}
+
+// So is every beat from `from` up to `to`.
+pub spec fn repeats(played: [u8], from: Int, to: Int, distance: Int) -> Bool {
+  every at in from..to { echoes(played, at, distance) }
+}
+
+// A phrase of `length` beats is played at `start`, and at once again.
+pub spec fn is_played_twice(played: [u8], start: Int, length: Int) -> Bool {
+  length >= 1
+    and 0 <= start
+    and start + 2 * length <= played.size
+    and repeats(played, start, start + length, length)
+}
+
+// That's what the spec's slow comparison of each phrase with the next would say.
+pub proof fn is_the_slow_comparison(played: [u8], start: Int, length: Int) {
+  require length >= 1, 0 <= start, start + 2 * length <= played.size
+  claim is_played_twice(played, start, length)
+    == (played[start..start + length] == played[start + length..start + 2 * length])
+
+  phrase = played[start..start + length]
+  again = played[start + length..start + 2 * length]
+  prove every k in 0..length { echoes(played, start + k, length) == (phrase[k] == again[k]) }
+  prove every at in start..start + length {
+    echoes(played, at, length) == (phrase[at - start] == again[at - start])
+  }
+}
