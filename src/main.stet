@@ -7,6 +7,7 @@ import system
 import ./panel { Player }
 import ./performance { Performance }
 import ./reading
+import ./repeats { is_played_twice }
 import ./score
 import ./solo
 import ./verdict
@@ -61,9 +62,16 @@ fn announce(players: [Player], lists_ranges: Bool) -> u8 {
 }
 
 fn boasted_solo(plant: (SoloBeats, SoloBeats)?) -> Performance {
+  // Planted or not, it's a million beats on three drums.
+  claim result.size == 1_000_000
+  claim every beat in result.played { beat is 'K' | 'S' | 'H' }
+  claim if plant is none { solo.is_solo(result.played) }
+  claim if plant is some((start, length)) { is_played_twice(result.played, start - 1, length) }
+
   (start, length) = plant else return solo.perform(solo.full_size)
   var beats = solo.compose(solo.full_size)
   solo.plant(edit beats, start - 1, length)
+  proof repeats.is_the_slow_comparison(beats, start - 1, length)
   Performance.of(beats)
 }
 

@@ -16,6 +16,12 @@ pub type Score {
   pub readonly line_count: Int = 0,
   last_player: Size = 0,
 }
+  // Packing runs on over any drum that it knows, so spacing must never have become one.
+  claim every _, beats in @performances { has_only_beats(beats) }
+
+spec fn has_only_beats(beats: Performance) -> Bool {
+  every drum in beats.drums { is_beat(drum) }
+}
 
 pub data BadLine { number: Int, mistake: Mistake }
 pub type Mistake = not_utf8 | no_name | unprintable_name | not_a_beat(column: Int, found: Char)
@@ -126,12 +132,32 @@ fn Score.read_label(edit self, line: [u8]) -> (Size, Size)? {
 
 // Adds the beats from `start` on, and returns where there's something other than a beat or spacing.
 inline fn add_beats(edit beats: Performance, text: [u8], start: Size) -> Size {
+  proved require has_only_beats(beats), start <= text.size
+  claim has_only_beats(beats)
+
+  // It adds each letter and digit, in order, and passes over nothing else but spacing.
+  claim start <= result <= text.size
+  claim beats.played == old beats.played + text[start..result].filter(is_beat)
+  claim every at in start..result { is_beat(text[at]) or is_spacing(text[at]) }
+  claim result == text.size or not (is_beat(text[result]) or is_spacing(text[result]))
+
   var at = start
   while at < text.size {
+    invariant has_only_beats(beats) and start <= at <= text.size
+    invariant beats.played == old beats.played + text[start..at].filter(is_beat)
+    invariant every i in start..at { is_beat(text[i]) or is_spacing(text[i]) }
+
     c = text[at]
     if c == '\n' { break }
     if is_beat(c) {
-      at += beats.add_some(text[at..])
+      count = beats.add_some(text[at..])
+      prove every i in at..at + count { is_beat(text[i]) } by {
+        prove text[i] == text[at..][i - at]
+      }
+
+      prove text[at..at + count].filter(is_beat) == text[at..at + count]
+      prove text[start..at + count] == text[start..at] + text[at..at + count]
+      at += count
     } else if is_spacing(c) {
       at += 1
     } else {

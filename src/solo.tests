@@ -2,6 +2,8 @@ import ./found
 import ./slow
 import ./stutters
 
+fn substitute(beats: [u8]) -> List<u8> { beats.flat_map(beat => copy bar_for(beat).bytes) }
+
 test "the solo is what the substitution makes of one kick" {
   grown = substitute(substitute(substitute("K")))
   expect compose(grown.size) == grown
