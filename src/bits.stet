@@ -71,3 +71,17 @@ pub inline fn lowest_bit(word: u64) -> Int {
 
   word.trailing_zeros()
 }
+
+// Returns how many zeros come just below bit `end`, or at least `end` if they all are.
+pub inline fn zeros_below(word: u64, end: Size) -> Size {
+  require 1 <= end <= word_size
+  claim every k in max(end - result, 0)..end { not bit(word, k) }
+  claim result >= end or bit(word, end - result - 1)
+
+  top = word <<% (word_size - end)
+  zeros = top.leading_zeros()
+  prove every k in word_size - zeros..word_size { not has_bit(top, k) } by bits
+  prove top == 0 or has_bit(top, word_size - 1 - zeros) by bits
+  prove every k in 0..end { bit(word, k) == bit(top, k + word_size - end) }
+  zeros
+}

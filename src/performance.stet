@@ -5,7 +5,8 @@
 part proofs/performance
 
 import masks
-import ./bits { Row, Shift, bit, low_bits, lowest_bit, row_words, straddle, word_size }
+import ./bits { Row, Shift, bit, low_bits, lowest_bit, row_words, straddle, word_size, zeros_below }
+import ./repeats { echoes, repeats }
 
 // Word i of plane p is words[i * depth + p]. The bits after the last beat are zeros, and there are
 // enough of them to read a whole word from any position up to the end.
@@ -496,11 +497,25 @@ pub inline fn Performance.blend_row(self, index: Size) -> Row {
 
 // Returns how many beats in a row are the same from the two positions on, up to `limit`.
 pub inline fn Performance.match_ahead(self, first: Size, second: Size, limit: Size) -> Size {
-  if @depth == 0 { return limit }
+  spec distance = second - first
+  spec room = @size - max(first, second)
+  claim result <= limit and repeats(@played, first, first + min(result, room), distance)
+  claim result == limit or not echoes(@played, first + result, distance)
+
+  if @depth == 0 {
+    prove every at in first..first + min(limit, room) { echoes(@played, at, distance) } by {
+      planes_tell_beats_apart(self, at, distance)
+    }
+
+    return limit
+  }
+
   var length: Size = 0
   while length < limit {
+    invariant repeats(@played, first, first + min(length, room), distance)
+
     differences = @differences(first + length, second + length)
-    if differences != 0 { return min(length + differences.trailing_zeros(), limit) }
+    if differences != 0 { return min(length + lowest_bit(differences), limit) }
     length += word_size
     length += word_size * @equal_words(first + length, second + length, limit - length)
   }
@@ -511,42 +526,75 @@ pub inline fn Performance.match_ahead(self, first: Size, second: Size, limit: Si
 // Returns a number of words that are the same from the two positions on. It takes a row at a time,
 // so it may stop short at the end of the performance, or go past `wanted` beats.
 inline fn Performance.equal_words(self, first: Size, second: Size, wanted: Int) -> Size {
+  proved require @depth > 0
+  claim repeats(
+    @played,
+    first,
+    min(first + word_size * result, first + @size - max(first, second)),
+    second - first,
+  )
+
   depth = @depth
   (early, late) = (first / word_size * depth, second / word_size * depth)
   end = min(wanted / word_size * depth, @words.size - max(early, late) - depth - row_words)
   var at = 0
   while at < end {
-    (a, b) = (@row_from(early + at, first % word_size), @row_from(late + at, second % word_size))
+    invariant at >= 0 and are_equal_words(@words, depth, first, second, at)
+
+    (a, b) = (@row_from(first, at), @row_from(second, at))
     unequal = masks.bitmask_x16(k => k < row_words and a[k % row_words] != b[k % row_words])
+    same = min(unequal.trailing_zeros(), row_words)
+    prove every k in 0..same { a[k] == b[k] }
+    prove every i in at..at + same {
+      moved_word(@words, depth, first, i) == moved_word(@words, depth, second, i)
+    } by {
+      prove a[i - at] == b[i - at]
+    }
+
     if unequal != 0 {
-      at += unequal.trailing_zeros()
+      at += same
       break
     }
 
     at += row_words
   }
 
-  if depth == 2 { at / 2 } else { at / depth }
+  count = if depth == 2 { at / 2 } else { at / depth }
+  proof equal_words_repeat(self, first, second, at, count)
+  count
 }
 
-// Returns a row of `words`, with each moved on by `shift` beats in its own plane.
-inline fn Performance.row_from(self, at: Int, shift: Shift) -> Row {
-  (low, high) = (@words[at..at + row_words], @words[at + @depth..at + @depth + row_words])
+// Returns a row of `words`, from `at` words after a position's own. Each is moved on in its own
+// plane, to start where the position does.
+inline fn Performance.row_from(self, position: Size, at: Int) -> Row {
+  claim every k in 0..row_words { result[k] == moved_word(@words, @depth, position, at + k) }
+
+  start = position / word_size * @depth + at
+  (low, high) =
+    (@words[start..start + row_words], @words[start + @depth..start + @depth + row_words])
   var row: Row = [0; row_words]
-  for k in 0..row_words { row[k] = straddle(low[k], high[k], shift) }
+  for k in 0..row_words { row[k] = straddle(low[k], high[k], position % word_size) }
   row
 }
 
 // The same as `match_ahead`, going back from just before the two positions.
 pub inline fn Performance.match_behind(self, first: Size, second: Size, limit: Size) -> Size {
+  spec distance = second - first
   require limit <= first, limit <= second
+  spec is_inside = max(first, second) <= @size
+  claim result <= limit
+  claim if is_inside { repeats(@played, first - result, first, distance) }
+  claim result == limit or not echoes(@played, first - result - 1, distance)
 
   var length: Size = 0
   while length < limit {
+    invariant length <= limit
+    invariant if is_inside { repeats(@played, first - length, first, distance) }
+
     count = min(word_size, limit - length)
-    differences =
-      @differences(first - length - count, second - length - count) <<% (word_size - count)
-    if differences != 0 { return length + differences.leading_zeros() }
+    differences = @differences(first - length - count, second - length - count)
+    matched = zeros_below(differences, count)
+    if matched < count { return length + matched }
     length += count
   }
 
@@ -555,21 +603,47 @@ pub inline fn Performance.match_behind(self, first: Size, second: Size, limit: S
 
 // Bit k says whether the beats that come k after the two positions differ.
 pub inline fn Performance.differences(self, first: Size, second: Size) -> u64 {
+  claim every at in first..first + min(@size - max(first, second), word_size) {
+    echoes(@played, at, second - first) == not bit(result, at - first)
+  }
+
   // Three or four drums are the usual kit, and a constant depth unrolls the loop over planes.
-  if @depth == 2 {
+  differences = if @depth == 2 {
     @differences_in(2, first, second)
   } else {
     @differences_in(@depth, first, second)
   }
+
+  prove every at in first..first + min(@size - max(first, second), word_size) {
+    echoes(@played, at, second - first) == not bit(differences, at - first)
+  } by {
+    planes_tell_beats_apart(self, at, second - first)
+  }
+
+  differences
 }
 
 inline fn Performance.differences_in(self, depth: Depth, first: Size, second: Size) -> u64 {
+  proved require depth == @depth
+  claim every k in 0..word_size {
+    bit(result, k) == not @planes_agree(depth, first + k, second - first)
+  }
+
   early = @words[first / word_size * depth..][..2 * depth]
   late = @words[second / word_size * depth..][..2 * depth]
   var differences: u64 = 0
   for plane in 0..depth {
-    differences |= straddle(early[plane], early[depth + plane], first % word_size)
-      ^ straddle(late[plane], late[depth + plane], second % word_size)
+    invariant every k in 0..word_size {
+      bit(differences, k) == not @planes_agree(plane, first + k, second - first)
+    }
+
+    a = straddle(early[plane], early[depth + plane], first % word_size)
+    b = straddle(late[plane], late[depth + plane], second % word_size)
+    prove a == moved_word(@words, depth, first, plane)
+      and b == moved_word(@words, depth, second, plane)
+    proof moved_word_has_beats(self, first, 0, plane)
+    proof moved_word_has_beats(self, second, 0, plane)
+    differences |= a ^ b
   }
 
   differences

@@ -343,3 +343,84 @@ proof fn renumbered_beats_are_spelled(
     prove more[k] == later.drums[later.number_at(index * word_size + k)]
   }
 }
+
+// In the first `count` planes, a beat has the same bits as the one that's `distance` later.
+pub spec fn Performance.planes_agree(self, count: Int, at: Int, distance: Int) -> Bool {
+  count <= 0
+    or (@planes_agree(count - 1, at, distance)
+      and @plane_bit(count - 1, at) == @plane_bit(count - 1, at + distance))
+}
+
+pub proof fn agreeing_planes(beats: Performance, count: Int, at: Int, distance: Int) {
+  claim beats.planes_agree(count, at, distance) == every plane in 0..count {
+    beats.plane_bit(plane, at) == beats.plane_bit(plane, at + distance)
+  }
+}
+
+pub proof fn planes_tell_beats_apart(beats: Performance, at: Int, distance: Int) {
+  require 0 <= at < beats.size, 0 <= at + distance < beats.size
+  claim echoes(beats.played, at, distance) == beats.planes_agree(beats.depth, at, distance)
+
+  agreeing_planes(beats, beats.depth, at, distance)
+  same_bits_make_same_number(beats.number_at(at), beats.number_at(at + distance), beats.depth)
+  prove echoes(beats.played, at, distance)
+    == (beats.number_at(at) == beats.number_at(at + distance))
+}
+
+spec fn moved_word(words: [u64], depth: Int, position: Size, at: Int) -> u64 {
+  opaque
+  start = position / word_size * depth + at
+  straddle(words.get(start) else 0, words.get(start + depth) else 0, position % word_size)
+}
+
+proof fn moved_word_has_beats(beats: Performance, position: Size, index: Size, plane: Int) {
+  require 0 <= plane < beats.depth, index < 1 << 55
+  claim every k in 0..word_size {
+    bit(moved_word(beats.words, beats.depth, position, index * beats.depth + plane), k)
+      == beats.plane_bit(plane, position + index * word_size + k)
+  }
+
+  own = position / word_size + index
+  low = word_of(beats.words, beats.depth, plane, own)
+  high = word_of(beats.words, beats.depth, plane, own + 1)
+  prove moved_word(beats.words, beats.depth, position, index * beats.depth + plane)
+    == straddle(low, high, position % word_size)
+  prove every k in 0..word_size { bit(low, k) == beats.plane_bit(plane, own * word_size + k) }
+  prove every k in 0..word_size {
+    bit(high, k) == beats.plane_bit(plane, (own + 1) * word_size + k)
+  }
+}
+
+spec fn are_equal_words(words: [u64], depth: Int, first: Size, second: Size, count: Int) -> Bool {
+  every at in 0..count {
+    moved_word(words, depth, first, at) == moved_word(words, depth, second, at)
+  }
+}
+
+proof fn equal_words_repeat(beats: Performance, first: Size, second: Size, total: Int, count: Int) {
+  require beats.depth > 0, total >= 0, count == total / beats.depth
+  require are_equal_words(beats.words, beats.depth, first, second, total)
+  claim every at in first..min(first + word_size * count, first + beats.size - max(first, second)) {
+    echoes(beats.played, at, second - first)
+  } by {
+    index = (at - first) / word_size
+    prove every plane in 0..beats.depth {
+      beats.plane_bit(plane, at) == beats.plane_bit(plane, at + second - first)
+    } by {
+      prove index * beats.depth + plane < total by { cases beats.depth }
+      moved_word_has_beats(beats, first, index, plane)
+      moved_word_has_beats(beats, second, index, plane)
+      prove bit(
+        moved_word(beats.words, beats.depth, first, index * beats.depth + plane),
+        (at - first) % word_size,
+      ) == beats.plane_bit(plane, at)
+      prove bit(
+        moved_word(beats.words, beats.depth, second, index * beats.depth + plane),
+        (at - first) % word_size,
+      ) == beats.plane_bit(plane, at + second - first)
+    }
+
+    agreeing_planes(beats, beats.depth, at, second - first)
+    planes_tell_beats_apart(beats, at, second - first)
+  }
+}
