@@ -3,11 +3,16 @@
 //
 // A beat *matches* if it's played again that distance later, so a stutter of length L starts
 // wherever L beats in a row match.
-import masks
-import ./bits { Row, low_bits, row_words, straddle, word_size }
-import ./performance { Performance, Depth, max_depth }
+part proofs/excerpt
 
-const row_size = row_words * word_size
+import masks
+import ./bits {
+  Row, Shift, bit, byte_bit, load_row, low_bits, lowest_bit, or_rows, row_size, row_words,
+  store_row, straddle, straddle_rows, word_bit, word_size, xor_rows,
+}
+import ./performance { Performance, Depth, max_depth }
+import ./repeats { echoes, is_played_twice, repeats }
+
 const max_rows = 16
 pub const max_size = max_rows * row_size
 
@@ -22,21 +27,28 @@ const track_bytes = 8 * shift_bytes
 
 type Rows = Int where 0 <= it <= max_rows
 
+type Marks = [u64; padded_rows * row_words]
+
 pub type Excerpt {
   pub readonly origin: Size = 0,
   pub readonly size: Size where it <= max_size = 0,
   remaining: Size = 0,  // the beats from the origin to the end of the performance
   rows: Rows = 0,
   depth: Depth = 0,
-  tracks: List<u8>,                       // the blend of all the planes, and then each of them
-  marks: [u64; padded_rows * row_words],  // a bit for each beat, from the last `mark_stutters`
+  tracks: List<u8>,  // the blend of all the planes, and then each of them
+  marks: Marks,      // a bit for each beat, from the last `mark_stutters`
+  pub readonly source: ProofOnly<Performance>,
 } where tracks.size >= (1 + depth) * track_bytes
+  claim @origin + @remaining == @source.size and @depth == @source.depth
+  claim @size == min(@remaining, max_size) and @rows == @size.ceil_div(row_size)
+  claim has_tracks(@tracks, 1 + @depth, @source, @origin, min(@remaining, (@rows + 2) * row_size))
 
 // Makes room for performances with up to this many planes.
 pub fn Excerpt.new(depth: Depth = max_depth) -> Excerpt {
   Excerpt {
     tracks: List.filled((1 + depth) * track_bytes, u8(0)),
     marks: [0; padded_rows * row_words],
+    source: proof_only(Performance.new()),
   }
 }
 
@@ -44,65 +56,169 @@ pub fn Excerpt.new(depth: Depth = max_depth) -> Excerpt {
 pub simd fn Excerpt.load(edit self, beats: Performance, origin: Size) {
   require origin % word_size == 0, origin <= beats.size
   require @tracks.size >= (1 + beats.depth) * track_bytes
+  claim @source.played == beats.played and @origin == origin
 
+  @source = proof_only(beats)
   @origin = origin
   @remaining = beats.size - origin
   @size = min(@remaining, max_size)
   @rows = @size.ceil_div(row_size)
   @depth = beats.depth
 
-  first = origin / word_size
   rows = min(@remaining.ceil_div(row_size), @rows + 2)
-  fill_track(edit @tracks.chunk(0, track_bytes), rows, index => beats.blend_row(first + index))
+  spec end = min(@remaining, (@rows + 2) * row_size)
+  add_track(edit @tracks, beats, 0, origin, rows, proof_only(end))
   for plane in 0..@depth {
-    edit track = @tracks.chunk(1 + plane, track_bytes)
-    fill_track(edit track, rows, index => beats.plane_row(plane, first + index))
+    invariant has_tracks(@tracks, 1 + plane, beats, origin, end)
+
+    add_track(edit @tracks, beats, 1 + plane, origin, rows, proof_only(end))
   }
 }
 
-inline fn fill_track(edit track: [u8], rows: Size, row_from: fn(Size) -> Row) {
+inline fn add_track(
+  edit tracks: [u8],
+  beats: Performance,
+  number: Size,
+  origin: Size,
+  rows: Size,
+  end: ProofOnly<Int>,
+) {
+  proved require number <= beats.depth, origin % word_size == 0, end <= rows * row_size
+  proved require number == 0 or has_tracks(tracks, number, beats, origin, end)
+  claim has_tracks(tracks, number + 1, beats, origin, end)
+
+  fill_track(edit tracks.chunk(number, track_bytes), beats, number, origin, rows)
+  prove every earlier in 0..number { track_of(tracks, earlier) == track_of(old tracks, earlier) }
+  prove is_track(track_of(tracks, number), beats, number, origin, end)
+}
+
+inline fn fill_track(edit track: [u8], beats: Performance, number: Size, origin: Size, rows: Size) {
   require track.size == track_bytes, rows <= padded_rows
+  proved require number <= beats.depth, origin % word_size == 0
+  claim is_track(track, beats, number, origin, rows * row_size)
 
-  var next = row_from(0)
+  first = origin / word_size
+  var next = track_row(beats, number, first)
   for row in 0..rows {
-    at = row * row_words
-    low = next
-    next = row_from(at + row_words)
-    var high: Row = [0; row_words]
-    for k in 0..row_words {
-      high[k] = if k + 1 < row_words { low[(k + 1) % row_words] } else { next[0] }
-    }
+    invariant is_track(track, beats, number, origin, row * row_size)
+    invariant is_row(next, beats, number, origin + row * row_size)
 
+    low = next
+    next = track_row(beats, number, first + (row + 1) * row_words)
+    high = following_words(low, next)
+    prove is_row(high, beats, number, origin + row * row_size + word_size)
     for shift in 0..8 {
-      var shifted: Row = [0; row_words]
-      for k in 0..row_words { shifted[k] = straddle(low[k], high[k], shift) }
-      for k in 0..row_words {
-        track.store_le64(shift * shift_bytes + 8 * (at + k), shifted[k])
+      invariant is_track(track, beats, number, origin, row * row_size)
+      invariant every done in 0..shift {
+        every p in row * row_size..(row + 1) * row_size {
+          shifted_bit(track, done, p) == track_bit(beats, number, origin + done + p)
+        }
       }
+
+      shifted = straddle_rows(low, high, shift)
+      prove is_row(shifted, beats, number, origin + row * row_size + shift)
+      store_shifted(edit track, shift, row, shifted)
     }
   }
+}
+
+inline fn track_row(beats: Performance, number: Size, index: Size) -> Row {
+  proved require number <= beats.depth
+  claim is_row(result, beats, number, index * word_size)
+
+  if number == 0 { beats.blend_row(index) } else { beats.plane_row(number - 1, index) }
+}
+
+// Returns the word that follows each of a row's.
+inline fn following_words(row: Row, next: Row) -> Row {
+  claim every p in 0..row_size {
+    word_bit(result, p)
+      == if p + word_size < row_size {
+        word_bit(row, p + word_size)
+      } else {
+        word_bit(next, p + word_size - row_size)
+      }
+  }
+
+  var words: Row = [0; row_words]
+  for k in 0..row_words {
+    words[k] = if k + 1 < row_words { row[(k + 1) % row_words] } else { next[0] }
+  }
+
+  words
+}
+
+inline fn store_shifted(edit track: [u8], shift: Size, row: Size, words: Row) {
+  proved require track.size == track_bytes, shift < 8, row < padded_rows
+  claim every each in 0..8 {
+    every p in 0..8 * shift_bytes {
+      shifted_bit(track, each, p)
+        == if each == shift and row * row_size <= p < (row + 1) * row_size {
+          word_bit(words, p - row * row_size)
+        } else {
+          shifted_bit(old track, each, p)
+        }
+    }
+  }
+
+  store_row(edit track, shift * shift_bytes + row * (row_size / 8), words)
 }
 
 // Returns a bit for each beat of a row, once that's been moved on by `offset` beats.
-inline fn read_row(track: [u8], row: Rows, offset: Size) -> Row {
-  require track.size == track_bytes, offset <= row_size
+inline fn Excerpt.read_row(self, number: Size, row: Rows, offset: Size) -> Row {
+  spec start = row * row_size + offset
+  require offset <= row_size
+  proved require number <= @depth
+  claim every p in 0..min(row_size, min(@remaining, (@rows + 2) * row_size) - start) {
+    word_bit(result, p) == track_bit(@source, number, @origin + start + p)
+  }
 
-  at = offset % 8 * shift_bytes + offset / 8 + row * (row_size / 8)
-  var words: Row = [0; row_words]
-  for k in 0..row_words { words[k] = track.load_le64(at + 8 * k) }
+  track = @tracks.chunk(number, track_bytes)
+  words = load_row(track, offset % 8 * shift_bytes + offset / 8 + row * (row_size / 8))
+  prove is_track(track, @source, number, @origin, min(@remaining, (@rows + 2) * row_size)) by {
+    prove track == track_of(@tracks, number)
+  }
+
+  prove every p in 0..row_size {
+    word_bit(words, p) == shifted_bit(track, offset % 8, start - offset % 8 + p)
+  }
+
   words
 }
 
 // Returns a bit for each beat that doesn't match, in a row that's been moved on by `offset`.
 inline fn Excerpt.mismatches(self, depth: Depth, row: Rows, offset: Size, length: Length) -> Row {
+  spec start = row * row_size + offset
+  spec count = min(row_size, @remaining - length - start)
   require offset + length <= row_size
+  proved require depth == @depth, row <= @rows
+  claim every p in 0..count {
+    word_bit(result, p) == not echoes(@source.played, @origin + start + p, length)
+  }
 
   var differences: Row = [0; row_words]
   for plane in 0..depth {
-    track = @tracks.chunk(1 + plane, track_bytes)
-    early = read_row(track, row, offset)
-    late = read_row(track, row, offset + length)
-    for k in 0..row_words { differences[k] |= early[k] ^ late[k] }
+    invariant every p in 0..count {
+      word_bit(differences, p) == not @source.planes_agree(plane, @origin + start + p, length)
+    }
+
+    early = @read_row(1 + plane, row, offset)
+    late = @read_row(1 + plane, row, offset + length)
+    prove every p in 0..count {
+      word_bit(early, p) == @source.plane_bit(plane, @origin + start + p)
+    }
+
+    prove every p in 0..count {
+      word_bit(late, p) == @source.plane_bit(plane, @origin + start + p + length)
+    }
+
+    differences = or_rows(differences, xor_rows(early, late))
+  }
+
+  prove every p in 0..count {
+    word_bit(differences, p) == not echoes(@source.played, @origin + start + p, length)
+  } by {
+    performance.planes_tell_beats_apart(@source, @origin + start + p, length)
   }
 
   differences
@@ -136,7 +252,7 @@ inline fn Fields.any_zero(self, found: Row) -> Bool {
 pub simd fn Excerpt.next_suspect(self, first: Length, limit: Length) -> Length? {
   // These stay in registers. Any rows after the excerpt's own can only raise a false alarm.
   var blend = [[u64(0); row_words]; max_rows + 1]
-  for row in 0..=max_rows { blend[row] = read_row(@tracks.chunk(0, track_bytes), row, 0) }
+  for row in 0..=max_rows { blend[row] = @read_row(0, row, 0) }
 
   for length in first..min(limit, @remaining / 2 + 1) {
     if length >= 16 and not @has_echo(blend, length) { continue }
@@ -159,7 +275,7 @@ inline fn Excerpt.has_echo(self, blend: [Row; max_rows + 1], length: Length) -> 
   fields = Fields.widest_within(length / 2)
   var found: Row = [0; row_words]
   for row in 0..=max_rows {
-    late = read_row(@tracks.chunk(0, track_bytes), row, length)
+    late = @read_row(0, row, length)
     for k in 0..row_words { found[k] |= fields.find_zero(blend[row][k] ^ late[k]) }
   }
 
@@ -170,6 +286,8 @@ inline fn Excerpt.has_echo(self, blend: [Row; max_rows + 1], length: Length) -> 
 // first part of the field that's a phrase later, and all that's between them. Of what's between,
 // this tests only one field's width, which is all of it for lengths up to 128.
 inline fn Excerpt.has_matching_ends(self, depth: Depth, length: Length) -> Bool {
+  proved require depth == @depth
+
   fields = Fields.widest_within(length)
   between = fields.low *% low_bits(length - fields.width)
   var found: Row = [0; row_words]
@@ -190,65 +308,155 @@ inline fn Excerpt.has_matching_ends(self, depth: Depth, length: Length) -> Bool 
 // Marks the start of each stutter of this length, in the excerpt and on the beat after it.
 pub simd fn Excerpt.mark_stutters(edit self, length: Length) {
   require 2 * length <= @remaining
+  claim @is_marked_for(length)
+  claim @source.played == old @source.played and @origin == old @origin and @size == old @size
 
-  for row in 0..=@rows {
+  spec played = @source.played
+  for row in 0..@rows + 1 {
+    invariant every p in 0..min(row * row_size, @remaining - length) {
+      word_bit(@marks, p) == echoes(played, @origin + p, length)
+    }
+
     differences = @mismatches(@depth, row, 0, length)
-    for k in 0..row_words { @marks[row * row_words + k] = ~differences[k] }
+    put_opposite(edit @marks, row, differences)
   }
 
   // Near the end of the performance, there's no later beat to match.
-  valid = @remaining - length
-  end = (@rows + 1) * row_words
-  if valid / word_size < end {
-    @marks[valid / word_size] &= low_bits(valid % word_size)
-    @marks[valid / word_size + 1..end].fill(0)
+  clear_from(edit @marks, @remaining - length, @rows + 1)
+  prove every p in 0..(@rows + 1) * row_size {
+    word_bit(@marks, p) == echoes(played, @origin + p, length)
   }
 
   // A mark stands for `run` matches in a row. Two marks that far apart make a run twice as long.
   var run = 1
   while run < length {
+    invariant 1 <= run <= length and marks_runs(@marks, @rows + 1, played, @origin, length, run)
+
     step = min(run, length - run)
-    @keep_pairs(step)
+    spec before = @marks
+    keep_pairs(edit @marks, @rows, step)
+    proof pairs_make_longer_runs(before, @marks, @rows + 1, played, @origin, length, run, step)
     run += step
+  }
+
+  prove every p in 0..@size + 1 {
+    word_bit(@marks, p) == is_played_twice(played, @origin + p, length)
+  } by {
+    repeats.a_phrase_of_echoes_fits(played, @origin + p, length)
   }
 }
 
+inline fn put_opposite(edit marks: Marks, row: Rows, words: Row) {
+  claim every p in 0..(row + 1) * row_size {
+    word_bit(marks, p)
+      == if p < row * row_size {
+        word_bit(old marks, p)
+      } else {
+        not word_bit(words, p - row * row_size)
+      }
+  }
+
+  for k in 0..row_words {
+    invariant every i in 0..row * row_words + k {
+      marks[i] == if i < row * row_words { (old marks)[i] } else { ~words[i - row * row_words] }
+    }
+
+    marks[row * row_words + k] = ~words[k]
+  }
+}
+
+// Clears the marks from a position to the end of these rows.
+inline fn clear_from(edit marks: Marks, position: Size, rows: Size) {
+  claim every p in 0..rows * row_size {
+    word_bit(marks, p) == (p < position and word_bit(old marks, p))
+  }
+
+  end = rows * row_words
+  if position / word_size >= end { return }
+  marks[position / word_size] &= low_bits(position % word_size)
+  marks[position / word_size + 1..end].fill(0)
+}
+
 // Keeps the marks that have another `step` beats later.
-inline fn Excerpt.keep_pairs(edit self, step: Length) {
-  skip = step / word_size
-  for row in 0..=@rows {
+inline fn keep_pairs(edit marks: Marks, last_row: Rows, step: Length) {
+  claim every p in 0..(last_row + 1) * row_size {
+    word_bit(marks, p) == (word_bit(old marks, p) and word_bit(old marks, p + step))
+  }
+
+  for row in 0..last_row + 1 {
+    invariant every i in 0..marks.size {
+      marks[i] == if i < row * row_words { paired(old marks, i, step) } else { (old marks)[i] }
+    }
+
     at = row * row_words
     var kept: Row = [0; row_words]
     for k in 0..row_words {
-      kept[k] = @marks[at + k]
-        & straddle(@marks[at + skip + k], @marks[at + skip + k + 1], step % word_size)
+      invariant every i in 0..k { kept[i] == paired(old marks, at + i, step) }
+
+      later = at + k + step / word_size
+      kept[k] = marks[at + k] & straddle(marks[later], marks[later + 1], step % word_size)
     }
 
-    for k in 0..row_words { @marks[at + k] = kept[k] }
+    for k in 0..row_words {
+      invariant every i in 0..marks.size {
+        marks[i] == if i < at + k { paired(old marks, i, step) } else { (old marks)[i] }
+      }
+
+      marks[at + k] = kept[k]
+    }
+  }
+
+  prove every p in 0..(last_row + 1) * row_size {
+    word_bit(marks, p) == (word_bit(old marks, p) and word_bit(old marks, p + step))
+  } by {
+    paired_bit(old marks, p, step)
   }
 }
 
 // Returns how many of the excerpt's beats are marked.
 pub simd fn Excerpt.count_marks(self) -> Int {
-  var count = (@marks[@size / word_size] & low_bits(@size % word_size)).count_ones()
-  for word in @marks[..@size / word_size] { count += word.count_ones() }
-  count
+  claim result == @marks_before(@size)
+
+  whole = @size / word_size
+  var count = 0
+  for index, word in @marks[..whole] {
+    invariant count == @marks_before(index * word_size)
+
+    proof ones_count_marks(self, index, word_size)
+    count += word.count_ones()
+  }
+
+  proof ones_count_marks(self, whole, @size % word_size)
+  count + (@marks[whole] & low_bits(@size % word_size)).count_ones()
 }
 
 // Returns the position of the excerpt's first marked beat.
 pub fn Excerpt.first_mark(self) -> Size? {
+  claim if result is some(at) { @origin <= at < @origin + @size and @has_mark(at - @origin) }
+  claim every p in 0..(result else @origin + @size) - @origin { not @has_mark(p) }
+
   index = try @marks[..@size.ceil_div(word_size)].find_where(word => word != 0)
-  at = index * word_size + @marks[index].trailing_zeros()
+  at = index * word_size + lowest_bit(@marks[index])
   if at < @size { @origin + at } else { none }
 }
 
-// Calls visit with the position of each mark that follows an unmarked beat of the excerpt. So the
-// origin is left out, and the beat after the excerpt is included.
+// Returns a bit for each of a word's beats that's unmarked, and comes just before a mark. So a
+// range that starts on the origin is left out, and one on the beat after the excerpt is included.
+pub inline fn Excerpt.before_ranges(self, index: Size) -> u64 {
+  spec first = index * word_size
+  claim every k in 0..word_size {
+    bit(result, k) == (first + k < @size and not @has_mark(first + k) and @has_mark(first + k + 1))
+  }
+
+  ~@marks[index]
+    & straddle(@marks[index], @marks[index + 1], 1)
+    & low_bits(@size - index * word_size)
+}
+
+// Calls visit with the position of each mark that follows an unmarked beat of the excerpt.
 pub inline fn Excerpt.each_range_start(self, visit: fn(Size)) {
   for index in 0..@size.ceil_div(word_size) {
-    var edges = ~@marks[index]
-      & straddle(@marks[index], @marks[index + 1], 1)
-      & low_bits(@size - index * word_size)
+    var edges = @before_ranges(index)
     while edges != 0 {
       visit(@origin + index * word_size + edges.trailing_zeros() + 1)
       edges &= edges - 1

@@ -5,7 +5,10 @@
 part proofs/performance
 
 import masks
-import ./bits { Row, Shift, bit, low_bits, lowest_bit, row_words, straddle, word_size, zeros_below }
+import ./bits {
+  Row, Shift, bit, low_bits, lowest_bit, row_size, row_words, straddle, straddle_rows, word_bit,
+  word_size, xor_rows, zeros_below,
+}
 import ./repeats { echoes, repeats }
 
 // Word i of plane p is words[i * depth + p]. The bits after the last beat are zeros, and there are
@@ -463,14 +466,27 @@ inline fn put_word(edit words: [u64], depth: Size, plane: Size, index: Size, wor
 // Returns a row of one plane's words, from word `index` on. Any after the end are zeros.
 pub inline fn Performance.plane_row(self, plane: Depth, index: Size) -> Row {
   proved require plane < @depth
+  claim every p in 0..row_size {
+    word_bit(result, p) == @plane_bit(plane, index * word_size + p)
+  }
 
   var row: Row = [0; row_words]
   if @depth == 2 and 2 * (index + row_words) < @words.size {
     // With the usual three or four drums, this is two loads and a shuffle.
     pairs = @words[2 * index + plane..][..2 * row_words]
     for k in 0..row_words { row[k] = pairs[2 * k] }
+    prove every k in 0..row_words { row[k] == word_of(@words, @depth, plane, index + k) }
+    prove every p in 0..row_size {
+      word_bit(row, p) == @plane_bit(plane, index * word_size + p)
+    } by {
+      stored_bit(self, plane, index + p / word_size, p % word_size)
+    }
   } else {
     for k in 0..row_words {
+      invariant every p in 0..k * word_size {
+        word_bit(row, p) == @plane_bit(plane, index * word_size + p)
+      }
+
       row[k] = if index + k < padded_words(@size) { @word(@depth, plane, index + k) } else { 0 }
     }
   }
@@ -481,15 +497,23 @@ pub inline fn Performance.plane_row(self, plane: Depth, index: Size) -> Row {
 // Returns a row that stands in for all the planes. Each bit depends on its own beat and the next.
 // A single plane would do worse, since two drums can't avoid stutters as three can.
 pub inline fn Performance.blend_row(self, index: Size) -> Row {
+  claim every p in 0..row_size {
+    word_bit(result, p) == @blend_bit(@depth, index * word_size + p)
+  }
+
   var blend: Row = [0; row_words]
   for plane in 0..@depth {
-    low = @plane_row(plane, index)
-    if plane % 2 == 0 {
-      for k in 0..row_words { blend[k] ^= low[k] }
-    } else {
-      high = @plane_row(plane, index + 1)
-      for k in 0..row_words { blend[k] ^= straddle(low[k], high[k], 1) }
+    invariant every p in 0..row_size {
+      word_bit(blend, p) == @blend_bit(plane, index * word_size + p)
     }
+
+    var row = @plane_row(plane, index)
+    if plane % 2 == 1 { row = straddle_rows(row, @plane_row(plane, index + 1), 1) }
+    prove every p in 0..row_size {
+      word_bit(row, p) == @plane_bit(plane, index * word_size + p + plane % 2)
+    }
+
+    blend = xor_rows(blend, row)
   }
 
   blend

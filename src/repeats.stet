@@ -36,3 +36,12 @@ pub proof fn is_the_slow_comparison(played: [u8], start: Int, length: Int) {
     echoes(played, at, length) == (phrase[at - start] == again[at - start])
   }
 }
+
+pub proof fn a_phrase_of_echoes_fits(played: [u8], start: Int, length: Int) {
+  require length >= 1
+  claim is_played_twice(played, start, length) == repeats(played, start, start + length, length)
+
+  if repeats(played, start, start + length, length) {
+    prove echoes(played, start, length) and echoes(played, start + length - 1, length)
+  }
+}

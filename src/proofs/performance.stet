@@ -37,6 +37,8 @@ spec fn packed_bit(drums: [u8], played: [u8], plane: Int, at: Int) -> Bool {
 }
 
 pub spec fn Performance.plane_bit(self, plane: Int, at: Int) -> Bool {
+  opaque
+
   packed_bit(@drums, @played, plane, at)
 }
 
@@ -422,5 +424,29 @@ proof fn equal_words_repeat(beats: Performance, first: Size, second: Size, total
 
     agreeing_planes(beats, beats.depth, at, second - first)
     planes_tell_beats_apart(beats, at, second - first)
+  }
+}
+
+proof fn stored_bit(beats: Performance, plane: Size, index: Size, k: Shift) {
+  require plane < beats.depth
+  claim bit(word_of(beats.words, beats.depth, plane, index), k)
+    == beats.plane_bit(plane, index * word_size + k)
+}
+
+// A bit of the blend of the first `count` planes.
+pub spec fn Performance.blend_bit(self, count: Int, at: Int) -> Bool {
+  count > 0 and @blend_bit(count - 1, at) != @plane_bit(count - 1, at + (count - 1) % 2)
+}
+
+pub proof fn same_beats_blend_alike(beats: Performance, count: Depth, at: Int, distance: Int) {
+  require count <= beats.depth,
+    echoes(beats.played, at, distance),
+    echoes(beats.played, at + 1, distance)
+  claim beats.blend_bit(count, at) == beats.blend_bit(count, at + distance)
+
+  if count > 0 {
+    same_beats_blend_alike(beats, count - 1, at, distance)
+    planes_tell_beats_apart(beats, at + (count - 1) % 2, distance)
+    agreeing_planes(beats, beats.depth, at + (count - 1) % 2, distance)
   }
 }
