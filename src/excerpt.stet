@@ -3,7 +3,7 @@
 //
 // A beat *matches* if it's played again that distance later, so a stutter of length L starts
 // wherever L beats in a row match.
-part proofs/excerpt
+part proofs/excerpt, proofs/suspects
 
 import masks
 import ./bits {
@@ -229,12 +229,18 @@ inline fn Excerpt.mismatches(self, depth: Depth, row: Rows, offset: Size, length
 data Fields { width: Size, low: u64, high: u64 }
 
 inline fn Fields.widest_within(limit: Length) -> Fields {
+  claim result.is_right() and result.width <= limit
+  claim limit < 2 * result.width or result.width == word_size
+
   order = min(limit.bit_width() - 1, 6)
-  Fields {
+  fields = Fields {
     width: 1 << order,
     low: field_ones[order],
     high: field_ones[order] << ((1 << order) - 1),
   }
+
+  prove fields.is_right() by { cases order }
+  fields
 }
 
 const field_ones: List<u64> = List.filled_by(7, order => u64.max_value() / low_bits(1 << order))
@@ -242,19 +248,45 @@ const field_ones: List<u64> = List.filled_by(7, order => u64.max_value() / low_b
 // The result has one of the `high` bits set exactly if some field of the word is zero.
 inline fn Fields.find_zero(self, word: u64) -> u64 { (word -% @low) & ~word }
 
+// Adds what `find_zero` says of each word of a row to what's been found.
+inline fn Fields.find_zeros(self, found: Row, words: Row) -> Row {
+  claim if @has_found(found) or @has_zero(words) { @has_found(result) }
+
+  var more = found
+  for k in 0..row_words { more[k] = found[k] | @find_zero(words[k]) }
+  prove every k in 0..row_words {
+    (more[k] & @high != 0) == (found[k] & @high != 0 or @find_zero(words[k]) & @high != 0)
+  } by {
+    high_bits_stay(found[k], @find_zero(words[k]), @high)
+  }
+
+  more
+}
+
 // Whether `find_zero` found any, in a row of its results.
 inline fn Fields.any_zero(self, found: Row) -> Bool {
+  claim if @has_found(found) { result }
+
   masks.bitmask_x16(k => k < row_words and found[k % row_words] & @high != 0) != 0
 }
 
 // Returns the next length below `limit` for which a stutter may start in the excerpt, or on the
 // beat after it. It never passes over one that does, and seldom stops at one that doesn't.
 pub simd fn Excerpt.next_suspect(self, first: Length, limit: Length) -> Length? {
+  claim if result is some(length) { first <= length < limit }
+  claim every length in first..(result else limit) { @is_clear_of(length) }
+
   // These stay in registers. Any rows after the excerpt's own can only raise a false alarm.
   var blend = [[u64(0); row_words]; max_rows + 1]
-  for row in 0..=max_rows { blend[row] = @read_row(0, row, 0) }
+  for row in 0..max_rows + 1 {
+    invariant every done in 0..row { @is_blend(blend[done], done, 0) }
+
+    blend[row] = @read_row(0, row, 0)
+  }
 
   for length in first..min(limit, @remaining / 2 + 1) {
+    invariant every tried in first..length { @is_clear_of(tried) }
+
     if length >= 16 and not @has_echo(blend, length) { continue }
 
     // Three or four drums are the usual kit, and a constant depth unrolls the loop over planes.
@@ -271,12 +303,18 @@ pub simd fn Excerpt.next_suspect(self, first: Length, limit: Length) -> Length? 
 // A stutter's matches cover a whole field of half its length, wherever they start.
 inline fn Excerpt.has_echo(self, blend: [Row; max_rows + 1], length: Length) -> Bool {
   require length >= 2
+  proved require every row in 0..max_rows + 1 { @is_blend(blend[row], row, 0) }
+  claim result or @is_clear_of(length)
 
   fields = Fields.widest_within(length / 2)
   var found: Row = [0; row_words]
-  for row in 0..=max_rows {
+  for row in 0..max_rows + 1 {
+    invariant fields.has_found(found) or @is_clear_before(length, row * row_size - fields.width + 1)
+
     late = @read_row(0, row, length)
-    for k in 0..row_words { found[k] |= fields.find_zero(blend[row][k] ^ late[k]) }
+    differences = xor_rows(blend[row], late)
+    proof a_stutter_clears_a_field(self, fields, row, length, blend[row], late, differences)
+    found = fields.find_zeros(found, differences)
   }
 
   fields.any_zero(found)
@@ -287,22 +325,44 @@ inline fn Excerpt.has_echo(self, blend: [Row; max_rows + 1], length: Length) -> 
 // this tests only one field's width, which is all of it for lengths up to 128.
 inline fn Excerpt.has_matching_ends(self, depth: Depth, length: Length) -> Bool {
   proved require depth == @depth
+  claim result or @is_clear_of(length)
 
   fields = Fields.widest_within(length)
-  between = fields.low *% low_bits(length - fields.width)
+  between = fields.first_bits(length - fields.width)
   var found: Row = [0; row_words]
   for row in 0..@rows {
+    invariant row == 0 or fields.has_found(found) or @is_clear_before(length, row * row_size + 1)
+
     head = @mismatches(depth, row, 0, length)
     middle = @mismatches(depth, row, fields.width, length)
     tail = @mismatches(depth, row, length, length)
+    var flaws: Row = [0; row_words]
     for k in 0..row_words {
-      // Negating each field sets all of its bits from the first mismatch up.
-      spoiled = tail[k] | ((fields.high -% (tail[k] & ~fields.high)) ^ fields.high)
-      found[k] |= fields.find_zero((head[k] & spoiled) | (middle[k] & between))
+      invariant every i in 0..k {
+        flaws[i] == fields.flaws(head[i], middle[i], tail[i], between)
+      }
+
+      flaws[k] = fields.flaws(head[k], middle[k], tail[k], between)
     }
+
+    proof a_stutter_leaves_a_flawless_field(self, fields, row, length, head, middle, tail, flaws)
+    found = fields.find_zeros(found, flaws)
   }
 
   fields.any_zero(found)
+}
+
+// Returns a word with the first `count` bits of each field.
+inline fn Fields.first_bits(self, count: Size) -> u64 { @low *% low_bits(count) }
+
+// A field of the result is zero if a stutter could start in it.
+inline fn Fields.flaws(self, head: u64, middle: u64, tail: u64, between: u64) -> u64 {
+  (head & @from_first_bit(tail)) | (middle & between)
+}
+
+// Negating each field sets all of its bits from the first that's set on up.
+inline fn Fields.from_first_bit(self, word: u64) -> u64 {
+  word | ((@high -% (word & ~@high)) ^ @high)
 }
 
 // Marks the start of each stutter of this length, in the excerpt and on the beat after it.
