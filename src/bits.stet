@@ -1,5 +1,7 @@
 // Words, and rows of them, as strings of bits. Bit 0 is the lowest bit of the first word or byte.
 
+import masks
+
 pub const word_size = 64
 
 // A row of words fills the widest vector.
@@ -108,7 +110,7 @@ pub proof fn bit_of_bytes(bytes: [u8], at: Int, k: Shift) {
   prove byte_of(bytes.load_le64(at), k / 8) == bytes[at + k / 8]
 }
 
-proof fn bit_of_byte(word: u64, k: Shift) {
+pub proof fn bit_of_byte(word: u64, k: Shift) {
   claim bit(word, k) == bit(byte_of(word, k / 8), k % 8)
 
   cases k
@@ -156,6 +158,7 @@ pub inline fn load_row(bytes: [u8], at: Int) -> Row {
 }
 
 pub inline fn store_row(edit bytes: [u8], at: Int, row: Row) {
+  require 0 <= at <= bytes.size - row_bytes
   claim every p in 0..8 * bytes.size {
     byte_bit(bytes, p)
       == if 8 * at <= p < 8 * at + row_size {
@@ -209,4 +212,10 @@ pub inline fn straddle_rows(low: Row, high: Row, shift: Shift) -> Row {
   var row: Row = [0; row_words]
   for k in 0..row_words { row[k] = straddle(low[k], high[k], shift) }
   row
+}
+
+pub inline fn without_lowest_bit(word: u64) -> u64 {
+  claim every k in 0..word_size { bit(result, k) == (bit(word, k) and k != lowest_bit(word)) }
+
+  masks.clear_first_set_bit(word)
 }

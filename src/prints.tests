@@ -1,12 +1,8 @@
 import ./solo
 
-fn echoes(prints: Prints, split: Size, nearest: Size, limit: Size) -> List<Size> {
-  var found = List<Size>()
-  prints.each_echo(split, nearest, limit, distance => {
-    found.push(distance)
-    true
-  })
-
+fn distances(prints: Prints, split: Size, nearest: Size, limit: Size) -> List<Size> {
+  var found = List<Size>(), reader = prints.echoes(split, nearest)
+  while reader.next(prints, limit) is some(distance) { found.push(distance) }
   found
 }
 
@@ -26,15 +22,15 @@ test "a window that's played again is an echo, whatever is around it" (noise: [u
   phrase = solo.compose(window)
   beats = concat([noise.repeat(16), phrase, noise.repeat(37)[..gap], phrase, noise])
   prints = prints_of(beats, window)
-  expect echoes(prints, 112, window, window + gap + 1).has(window + gap)
+  expect distances(prints, 112, window, window + gap + 1).has(window + gap)
   expect prints.agree(112, 112 + window + gap)
 }
 
 test "echoes come in order, and stay between their bounds" {
   prints = prints_of("K".repeat(2000), min_window)
-  expect echoes(prints, 128, 192, 777) == List<Size>.filled_by(777 - 192, i => 192 + i)
+  expect distances(prints, 128, 192, 777) == List<Size>.filled_by(777 - 192, i => 192 + i)
 }
 
 test "clean playing has few echoes" {
-  expect echoes(prints_of(solo.compose(20_000), max_window), 4096, 4096, 12_288).size <= 4
+  expect distances(prints_of(solo.compose(20_000), max_window), 4096, 4096, 12_288).size <= 4
 }

@@ -160,18 +160,22 @@ simd fn search_level<L: Listener>(
   edit scratch: Scratch,
   edit listener: L,
 ) {
+  proved require 8 * scratch.prints.first == share.start
+  claim scratch.prints.first == old scratch.prints.first
+
   var search = splits.Search.new(level)
   for split in share.start.round_up(level.spacing)..min(share.end, beats.size) by level.spacing {
     search.begin(beats, split)
-    scratch.prints.each_echo(split, level.shortest, search.limit, length => {
+    var echoes = scratch.prints.echoes(split, level.shortest)
+    while echoes.next(scratch.prints, search.limit) is some(length) {
+      invariant echoes.is_reading(scratch.prints)
+
       // This is the last window that a stretch is sure to match.
       last = split + length - level.shortest
       if scratch.prints.agree(last, last + length) {
         search.try_length(beats, edit scratch.splits, length, range => listener.hear_range(range))
       }
-
-      length < search.limit
-    })
+    }
 
     search.finish(beats, edit scratch.splits, range => listener.hear_range(range))
   }
