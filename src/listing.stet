@@ -4,37 +4,57 @@
 // The list comes in pages, each for the ranges whose first stutters finish in a few thousand beats.
 // Pages don't depend on each other, and only the one that's being read has its ranges spelled out.
 import ./bits { word_size }
-import ./duel { Audit }
+import ./duel
 import ./excerpt { Excerpt }
+import ./findings { Audit, Findings }
+import ./notebook { Notebook, Series, page_size }
 import ./performance { Performance }
-import ./splits { Range }
+import ./repeats { Range }
 import ./stutters { Share }
-
-// A short stutter starts less than a word before its page, so one excerpt holds both.
-pub const page_size = excerpt.max_size - word_size
 
 pub type Listing { pub readonly audit: Audit, pages: List<Page> }
 
-type Page {
-  // Bit L is set if there may be ranges of that short length. They're quicker to find again than
-  // to store.
-  short_lengths: u32 = 0,
-  series: List<Series> = [],
-}
+// What a notebook had for one page.
+type Page { short_lengths: u64 = 0, series: List<Series> = [] }
 
-// Ranges that cover the same beats, with lengths that go up or down by `step`. A groove has one for
-// each multiple of its own length.
-type Series { start: Size, end: Size, last_length: Int, step: Int = 0, count: Int = 1 }
-
+// Runs the same audit as without --all, in scratch space that has a notebook, and copies the notes
+// out. Only making the notebook and the copy take memory.
 pub fn Listing.of(
   beats: Performance,
   edit scratch: stutters.Scratch,
   share: Share = Share {},
 ) -> Listing {
-  var listing = Listing { audit: Audit.new(), pages: [] }
-  stutters.search(beats, share, edit scratch, edit listing)
-  listing.audit.confirm(beats)
-  listing
+  claim if result.audit.first is some(first) {
+    repeats.is_played_twice(beats.played, first.start, first.length)
+  }
+
+  // A Fibonacci word, which is about as dense as they come, needs a series for every 25 beats.
+  if scratch.findings.notebook.series.is_empty() {
+    make_room(edit scratch, scratch.capacity / 16 + 1)
+  }
+
+  loop {
+    audit = duel.audit(beats, edit scratch, share)
+    if audit.first is none { return Listing.blank(audit) }
+    if scratch.findings.notebook.is_complete {
+      return Listing {
+        audit,
+        pages: copy_pages(scratch.findings.notebook, beats.size / page_size + 1),
+      }
+    }
+
+    make_room(edit scratch, 4 * scratch.findings.notebook.series.size)
+  }
+}
+
+fn make_room(edit scratch: stutters.Scratch, series: Size) {
+  scratch.findings = Findings.with_room(scratch.capacity, series)
+}
+
+fn copy_pages(notes: Notebook, count: Size) -> List<Page> {
+  var pages = List.filled_by(count, number => Page { short_lengths: notes.short_lengths[number] })
+  for series in notes.series[..notes.count] { pages[series.page()].series.push(series) }
+  pages
 }
 
 // The listing of an audit that was made without one, which has no pages.
@@ -55,38 +75,7 @@ pub fn Listing.join(edit self, take other: Listing) {
   }
 }
 
-Listing is stutters.Listener {
-  fn hear_short(edit self, part: Excerpt, length: Size) {
-    @audit.hear_short(part, length)
-    first_finish = part.origin + 2 * length
-    for number in first_finish / page_size..=(first_finish + part.size) / page_size {
-      @pages.grow_to(number + 1, Page {})
-      @pages[number].short_lengths |= u32(1) << length
-    }
-  }
-
-  fn hear_range(edit self, range: Range) {
-    @audit.hear_range(range)
-    number = finish(range) / page_size
-    if number >= @pages.size { @pages.grow_to(number + 1, Page {}) }
-    @pages[number].add(range)
-  }
-}
-
-fn finish(range: Range) -> Int { range.first_start + 2 * range.length }
-
-inline fn Page.add(edit self, range: Range) {
-  end = range.last_start + 2 * range.length
-  if edit @series.last() is some(last) and last.start == range.first_start and last.end == end {
-    step = range.length - last.last_length
-    if last.count == 1 or step == last.step {
-      last = Series { ..last, last_length: range.length, step, count: last.count + 1 }
-      return
-    }
-  }
-
-  @series.push(Series { start: range.first_start, end, last_length: range.length })
-}
+fn finish(range: Range) -> Int { range.first().finish() }
 
 pub fn Listing.page_count(self) -> Size { @pages.size }
 
@@ -159,7 +148,7 @@ inline fn ShortRanges.add(edit self, offset: Size, length: Size) {
   @lengths_at[offset] |= u32(1) << length
 }
 
-simd fn find_short(beats: Performance, first_finish: Size, lengths: u32) -> ShortRanges {
+simd fn find_short(beats: Performance, first_finish: Size, lengths: u64) -> ShortRanges {
   if lengths == 0 or first_finish > beats.size { return ShortRanges {} }
   size = min(beats.size + 1 - first_finish, page_size)
   var short = ShortRanges {
@@ -171,7 +160,7 @@ simd fn find_short(beats: Performance, first_finish: Size, lengths: u32) -> Shor
   var part = Excerpt.new(beats.depth)
   part.load(beats, origin)
   for length in 1..min(stutters.short_limit, (beats.size - origin) / 2 + 1) {
-    if lengths & (u32(1) << length) == 0 { continue }
+    if lengths & (u64(1) << length) == 0 { continue }
     part.mark_stutters(length)
     if first_finish == 0 and part.first_mark() == 0 { short.add(2 * length, length) }
     part.each_range_start(start => {

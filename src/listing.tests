@@ -13,7 +13,8 @@ fn check(beats: [u8]) {
   audit = duel.audit(packed, edit scratch)
   expect Listing.of(packed, edit scratch).audit == audit
   expect audit.stutter_count == expected.sum(((_, first, last)) => last - first + 1)
-  expect audit.first == expected.first().map(((length, start, _)) => duel.Stutter { start, length })
+  expect audit.first
+    == expected.first().map(((length, start, _)) => repeats.Stutter { start, length })
 }
 
 test "ranges are listed in the order that they finish, and then by length" (extra: u8) {
@@ -30,4 +31,13 @@ test "hammering one drum leaves a few series on each page, and not a range for e
   beats = Performance.of("K".repeat(2 * page_size))
   var scratch = stutters.Scratch.new(beats.size)
   expect Listing.of(beats, edit scratch).pages.map(page => page.series.size) == [1, 1, 1]
+}
+
+test "a notebook that fills up is replaced by a larger one, and nothing is left out" {
+  var shorter = "K", longer = "KS"
+  while longer.size < 1500 { (shorter, longer) = (longer, longer + shorter) }
+  var roomy = stutters.Scratch.new(longer.size), cramped = stutters.Scratch.new(longer.size)
+  make_room(edit cramped, each(1, 2, 5))
+  expect found.ranges(longer, edit cramped) == found.ranges(longer, edit roomy)
+  expect cramped.findings.notebook.count > 5
 }

@@ -1,7 +1,8 @@
 // Audits the players on all cores. Each core has one scratch space, which it uses again and again.
 import cores
 import parallel
-import ./duel { Audit }
+import ./duel
+import ./findings { Audit }
 import ./listing { Listing }
 import ./performance { Performance }
 import ./stutters { Share }

@@ -1,6 +1,6 @@
 import sim
 import ./medleys
-import ./splits { Range }
+import ./repeats { Range }
 
 fn ranges(listed: Listing, beats: Performance) -> List<Range> {
   var found = List<Range>()

@@ -1,5 +1,5 @@
 // Writes the lines of --all, which can number millions, straight into a buffer.
-import ./splits { Range }
+import ./repeats { Range }
 
 // The line's words and three numbers, with room for a whole store after the last.
 const longest_line = 48 + 3 * 26 + 8

@@ -1,5 +1,18 @@
-// What it means to stutter, in the words that the claims use. Nothing here is ever run, or knows of
-// packing or searching. Positions count from 0.
+// What it means to stutter, in the words that the claims use. Nothing here knows of packing or
+// searching. Positions count from 0.
+
+// A phrase of `length` beats that's played at `start`, and at once again.
+pub data Stutter { start: Size, length: Size }
+
+// The number of the beat that completes the stutter, counting from 1.
+pub fn Stutter.finish(self) -> Int { @start + 2 * @length }
+
+// Neighbouring stutters: a phrase of `length` beats is played twice from each position between the
+// two starts, inclusive.
+pub data Range { length: Size, first_start: Size, last_start: Size }
+  where length >= 1, first_start <= last_start
+
+pub fn Range.first(self) -> Stutter { Stutter { start: @first_start, length: @length } }
 
 // The beat at `at` is played again `distance` beats later, or sooner if that's negative.
 pub spec fn echoes(played: [u8], at: Int, distance: Int) -> Bool {

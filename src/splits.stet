@@ -4,13 +4,10 @@
 // Z-arrays say how many beats match `ahead` of and `behind` the split and the point that far after
 // it. There's a stretch if those add up to a whole phrase.
 import ./bits { low_bits }
+import ./findings { Findings }
 import ./performance { Performance }
+import ./repeats { Range }
 import ./z_array { Matcher, Reading }
-
-// Neighbouring stutters: a phrase of `length` beats is played twice from each position between the
-// two starts, inclusive.
-pub data Range { length: Size, first_start: Size, last_start: Size }
-  where length >= 1, first_start <= last_start
 
 // One round of halving: its splits are the multiples of `spacing`, and its phrase lengths go from
 // `shortest` up to `limit`. A split reports the stretches that start on it or since the last split.
@@ -74,12 +71,12 @@ pub inline fn Search.try_length(
   beats: Performance,
   edit scratch: Scratch,
   length: Size,
-  visit: fn(Range),
+  edit found: Findings,
 ) {
   ahead = @matcher.match_at(beats, :ahead, edit scratch.z, length)
   if @split == 0 {
     if ahead >= length {
-      visit(Range { length, first_start: 0, last_start: ahead - length })
+      found.hear_range(Range { length, first_start: 0, last_start: ahead - length })
     }
 
     return
@@ -109,7 +106,7 @@ pub inline fn Search.try_length(
 }
 
 // Going backward, the Z algorithm has to take the lengths from long to short.
-pub inline fn Search.finish(self, beats: Performance, edit scratch: Scratch, visit: fn(Range)) {
+pub inline fn Search.finish(self, beats: Performance, edit scratch: Scratch, edit found: Findings) {
   if @waiting == 0 { return }
   end = @split + @limit
   var matcher = Matcher.new(
@@ -123,7 +120,11 @@ pub inline fn Search.finish(self, beats: Performance, edit scratch: Scratch, vis
 
     // A stretch that reaches back to the last split has been reported already.
     if behind + ahead >= length and behind < @level.spacing {
-      visit(Range { length, first_start: @split - behind, last_start: @split + ahead - length })
+      found.hear_range(Range {
+        length,
+        first_start: @split - behind,
+        last_start: @split + ahead - length,
+      })
     }
   }
 }

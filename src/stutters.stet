@@ -6,9 +6,10 @@
 // (excerpt.stet). Positions count from 0.
 import ./bits { word_size }
 import ./excerpt { Excerpt }
+import ./findings { Findings }
 import ./performance { Performance }
 import ./prints { Prints }
-import ./splits { Level, Range }
+import ./splits { Level }
 
 // Phrases of fewer beats than this are *short*.
 pub const short_limit = word_size / 2
@@ -23,6 +24,7 @@ pub type Scratch {
   excerpt: Excerpt,
   prints: Prints,
   splits: splits.Scratch,
+  pub findings: Findings,
 }
 
 // Makes room for performances of up to `longest` beats.
@@ -34,17 +36,8 @@ pub fn Scratch.new(longest: Size) -> Scratch {
     excerpt: Excerpt.new(),
     prints: Prints.new(longest),
     splits: splits.Scratch.new(most_lengths),
+    findings: Findings.new(),
   }
-}
-
-// Hears of each stutter exactly once, in no useful order.
-pub trait Listener {
-  // The excerpt has just marked its stutters of a short length. They can be too many to hear
-  // singly.
-  hear_short(edit self, excerpt: Excerpt, length: Size)
-
-  // The range is as wide as it can be.
-  hear_range(edit self, range: Range)
 }
 
 // A share of the search: the splits in part of the performance, and the short stutters that start
@@ -54,22 +47,18 @@ pub data Share { start: Size = 0, end: Size = 1 << 56 }
 
 pub const share_unit = excerpt.max_size
 
-pub fn search<L: Listener>(
-  beats: Performance,
-  share: Share,
-  edit scratch: Scratch,
-  edit listener: L,
-) {
+pub fn search(beats: Performance, share: Share, edit scratch: Scratch) {
   require beats.size <= scratch.capacity
 
-  search_excerpts(beats, share, edit scratch, edit listener)
+  scratch.findings.begin(beats.size)
+  search_excerpts(beats, share, edit scratch)
   if 2 * finest.limit > beats.size { return }
 
   scratch.prints.take_from(beats, share.start)
   var level = coarse_level(2 * prints.min_window)
   while 2 * level.shortest <= beats.size {
     scratch.prints.widen(window_for(level.spacing))
-    search_level(beats, share, level, edit scratch, edit listener)
+    search_level(beats, share, level, edit scratch)
     level = coarse_level(2 * level.spacing)
   }
 }
@@ -89,15 +78,10 @@ expect coarse_level(2 * prints.min_window).shortest == finest.limit
 fn window_for(spacing: Size) -> Size { min(spacing / 2, prints.max_window) }
 
 // Finds the short stutters, and those of the finest level.
-fn search_excerpts<L: Listener>(
-  beats: Performance,
-  share: Share,
-  edit scratch: Scratch,
-  edit listener: L,
-) {
+fn search_excerpts(beats: Performance, share: Share, edit scratch: Scratch) {
   var search = splits.Search.new(finest)
   if share.start == 0 {
-    search_split(beats, 0, edit search, edit scratch.splits, edit listener)
+    search_split(beats, 0, edit search, edit scratch.splits, edit scratch.findings)
   }
 
   edit part = scratch.excerpt
@@ -111,7 +95,7 @@ fn search_excerpts<L: Listener>(
       if length >= short_limit and is_groove(beats, origin, length) { break }
       part.mark_stutters(length)
       if length < short_limit {
-        listener.hear_short(part, length)
+        scratch.findings.hear_short(part, length)
       } else {
         part.each_range_start(start => {
           has_stretch[(start - 1 - origin) / finest.spacing] = true
@@ -123,7 +107,7 @@ fn search_excerpts<L: Listener>(
     for i, is_wanted in has_stretch {
       split = origin + (i + 1) * finest.spacing
       if is_wanted {
-        search_split(beats, split, edit search, edit scratch.splits, edit listener)
+        search_split(beats, split, edit search, edit scratch.splits, edit scratch.findings)
       }
     }
   }
@@ -136,30 +120,24 @@ fn is_groove(beats: Performance, origin: Size, length: Size) -> Bool {
   beats.match_ahead(origin, origin + length, needed) == needed
 }
 
-fn search_split<L: Listener>(
+fn search_split(
   beats: Performance,
   split: Size,
   edit search: splits.Search,
   edit scratch: splits.Scratch,
-  edit listener: L,
+  edit found: Findings,
 ) {
   search.begin(beats, split)
   var length = search.level.shortest
   while length < search.limit {
-    search.try_length(beats, edit scratch, length, range => listener.hear_range(range))
+    search.try_length(beats, edit scratch, length, edit found)
     length += 1
   }
 
-  search.finish(beats, edit scratch, range => listener.hear_range(range))
+  search.finish(beats, edit scratch, edit found)
 }
 
-simd fn search_level<L: Listener>(
-  beats: Performance,
-  share: Share,
-  level: Level,
-  edit scratch: Scratch,
-  edit listener: L,
-) {
+simd fn search_level(beats: Performance, share: Share, level: Level, edit scratch: Scratch) {
   proved require 8 * scratch.prints.first == share.start
   claim scratch.prints.first == old scratch.prints.first
 
@@ -173,10 +151,10 @@ simd fn search_level<L: Listener>(
       // This is the last window that a stretch is sure to match.
       last = split + length - level.shortest
       if scratch.prints.agree(last, last + length) {
-        search.try_length(beats, edit scratch.splits, length, range => listener.hear_range(range))
+        search.try_length(beats, edit scratch.splits, length, edit scratch.findings)
       }
     }
 
-    search.finish(beats, edit scratch.splits, range => listener.hear_range(range))
+    search.finish(beats, edit scratch.splits, edit scratch.findings)
   }
 }

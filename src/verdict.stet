@@ -1,8 +1,11 @@
 // Judges a duel, and puts the result in words. People count beats from 1.
 import ./duel
+import ./findings { Audit }
 import ./listing { Listing }
+import ./notebook
 import ./panel { Player }
 import ./range_text { RangeText }
+import ./repeats { Stutter }
 
 // A phrase longer than this is shown by its two ends.
 const longest_shown = 48
@@ -48,7 +51,7 @@ fn divide(players: [Player], listings: [Listing]) -> List<Passage> {
   for i, listed in listings {
     later_pages = listed.page_numbers().filter(number => number > 0)
     work += 8 + if listed.page_count() > 0 { players[i].beats.size } else { 0 }
-    if work < listing.page_size and later_pages.is_empty() and i + 1 < players.size { continue }
+    if work < notebook.page_size and later_pages.is_empty() and i + 1 < players.size { continue }
     passages.push(:players(first, i + 1))
     for number in later_pages { passages.push(:page(i, number)) }
     (first, work) = (i + 1, 0)
@@ -78,7 +81,7 @@ simd fn add_page(player: Player, listed: Listing, number: Size, edit lines: Rang
   listed.each_range(player.beats, number, range => lines.add(range))
 }
 
-fn summary(player: Player, audit: duel.Audit) -> Text {
+fn summary(player: Player, audit: Audit) -> Text {
   finding = if audit.first is some(first) {
     "{audit.stutter_count.with_noun("stutter")}, the first ending on beat {first.finish().with_commas()}"
   } else {
@@ -89,7 +92,7 @@ fn summary(player: Player, audit: duel.Audit) -> Text {
 }
 
 // Shows the phrase and its repeat, one above the other.
-fn evidence(loser: Player, stutter: duel.Stutter) -> Text {
+fn evidence(loser: Player, stutter: Stutter) -> Text {
   var text = "\n{loser.name} loses on beat {stutter.finish().with_commas()}, "
   text.add("for playing {stutter.length.with_noun("beat")} twice running:\n")
   for start in [stutter.start, stutter.start + stutter.length] {
