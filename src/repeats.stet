@@ -58,3 +58,23 @@ pub proof fn a_phrase_of_echoes_fits(played: [u8], start: Int, length: Int) {
     prove echoes(played, start, length) and echoes(played, start + length - 1, length)
   }
 }
+
+pub proof fn echoes_add_up(played: [u8], at: Int, near: Int, further: Int) {
+  require echoes(played, at + near, further)
+  claim echoes(played, at, near + further) == echoes(played, at, near)
+}
+
+// The stutter has no neighbour before it, so it's the first of its range.
+pub spec fn opens(played: [u8], start: Int, length: Int) -> Bool {
+  is_played_twice(played, start, length) and not echoes(played, start - 1, length)
+}
+
+// If a groove goes on from the beat before a stutter, and from the beat before its repeat, then
+// that beat starts a stutter too, unless its phrase is shorter than the groove's.
+pub proof fn nothing_opens_in_a_groove(played: [u8], start: Int, length: Int, groove: Int) {
+  require 1 <= groove <= length
+  require echoes(played, start - 1, groove), echoes(played, start - 1 + length, groove)
+  claim not opens(played, start, length)
+
+  if is_played_twice(played, start, length) { prove echoes(played, start - 1 + groove, length) }
+}

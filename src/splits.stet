@@ -3,10 +3,12 @@
 // A *stretch* repeats a phrase at least twice, and is as long as it can be. For a phrase length,
 // Z-arrays say how many beats match `ahead` of and `behind` the split and the point that far after
 // it. There's a stretch if those add up to a whole phrase.
-import ./bits { low_bits }
+part proofs/splits
+
+import ./bits { bit, low_bits, lowest_bit }
 import ./findings { Findings }
 import ./performance { Performance }
-import ./repeats { Range }
+import ./repeats { Range, Stutter, echoes, is_played_twice, opens, repeats }
 import ./z_array { Matcher, Reading }
 
 // One round of halving: its splits are the multiples of `spacing`, and its phrase lengths go from
@@ -30,7 +32,7 @@ pub fn Scratch.new(count: Size) -> Scratch {
 // length that could have a stretch, from short to long, and then `finish`.
 pub type Search {
   pub readonly level: Level,
-  split: Size = 0,
+  pub readonly split: Size = 0,
   pub readonly limit: Size = 0,  // no length from here on needs to be tried at this split
   matcher: Matcher,
   waiting: Size = 0,  // how many lengths in the scratch space matched far enough ahead
@@ -44,20 +46,30 @@ pub type Search {
 data Groove { length: Size, end: Size }
 
 pub inline fn Search.new(level: Level) -> Search {
+  claim result.level == level and result.split == 0 and result.is_new()
+
   nothing = Reading { origin: 0, size: 0 }
   Search { level, matcher: Matcher.new(nothing, nothing) }
 }
 
-pub inline fn Search.begin(edit self, beats: Performance, split: Size) {
+pub inline fn Search.begin(edit self, beats: Performance, scratch: Scratch, split: Size) {
   require split <= beats.size
+  proved require @knows_its_groove(beats.played), split >= @split
+  proved require split == 0 or split >= @level.spacing
+  claim @level == old @level and @split == split
+  claim @is_underway(beats.played, scratch, @level.shortest)
 
   @split = split
   @waiting = 0
   @has_tried_groove = false
   rest = Reading { origin: split, size: beats.size - split }
   @matcher = Matcher.new(rest, rest)
+  proof z_array.starts_ready(@matcher, beats.played, :ahead, scratch.z)
+  proof z_array.may_skip(@matcher, beats.played, :ahead, scratch.z, 0, @level.shortest)
   @limit = min(@level.limit, (rest.size + min(split, @level.spacing - 1)) / 2 + 1)
+  prove is_quiet(beats.played, @level.spacing, split, @limit, @level.limit)
   if @groove is some(groove) and @is_covered_by(beats, groove) {
+    proof a_groove_is_quiet(beats.played, @level.spacing, split, groove, @limit)
     @limit = min(@limit, groove.length)
   }
 }
@@ -66,14 +78,24 @@ inline fn Search.is_covered_by(self, beats: Performance, groove: Groove) -> Bool
   groove.end == beats.size or groove.end >= @split + groove.length + @limit
 }
 
+// The lengths since `from`, which is where the last call left off, have to have been ruled out.
 pub inline fn Search.try_length(
   edit self,
   beats: Performance,
   edit scratch: Scratch,
+  from: ProofOnly<Size>,
   length: Size,
   edit found: Findings,
 ) {
+  spec played = beats.played
+  proved require @is_underway(played, scratch, from), from <= length < @limit
+  proved require is_quiet(played, @level.spacing, @split, from, length)
+  claim @level == old @level and @split == old @split
+  claim @is_underway(played, scratch, length + 1)
+
+  proof z_array.may_skip(@matcher, played, :ahead, scratch.z, from, length)
   ahead = @matcher.match_at(beats, :ahead, edit scratch.z, length)
+  prove matches_ahead(played, @split, length, ahead)
   if @split == 0 {
     if ahead >= length {
       found.hear_range(Range { length, first_start: 0, last_start: ahead - length })
@@ -87,35 +109,96 @@ pub inline fn Search.try_length(
   if not @has_tried_groove and @is_covered_by(beats, groove) {
     @has_tried_groove = true
     if beats.match_behind(@split, @split + length, @level.spacing) == @level.spacing {
+      proof a_groove_is_quiet(played, @level.spacing, @split, groove, @limit)
       @groove = groove
       @limit = length
       return
     }
   }
 
-  // Clean playing is full of repeats that fall a few beats short. Those fail at their far end, so
-  // one word from there saves measuring them from the split.
-  needed = max(length - ahead, 0)
-  if needed >= @level.spacing { return }
-  start = @split - needed
-  if beats.differences(start, start + length) & low_bits(needed) != 0 { return }
-
+  if falls_short(beats, @level.spacing, @split, length, ahead) { return }
+  spec before = scratch
   scratch.lengths[@waiting] = length
   scratch.aheads[@waiting] = ahead
+  proof one_more_is_waiting(
+    played, @level, @split, before.lengths, before.aheads, scratch.lengths, scratch.aheads,
+    @waiting,
+  )
   @waiting += 1
 }
 
-// Going backward, the Z algorithm has to take the lengths from long to short.
-pub inline fn Search.finish(self, beats: Performance, edit scratch: Scratch, edit found: Findings) {
+// Clean playing is full of repeats that fall a few beats short. Those fail at their far end, so
+// one word from there saves measuring them from the split.
+inline fn falls_short(
+  beats: Performance,
+  spacing: Size,
+  split: Size,
+  length: Size,
+  ahead: Size,
+) -> Bool {
+  proved require spacing <= split,
+    spacing <= length,
+    matches_ahead(beats.played, split, length, ahead)
+  claim if result { has_no_stretch(beats.played, spacing, split, length) }
+
+  needed = max(length - ahead, 0)
+  prove every start in split - spacing + 1..split + 1 {
+    if is_played_twice(beats.played, start, length) { start <= split - needed }
+  }
+
+  if needed >= spacing { return true }
+  start = split - needed
+  differences = beats.differences(start, start + length) & low_bits(needed)
+  spec flaw = start + lowest_bit(differences)
+  prove differences == 0 or (flaw < split and not echoes(beats.played, flaw, length))
+  differences != 0
+}
+
+// Going backward, the Z algorithm has to take the lengths from long to short. Those since `from`
+// have to have been ruled out.
+pub inline fn Search.finish(
+  self,
+  beats: Performance,
+  edit scratch: Scratch,
+  from: ProofOnly<Size>,
+  edit found: Findings,
+) {
+  spec played = beats.played
+  proved require @is_underway(played, scratch, from)
+  proved require is_quiet(played, @level.spacing, @split, from, @limit)
+
   if @waiting == 0 { return }
+  prove @level.shortest <= scratch.lengths[0] < @limit
   end = @split + @limit
   var matcher = Matcher.new(
     Reading { origin: @split, size: @level.spacing },
     Reading { origin: end, size: end },
   )
 
+  proof z_array.starts_ready(matcher, played, :behind, scratch.z)
   for i in reverse 0..@waiting {
+    invariant scratch.lengths == old scratch.lengths and scratch.aheads == old scratch.aheads
+    invariant matcher.pattern == Reading { origin: @split, size: @level.spacing }
+    invariant matcher.text == Reading { origin: end, size: end }
+    invariant matcher.is_ready(
+      played,
+      :behind,
+      scratch.z,
+      if i == @waiting { 0 } else { @limit - scratch.lengths[i] + 1 },
+    )
+
     (length, ahead) = (scratch.lengths[i], scratch.aheads[i])
+    prove is_waiting(played, @level, @split, scratch.lengths, scratch.aheads, i) and length < @limit
+    prove i + 1 == @waiting
+      or is_waiting(played, @level, @split, scratch.lengths, scratch.aheads, i + 1)
+    proof z_array.may_skip(
+      matcher,
+      played,
+      :behind,
+      scratch.z,
+      if i + 1 == @waiting { 0 } else { @limit - scratch.lengths[i + 1] + 1 },
+      @limit - length,
+    )
     behind = matcher.match_at(beats, :behind, edit scratch.z, @limit - length)
 
     // A stretch that reaches back to the last split has been reported already.

@@ -4,12 +4,15 @@
 // (splits.stet). Each round of halving takes linear time, so n beats take O(n log n), however many
 // stutters they have. It stops at stutters that fit in one word, which are found by comparing words
 // (excerpt.stet). Positions count from 0.
+part proofs/stutters
+
 import ./bits { word_size }
 import ./excerpt { Excerpt }
 import ./findings { Findings }
 import ./performance { Performance }
 import ./prints { Prints }
-import ./splits { Level }
+import ./repeats { Stutter, echoes, is_played_twice, opens, repeats }
+import ./splits { Level, is_quiet }
 
 // Phrases of fewer beats than this are *short*.
 pub const short_limit = word_size / 2
@@ -57,6 +60,10 @@ pub fn search(beats: Performance, share: Share, edit scratch: Scratch) {
   scratch.prints.take_from(beats, share.start)
   var level = coarse_level(2 * prints.min_window)
   while 2 * level.shortest <= beats.size {
+    invariant level.spacing >= 128 and level == coarse_level(level.spacing)
+    invariant scratch.prints.played == beats.played and 8 * scratch.prints.first == share.start
+    invariant scratch.prints.window() <= window_for(level.spacing)
+
     scratch.prints.widen(window_for(level.spacing))
     search_level(beats, share, level, edit scratch)
     level = coarse_level(2 * level.spacing)
@@ -86,6 +93,10 @@ fn search_excerpts(beats: Performance, share: Share, edit scratch: Scratch) {
 
   edit part = scratch.excerpt
   for origin in share.start..min(share.end, beats.size) by excerpt.max_size {
+    invariant search.level == finest
+      and search.split <= origin
+      and search.knows_its_groove(beats.played)
+
     part.load(beats, origin)
 
     // Item i is for the split that ends the excerpt's ith part.
@@ -105,6 +116,10 @@ fn search_excerpts(beats: Performance, share: Share, edit scratch: Scratch) {
 
     if next <= short_limit { continue }
     for i, is_wanted in has_stretch {
+      invariant search.level == finest
+        and search.split <= origin + i * finest.spacing
+        and search.knows_its_groove(beats.played)
+
       split = origin + (i + 1) * finest.spacing
       if is_wanted {
         search_split(beats, split, edit search, edit scratch.splits, edit scratch.findings)
@@ -127,34 +142,91 @@ fn search_split(
   edit scratch: splits.Scratch,
   edit found: Findings,
 ) {
-  search.begin(beats, split)
+  proved require search.knows_its_groove(beats.played), split >= search.split
+  proved require split == 0 or split >= search.level.spacing
+  claim search.level == old search.level and search.split == split
+  claim search.knows_its_groove(beats.played)
+
+  search.begin(beats, scratch, split)
   var length = search.level.shortest
   while length < search.limit {
-    search.try_length(beats, edit scratch, length, edit found)
+    invariant search.level == old search.level and search.split == split
+    invariant search.is_underway(beats.played, scratch, length)
+
+    search.try_length(beats, edit scratch, proof_only(length), length, edit found)
     length += 1
   }
 
-  search.finish(beats, edit scratch, edit found)
+  search.finish(beats, edit scratch, proof_only(length), edit found)
 }
 
 simd fn search_level(beats: Performance, share: Share, level: Level, edit scratch: Scratch) {
-  proved require 8 * scratch.prints.first == share.start
-  claim scratch.prints.first == old scratch.prints.first
+  proved require scratch.prints.played == beats.played, 8 * scratch.prints.first == share.start
+  proved require level.spacing + scratch.prints.window() <= level.shortest
+  claim identical(scratch.prints, old scratch.prints)
 
-  var search = splits.Search.new(level)
-  for split in share.start.round_up(level.spacing)..min(share.end, beats.size) by level.spacing {
-    search.begin(beats, split)
-    var echoes = scratch.prints.echoes(split, level.shortest)
-    while echoes.next(scratch.prints, search.limit) is some(length) {
-      invariant echoes.is_reading(scratch.prints)
+  var search = splits.Search.new(level), split = share.start.round_up(level.spacing)
+  while split < min(share.end, beats.size) {
+    invariant identical(scratch.prints, old scratch.prints)
+    invariant split >= share.start and (split == 0 or split >= level.spacing)
+    invariant search.level == level
+      and search.split <= split
+      and search.knows_its_groove(beats.played)
 
-      // This is the last window that a stretch is sure to match.
-      last = split + length - level.shortest
-      if scratch.prints.agree(last, last + length) {
-        search.try_length(beats, edit scratch.splits, length, edit scratch.findings)
-      }
+    search_by_prints(
+      beats,
+      split,
+      scratch.prints,
+      edit search,
+      edit scratch.splits,
+      edit scratch.findings,
+    )
+    split += level.spacing
+  }
+}
+
+// The same as `search_split`, but it only tries the lengths that the prints can't rule out.
+inline fn search_by_prints(
+  beats: Performance,
+  split: Size,
+  taken: Prints,
+  edit search: splits.Search,
+  edit scratch: splits.Scratch,
+  edit found: Findings,
+) {
+  spec level = old search.level
+  proved require search.knows_its_groove(beats.played), split >= search.split
+  proved require split == 0 or split >= level.spacing
+  proved require taken.played == beats.played, 8 * taken.first <= split
+  proved require level.spacing + taken.window() <= level.shortest
+  claim search.level == level and search.split == split and search.knows_its_groove(beats.played)
+
+  search.begin(beats, scratch, split)
+  var reader = taken.echoes(split, search.level.shortest)
+  spec var from = level.shortest
+  loop {
+    invariant search.level == level and search.split == split
+    invariant reader.split == split
+      and reader.is_reading(taken)
+      and level.shortest <= from <= reader.from
+    invariant search.is_underway(beats.played, scratch, from)
+    invariant is_quiet(beats.played, level.spacing, split, from, reader.from)
+
+    spec passed = reader.from
+    next = reader.next(taken, search.limit)
+    proof stretches_are_echoes(taken, level, split, passed, next else search.limit)
+    length = next else {
+      search.finish(beats, edit scratch, proof_only(from), edit found)
+      return
     }
 
-    search.finish(beats, edit scratch.splits, edit scratch.findings)
+    // This is the last window that a stretch is sure to match.
+    last = split + length - search.level.shortest
+    if taken.agree(last, last + length) {
+      search.try_length(beats, edit scratch, proof_only(from), length, edit found)
+      spec from = length + 1
+    } else {
+      proof a_stretch_has_its_windows(taken, level, split, length, last)
+    }
   }
 }

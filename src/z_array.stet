@@ -2,8 +2,11 @@
 // pattern's Z-array holds those lengths for the pattern itself, taken as the text.
 //
 // The search asks about few positions, so the Z-array is filled only as far as it's needed.
+part proofs/z_array
+
 import ./bits { word_size }
 import ./performance { Performance }
+import ./repeats { echoes, repeats }
 
 pub type Direction = ahead | behind
 
@@ -11,8 +14,8 @@ pub type Direction = ahead | behind
 pub data Reading { origin: Size, size: Size }
 
 pub type Matcher {
-  pattern: Reading,
-  text: Reading,
+  pub readonly pattern: Reading,
+  pub readonly text: Reading,
   window: Window = Window {},
   filled: Size = 1,                // z is ready below this index
   own_window: Window = Window {},  // for matching the pattern against itself
@@ -22,7 +25,11 @@ pub type Matcher {
 // asked about last.
 type Window { start: Size = 0, end: Size = 0, last: Size = 0 }
 
-pub inline fn Matcher.new(pattern: Reading, text: Reading) -> Matcher { Matcher { pattern, text } }
+pub inline fn Matcher.new(pattern: Reading, text: Reading) -> Matcher {
+  claim result.pattern == pattern and result.text == text and result.is_new()
+
+  Matcher { pattern, text }
+}
 
 // Returns how many beats match the pattern from `at` beats into the text. Each call needs a larger
 // `at`, the same direction, and the same z, which has to reach from the first `at` to the last.
@@ -33,6 +40,11 @@ pub inline fn Matcher.match_at(
   edit z: [Size],
   at: Size,
 ) -> Size {
+  proved require @is_ready(beats.played, direction, z, at), at <= @text.size
+  claim @is_ready(beats.played, direction, z, at + 1)
+  claim @pattern == old @pattern and @text == old @text
+  claim is_match(beats.played, direction, @pattern, @text, at, result)
+
   if @window.needs_z(at) and at - @window.start >= @filled {
     @fill(beats, direction, edit z, at - @window.start)
   }
@@ -42,8 +54,17 @@ pub inline fn Matcher.match_at(
 
 // Fills the Z-array up to and including `last`.
 fn Matcher.fill(edit self, beats: Performance, direction: Direction, edit z: [Size], last: Size) {
-  for at in @filled..=last {
-    z[at] = @own_window.match_at(beats, direction, @pattern, z, @pattern, at)
+  proved require @has_z(beats.played, direction, z), @filled <= last <= @pattern.size
+  claim @has_z(beats.played, direction, z) and @filled == last + 1
+  claim @pattern == old @pattern and @text == old @text and @window == old @window
+
+  for at in @filled..last + 1 {
+    invariant is_z_array(beats.played, direction, @pattern, z, at)
+    invariant @own_window.is_right(beats.played, direction, @pattern, @pattern, at)
+    invariant @own_window.end == 0 or @own_window.start >= 1
+
+    length = @own_window.match_at(beats, direction, @pattern, z, @pattern, at)
+    z[at] = length
   }
 
   @filled = last + 1
@@ -63,11 +84,22 @@ inline fn Window.match_at(
   text: Reading,
   at: Size,
 ) -> Size {
+  proved require fits(beats.played, direction, pattern), fits(beats.played, direction, text)
+  proved require @is_right(beats.played, direction, pattern, text, at), at <= text.size
+  proved require if @needs_z(at) {
+    is_z_array(beats.played, direction, pattern, z, at - @start + 1)
+  }
+
+  claim @is_right(beats.played, direction, pattern, text, at + 1)
+  claim @start == at or (@start == old @start and @end == old @end)
+  claim is_match(beats.played, direction, pattern, text, at, result)
+
   var length: Size = 0
   needs_z = @needs_z(at)
   @last = at
   if needs_z {
     length = @end - at
+    proof z_has_the_answer(beats.played, direction, pattern, text, @start, @end, at, z[at - @start])
     if z[at - @start] < length { return z[at - @start] }
   }
 
@@ -77,6 +109,7 @@ inline fn Window.match_at(
     :behind => beats.match_behind(pattern.origin - length, text.origin - at - length, room)
   }
 
+  prove is_match(beats.played, direction, pattern, text, at, length) by { cases direction }
   if at + length >= @end {
     @start = at
     @end = at + length
