@@ -1,26 +1,53 @@
 // What the search has found so far in one performance. It hears of each stutter exactly once, in no
 // useful order.
+part proofs/findings
+
 import ./excerpt { Excerpt }
 import ./notebook { Notebook }
-import ./repeats { Range, Stutter }
+import ./performance { Performance }
+import ./repeats { Range, Stutter, is_played_twice, stutters_between }
 
 // `first` is the stutter that finished first. Two can't tie for that: if they ended on one beat,
 // the longer would hold a third that ended sooner.
 pub data Audit { stutter_count: Int, first: Stutter? }
 
+// The audit counts these stutters, and names the one among them that finishes first.
+pub spec fn Audit.sums_up(self, stutters: [Stutter]) -> Bool {
+  @stutter_count == stutters.size and match @first {
+    some(first) => stutters.count_of(first) > 0 and every other: Stutter {
+      if stutters.count_of(other) > 0 {
+        first.start + 2 * first.length <= other.start + 2 * other.length
+      }
+    }
+    none => stutters.is_empty()
+  }
+}
+
 pub fn Audit.new() -> Audit { Audit { stutter_count: 0, first: none } }
 
 // Takes in the audit of another share of the same performance.
 pub fn Audit.join(edit self, other: Audit) {
+  claim @is_join_of(old self, other)
+
   if other.first is some(first) { @add(other.stutter_count, first) }
 }
 
 inline fn Audit.add(edit self, count: Int, earliest: Stutter) {
+  claim @is_join_of(old self, Audit { stutter_count: count, first: earliest })
+
   @stutter_count += count
   if @first is not some(best) or earliest.finish() < best.finish() { @first = earliest }
 }
 
-pub type Findings { pub readonly audit: Audit, pub readonly notebook: Notebook }
+pub type Findings {
+  pub readonly audit: Audit,
+  pub readonly notebook: Notebook,
+
+  // For proofs: the performance, and each stutter as often as it's been heard of.
+  pub readonly played: ProofOnly<List<u8>> = proof_only([]),
+  pub readonly heard: ProofOnly<List<Stutter>> = proof_only([]),
+}
+  claim @audit.sums_up(@heard)
 
 // Its notebook has no room, so it only keeps the audit.
 pub fn Findings.new() -> Findings {
@@ -32,21 +59,75 @@ pub fn Findings.with_room(longest: Size, series: Size) -> Findings {
   Findings { audit: Audit.new(), notebook: Notebook.new(longest, series) }
 }
 
-// Forgets the last performance, to start on one of this size.
-pub fn Findings.begin(edit self, size: Size) {
+// Forgets the last performance, to start on this one.
+pub fn Findings.begin(edit self, beats: Performance) {
+  claim @played == beats.played and @heard == []
+
   @audit = Audit.new()
-  @notebook.begin(size)
+  @notebook.begin(beats.size)
+  (@played, @heard) = (proof_only(beats.played), proof_only([]))
 }
 
 // The excerpt has just marked its stutters of a short length. They can be too many to hear singly.
 pub fn Findings.hear_short(edit self, part: Excerpt, length: Size) {
-  start = part.first_mark() else return
-  @audit.add(part.count_marks(), Stutter { start, length })
+  spec end = part.origin + part.size
+  proved require part.source.played == @played, part.is_marked_for(length)
+  claim @played == old @played
+  claim every stutter: Stutter {
+    @heard.count_of(stutter)
+      == (old @heard).count_of(stutter) + Int(
+        stutter.is_in(@played) and stutter.length == length and part.origin <= stutter.start < end
+      )
+  }
+
+  start = part.first_mark() else {
+    prove every at in part.origin..end { not is_played_twice(@played, at, length) } by {
+      prove not part.has_mark(at - part.origin)
+    }
+
+    return
+  }
+
+  (count, earliest) = (part.count_marks(), Stutter { start, length })
+  spec more = stutters_between(@played, length, part.origin, end)
+  proof marks_count_stutters(part, length, part.size)
+  prove every at in part.origin..start { not is_played_twice(@played, at, length) } by {
+    prove not part.has_mark(at - part.origin)
+  }
+
+  spec before = @audit
+  @audit.add(count, earliest)
+  proof joining_sums_up(
+    before,
+    @heard,
+    Audit { stutter_count: count, first: earliest },
+    more,
+    @audit,
+  )
   @notebook.note_short(part.origin, part.origin + part.size, length)
+  @heard = proof_only(@heard + more)
 }
 
-// The range is as wide as it can be.
 pub inline fn Findings.hear_range(edit self, range: Range) {
-  @audit.add(range.last_start - range.first_start + 1, range.first())
+  proved require range.is_whole(@played), @played.size <= 1 << 56
+  claim @played == old @played
+  claim every stutter: Stutter {
+    @heard.count_of(stutter) == (old @heard).count_of(stutter) + Int(range.has(stutter))
+  }
+
+  count = range.last_start - range.first_start + 1
+  spec more = stutters_between(@played, range.length, range.first_start, range.last_start + 1)
+  proof a_range_counts_stutters(@played, range, range.last_start + 1)
+  prove every stutter: Stutter { more.count_of(stutter) == Int(range.has(stutter)) }
+  spec before = @audit
+  @audit.add(count, range.first())
+  proof joining_sums_up(
+    before,
+    @heard,
+    Audit { stutter_count: count, first: range.first() },
+    more,
+    @audit,
+  )
   @notebook.note_range(range)
+  @heard = proof_only(@heard + more)
 }

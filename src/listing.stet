@@ -28,7 +28,7 @@ pub fn Listing.of(
     repeats.is_played_twice(beats.played, first.start, first.length)
   }
 
-  // A Fibonacci word, which is about as dense as they come, needs a series for every 25 beats.
+  // A Fibonacci word, which is about as dense as they come, needs a series for every 29 beats.
   if scratch.findings.notebook.series.is_empty() {
     make_room(edit scratch, scratch.capacity / 16 + 1)
   }

@@ -78,3 +78,67 @@ pub proof fn nothing_opens_in_a_groove(played: [u8], start: Int, length: Int, gr
 
   if is_played_twice(played, start, length) { prove echoes(played, start - 1 + groove, length) }
 }
+
+pub spec fn Stutter.is_in(self, played: [u8]) -> Bool { is_played_twice(played, @start, @length) }
+
+// Where the first stutter of this one's range starts.
+pub spec fn opening(played: [u8], start: Int, length: Int) -> Int {
+  opaque
+
+  claim result <= start and (start < 0 or result >= 0)
+  claim repeats(played, result, start, length) and not echoes(played, result - 1, length)
+
+  if start > 0 and echoes(played, start - 1, length) {
+    opening(played, start - 1, length)
+  } else {
+    start
+  }
+}
+
+pub proof fn an_opening_opens(played: [u8], start: Int, length: Int) {
+  require is_played_twice(played, start, length)
+  claim opens(played, opening(played, start, length), length)
+}
+
+// Every stutter of the range was played, and it couldn't be any wider.
+pub spec fn Range.is_whole(self, played: [u8]) -> Bool {
+  @last_start + 2 * @length <= played.size
+    and repeats(played, @first_start, @last_start + @length, @length)
+    and not echoes(played, @first_start - 1, @length)
+    and not echoes(played, @last_start + @length, @length)
+}
+
+pub spec fn Range.has(self, stutter: Stutter) -> Bool {
+  stutter.length == @length and @first_start <= stutter.start <= @last_start
+}
+
+pub proof fn a_range_shares_its_opening(played: [u8], range: Range, stutter: Stutter) {
+  require range.is_whole(played)
+  claim range.has(stutter)
+    == (stutter.is_in(played)
+      and stutter.length == range.length
+      and opening(played, stutter.start, stutter.length) == range.first_start)
+
+  first = opening(played, stutter.start, stutter.length)
+  prove if range.has(stutter) { first == range.first_start }
+}
+
+// The stutters of one length that start from `from` up to `to`.
+pub spec fn stutters_between(played: [u8], length: Size, from: Size, to: Int) -> List<Stutter> {
+  opaque
+
+  require to <= 1 << 56
+  decreases to
+  claim every stutter: Stutter {
+    result.count_of(stutter)
+      == Int(stutter.is_in(played) and stutter.length == length and from <= stutter.start < to)
+  }
+
+  if to <= from { return [] }
+  earlier = stutters_between(played, length, from, to - 1)
+  if is_played_twice(played, to - 1, length) {
+    earlier + [Stutter { start: to - 1, length }]
+  } else {
+    earlier
+  }
+}

@@ -8,7 +8,7 @@ part proofs/splits
 import ./bits { bit, low_bits, lowest_bit }
 import ./findings { Findings }
 import ./performance { Performance }
-import ./repeats { Range, Stutter, echoes, is_played_twice, opens, repeats }
+import ./repeats { Range, Stutter, echoes, is_played_twice, opening, opens, repeats }
 import ./z_array { Matcher, Reading }
 
 // One round of halving: its splits are the multiples of `spacing`, and its phrase lengths go from
@@ -93,13 +93,20 @@ pub inline fn Search.try_length(
   claim @level == old @level and @split == old @split
   claim @is_underway(played, scratch, length + 1)
 
+  // The first split reports at once, since nothing comes before it.
+  proved require found.played == played
+  claim found.played == played
+  claim if @split == 0 {
+    reports(old found.heard, found.heard, played, @level.spacing, 0, from, length + 1)
+  } else {
+    found.heard == old found.heard
+  }
+
   proof z_array.may_skip(@matcher, played, :ahead, scratch.z, from, length)
   ahead = @matcher.match_at(beats, :ahead, edit scratch.z, length)
   prove matches_ahead(played, @split, length, ahead)
   if @split == 0 {
-    if ahead >= length {
-      found.hear_range(Range { length, first_start: 0, last_start: ahead - length })
-    }
+    report(@level.spacing, 0, from, length, 0, ahead, edit found)
 
     return
   }
@@ -165,8 +172,20 @@ pub inline fn Search.finish(
 ) {
   spec played = beats.played
   proved require @is_underway(played, scratch, from)
-  proved require is_quiet(played, @level.spacing, @split, from, @limit)
+  proved require is_quiet(played, @level.spacing, @split, from, @limit), found.played == played
+  claim found.played == played
+  claim reports(
+    old found.heard,
+    found.heard,
+    played,
+    @level.spacing,
+    @split,
+    if @split == 0 { from } else { @level.shortest },
+    @level.limit,
+  )
 
+  spec rest = if @split == 0 { from } else { first_untried(@level, scratch.lengths, @waiting) }
+  proof nothing_to_report(found.heard, played, @level.spacing, @split, rest, @level.limit)
   if @waiting == 0 { return }
   prove @level.shortest <= scratch.lengths[0] < @limit
   end = @split + @limit
@@ -177,6 +196,16 @@ pub inline fn Search.finish(
 
   proof z_array.starts_ready(matcher, played, :behind, scratch.z)
   for i in reverse 0..@waiting {
+    invariant found.played == played
+    invariant reports(
+      old found.heard,
+      found.heard,
+      played,
+      @level.spacing,
+      @split,
+      first_untried(@level, scratch.lengths, i),
+      @level.limit,
+    )
     invariant scratch.lengths == old scratch.lengths and scratch.aheads == old scratch.aheads
     invariant matcher.pattern == Reading { origin: @split, size: @level.spacing }
     invariant matcher.text == Reading { origin: end, size: end }
@@ -201,13 +230,59 @@ pub inline fn Search.finish(
     )
     behind = matcher.match_at(beats, :behind, edit scratch.z, @limit - length)
 
-    // A stretch that reaches back to the last split has been reported already.
-    if behind + ahead >= length and behind < @level.spacing {
-      found.hear_range(Range {
-        length,
-        first_start: @split - behind,
-        last_start: @split + ahead - length,
-      })
+    spec before = found.heard
+    spec untried = first_untried(@level, scratch.lengths, i)
+    report(@level.spacing, @split, proof_only(untried), length, behind, ahead, edit found)
+    proof reports_add_up(
+      old found.heard,
+      before,
+      found.heard,
+      played,
+      @level.spacing,
+      @split,
+      untried,
+      length + 1,
+      @level.limit,
+    )
+  }
+}
+
+// Reports any stretch that these matches make. One that reaches back to the last split has been
+// reported already.
+inline fn report(
+  spacing: Size,
+  split: Size,
+  from: ProofOnly<Size>,
+  length: Size,
+  behind: Size,
+  ahead: Size,
+  edit found: Findings,
+) {
+  spec played = old found.played
+  proved require 1 <= spacing <= from <= length, played.size <= 1 << 56
+  proved require is_quiet(played, spacing, split, from, length)
+  proved require matches_ahead(played, split, length, ahead),
+    matches_behind(played, spacing, split, length, behind)
+  claim found.played == played
+    and reports(old found.heard, found.heard, played, spacing, split, from, length + 1)
+
+  prove every start in split - spacing + 1..split + 1 {
+    if opens(played, start, length) { start == split - behind and behind + ahead >= length }
+  }
+
+  if behind + ahead < length or behind >= spacing {
+    proof nothing_to_report(found.heard, played, spacing, split, from, length + 1)
+    return
+  }
+
+  range = Range { length, first_start: split - behind, last_start: split + ahead - length }
+  found.hear_range(range)
+  prove every stutter: Stutter {
+    range.has(stutter) == is_due(played, spacing, split, from, length + 1, stutter)
+  } by {
+    repeats.a_range_shares_its_opening(played, range, stutter)
+    if stutter.is_in(played) {
+      repeats.an_opening_opens(played, stutter.start, stutter.length)
     }
   }
 }

@@ -12,7 +12,7 @@ import ./findings { Findings }
 import ./performance { Performance }
 import ./prints { Prints }
 import ./repeats { Stutter, echoes, is_played_twice, opens, repeats }
-import ./splits { Level, is_quiet }
+import ./splits { Level, is_quiet, reports }
 
 // Phrases of fewer beats than this are *short*.
 pub const short_limit = word_size / 2
@@ -53,13 +53,14 @@ pub const share_unit = excerpt.max_size
 pub fn search(beats: Performance, share: Share, edit scratch: Scratch) {
   require beats.size <= scratch.capacity
 
-  scratch.findings.begin(beats.size)
+  scratch.findings.begin(beats)
   search_excerpts(beats, share, edit scratch)
   if 2 * finest.limit > beats.size { return }
 
   scratch.prints.take_from(beats, share.start)
   var level = coarse_level(2 * prints.min_window)
   while 2 * level.shortest <= beats.size {
+    invariant scratch.findings.played == beats.played
     invariant level.spacing >= 128 and level == coarse_level(level.spacing)
     invariant scratch.prints.played == beats.played and 8 * scratch.prints.first == share.start
     invariant scratch.prints.window() <= window_for(level.spacing)
@@ -86,6 +87,9 @@ fn window_for(spacing: Size) -> Size { min(spacing / 2, prints.max_window) }
 
 // Finds the short stutters, and those of the finest level.
 fn search_excerpts(beats: Performance, share: Share, edit scratch: Scratch) {
+  proved require scratch.findings.played == beats.played
+  claim scratch.findings.played == beats.played
+
   var search = splits.Search.new(finest)
   if share.start == 0 {
     search_split(beats, 0, edit search, edit scratch.splits, edit scratch.findings)
@@ -145,13 +149,16 @@ fn search_split(
   proved require search.knows_its_groove(beats.played), split >= search.split
   proved require split == 0 or split >= search.level.spacing
   claim search.level == old search.level and search.split == split
-  claim search.knows_its_groove(beats.played)
+  proved require found.played == beats.played
+  claim search.knows_its_groove(beats.played) and found.played == beats.played
+  claim reports_level(old found.heard, found.heard, beats.played, search.level, split)
 
   search.begin(beats, scratch, split)
   var length = search.level.shortest
   while length < search.limit {
     invariant search.level == old search.level and search.split == split
-    invariant search.is_underway(beats.played, scratch, length)
+    invariant search.is_underway(beats.played, scratch, length) and found.played == beats.played
+    invariant has_reported(old found.heard, found.heard, beats.played, search.level, split, length)
 
     search.try_length(beats, edit scratch, proof_only(length), length, edit found)
     length += 1
@@ -163,11 +170,13 @@ fn search_split(
 simd fn search_level(beats: Performance, share: Share, level: Level, edit scratch: Scratch) {
   proved require scratch.prints.played == beats.played, 8 * scratch.prints.first == share.start
   proved require level.spacing + scratch.prints.window() <= level.shortest
-  claim identical(scratch.prints, old scratch.prints)
+  proved require scratch.findings.played == beats.played
+  claim identical(scratch.prints, old scratch.prints) and scratch.findings.played == beats.played
 
   var search = splits.Search.new(level), split = share.start.round_up(level.spacing)
   while split < min(share.end, beats.size) {
     invariant identical(scratch.prints, old scratch.prints)
+      and scratch.findings.played == beats.played
     invariant split >= share.start and (split == 0 or split >= level.spacing)
     invariant search.level == level
       and search.split <= split
@@ -199,7 +208,10 @@ inline fn search_by_prints(
   proved require split == 0 or split >= level.spacing
   proved require taken.played == beats.played, 8 * taken.first <= split
   proved require level.spacing + taken.window() <= level.shortest
+  proved require found.played == beats.played
   claim search.level == level and search.split == split and search.knows_its_groove(beats.played)
+  claim found.played == beats.played
+  claim reports_level(old found.heard, found.heard, beats.played, level, split)
 
   search.begin(beats, scratch, split)
   var reader = taken.echoes(split, search.level.shortest)
@@ -209,7 +221,8 @@ inline fn search_by_prints(
     invariant reader.split == split
       and reader.is_reading(taken)
       and level.shortest <= from <= reader.from
-    invariant search.is_underway(beats.played, scratch, from)
+    invariant search.is_underway(beats.played, scratch, from) and found.played == beats.played
+    invariant has_reported(old found.heard, found.heard, beats.played, level, split, from)
     invariant is_quiet(beats.played, level.spacing, split, from, reader.from)
 
     spec passed = reader.from

@@ -117,5 +117,80 @@ pub spec fn Search.is_underway(self, played: [u8], scratch: Scratch, next: Int) 
     and are_waiting(played, @level, @split, scratch.lengths, scratch.aheads, @waiting)
     and @level.shortest <= untried <= next
     and (@waiting == 0 or untried <= @limit)
+    and next <= max(@level.shortest, @level.limit)
     and (@split == 0 or is_quiet(played, spacing, @split, untried, next))
+}
+
+// The same as `matches_ahead`, going back no further than the last split.
+spec fn matches_behind(played: [u8], spacing: Int, split: Int, length: Int, behind: Int) -> Bool {
+  0 <= behind <= min(spacing, split)
+    and repeats(played, split - behind, split, length)
+    and (behind == spacing or not echoes(played, split - behind - 1, length))
+}
+
+// The stutter was played, its length is from `from` up to `to`, and its range is this split's.
+pub spec fn is_due(
+  played: [u8],
+  spacing: Int,
+  split: Int,
+  from: Int,
+  to: Int,
+  stutter: Stutter,
+) -> Bool {
+  stutter.is_in(played)
+    and from <= stutter.length < to
+    and split - spacing < opening(played, stutter.start, stutter.length) <= split
+}
+
+// Each such stutter has been heard of once more, and no other has.
+pub spec fn reports(
+  before: [Stutter],
+  after: [Stutter],
+  played: [u8],
+  spacing: Int,
+  split: Int,
+  from: Int,
+  to: Int,
+) -> Bool {
+  every stutter: Stutter {
+    after.count_of(stutter)
+      == before.count_of(stutter) + Int(is_due(played, spacing, split, from, to, stutter))
+  }
+}
+
+pub proof fn nothing_to_report(
+  heard: [Stutter],
+  played: [u8],
+  spacing: Int,
+  split: Int,
+  from: Int,
+  to: Int,
+) {
+  require is_quiet(played, spacing, split, from, to)
+  claim every stutter: Stutter { not is_due(played, spacing, split, from, to, stutter) } by {
+    repeats.an_opening_opens(played, stutter.start, stutter.length)
+    prove has_no_stretch(played, spacing, split, stutter.length)
+  }
+
+  claim reports(heard, heard, played, spacing, split, from, to)
+}
+
+// Two reports on lengths that meet make one, in either order.
+pub proof fn reports_add_up(
+  first: [Stutter],
+  second: [Stutter],
+  third: [Stutter],
+  played: [u8],
+  spacing: Int,
+  split: Int,
+  from: Int,
+  middle: Int,
+  to: Int,
+) {
+  require from <= middle <= to
+  require (reports(first, second, played, spacing, split, from, middle)
+      and reports(second, third, played, spacing, split, middle, to))
+    or (reports(first, second, played, spacing, split, middle, to)
+      and reports(second, third, played, spacing, split, from, middle))
+  claim reports(first, third, played, spacing, split, from, to)
 }

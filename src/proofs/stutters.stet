@@ -23,3 +23,30 @@ proof fn stretches_are_echoes(taken: Prints, level: Level, split: Int, from: Int
     a_stretch_has_its_windows(taken, level, split, length, split)
   }
 }
+
+// The split has reported each of the level's stutters that it should, once.
+spec fn reports_level(
+  before: [Stutter],
+  after: [Stutter],
+  played: [u8],
+  level: Level,
+  split: Int,
+) -> Bool {
+  reports(before, after, played, level.spacing, split, level.shortest, level.limit)
+}
+
+// What it has reported when it has tried the lengths below `next`.
+spec fn has_reported(
+  before: [Stutter],
+  after: [Stutter],
+  played: [u8],
+  level: Level,
+  split: Int,
+  next: Int,
+) -> Bool {
+  if split == 0 {
+    reports(before, after, played, level.spacing, 0, level.shortest, next)
+  } else {
+    after == before
+  }
+}

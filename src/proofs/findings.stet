@@ -1,0 +1,44 @@
+// Why an audit sums up the stutters that it has heard of.
+part of findings
+
+pub spec fn Audit.is_join_of(self, own: Audit, other: Audit) -> Bool {
+  rival = other.first else return self == own
+  @stutter_count == own.stutter_count + other.stutter_count
+    and @first == match own.first {
+      some(first) if first.start + 2 * first.length <= rival.start + 2 * rival.length => first
+      else => rival
+    }
+}
+
+pub proof fn joining_sums_up(
+  own: Audit,
+  heard: [Stutter],
+  other: Audit,
+  more: [Stutter],
+  joined: Audit,
+) {
+  require own.sums_up(heard), other.sums_up(more), joined.is_join_of(own, other)
+  claim joined.sums_up(heard + more)
+
+  prove every stutter: Stutter {
+    (heard + more).count_of(stutter) == heard.count_of(stutter) + more.count_of(stutter)
+  }
+}
+
+proof fn marks_count_stutters(part: Excerpt, length: Size, end: Size) {
+  require part.is_marked_for(length), end <= part.size
+  claim stutters_between(part.source.played, length, part.origin, part.origin + end).size
+    == part.marks_before(end)
+
+  unfold stutters_between(part.source.played, length, part.origin, part.origin + end)
+  if end > 0 { marks_count_stutters(part, length, end - 1) }
+}
+
+proof fn a_range_counts_stutters(played: [u8], range: Range, end: Size) {
+  require range.is_whole(played), range.first_start <= end <= range.last_start + 1
+  claim stutters_between(played, range.length, range.first_start, end).size
+    == end - range.first_start
+
+  unfold stutters_between(played, range.length, range.first_start, end)
+  if end > range.first_start { a_range_counts_stutters(played, range, end - 1) }
+}
