@@ -9,15 +9,29 @@ pub fn audit(beats: Performance, edit scratch: stutters.Scratch, share: Share = 
   // Nobody is accused of a stutter that they didn't play.
   claim if result.first is some(first) { is_played_twice(beats.played, first.start, first.length) }
 
+  // Nobody who stuttered is called clean, the stutter that's named finished first, and the count is
+  // exact. That's so whatever was left in the scratch space.
+  claim if share.start == 0 and share.end >= beats.size { result.is_true_of(beats) }
+
+  // The audit of a share says the same of the stutters in that share.
+  claim result == scratch.findings.audit and scratch.findings.played == beats.played
+  claim stutters.has_each_once(scratch.findings.heard, beats.played, share)
+
   // The scratch space is all the memory that it needs, besides the stack.
   claim never allocates
 
   stutters.search(beats, share, edit scratch)
-  confirm(scratch.findings.audit, beats)
-  scratch.findings.audit
+  found = scratch.findings.audit
+  proof if share.start == 0 and share.end >= beats.size {
+    findings.hearing_each_once_is_true(found, scratch.findings.heard, beats)
+  }
+
+  confirm(found, beats)
+  found
 }
 
-// The search isn't proved, so its evidence is heard again before it can cost anyone the duel.
+// The evidence is heard again before it can cost anyone the duel. The proofs say that it will pass,
+// but this also guards a build that hasn't been proved.
 fn confirm(found: Audit, beats: Performance) {
   claim if found.first is some(first) { is_played_twice(beats.played, first.start, first.length) }
 

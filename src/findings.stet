@@ -23,6 +23,18 @@ pub spec fn Audit.sums_up(self, stutters: [Stutter]) -> Bool {
   }
 }
 
+// The audit says just what the slow comparison of every phrase would.
+pub spec fn Audit.is_true_of(self, beats: Performance) -> Bool {
+  @stutter_count == repeats.slow_stutters(beats.played, beats.size).size and match @first {
+    some(first) => first.is_in(beats.played) and every other: Stutter {
+      if other.is_in(beats.played) {
+        first.start + 2 * first.length <= other.start + 2 * other.length
+      }
+    }
+    none => every stutter: Stutter { not stutter.is_in(beats.played) }
+  }
+}
+
 pub fn Audit.new() -> Audit { Audit { stutter_count: 0, first: none } }
 
 // Takes in the audit of another share of the same performance.

@@ -142,3 +142,19 @@ pub spec fn stutters_between(played: [u8], length: Size, from: Size, to: Int) ->
     earlier
   }
 }
+
+// What the slow comparison finds, when it has tried every phrase of up to `longest` beats.
+pub spec fn slow_stutters(played: [u8], longest: Size) -> List<Stutter> {
+  opaque
+
+  require played.size <= 1 << 56
+  claim every stutter: Stutter {
+    result.count_of(stutter) == Int(stutter.is_in(played) and stutter.length <= longest)
+  }
+
+  if longest == 0 {
+    []
+  } else {
+    slow_stutters(played, longest - 1) + stutters_between(played, longest, 0, played.size)
+  }
+}

@@ -6,12 +6,12 @@
 // (excerpt.stet). Positions count from 0.
 part proofs/stutters
 
-import ./bits { word_size }
+import ./bits { bit, low_bits, word_bit, word_size }
 import ./excerpt { Excerpt }
 import ./findings { Findings }
 import ./performance { Performance }
 import ./prints { Prints }
-import ./repeats { Stutter, echoes, is_played_twice, opens, repeats }
+import ./repeats { Stutter, echoes, is_played_twice, opening, opens, repeats }
 import ./splits { Level, is_quiet, reports }
 
 // Phrases of fewer beats than this are *short*.
@@ -48,28 +48,54 @@ pub fn Scratch.new(longest: Size) -> Scratch {
 pub data Share { start: Size = 0, end: Size = 1 << 56 }
   where start % share_unit == 0, end % share_unit == 0
 
+// The list has each stutter of the share once, and nothing else.
+pub spec fn has_each_once(heard: [Stutter], played: [u8], share: Share) -> Bool {
+  every stutter: Stutter {
+    heard.count_of(stutter) == Int(stutter.is_in(played) and share.has(played, stutter))
+  }
+}
+
 pub const share_unit = excerpt.max_size
 
+// Leaves the result in `scratch.findings`.
 pub fn search(beats: Performance, share: Share, edit scratch: Scratch) {
+  spec played = beats.played
   require beats.size <= scratch.capacity
+
+  // It hears once of each stutter in its share, and of no other, whatever was in the scratch space.
+  claim scratch.findings.played == played
+  claim has_each_once(scratch.findings.heard, played, share)
 
   scratch.findings.begin(beats)
   search_excerpts(beats, share, edit scratch)
   if 2 * finest.limit > beats.size { return }
 
   scratch.prints.take_from(beats, share.start)
-  var level = coarse_level(2 * prints.min_window)
+  var level = coarse_level(first_spacing)
   while 2 * level.shortest <= beats.size {
-    invariant scratch.findings.played == beats.played
-    invariant level.spacing >= 128 and level == coarse_level(level.spacing)
-    invariant scratch.prints.played == beats.played and 8 * scratch.prints.first == share.start
+    invariant level.spacing >= first_spacing and level == coarse_level(level.spacing)
+    invariant scratch.prints.played == played and 8 * scratch.prints.first == share.start
     invariant scratch.prints.window() <= window_for(level.spacing)
+    invariant scratch.findings.played == played
+    invariant covers(
+      [],
+      scratch.findings.heard,
+      played,
+      1,
+      level.shortest,
+      share.lowest(),
+      share.end,
+    )
+    invariant are_left_for(level.spacing)
 
     scratch.prints.widen(window_for(level.spacing))
     search_level(beats, share, level, edit scratch)
+    proof the_next_level_follows_on(level.spacing)
     level = coarse_level(2 * level.spacing)
   }
 }
+
+const first_spacing = 2 * prints.min_window
 
 // A coarse level's phrases are longer than its spacing by a *window*. So whichever stretch a split
 // has to report, the window after the split is played again a phrase later.
@@ -81,62 +107,245 @@ fn coarse_level(spacing: Size) -> Level {
   }
 }
 
-expect coarse_level(2 * prints.min_window).shortest == finest.limit
+expect coarse_level(first_spacing).shortest == finest.limit
 
 fn window_for(spacing: Size) -> Size { min(spacing / 2, prints.max_window) }
 
 // Finds the short stutters, and those of the finest level.
 fn search_excerpts(beats: Performance, share: Share, edit scratch: Scratch) {
-  proved require scratch.findings.played == beats.played
-  claim scratch.findings.played == beats.played
+  spec played = beats.played
+  proved require scratch.findings.played == played
+  claim scratch.findings.played == played
+  claim covers(
+    old scratch.findings.heard,
+    scratch.findings.heard,
+    played,
+    1,
+    finest.limit,
+    share.lowest(),
+    share.end,
+  )
 
-  var search = splits.Search.new(finest)
-  if share.start == 0 {
+  var search = splits.Search.new(finest), origin = share.start
+  if origin == 0 {
     search_split(beats, 0, edit search, edit scratch.splits, edit scratch.findings)
+    proof a_fine_split_covers(old scratch.findings.heard, scratch.findings.heard, played, 0)
   }
 
-  edit part = scratch.excerpt
-  for origin in share.start..min(share.end, beats.size) by excerpt.max_size {
-    invariant search.level == finest
-      and search.split <= origin
-      and search.knows_its_groove(beats.played)
+  while origin < min(share.end, beats.size) {
+    invariant origin % share_unit == 0 and share.start <= origin <= max(share.start, share.end)
+    invariant search.level == finest and search.split <= origin and search.knows_its_groove(played)
+    invariant scratch.findings.played == played
+    invariant covers(
+      old scratch.findings.heard,
+      scratch.findings.heard,
+      played,
+      1,
+      finest.limit,
+      share.lowest(),
+      origin,
+    )
 
-    part.load(beats, origin)
+    scratch.excerpt.load(beats, origin)
+    spec before = scratch.findings.heard
+    var starts: Starts = [0; excerpt.max_size / word_size]
+    may_have_starts = sift(beats, edit scratch.excerpt, edit starts, edit scratch.findings)
+    spec sifted = scratch.findings.heard
+    if may_have_starts {
+      search_starts(beats, origin, starts, edit search, edit scratch.splits, edit scratch.findings)
+    } else {
+      proof nothing_starts(sifted, played, origin, origin + excerpt.max_size)
+    }
 
-    // Item i is for the split that ends the excerpt's ith part.
-    var has_stretch = [false; excerpt.max_size / short_limit], next = 1
-    while part.next_suspect(next, finest.limit) is some(length) {
-      next = length + 1
-      if length >= short_limit and is_groove(beats, origin, length) { break }
-      part.mark_stutters(length)
-      if length < short_limit {
-        scratch.findings.hear_short(part, length)
-      } else {
-        part.each_range_start(start => {
-          has_stretch[(start - 1 - origin) / finest.spacing] = true
-        })
+    prove covers(
+      before,
+      scratch.findings.heard,
+      played,
+      1,
+      finest.limit,
+      origin,
+      origin + excerpt.max_size,
+    )
+    origin += excerpt.max_size
+  }
+}
+
+// A bit for each beat of an excerpt, which is set if one of the finest level's stretches starts on
+// the next.
+type Starts = [u64; excerpt.max_size / word_size]
+
+// Reports an excerpt's short stutters, and sets the starts of its longer ones. Returns false only
+// if there are none of those.
+inline fn sift(
+  beats: Performance,
+  edit part: Excerpt,
+  edit starts: Starts,
+  edit found: Findings,
+) -> Bool {
+  spec played = beats.played
+  spec origin = old part.origin
+  proved require part.source.played == played, found.played == played
+  claim found.played == played
+  claim covers(
+    old found.heard,
+    found.heard,
+    played,
+    1,
+    short_limit,
+    origin,
+    origin + excerpt.max_size,
+  )
+  claim has_starts(starts, played, origin, finest.limit)
+  claim result
+    or has_no_starts(played, origin, origin + excerpt.max_size, short_limit, finest.limit)
+
+  var next = 1
+  loop {
+    invariant 1 <= next <= finest.limit and part.source.played == played and part.origin == origin
+    invariant found.played == played and has_starts(starts, played, origin, next)
+    invariant covers(
+      old found.heard,
+      found.heard,
+      played,
+      1,
+      min(next, short_limit),
+      origin,
+      origin + excerpt.max_size,
+    )
+
+    suspect = part.next_suspect(next, finest.limit)
+    proof clear_lengths_have_nothing(part, next, suspect else finest.limit)
+    length = suspect else return next > short_limit
+    if length >= short_limit and is_groove(beats, part.origin, length) { return true }
+    part.mark_stutters(length)
+    if length < short_limit {
+      found.hear_short(part, length)
+    } else {
+      add_starts(part, length, edit starts)
+    }
+
+    next = length + 1
+  }
+}
+
+inline fn add_starts(part: Excerpt, length: Size, edit starts: Starts) {
+  proved require part.is_marked_for(length), length >= 1
+  claim every p in 0..excerpt.max_size {
+    if word_bit(old starts, p) or opens(part.source.played, part.origin + p + 1, length) {
+      word_bit(starts, p)
+    }
+  }
+
+  for index in 0..part.size.ceil_div(word_size) {
+    invariant every p in 0..excerpt.max_size {
+      if word_bit(old starts, p)
+          or (p < min(index * word_size, part.size)
+            and not part.has_mark(p)
+            and part.has_mark(p + 1)) {
+        word_bit(starts, p)
       }
     }
 
-    if next <= short_limit { continue }
-    for i, is_wanted in has_stretch {
-      invariant search.level == finest
-        and search.split <= origin + i * finest.spacing
-        and search.knows_its_groove(beats.played)
+    starts[index] |= part.before_ranges(index)
+  }
 
-      split = origin + (i + 1) * finest.spacing
-      if is_wanted {
-        search_split(beats, split, edit search, edit scratch.splits, edit scratch.findings)
-      }
-    }
+  prove every p in 0..excerpt.max_size {
+    if opens(part.source.played, part.origin + p + 1, length) { word_bit(starts, p) }
+  } by {
+    prove p < part.size and not part.has_mark(p) and part.has_mark(p + 1)
   }
 }
 
 // Whether an excerpt repeats every `length` beats, and goes on doing so for long enough that none
 // of the finest level's stretches of that length or more can start after its origin.
 fn is_groove(beats: Performance, origin: Size, length: Size) -> Bool {
+  proved require length >= 1
+  claim if result {
+    has_no_starts(beats.played, origin, origin + excerpt.max_size, length, finest.limit)
+  }
+
   needed = min(excerpt.max_size + finest.limit, beats.size - origin - length)
-  beats.match_ahead(origin, origin + length, needed) == needed
+  if beats.match_ahead(origin, origin + length, needed) < needed { return false }
+  prove every longer in length..finest.limit {
+    every start in origin + 1..origin + excerpt.max_size + 1 {
+      not opens(beats.played, start, longer)
+    }
+  } by {
+    repeats.nothing_opens_in_a_groove(beats.played, start, longer, length)
+  }
+
+  true
+}
+
+// Searches those of an excerpt's splits that have a stretch to report.
+inline fn search_starts(
+  beats: Performance,
+  origin: Size,
+  starts: Starts,
+  edit search: splits.Search,
+  edit scratch: splits.Scratch,
+  edit found: Findings,
+) {
+  spec played = beats.played
+  proved require search.level == finest, search.split <= origin, search.knows_its_groove(played)
+  proved require found.played == played, has_starts(starts, played, origin, finest.limit)
+  claim search.level == finest
+    and search.split <= origin + excerpt.max_size
+    and search.knows_its_groove(played)
+  claim found.played == played
+  claim covers(
+    old found.heard,
+    found.heard,
+    played,
+    short_limit,
+    finest.limit,
+    origin,
+    origin + excerpt.max_size,
+  )
+
+  for i in 0..excerpt.max_size / short_limit {
+    invariant search.level == finest
+      and search.split <= origin + i * short_limit
+      and search.knows_its_groove(played)
+    invariant found.played == played
+    invariant covers(
+      old found.heard,
+      found.heard,
+      played,
+      short_limit,
+      finest.limit,
+      origin,
+      origin + i * short_limit,
+    )
+
+    split = origin + (i + 1) * short_limit
+    spec before = found.heard
+    if has_any(starts, i) {
+      search_split(beats, split, edit search, edit scratch, edit found)
+      proof a_fine_split_covers(before, found.heard, played, split)
+    } else {
+      prove every length in short_limit..finest.limit {
+        every start in split - short_limit + 1..split + 1 { not opens(played, start, length) }
+      } by {
+        prove not word_bit(starts, start - 1 - origin)
+      }
+
+      proof nothing_starts(before, played, split - short_limit, split)
+    }
+  }
+}
+
+// Whether any bit is set in a half of a word, which has the starts for one split.
+inline fn has_any(starts: Starts, half: Size) -> Bool {
+  claim result
+    or every p in half * short_limit..(half + 1) * short_limit { not word_bit(starts, p) }
+
+  own = (starts[half / 2] >> (half % 2 * short_limit)) & low_bits(short_limit)
+  prove every p in half * short_limit..(half + 1) * short_limit {
+    word_bit(starts, p) == bit(own, p - half * short_limit)
+  }
+
+  own != 0
 }
 
 fn search_split(
@@ -168,20 +377,40 @@ fn search_split(
 }
 
 simd fn search_level(beats: Performance, share: Share, level: Level, edit scratch: Scratch) {
-  proved require scratch.prints.played == beats.played, 8 * scratch.prints.first == share.start
+  spec played = beats.played
+  proved require scratch.prints.played == played, 8 * scratch.prints.first == share.start
   proved require level.spacing + scratch.prints.window() <= level.shortest
-  proved require scratch.findings.played == beats.played
-  claim identical(scratch.prints, old scratch.prints) and scratch.findings.played == beats.played
+  proved require scratch.findings.played == played, is_coarse(level)
+  claim identical(scratch.prints, old scratch.prints) and scratch.findings.played == played
+  claim covers(
+    old scratch.findings.heard,
+    scratch.findings.heard,
+    played,
+    level.shortest,
+    level.limit,
+    share.lowest(),
+    share.end,
+  )
 
   var search = splits.Search.new(level), split = share.start.round_up(level.spacing)
+  proof no_place_is_between_splits(played, level, split)
   while split < min(share.end, beats.size) {
-    invariant identical(scratch.prints, old scratch.prints)
-      and scratch.findings.played == beats.played
-    invariant split >= share.start and (split == 0 or split >= level.spacing)
-    invariant search.level == level
-      and search.split <= split
-      and search.knows_its_groove(beats.played)
+    invariant identical(scratch.prints, old scratch.prints) and scratch.findings.played == played
+    invariant split >= share.start
+      and split % level.spacing == 0
+      and (split == 0 or split >= level.spacing)
+    invariant search.level == level and search.split <= split and search.knows_its_groove(played)
+    invariant covers(
+      old scratch.findings.heard,
+      scratch.findings.heard,
+      played,
+      level.shortest,
+      level.limit,
+      share.lowest(),
+      min(split, share.end),
+    )
 
+    spec before = scratch.findings.heard
     search_by_prints(
       beats,
       split,
@@ -190,6 +419,8 @@ simd fn search_level(beats: Performance, share: Share, level: Level, edit scratc
       edit scratch.splits,
       edit scratch.findings,
     )
+    proof a_coarse_split_covers(before, scratch.findings.heard, played, level, split)
+    proof no_place_is_between_splits(played, level, split + level.spacing)
     split += level.spacing
   }
 }

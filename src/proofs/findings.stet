@@ -42,3 +42,13 @@ proof fn a_range_counts_stutters(played: [u8], range: Range, end: Size) {
   unfold stutters_between(played, range.length, range.first_start, end)
   if end > range.first_start { a_range_counts_stutters(played, range, end - 1) }
 }
+
+pub proof fn hearing_each_once_is_true(audit: Audit, heard: [Stutter], beats: Performance) {
+  require audit.sums_up(heard)
+  require every stutter: Stutter { heard.count_of(stutter) == Int(stutter.is_in(beats.played)) }
+  claim audit.is_true_of(beats)
+
+  slow = repeats.slow_stutters(beats.played, beats.size)
+  prove every stutter: Stutter { heard.count_of(stutter) == slow.count_of(stutter) }
+  prove is_permutation(heard, slow)
+}
