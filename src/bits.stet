@@ -219,3 +219,9 @@ pub inline fn without_lowest_bit(word: u64) -> u64 {
 
   masks.clear_first_set_bit(word)
 }
+
+pub inline fn with_bit(word: u64, position: Shift) -> u64 {
+  claim every k in 0..word_size { bit(result, k) == (bit(word, k) or k == position) }
+
+  word | (u64(1) << position)
+}

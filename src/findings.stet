@@ -3,7 +3,7 @@
 part proofs/findings
 
 import ./excerpt { Excerpt }
-import ./notebook { Notebook }
+import ./notebook { Notebook, short_limit }
 import ./performance { Performance }
 import ./repeats { Range, Stutter, is_played_twice, stutters_between }
 
@@ -60,6 +60,7 @@ pub type Findings {
   pub readonly heard: ProofOnly<List<Stutter>> = proof_only([]),
 }
   claim @audit.sums_up(@heard)
+  claim if @notebook.is_complete { @notebook.has_notes_on(@played, @heard) }
 
 // Its notebook has no room, so it only keeps the audit.
 pub fn Findings.new() -> Findings {
@@ -83,7 +84,7 @@ pub fn Findings.begin(edit self, beats: Performance) {
 // The excerpt has just marked its stutters of a short length. They can be too many to hear singly.
 pub fn Findings.hear_short(edit self, part: Excerpt, length: Size) {
   spec end = part.origin + part.size
-  proved require part.source.played == @played, part.is_marked_for(length)
+  proved require part.source.played == @played, part.is_marked_for(length), length < short_limit
   claim @played == old @played
   claim every stutter: Stutter {
     @heard.count_of(stutter)
@@ -116,12 +117,17 @@ pub fn Findings.hear_short(edit self, part: Excerpt, length: Size) {
     more,
     @audit,
   )
+  spec notes = @notebook
   @notebook.note_short(part.origin, part.origin + part.size, length)
+  proof if @notebook.is_complete {
+    short_stutters_are_noted(notes, @notebook, @played, @heard, more)
+  }
+
   @heard = proof_only(@heard + more)
 }
 
 pub inline fn Findings.hear_range(edit self, range: Range) {
-  proved require range.is_whole(@played), @played.size <= 1 << 56
+  proved require range.is_whole(@played), range.length >= short_limit, @played.size <= 1 << 56
   claim @played == old @played
   claim every stutter: Stutter {
     @heard.count_of(stutter) == (old @heard).count_of(stutter) + Int(range.has(stutter))
@@ -140,6 +146,11 @@ pub inline fn Findings.hear_range(edit self, range: Range) {
     more,
     @audit,
   )
+  spec notes = @notebook
   @notebook.note_range(range)
+  proof if @notebook.is_complete {
+    a_range_is_noted(notes, @notebook, @played, @heard, more, range)
+  }
+
   @heard = proof_only(@heard + more)
 }

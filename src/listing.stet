@@ -159,7 +159,7 @@ simd fn find_short(beats: Performance, first_finish: Size, lengths: u64) -> Shor
   origin = max(first_finish - word_size, 0)
   var part = Excerpt.new(beats.depth)
   part.load(beats, origin)
-  for length in 1..min(stutters.short_limit, (beats.size - origin) / 2 + 1) {
+  for length in 1..min(notebook.short_limit, (beats.size - origin) / 2 + 1) {
     if lengths & (u64(1) << length) == 0 { continue }
     part.mark_stutters(length)
     if first_finish == 0 and part.first_mark() == 0 { short.add(2 * length, length) }

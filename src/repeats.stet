@@ -158,3 +158,10 @@ pub spec fn slow_stutters(played: [u8], longest: Size) -> List<Stutter> {
     slow_stutters(played, longest - 1) + stutters_between(played, longest, 0, played.size)
   }
 }
+
+pub proof fn whole_ranges_are_apart(played: [u8], range: Range, other: Range) {
+  require range.is_whole(played), other.is_whole(played)
+  claim range.has(other.first()) == (range == other)
+
+  prove if range.has(other.first()) { range.first_start == other.first_start }
+}

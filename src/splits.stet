@@ -7,6 +7,7 @@ part proofs/splits
 
 import ./bits { bit, low_bits, lowest_bit }
 import ./findings { Findings }
+import ./notebook { short_limit }
 import ./performance { Performance }
 import ./repeats { Range, Stutter, echoes, is_played_twice, opening, opens, repeats }
 import ./z_array { Matcher, Reading }
@@ -14,7 +15,8 @@ import ./z_array { Matcher, Reading }
 // One round of halving: its splits are the multiples of `spacing`, and its phrase lengths go from
 // `shortest` up to `limit`. A split reports the stretches that start on it or since the last split.
 // No phrase is shorter than the spacing, so each stretch's first phrase reaches its split.
-pub data Level { spacing: Size, shortest: Size, limit: Size } where 1 <= spacing <= shortest
+pub data Level { spacing: Size, shortest: Size, limit: Size }
+  where short_limit <= spacing <= shortest
 
 // Working memory, which serves every split. It's seldom touched beyond its first few items.
 pub type Scratch { z: List<Size>, lengths: List<Size>, aheads: List<Size> }
@@ -259,7 +261,7 @@ inline fn report(
   edit found: Findings,
 ) {
   spec played = old found.played
-  proved require 1 <= spacing <= from <= length, played.size <= 1 << 56
+  proved require short_limit <= spacing <= from <= length, played.size <= 1 << 56
   proved require is_quiet(played, spacing, split, from, length)
   proved require matches_ahead(played, split, length, ahead),
     matches_behind(played, spacing, split, length, behind)

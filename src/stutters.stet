@@ -9,13 +9,11 @@ part proofs/stutters
 import ./bits { bit, low_bits, word_bit, word_size }
 import ./excerpt { Excerpt }
 import ./findings { Findings }
+import ./notebook { short_limit }
 import ./performance { Performance }
 import ./prints { Prints }
 import ./repeats { Stutter, echoes, is_played_twice, opening, opens, repeats }
 import ./splits { Level, is_quiet, reports }
-
-// Phrases of fewer beats than this are *short*.
-pub const short_limit = word_size / 2
 
 // The last round of halving. Its lengths are few enough for excerpts to try each one, and say which
 // splits have anything to find.

@@ -52,3 +52,55 @@ pub proof fn hearing_each_once_is_true(audit: Audit, heard: [Stutter], beats: Pe
   prove every stutter: Stutter { heard.count_of(stutter) == slow.count_of(stutter) }
   prove is_permutation(heard, slow)
 }
+
+proof fn a_range_is_noted(
+  before: Notebook,
+  notes: Notebook,
+  played: [u8],
+  heard: [Stutter],
+  more: [Stutter],
+  range: Range,
+) {
+  require before.has_notes_on(played, heard), range.is_whole(played), range.length >= short_limit
+  require every stutter: Stutter { more.count_of(stutter) == Int(range.has(stutter)) }
+  require every other: Range {
+    notes.times(other) == before.times(other) + Int(other == range)
+  }
+
+  require notes.short_lengths == before.short_lengths
+  claim notes.has_notes_on(played, heard + more)
+
+  prove every other: Range {
+    notes.times(other) == notebook.times_due(played, heard + more, other)
+  } by {
+    prove before.times(other) == notebook.times_due(played, heard, other)
+    if other.is_whole(played) { repeats.whole_ranges_are_apart(played, range, other) }
+  }
+}
+
+proof fn short_stutters_are_noted(
+  before: Notebook,
+  notes: Notebook,
+  played: [u8],
+  heard: [Stutter],
+  more: [Stutter],
+) {
+  require before.has_notes_on(played, heard),
+    notes.series == before.series,
+    notes.count == before.count
+  require every stutter: Stutter {
+    if more.count_of(stutter) > 0 { stutter.length < short_limit }
+  }
+
+  require every stutter: Stutter {
+    if before.may_have(stutter) or more.count_of(stutter) > 0 { notes.may_have(stutter) }
+  }
+
+  claim notes.has_notes_on(played, heard + more)
+
+  prove every range: Range {
+    notes.times(range) == notebook.times_due(played, heard + more, range)
+  } by {
+    prove before.times(range) == notebook.times_due(played, heard, range)
+  }
+}
