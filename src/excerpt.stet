@@ -512,14 +512,3 @@ pub inline fn Excerpt.before_ranges(self, index: Size) -> u64 {
     & straddle(@marks[index], @marks[index + 1], 1)
     & low_bits(@size - index * word_size)
 }
-
-// Calls visit with the position of each mark that follows an unmarked beat of the excerpt.
-pub inline fn Excerpt.each_range_start(self, visit: fn(Size)) {
-  for index in 0..@size.ceil_div(word_size) {
-    var edges = @before_ranges(index)
-    while edges != 0 {
-      visit(@origin + index * word_size + edges.trailing_zeros() + 1)
-      edges &= edges - 1
-    }
-  }
-}

@@ -19,7 +19,13 @@ fn check(beats: [u8], length: Length, edit excerpt: Excerpt) {
     expect excerpt.count_marks() == inside.size and excerpt.first_mark() == inside.first()
 
     var range_starts = List<Int>()
-    excerpt.each_range_start(start => range_starts.push(start))
+    for index in 0..excerpt.size.ceil_div(word_size) {
+      edges = excerpt.before_ranges(index)
+      for k in 0..word_size {
+        if (edges >> k) & 1 == 1 { range_starts.push(origin + index * word_size + k + 1) }
+      }
+    }
+
     expect range_starts
       == starts.filter(start => origin < start <= end and not starts.has(start - 1))
   }

@@ -9,7 +9,7 @@ pub fn ranges(beats: [u8], edit scratch: stutters.Scratch) -> List<(Int, Int, In
   listed = Listing.of(packed, edit scratch)
   var found = List<(Int, Int, Int)>()
   for number in listed.page_numbers() {
-    listed.each_range(packed, number, range => {
+    _ = listed.each_range(packed, number, range => {
       found.push((range.length, range.first_start, range.last_start))
     })
   }

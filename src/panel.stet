@@ -1,8 +1,6 @@
 // Audits the players on all cores. Each core has one scratch space, which it uses again and again.
 import cores
 import parallel
-import ./duel
-import ./findings { Audit }
 import ./listing { Listing }
 import ./performance { Performance }
 import ./stutters { Share }
@@ -68,7 +66,7 @@ fn plan(players: [Player], least_beats: Size, core_count: Size) -> List<Job> {
 fn run_jobs(players: [Player], jobs: [Job], lists_ranges: Bool, core_count: Size) -> List<Listing> {
   capacity = longest(players)
   finished = parallel.work_through(
-    Agenda { listings: List.filled(players.size, Listing.blank(Audit.new())) },
+    Agenda { listings: players.map(player => Listing.new(player.beats)) },
     at_once: core_count,
     next: (edit agenda) => {
       job = try jobs.get(agenda.next)
@@ -99,6 +97,6 @@ fn examine(
 ) -> List<Listing> {
   players[job.first..job.end].map(player => {
     if lists_ranges { return Listing.of(player.beats, edit scratch, job.share) }
-    Listing.blank(duel.audit(player.beats, edit scratch, job.share))
+    Listing.blank(player.beats, edit scratch, job.share)
   })
 }

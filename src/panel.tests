@@ -5,7 +5,7 @@ import ./repeats { Range }
 fn ranges(listed: Listing, beats: Performance) -> List<Range> {
   var found = List<Range>()
   for number in listed.page_numbers() {
-    listed.each_range(beats, number, range => found.push(range))
+    _ = listed.each_range(beats, number, range => found.push(range))
   }
 
   found

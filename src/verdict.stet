@@ -78,7 +78,7 @@ pub fn Verdict.spell_out(self, players: [Player], passage: Passage) -> List<u8> 
 }
 
 simd fn add_page(player: Player, listed: Listing, number: Size, edit lines: RangeText) {
-  listed.each_range(player.beats, number, range => lines.add(range))
+  _ = listed.each_range(player.beats, number, range => lines.add(range))
 }
 
 fn summary(player: Player, audit: Audit) -> Text {

@@ -123,3 +123,9 @@ proof fn one_more_bit(word: u64, k: Shift) {
 
   cases k
 }
+
+pub proof fn an_edge_opens(part: Excerpt, length: Int, p: Int) {
+  require part.is_marked_for(length), length >= 1, 0 <= p < max_size
+  claim repeats.opens(part.source.played, part.origin + p + 1, length)
+    == (p < part.size and not part.has_mark(p) and part.has_mark(p + 1))
+}
