@@ -70,18 +70,23 @@ A million beats on one drum, which hold 250 billion stutters, take 8 ms. The slo
 
 ## How sure it is
 
+The claims are about the beats as they were read, and use the words of src/repeats.stet, which knows nothing of packing or searching. Their lemmas are in src/proofs. They cover the runs that give an answer: that the referee never panics or hangs is only tested.
+
 **Proved**
-- Given each player's first stutter, a player loses exactly when they have one and nobody's finished sooner. If anybody has one, somebody loses. Finding those stutters and printing the verdict are only tested.
-- Without `--all`, the audit of a performance, or of one core's share of it, allocates no memory: it works in the scratch space that it's given.
-- The composer that `solo` and `--plant` use returns as many beats as it's asked for, each on one of the three drums. A plain `boast` composes straight into packed beats, and that's only tested to give the same ones.
-- Planting makes the phrase repeat, and changes no beat outside the repeat.
+- Packing keeps the beats, and so does joining the pieces of a performance. After a line's label, each letter and digit is added in order, and only spacing is passed over.
+- An audit misses no stutter and invents none. Its count is what a slow comparison of every phrase gives, and the stutter that it names finished first. That covers the fingerprints, the grooves, the Z-arrays and the levels, whatever was left in the scratch space.
+- An audit allocates no memory, with or without `--all`. For `--all`, making the scratch space's notebook and copying the list out of it do. If the notebook fills up, the audit is run again with a larger one.
+- Given each player's first stutter, a player loses exactly when they have one and nobody's finished sooner. If anybody has one, somebody loses.
+- Every `boast` audits a million beats on three drums. Without `--plant` they're the ones that `solo` composes, and with it, the phrase really is played twice. Planting changes no beat outside the repeat.
 
 **Checked on every run**
-- Each player's first stutter is compared with their packed beats again, one at a time, so a bug in the search would stop the program before it accused anyone falsely. Packing the beats is only tested.
+- Each player's first stutter is also compared with their beats again, one at a time.
 
 **Only tested**
-- The ranges expand to exactly the stutters that a slow comparison finds, each once, and no two ranges could be joined. That's tried on every performance of up to 13 beats on two drums or 8 on three, and on longer generated ones that share scratch space. Generated ones of up to about 9,000 beats are compared with a plain Main-Lorentz search (src/plain.tests).
-- The solo has no stutter. It passes the full audit, and the substitution passes Crochemore's test, which doesn't use the search.
-- A planted repeat is caught. That's tried at every place and length in the first 101 beats, on generated ones in the first 3,001, and on 31 in the whole million, from 1 to 500,000 beats long.
-- The verdict is the same however the file is cut into pieces and the work is shared among cores.
-- The notation, the wording, the exit codes and the speed.
+- The rest of reading a score: its lines, names and mistakes, and cutting a file into pieces.
+- Sharing the work among cores.
+- Printing: the wording, the numbers, the order of the ranges, that each page of them is printed once, and the exit codes.
+- The solo has no stutter. The tests run the proved audit on it, and the substitution passes Crochemore's test, which doesn't use the search.
+- The speed.
+
+The whole search is tested too. It's compared with the slow comparison on every performance of up to 13 beats on two drums or 8 on three, and with a plain Main-Lorentz search on generated ones of up to about 9,000 (src/plain.tests). test/reference.py compares the built program's counts and ranges with a search of another kind, on up to a million beats and on one to four cores.
