@@ -97,6 +97,18 @@ pub spec fn Listing.is_of(self, beats: Performance, share: Share) -> Bool {
   @played == beats.played and stutters.has_each_once(@heard, beats.played, share)
 }
 
+// Its audit is true. With ranges, each that's as wide as it can be is listed once, on its own page,
+// and nothing else is.
+pub spec fn Listing.is_true_of(self, beats: Performance, with_ranges: Bool) -> Bool {
+  @audit.is_true_of(beats)
+    and (not with_ranges or every number: Size {
+      every range: Range {
+        @times_listed(beats.played, number, range)
+          == Int(range.is_whole(beats.played) and page_of(range.first()) == number)
+      }
+    })
+}
+
 fn make_room(edit scratch: stutters.Scratch, series: Size) {
   scratch.findings = Findings.with_room(scratch.capacity, series)
 }

@@ -1,8 +1,10 @@
 // Audits the players on all cores. Each core has one scratch space, which it uses again and again.
+part proofs/panel
+
 import cores
-import parallel
 import ./listing { Listing }
 import ./performance { Performance }
+import ./repeats { Stutter }
 import ./stutters { Share }
 
 pub data Player { name: Str, beats: read Performance }
@@ -16,17 +18,35 @@ const player_beats = 500
 // The same share of each player from `first` up to `end`.
 data Job { first: Size, end: Size, share: Share = Share {} }
 
-type Agenda { next: Size = 0, spare: List<stutters.Scratch> = [], listings: List<Listing> }
+// The scratch spaces that no core is using.
+type Shelf { spare: List<stutters.Scratch> = [] }
+
+fn Shelf.borrow(edit self) -> stutters.Scratch? { @spare.pop() }
+fn Shelf.put_back(edit self, take scratch: stutters.Scratch) { @spare.push(scratch) }
+
+locked port Spares = Shelf { borrow, put_back }
 
 // Returns each player's audit, in order. The listings are blank unless `lists_ranges` is set.
 pub fn audit_all(players: [Player], lists_ranges: Bool) -> List<Listing> {
+  // Each is true of that player's whole performance, however many cores there are.
+  claim are_true(result, players, lists_ranges)
+
   if players.sum(player => player.beats.size + player_beats) <= least_job_beats {
     var scratch = stutters.Scratch.new(longest(players))
-    return examine(players, Job { first: 0, end: players.size }, lists_ranges, edit scratch)
+    listings = examine(players, Job { first: 0, end: players.size }, lists_ranges, edit scratch)
+    prove every i in 0..players.size { listings[i].is_true_of(players[i].beats, lists_ranges) } by {
+      listing.hearing_each_once_is_true(listings[i], players[i].beats, lists_ranges)
+    }
+
+    return listings
   }
 
-  core_count = cores.count()
-  run_jobs(players, plan(players, least_job_beats, core_count), lists_ranges, core_count)
+  run_jobs(players, plan(players, least_job_beats, cores.count()), lists_ranges)
+}
+
+pub spec fn are_true(listings: [Listing], players: [Player], lists_ranges: Bool) -> Bool {
+  listings.size == players.size
+    and every i in 0..players.size { listings[i].is_true_of(players[i].beats, lists_ranges) }
 }
 
 fn longest(players: [Player]) -> Size {
@@ -38,13 +58,34 @@ fn longest(players: [Player]) -> Size {
 fn plan(players: [Player], least_beats: Size, core_count: Size) -> List<Job> {
   require least_beats >= 1, core_count >= 1
 
+  // Each beat of each player is in exactly one job.
+  claim is_planned(result, players, players.size)
+
   share_size = max(players.sum(player => player.beats.size).ceil_div(core_count), least_beats)
     .round_up(stutters.share_unit)
   var jobs = List<Job>(), work = least_beats
   for i, player in players {
+    invariant is_planned(jobs, players, i) and is_unplanned_from(jobs, i)
+    invariant work >= least_beats
+      or (jobs.last() is some(last)
+        and last.first <= i
+        and last.end == i
+        and last.share == Share {})
+
     if player.beats.size > share_size {
-      for start in 0..player.beats.size by share_size {
-        jobs.push(Job { first: i, end: i + 1, share: Share { start, end: start + share_size } })
+      var start: Size = 0
+      while start < player.beats.size {
+        invariant is_planned(jobs, players, i)
+          and is_unplanned_from(jobs, i + 1)
+          and reach(jobs, i) == start
+
+        add_job(edit jobs, Job {
+          first: i,
+          end: i + 1,
+          share: Share { start, end: start + share_size },
+        })
+
+        start += share_size
       }
 
       work = least_beats
@@ -52,41 +93,107 @@ fn plan(players: [Player], least_beats: Size, core_count: Size) -> List<Job> {
     }
 
     if work >= least_beats {
-      jobs.push(Job { first: i, end: i })
+      add_job(edit jobs, Job { first: i, end: i })
       work = 0
     }
 
+    spec before = jobs
     jobs[jobs.size - 1].end += 1
+    proof one_more_player(before, jobs, i)
     work += player.beats.size + player_beats
   }
 
   jobs
 }
 
-fn run_jobs(players: [Player], jobs: [Job], lists_ranges: Bool, core_count: Size) -> List<Listing> {
-  capacity = longest(players)
-  finished = parallel.work_through(
-    Agenda { listings: players.map(player => Listing.new(player.beats)) },
-    at_once: core_count,
-    next: (edit agenda) => {
-      job = try jobs.get(agenda.next)
-      agenda.next += 1
-      (job, agenda.spare.pop())
-    },
-    run: (take work) => {
-      (job, spare) = take work
-      var scratch = spare else stutters.Scratch.new(capacity)
-      listings = examine(players, job, lists_ranges, edit scratch)
-      (job, scratch, listings)
-    },
-    finish: (edit agenda, take done) => {
-      (job, scratch, listings) = take done
-      agenda.spare.push(scratch)
-      for i, listed in take listings { agenda.listings[job.first + i].join(listed) }
-    },
-  )
+inline fn add_job(edit jobs: List<Job>, job: Job) {
+  claim jobs.last() == job
+  claim every player: Size {
+    reach(jobs, player) == job.carries_on(reach(old jobs, player), player)
+  }
 
-  finished.listings
+  jobs.push(job)
+  prove jobs[..jobs.size - 1] == old jobs
+}
+
+fn run_jobs(players: [Player], jobs: [Job], lists_ranges: Bool) -> List<Listing> {
+  proved require is_planned(jobs, players, players.size)
+  claim are_true(result, players, lists_ranges)
+
+  capacity = longest(players)
+  reports = with Spares = Shelf {} {
+    cores.map(jobs, job => run_job(players, job, lists_ranges, capacity))
+  }
+
+  gather(players, jobs, reports, proof_only(lists_ranges))
+}
+
+fn run_job(players: [Player], job: Job, lists_ranges: Bool, capacity: Size) -> List<Listing> {
+  claim is_report(result, players, job, lists_ranges)
+
+  var scratch = Spares.borrow() else stutters.Scratch.new(capacity)
+  report = examine(players, job, lists_ranges, edit scratch)
+  Spares.put_back(scratch)
+  report
+}
+
+// Joins the shares of each player.
+fn gather(
+  players: [Player],
+  jobs: [Job],
+  take reports: List<List<Listing>>,
+  lists_ranges: ProofOnly<Bool>,
+) -> List<Listing> {
+  proved require is_planned(jobs, players, players.size), reports.size == jobs.size
+  proved require every j in 0..jobs.size { is_report(reports[j], players, jobs[j], lists_ranges) }
+  claim are_true(result, players, lists_ranges)
+
+  var listings = players.map(player => Listing.new(player.beats))
+  for j, report in take reports {
+    invariant listings.size == players.size
+    invariant every p in 0..players.size {
+      has_reached(listings[p], players[p].beats, lists_ranges, reach(jobs[..j], p))
+    }
+
+    prove jobs[..j + 1][..j] == jobs[..j]
+    prove every p in 0..players.size {
+      reach(jobs[..j + 1], p) == jobs[j].carries_on(reach(jobs[..j], p), p)
+    }
+
+    spec own = report
+    for i, listed in take report {
+      invariant listings.size == players.size
+      invariant every p in 0..players.size {
+        has_reached(
+          listings[p],
+          players[p].beats,
+          lists_ranges,
+          if p < jobs[j].first + i { reach(jobs[..j + 1], p) } else { reach(jobs[..j], p) },
+        )
+      }
+
+      player = jobs[j].first + i
+      spec before = listings[player]
+      listings[player].join(listed)
+      proof shares_add_up(
+        before,
+        own[i],
+        listings[player],
+        players[player].beats,
+        lists_ranges,
+        reach(jobs[..j], player),
+        jobs[j],
+        player,
+      )
+    }
+  }
+
+  prove jobs[..jobs.size] == jobs
+  prove every p in 0..players.size { listings[p].is_true_of(players[p].beats, lists_ranges) } by {
+    listing.hearing_each_once_is_true(listings[p], players[p].beats, lists_ranges)
+  }
+
+  listings
 }
 
 fn examine(
@@ -95,8 +202,21 @@ fn examine(
   lists_ranges: Bool,
   edit scratch: stutters.Scratch,
 ) -> List<Listing> {
-  players[job.first..job.end].map(player => {
-    if lists_ranges { return Listing.of(player.beats, edit scratch, job.share) }
-    Listing.blank(player.beats, edit scratch, job.share)
-  })
+  claim is_report(result, players, job, lists_ranges)
+
+  var report = List<Listing>()
+  report.reserve_exact(job.end - job.first)
+  for i, player in players[job.first..job.end] {
+    invariant is_report(report, players, Job { ..job, end: job.first + i }, lists_ranges)
+
+    report.push(
+      if lists_ranges {
+        Listing.of(player.beats, edit scratch, job.share)
+      } else {
+        Listing.blank(player.beats, edit scratch, job.share)
+      }
+    )
+  }
+
+  report
 }

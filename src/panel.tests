@@ -18,7 +18,7 @@ test "however the work is divided, each player is audited as if alone" (extra: u
   players = band.map(beats => Player { name: "", beats })
   lists_ranges = Sim.below(4) > 0
   jobs = plan(players, sim.one_of([1, 1200]), sim.one_of([1, 2, 4]))
-  listings = run_jobs(players, sim.one_of([jobs, jobs.reversed()]), lists_ranges, 3)
+  listings = run_jobs(players, sim.one_of([jobs, jobs.reversed()]), lists_ranges)
   expect listings.size == band.size
   for i, beats in band {
     var scratch = stutters.Scratch.new(beats.size)
@@ -38,4 +38,13 @@ test "a long performance is shared out, and short ones go together" {
     Job { first: 3, end: 4, share: Share { start: unit, end: 2 * unit } },
     Job { first: 4, end: 5 },
   ]
+}
+
+test "cores that borrow scratch space at the same time don't change each other's audits" {
+  band = ["KSKSKHH", "KSH", "K".repeat(70), "SHKSHK"].map(beats => Performance.of(beats))
+  players = band.map(beats => Player { name: "", beats })
+  alone = players.map(player => audit_all([player], false)[0].audit)
+  simulate(only: [], () => {
+    expect run_jobs(players, plan(players, 1, 4), true).map(listed => listed.audit) == alone
+  })
 }

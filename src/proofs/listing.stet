@@ -188,3 +188,17 @@ proof fn empty_offsets_have_nothing(
   require every offset in from..to { not word_bit(short.offsets, offset) }
   claim has_visited(visited, long, short, played, first_finish, to)
 }
+
+pub proof fn hearing_each_once_is_true(listed: Listing, beats: Performance, with_ranges: Bool) {
+  require listed.played == beats.played, listed.has_ranges or not with_ranges
+  require every stutter: Stutter {
+    listed.heard.count_of(stutter) == Int(stutter.is_in(beats.played))
+  }
+
+  claim listed.is_true_of(beats, with_ranges)
+
+  findings.hearing_each_once_is_true(listed.audit, listed.heard, beats)
+  prove every range: Range {
+    if range.is_whole(beats.played) { listed.heard.count_of(range.first()) == 1 }
+  }
+}
