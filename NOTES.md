@@ -12,7 +12,7 @@
 4. Neighbouring repeats of one length come as one range, so hammering a single drum is cheap to judge.
 5. The solo is a million beats on three drums, with no stutter.
 6. The solo gets the same audit as anyone's playing, and a repeat planted anywhere in it is caught.
-7. The audit takes seconds at most, and reuses its scratch space. Nothing left there by one player changes another's verdict.
+7. The audit takes seconds at most, and reuses its scratch space. With `--all`, only the list and the notebook that it's copied from take more memory. Nothing left there by one player changes another's verdict.
 8. The verdict, and which mistake in a score is reported, don't depend on the number of cores.
 
 ## Other rules

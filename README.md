@@ -75,8 +75,10 @@ The claims are about the beats as they were read, and use the words of src/repea
 **Proved**
 - Packing keeps the beats, and so does joining the pieces of a performance. After a line's label, each letter and digit is added in order, and only spacing is passed over.
 - An audit misses no stutter and invents none. Its count is what a slow comparison of every phrase gives, and the stutter that it names finished first. That covers the fingerprints, the grooves, the Z-arrays and the levels, whatever was left in the scratch space.
+- The shares that the cores take cover every beat once, and add up to the audit of the whole performance. That assumes that the library's `cores.map` gives what a plain loop would.
+- With `--all`, the pages hold each range that's as wide as it can be, once, and nothing else. Those ranges expand to exactly the stutters that were played, each once. The proof stops where a page hands its ranges to the code that writes the lines.
 - An audit allocates no memory, with or without `--all`. For `--all`, making the scratch space's notebook and copying the list out of it do. If the notebook fills up, the audit is run again with a larger one.
-- Given each player's first stutter, a player loses exactly when they have one and nobody's finished sooner. If anybody has one, somebody loses.
+- A player is picked as a loser exactly when they played a stutter and nobody finished one sooner, and that's the stutter picked to be shown. Once the verdict is printed, the exit code is 1 if anybody stuttered, and 0 if not.
 - Every `boast` audits a million beats on three drums. Without `--plant` they're the ones that `solo` composes, and with it, the phrase really is played twice. Planting changes no beat outside the repeat.
 
 **Checked on every run**
@@ -84,8 +86,7 @@ The claims are about the beats as they were read, and use the words of src/repea
 
 **Only tested**
 - The rest of reading a score: its lines, names and mistakes, and cutting a file into pieces.
-- Sharing the work among cores.
-- Printing: the wording, the numbers, the order of the ranges, that each page of them is printed once, and the exit codes.
+- Printing: the wording, the numbers, the order of the ranges, and that each page of them is printed once.
 - The solo has no stutter. The tests run the proved audit on it, and the substitution passes Crochemore's test, which doesn't use the search.
 - The speed.
 

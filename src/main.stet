@@ -43,22 +43,26 @@ Boast is cli.Cli { plant as "--plant START LENGTH" }
 
 // Prints the verdict, and returns the exit code.
 fn announce(players: [Player], lists_ranges: Bool) -> u8 {
-  result = verdict.judge(players, lists_ranges)
-  if result.passages.size < few_passages {
+  claim if succeeds {
+    result == if verdict.has_any_stutter(players) { 1 } else { 0 }
+  }
+
+  judged = verdict.judge(players, lists_ranges)
+  if judged.passages.size < few_passages {
     io.with_stdout(
-      add => for passage in result.passages { add(result.spell_out(players, passage)) }
+      add => for passage in judged.passages { add(judged.spell_out(players, passage)) }
     )
   } else {
     cores.fold(
-      result.passages,
+      judged.passages,
       :in_order,
       (),
-      passage => result.spell_out(players, passage),
+      passage => judged.spell_out(players, passage),
       (_, take text) => io.with_stdout(add => add(text)),
     )
   }
 
-  if result.has_loser { 1 } else { 0 }
+  if judged.has_loser { 1 } else { 0 }
 }
 
 fn boasted_solo(plant: (SoloBeats, SoloBeats)?) -> Performance {

@@ -165,3 +165,44 @@ pub proof fn whole_ranges_are_apart(played: [u8], range: Range, other: Range) {
 
   prove if range.has(other.first()) { range.first_start == other.first_start }
 }
+
+// Where the last stutter of this one's range starts.
+spec fn closing(played: [u8], start: Int, length: Int) -> Int {
+  require is_played_twice(played, start, length)
+  decreases played.size - start
+  claim result >= start and result + 2 * length <= played.size
+  claim repeats(played, start, result + length, length)
+    and not echoes(played, result + length, length)
+
+  if echoes(played, start + length, length) { closing(played, start + 1, length) } else { start }
+}
+
+// So a list of each whole range, once, expands to exactly the stutters that were played, each once.
+pub proof fn whole_ranges_expand_to_the_stutters(played: [u8], stutter: Stutter) {
+  require played.size <= 1 << 56
+  claim stutter.is_in(played) == any range: Range { range.is_whole(played) and range.has(stutter) }
+  claim every range: Range {
+    every other: Range {
+      if range.is_whole(played)
+          and range.has(stutter)
+          and other.is_whole(played)
+          and other.has(stutter) {
+        range == other
+      }
+    }
+  } by {
+    a_range_shares_its_opening(played, range, stutter)
+    a_range_shares_its_opening(played, other, stutter)
+    whole_ranges_are_apart(played, range, other)
+  }
+
+  if stutter.is_in(played) {
+    own = Range {
+      length: stutter.length,
+      first_start: opening(played, stutter.start, stutter.length),
+      last_start: closing(played, stutter.start, stutter.length),
+    }
+
+    prove own.is_whole(played) and own.has(stutter)
+  }
+}

@@ -14,7 +14,7 @@ const longest_shown = 48
 pub type Verdict {
   pub passages: List<Passage>,
   pub has_loser: Bool,
-  listings: List<Listing>,
+  pub readonly listings: List<Listing>,
   ruling: Text,
 }
 
@@ -24,10 +24,15 @@ pub type Passage =
   | ruling
 
 pub fn judge(players: [Player], lists_ranges: Bool) -> Verdict {
+  // Somebody loses exactly when somebody played a phrase twice running.
+  claim result.has_loser == has_any_stutter(players)
+
+  // The counts and the ranges that it prints come from these.
+  claim panel.are_true(result.listings, players, lists_ranges)
+
   listings = panel.audit_all(players, lists_ranges)
-  audits = listings.map(listed => listed.audit)
   var text = ""
-  losers = duel.losers(audits)
+  losers = find_losers(players, listings)
   if losers.is_empty() {
     text.add("\nNobody loses: no phrase was played twice running.\n")
   }
@@ -37,12 +42,52 @@ pub fn judge(players: [Player], lists_ranges: Bool) -> Verdict {
   }
 
   for i in losers {
-    stutter = audits[i].first else panic("a loser has a stutter")
+    stutter = listings[i].audit.first else panic("a loser has a stutter")
     text.add(evidence(players[i], stutter))
   }
 
   passages = divide(players, listings)
   Verdict { passages, has_loser: not losers.is_empty(), listings, ruling: text }
+}
+
+pub spec fn has_any_stutter(players: [Player]) -> Bool {
+  any i in 0..players.size {
+    any stutter: Stutter { stutter.is_in(players[i].beats.played) }
+  }
+}
+
+// Returns the positions of the players who lose, in order.
+fn find_losers(players: [Player], listings: [Listing]) -> List<Size> {
+  proved require panel.are_true(listings, players, false)
+  claim result.is_empty() == not has_any_stutter(players)
+
+  // Nobody finished any stutter before the one that's shown for a loser, which they did play.
+  claim every i in 0..players.size {
+    if result.has(i) {
+      listings[i].audit.first is some(shown) and is_first_of_all(shown, players[i], players)
+    }
+  }
+
+  // Whoever played such a stutter loses.
+  claim every i in 0..players.size {
+    every stutter: Stutter {
+      if is_first_of_all(stutter, players[i], players) { result.has(i) }
+    }
+  }
+
+  audits = listings.map(listed => listed.audit)
+  prove every i in 0..players.size { audits[i].is_true_of(players[i].beats) }
+  duel.losers(audits)
+}
+
+spec fn is_first_of_all(own: Stutter, player: Player, players: [Player]) -> Bool {
+  own.is_in(player.beats.played) and every i in 0..players.size {
+    every other: Stutter {
+      if other.is_in(players[i].beats.played) {
+        own.start + 2 * own.length <= other.start + 2 * other.length
+      }
+    }
+  }
 }
 
 // Each passage is about a page of work, at most. A summary counts for as much as a few beats.
