@@ -95,7 +95,6 @@ pub inline fn zeros_below(word: u64, end: Size) -> Size {
 
   top = word <<% (word_size - end)
   zeros = top.leading_zeros()
-  prove every k in word_size - zeros..word_size { not has_bit(top, k) } by bits
   prove top == 0 or has_bit(top, word_size - 1 - zeros) by bits
   prove every k in 0..end { bit(word, k) == bit(top, k + word_size - end) }
   zeros
@@ -105,24 +104,17 @@ pub proof fn bit_of_bytes(bytes: [u8], at: Int, k: Shift) {
   require 0 <= at, at + 8 <= bytes.size
   claim bit(bytes.load_le64(at), k) == byte_bit(bytes, 8 * at + k)
 
-  loaded_word_has_bytes(bytes, at)
   bit_of_byte(bytes.load_le64(at), k)
-  prove byte_of(bytes.load_le64(at), k / 8) == bytes[at + k / 8]
 }
 
 pub proof fn bit_of_byte(word: u64, k: Shift) {
   claim bit(word, k) == bit(byte_of(word, k / 8), k % 8)
-
-  cases k
 }
 
 pub inline fn load_word(bytes: [u8], at: Int) -> u64 {
   claim every k in 0..word_size { bit(result, k) == byte_bit(bytes, 8 * at + k) }
 
   word = bytes.load_le64(at)
-  prove every k in 0..word_size { bit(word, k) == byte_bit(bytes, 8 * at + k) } by {
-    bit_of_bytes(bytes, at, k)
-  }
 
   word
 }
@@ -138,7 +130,6 @@ inline fn store_word(edit bytes: [u8], at: Int, word: u64) {
   }
 
   bytes.store_le64(at, word)
-  prove bytes.load_le64(at) == word
   prove every p in 8 * at..8 * at + word_size { byte_bit(bytes, p) == bit(word, p - 8 * at) } by {
     bit_of_bytes(bytes, at, p - 8 * at)
   }

@@ -58,8 +58,6 @@ pub fn losers(audits: [Audit]) -> List<Size> {
   losing_beat = first_finish(audits) else return []
   var players = List<Size>()
   for player, audit in audits {
-    invariant every loser in players { loser < player }
-
     if finishes_on(audit, losing_beat) { players.push(player) }
   }
 

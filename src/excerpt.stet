@@ -69,8 +69,6 @@ pub simd fn Excerpt.load(edit self, beats: Performance, origin: Size) {
   spec end = min(@remaining, (@rows + 2) * row_size)
   add_track(edit @tracks, beats, 0, origin, rows, proof_only(end))
   for plane in 0..@depth {
-    invariant has_tracks(@tracks, 1 + plane, beats, origin, end)
-
     add_track(edit @tracks, beats, 1 + plane, origin, rows, proof_only(end))
   }
 }
@@ -88,8 +86,6 @@ inline fn add_track(
   claim has_tracks(tracks, number + 1, beats, origin, end)
 
   fill_track(edit tracks.chunk(number, track_bytes), beats, number, origin, rows)
-  prove every earlier in 0..number { track_of(tracks, earlier) == track_of(old tracks, earlier) }
-  prove is_track(track_of(tracks, number), beats, number, origin, end)
 }
 
 inline fn fill_track(edit track: [u8], beats: Performance, number: Size, origin: Size, rows: Size) {
@@ -106,9 +102,7 @@ inline fn fill_track(edit track: [u8], beats: Performance, number: Size, origin:
     low = next
     next = track_row(beats, number, first + (row + 1) * row_words)
     high = following_words(low, next)
-    prove is_row(high, beats, number, origin + row * row_size + word_size)
     for shift in 0..8 {
-      invariant is_track(track, beats, number, origin, row * row_size)
       invariant every done in 0..shift {
         every p in row * row_size..(row + 1) * row_size {
           shifted_bit(track, done, p) == track_bit(beats, number, origin + done + p)
@@ -116,7 +110,6 @@ inline fn fill_track(edit track: [u8], beats: Performance, number: Size, origin:
       }
 
       shifted = straddle_rows(low, high, shift)
-      prove is_row(shifted, beats, number, origin + row * row_size + shift)
       store_shifted(edit track, shift, row, shifted)
     }
   }
@@ -175,9 +168,6 @@ inline fn Excerpt.read_row(self, number: Size, row: Rows, offset: Size) -> Row {
 
   track = @tracks.chunk(number, track_bytes)
   words = load_row(track, offset % 8 * shift_bytes + offset / 8 + row * (row_size / 8))
-  prove is_track(track, @source, number, @origin, min(@remaining, (@rows + 2) * row_size)) by {
-    prove track == track_of(@tracks, number)
-  }
 
   prove every p in 0..row_size {
     word_bit(words, p) == shifted_bit(track, offset % 8, start - offset % 8 + p)
@@ -204,13 +194,6 @@ inline fn Excerpt.mismatches(self, depth: Depth, row: Rows, offset: Size, length
 
     early = @read_row(1 + plane, row, offset)
     late = @read_row(1 + plane, row, offset + length)
-    prove every p in 0..count {
-      word_bit(early, p) == @source.plane_bit(plane, @origin + start + p)
-    }
-
-    prove every p in 0..count {
-      word_bit(late, p) == @source.plane_bit(plane, @origin + start + p + length)
-    }
 
     differences = or_rows(differences, xor_rows(early, late))
   }
@@ -239,7 +222,6 @@ inline fn Fields.widest_within(limit: Length) -> Fields {
     high: field_ones[order] << ((1 << order) - 1),
   }
 
-  prove fields.is_right() by { cases order }
   fields
 }
 
@@ -256,8 +238,6 @@ inline fn Fields.find_zeros(self, found: Row, words: Row) -> Row {
   for k in 0..row_words { more[k] = found[k] | @find_zero(words[k]) }
   prove every k in 0..row_words {
     (more[k] & @high != 0) == (found[k] & @high != 0 or @find_zero(words[k]) & @high != 0)
-  } by {
-    high_bits_stay(found[k], @find_zero(words[k]), @high)
   }
 
   more
@@ -278,15 +258,9 @@ pub simd fn Excerpt.next_suspect(self, first: Length, limit: Length) -> Length? 
 
   // These stay in registers. Any rows after the excerpt's own can only raise a false alarm.
   var blend = [[u64(0); row_words]; max_rows + 1]
-  for row in 0..max_rows + 1 {
-    invariant every done in 0..row { @is_blend(blend[done], done, 0) }
-
-    blend[row] = @read_row(0, row, 0)
-  }
+  for row in 0..max_rows + 1 { blend[row] = @read_row(0, row, 0) }
 
   for length in first..min(limit, @remaining / 2 + 1) {
-    invariant every tried in first..length { @is_clear_of(tried) }
-
     if length >= 16 and not @has_echo(blend, length) { continue }
 
     // Three or four drums are the usual kit, and a constant depth unrolls the loop over planes.
@@ -338,10 +312,6 @@ inline fn Excerpt.has_matching_ends(self, depth: Depth, length: Length) -> Bool 
     tail = @mismatches(depth, row, length, length)
     var flaws: Row = [0; row_words]
     for k in 0..row_words {
-      invariant every i in 0..k {
-        flaws[i] == fields.flaws(head[i], middle[i], tail[i], between)
-      }
-
       flaws[k] = fields.flaws(head[k], middle[k], tail[k], between)
     }
 
@@ -383,9 +353,6 @@ pub simd fn Excerpt.mark_stutters(edit self, length: Length) {
 
   // Near the end of the performance, there's no later beat to match.
   clear_from(edit @marks, @remaining - length, @rows + 1)
-  prove every p in 0..(@rows + 1) * row_size {
-    word_bit(@marks, p) == echoes(played, @origin + p, length)
-  }
 
   // A mark stands for `run` matches in a row. Two marks that far apart make a run twice as long.
   var run = 1
@@ -393,9 +360,7 @@ pub simd fn Excerpt.mark_stutters(edit self, length: Length) {
     invariant 1 <= run <= length and marks_runs(@marks, @rows + 1, played, @origin, length, run)
 
     step = min(run, length - run)
-    spec before = @marks
     keep_pairs(edit @marks, @rows, step)
-    proof pairs_make_longer_runs(before, @marks, @rows + 1, played, @origin, length, run, step)
     run += step
   }
 
@@ -416,13 +381,7 @@ inline fn put_opposite(edit marks: Marks, row: Rows, words: Row) {
       }
   }
 
-  for k in 0..row_words {
-    invariant every i in 0..row * row_words + k {
-      marks[i] == if i < row * row_words { (old marks)[i] } else { ~words[i - row * row_words] }
-    }
-
-    marks[row * row_words + k] = ~words[k]
-  }
+  for k in 0..row_words { marks[row * row_words + k] = ~words[k] }
 }
 
 // Clears the marks from a position to the end of these rows.
@@ -451,19 +410,11 @@ inline fn keep_pairs(edit marks: Marks, last_row: Rows, step: Length) {
     at = row * row_words
     var kept: Row = [0; row_words]
     for k in 0..row_words {
-      invariant every i in 0..k { kept[i] == paired(old marks, at + i, step) }
-
       later = at + k + step / word_size
       kept[k] = marks[at + k] & straddle(marks[later], marks[later + 1], step % word_size)
     }
 
-    for k in 0..row_words {
-      invariant every i in 0..marks.size {
-        marks[i] == if i < at + k { paired(old marks, i, step) } else { (old marks)[i] }
-      }
-
-      marks[at + k] = kept[k]
-    }
+    for k in 0..row_words { marks[at + k] = kept[k] }
   }
 
   prove every p in 0..(last_row + 1) * row_size {
@@ -486,7 +437,6 @@ pub simd fn Excerpt.count_marks(self) -> Int {
     count += word.count_ones()
   }
 
-  proof ones_count_marks(self, whole, @size % word_size)
   count + (@marks[whole] & low_bits(@size % word_size)).count_ones()
 }
 

@@ -93,35 +93,14 @@ pub fn Findings.hear_short(edit self, part: Excerpt, length: Size) {
       )
   }
 
-  start = part.first_mark() else {
-    prove every at in part.origin..end { not is_played_twice(@played, at, length) } by {
-      prove not part.has_mark(at - part.origin)
-    }
-
-    return
-  }
+  start = part.first_mark() else return
 
   (count, earliest) = (part.count_marks(), Stutter { start, length })
   spec more = stutters_between(@played, length, part.origin, end)
   proof marks_count_stutters(part, length, part.size)
-  prove every at in part.origin..start { not is_played_twice(@played, at, length) } by {
-    prove not part.has_mark(at - part.origin)
-  }
 
-  spec before = @audit
   @audit.add(count, earliest)
-  proof joining_sums_up(
-    before,
-    @heard,
-    Audit { stutter_count: count, first: earliest },
-    more,
-    @audit,
-  )
-  spec notes = @notebook
   @notebook.note_short(part.origin, part.origin + part.size, length)
-  proof if @notebook.is_complete {
-    short_stutters_are_noted(notes, @notebook, @played, @heard, more)
-  }
 
   @heard = proof_only(@heard + more)
 }
@@ -136,16 +115,7 @@ pub inline fn Findings.hear_range(edit self, range: Range) {
   count = range.last_start - range.first_start + 1
   spec more = stutters_between(@played, range.length, range.first_start, range.last_start + 1)
   proof a_range_counts_stutters(@played, range, range.last_start + 1)
-  prove every stutter: Stutter { more.count_of(stutter) == Int(range.has(stutter)) }
-  spec before = @audit
   @audit.add(count, range.first())
-  proof joining_sums_up(
-    before,
-    @heard,
-    Audit { stutter_count: count, first: range.first() },
-    more,
-    @audit,
-  )
   spec notes = @notebook
   @notebook.note_range(range)
   proof if @notebook.is_complete {

@@ -120,9 +120,7 @@ fn copy_pages(notes: Notebook, count: Size) -> List<Page> {
   for done, series in notes.series[..notes.count] {
     invariant pages.size == count and is_copy(pages, notes, done)
 
-    spec before = pages
     pages[series.page()].series.push(series)
-    proof one_more_is_copied(before, pages, notes, done)
   }
 
   pages
@@ -136,7 +134,6 @@ pub fn Listing.join(edit self, take other: Listing) {
   spec (own, more) = (self, other)
   @audit.join(other.audit)
   join_pages(edit @pages, other.pages)
-  proof findings.joining_sums_up(own.audit, own.heard, more.audit, more.heard, @audit)
   spec has_ranges = own.has_ranges and more.has_ranges and own.played == more.played
   proof if has_ranges { joined_pages_list_both(own, more, @pages) }
   @has_ranges = proof_only(has_ranges)
@@ -153,8 +150,6 @@ fn join_pages(edit pages: List<Page>, take others: List<Page>) {
 
   pages.grow_to(others.size, Page {})
   for number, page in take others {
-    invariant pages.size >= (old others).size and are_joined(pages, old pages, old others, number)
-
     pages[number].short_lengths |= page.short_lengths
     pages[number].series.append(page.series)
   }
@@ -170,8 +165,6 @@ pub fn Listing.page_numbers(self) -> List<Size> {
 
   var numbers = List<Size>()
   for number, page in @pages {
-    invariant numbers == range_list(0, number).filter(earlier => @may_use(earlier))
-
     if page.short_lengths != 0 or not page.series.is_empty() { numbers.push(number) }
   }
 
@@ -337,14 +330,6 @@ inline fn range_from(beats: Performance, start: Size, length: Size) -> Range {
   end = start + 2 * length
   neighbours = beats.match_ahead(end - length, end, beats.size - end)
   found = Range { length, first_start: start, last_start: start + neighbours }
-  prove found.is_whole(beats.played)
-  prove every range: Range {
-    if range.is_whole(beats.played) and range.first_start == start and range.length == length {
-      range == found
-    }
-  } by {
-    repeats.whole_ranges_are_apart(beats.played, found, range)
-  }
 
   found
 }
@@ -354,13 +339,7 @@ fn spell_out(all_series: [Series]) -> List<Range> {
 
   var ranges = List<Range>()
   ranges.reserve_exact(all_series.sum(series => series.count))
-  for done, series in all_series {
-    invariant every range: Range {
-      ranges.count_of(range) == times_in(all_series[..done], range)
-    }
-
-    add_ranges(series, edit ranges)
-  }
+  for series in all_series { add_ranges(series, edit ranges) }
 
   if not ranges.is_sorted_by(range => (finish(range), range.length)) {
     ranges.sort_by(range => (finish(range), range.length))
@@ -423,12 +402,8 @@ simd fn find_short(beats: Performance, first_finish: Size, lengths: u64) -> Shor
   var part = Excerpt.new(beats.depth)
   part.load(beats, origin)
   for length in 1..min(short_limit, (beats.size - origin) / 2 + 1) {
-    invariant part.source.played == played
-      and part.origin == origin
-      and short.lengths_at.size == size
     invariant short.has_exactly(played, first_finish, lengths, length)
 
-    prove ((lengths >> length) & 1 == 1) == bit(lengths, length)
     if (lengths >> length) & 1 == 0 { continue }
     part.mark_stutters(length)
     short.add_marked(part, first_finish, length)
@@ -449,16 +424,10 @@ inline fn ShortRanges.add_marked(edit self, part: Excerpt, first_finish: Size, l
     @add(2 * length, length)
   }
 
-  prove part.has_mark(0) == repeats.is_played_twice(played, part.origin, length)
   for index in 0..part.size.ceil_div(word_size) {
-    invariant @adds(old self, played, first_finish, length, part.origin + index * word_size)
-
     first = part.origin + index * word_size
     var edges = part.before_ranges(index)
     spec var from = 0
-    prove every k in 0..word_size { bit(edges, k) == opens(played, first + k + 1, length) } by {
-      excerpt.an_edge_opens(part, length, index * word_size + k)
-    }
 
     while edges != 0 {
       invariant 0 <= from <= word_size
@@ -468,18 +437,11 @@ inline fn ShortRanges.add_marked(edit self, part: Excerpt, first_finish: Size, l
       }
 
       start = first + lowest_bit(edges) + 1
-      prove every at in first + from + 1..start { not opens(played, at, length) } by {
-        prove not bit(edges, at - first - 1)
-      }
 
       edges = without_lowest_bit(edges)
       offset = start + 2 * length - first_finish
       if 0 <= offset < @lengths_at.size { @add(offset, length) }
       spec from = start - first
-    }
-
-    prove every at in first + from + 1..first + word_size + 1 { not opens(played, at, length) } by {
-      prove not bit(edges, at - first - 1)
     }
   }
 }

@@ -75,7 +75,6 @@ fn boasted_solo(plant: (SoloBeats, SoloBeats)?) -> Performance {
   (start, length) = plant else return solo.perform(solo.full_size)
   var beats = solo.compose(solo.full_size)
   solo.plant(edit beats, start - 1, length)
-  proof repeats.is_the_slow_comparison(beats, start - 1, length)
   Performance.of(beats)
 }
 

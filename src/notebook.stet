@@ -73,13 +73,6 @@ pub fn Notebook.note_short(edit self, start: Size, end: Size, length: Size) {
   if not @is_complete { return }
   first = (start + 2 * length) / page_size
   for page in first..(end + 2 * length) / page_size + 1 {
-    invariant every stutter: Stutter {
-      if (old self).may_have(stutter)
-          or (stutter.length == length and first <= page_of(stutter) < page) {
-        @may_have(stutter)
-      }
-    }
-
     @short_lengths[page] = with_bit(@short_lengths[page], length)
   }
 }
@@ -93,21 +86,14 @@ pub inline fn Notebook.note_range(edit self, range: Range) {
   }
 
   if not @is_complete { return }
-  spec before = @series
-  if @count > 0 and @series[@count - 1].extend(range) {
-    prove @series[..@count] == before[..@count - 1] + [@series[@count - 1]]
-    prove before[..@count] == before[..@count - 1] + [before[@count - 1]]
-    return
-  }
+  if @count > 0 and @series[@count - 1].extend(range) { return }
 
-  prove @series == before
   if @count == @series.size {
     @is_complete = false
     return
   }
 
   @series[@count] = Series.of(range)
-  prove @series[..@count + 1] == before[..@count] + [@series[@count]]
   @count += 1
 }
 

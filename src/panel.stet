@@ -113,7 +113,6 @@ inline fn add_job(edit jobs: List<Job>, job: Job) {
   }
 
   jobs.push(job)
-  prove jobs[..jobs.size - 1] == old jobs
 }
 
 fn run_jobs(players: [Player], jobs: [Job], lists_ranges: Bool) -> List<Listing> {
@@ -150,19 +149,12 @@ fn gather(
 
   var listings = players.map(player => Listing.new(player.beats))
   for j, report in take reports {
-    invariant listings.size == players.size
     invariant every p in 0..players.size {
       has_reached(listings[p], players[p].beats, lists_ranges, reach(jobs[..j], p))
     }
 
-    prove jobs[..j + 1][..j] == jobs[..j]
-    prove every p in 0..players.size {
-      reach(jobs[..j + 1], p) == jobs[j].carries_on(reach(jobs[..j], p), p)
-    }
-
     spec own = report
     for i, listed in take report {
-      invariant listings.size == players.size
       invariant every p in 0..players.size {
         has_reached(
           listings[p],
@@ -188,7 +180,6 @@ fn gather(
     }
   }
 
-  prove jobs[..jobs.size] == jobs
   prove every p in 0..players.size { listings[p].is_true_of(players[p].beats, lists_ranges) } by {
     listing.hearing_each_once_is_true(listings[p], players[p].beats, lists_ranges)
   }
@@ -206,9 +197,7 @@ fn examine(
 
   var report = List<Listing>()
   report.reserve_exact(job.end - job.first)
-  for i, player in players[job.first..job.end] {
-    invariant is_report(report, players, Job { ..job, end: job.first + i }, lists_ranges)
-
+  for player in players[job.first..job.end] {
     report.push(
       if lists_ranges {
         Listing.of(player.beats, edit scratch, job.share)

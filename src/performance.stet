@@ -58,11 +58,7 @@ pub simd fn Performance.extend(edit self, beats: [u8]) {
   claim @played == old @played + beats
 
   var at: Size = 0
-  while at < beats.size {
-    invariant at <= beats.size and @played == old @played + beats[..at]
-
-    at += @add_some(beats[at..])
-  }
+  while at < beats.size { at += @add_some(beats[at..]) }
 }
 
 // Adds the first of these bytes as a beat. It goes on for up to 64, but stops before any that isn't
@@ -74,9 +70,6 @@ pub inline fn Performance.add_some(edit self, bytes: [u8]) -> Size {
   claim every drum in @drums { drum == bytes[0] or (old @drums).has(drum) }
 
   loop {
-    invariant @played == old @played
-    invariant every drum in @drums { drum == bytes[0] or (old @drums).has(drum) }
-
     count = @add_familiar(bytes)
     if count > 0 { return count }
     @add_drum(bytes[0])
@@ -88,7 +81,6 @@ fn Performance.add_drum(edit self, drum: u8) {
   require not @drums.has(drum)
   claim @played == old @played and @drums == old @drums + [drum]
 
-  proof new_drum_keeps_numbers(@words, @depth, @drums, @played, drum)
   @drums.push(drum)
   if @drums.size <= 1 << @depth { return }
   deeper = with_another_plane(@words, @depth, padded_words(@size))
@@ -103,8 +95,6 @@ fn with_another_plane(words: [u64], depth: Depth, count: Size) -> List<u64> {
 
   var deeper = List.filled(count * (depth + 1), u64(0))
   for index in 0..count {
-    invariant is_deepened(words, deeper, depth, index, 0)
-
     for plane in 0..depth {
       invariant is_deepened(words, deeper, depth, index, plane)
 
@@ -155,8 +145,6 @@ inline fn sort_usual_kit(block: Block, drums: [u8]) -> (u64, Planes) {
   (zero, one, two) = (hits(block, drums[0]), hits(block, drums[1]), hits(block, drums[2]))
   three = if drums.size > 3 { hits(block, drums[3]) } else { 0 }
   (low, high) = (one | three, two | three)
-  prove not number_bit(0, 0) and number_bit(1, 0) and not number_bit(2, 0) and number_bit(3, 0)
-  prove not number_bit(0, 1) and not number_bit(1, 1) and number_bit(2, 1) and number_bit(3, 1)
   (zero | low | high, two_planes(low, high))
 }
 
@@ -223,8 +211,6 @@ inline fn Performance.add_word(
 
   if @size % word_size + count >= word_size {
     for _ in 0..depth {
-      invariant packs(@words, depth, @drums, @played)
-
       spec before = @words
       @words.push(0)
       proof zeros_change_nothing(before, @words, depth, @drums, @played)
@@ -266,11 +252,7 @@ pub simd fn Performance.append(edit self, later: Performance) {
   claim @played == old @played + later.played
   claim every drum in @drums { (old @drums).has(drum) or later.drums.has(drum) }
 
-  for number, drum in later.drums {
-    invariant @played == old @played
-    invariant every earlier in 0..number { @drums.has(later.drums[earlier]) }
-    invariant every known in @drums { (old @drums).has(known) or later.drums.has(known) }
-
+  for drum in later.drums {
     if not @drums.has(drum) { @add_drum(drum) }
   }
 
@@ -293,8 +275,6 @@ fn numbers_in(drums: [u8], others: [u8]) -> Numbers {
 
   var numbers: Numbers = [0; 1 << max_depth]
   for number, drum in others {
-    invariant renumbers(numbers, drums, others[..number])
-
     numbers[number] = u8(drums.find(drum) else panic("it was just added"))
   }
 
@@ -314,7 +294,6 @@ inline fn Performance.add_renumbered(
   claim @played == old @played + later.played and @drums == old @drums
 
   for index in 0..later.size.ceil_div(word_size) {
-    invariant @depth == depth and @drums == old @drums
     invariant @played == old @played + later.played[..min(index * word_size, later.size)]
 
     count = min(later.size - index * word_size, word_size)
@@ -340,19 +319,7 @@ inline fn Performance.renumbered(self, index: Size, numbers: Numbers, depth: Dep
     invariant @is_renumbered(index, numbers, planes, depth, number)
 
     found = @played_in(index, number)
-    spec before = planes
-    for plane in 0..depth {
-      invariant every p in 0..max_depth {
-        planes[p]
-          == if p < plane {
-            before[p] | (found & spread_bit(numbers[number], p))
-          } else {
-            before[p]
-          }
-      }
-
-      planes[plane] |= found & spread_bit(numbers[number], plane)
-    }
+    for plane in 0..depth { planes[plane] |= found & spread_bit(numbers[number], plane) }
   }
 
   planes
@@ -476,11 +443,6 @@ pub inline fn Performance.plane_row(self, plane: Depth, index: Size) -> Row {
     pairs = @words[2 * index + plane..][..2 * row_words]
     for k in 0..row_words { row[k] = pairs[2 * k] }
     prove every k in 0..row_words { row[k] == word_of(@words, @depth, plane, index + k) }
-    prove every p in 0..row_size {
-      word_bit(row, p) == @plane_bit(plane, index * word_size + p)
-    } by {
-      stored_bit(self, plane, index + p / word_size, p % word_size)
-    }
   } else {
     for k in 0..row_words {
       invariant every p in 0..k * word_size {
@@ -503,15 +465,8 @@ pub inline fn Performance.blend_row(self, index: Size) -> Row {
 
   var blend: Row = [0; row_words]
   for plane in 0..@depth {
-    invariant every p in 0..row_size {
-      word_bit(blend, p) == @blend_bit(plane, index * word_size + p)
-    }
-
     var row = @plane_row(plane, index)
     if plane % 2 == 1 { row = straddle_rows(row, @plane_row(plane, index + 1), 1) }
-    prove every p in 0..row_size {
-      word_bit(row, p) == @plane_bit(plane, index * word_size + p + plane % 2)
-    }
 
     blend = xor_rows(blend, row)
   }
@@ -526,18 +481,10 @@ pub inline fn Performance.match_ahead(self, first: Size, second: Size, limit: Si
   claim result <= limit and repeats(@played, first, first + min(result, room), distance)
   claim result == limit or not echoes(@played, first + result, distance)
 
-  if @depth == 0 {
-    prove every at in first..first + min(limit, room) { echoes(@played, at, distance) } by {
-      planes_tell_beats_apart(self, at, distance)
-    }
-
-    return limit
-  }
+  if @depth == 0 { return limit }
 
   var length: Size = 0
   while length < limit {
-    invariant repeats(@played, first, first + min(length, room), distance)
-
     differences = @differences(first + length, second + length)
     if differences != 0 { return min(length + lowest_bit(differences), limit) }
     length += word_size
@@ -612,7 +559,6 @@ pub inline fn Performance.match_behind(self, first: Size, second: Size, limit: S
 
   var length: Size = 0
   while length < limit {
-    invariant length <= limit
     invariant if is_inside { repeats(@played, first - length, first, distance) }
 
     count = min(word_size, limit - length)
@@ -657,10 +603,6 @@ inline fn Performance.differences_in(self, depth: Depth, first: Size, second: Si
   late = @words[second / word_size * depth..][..2 * depth]
   var differences: u64 = 0
   for plane in 0..depth {
-    invariant every k in 0..word_size {
-      bit(differences, k) == not @planes_agree(plane, first + k, second - first)
-    }
-
     a = straddle(early[plane], early[depth + plane], first % word_size)
     b = straddle(late[plane], late[depth + plane], second % word_size)
     prove a == moved_word(@words, depth, first, plane)

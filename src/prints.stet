@@ -62,11 +62,6 @@ inline fn store_blend(edit bytes: [u8], beats: Performance, first: Size, used: S
 
     row = beats.blend_row(at / 8)
     store_row(edit bytes, at, row)
-    prove every p in 8 * at..8 * at + row_size {
-      byte_bit(bytes, p) == beats.blend_bit(beats.depth, p)
-    } by {
-      prove byte_bit(bytes, p) == word_bit(row, p - 8 * at)
-    }
 
     at += row_bytes
   }
@@ -85,7 +80,6 @@ pub simd fn Prints.widen(edit self, window: Size) {
   if room <= 0 { return }
   (near, far) = (room * 3 / 8 + 1, room - room / 16 - 1)
   mix(edit @bytes, @first, @used, near, far, proof_only(@played), proof_only(@span))
-  proof a_wider_span_is_faithful(@bytes, @played, 8 * @first, @span + max(near, far), @span + room)
   @span += room
 }
 
@@ -104,7 +98,6 @@ inline fn mix(
 
   var at = first
   while at < used {
-    invariant at >= first
     invariant every p in 8 * first..8 * at {
       byte_bit(bytes, p) == mixed_bit(old bytes, p, near, far)
     }
@@ -181,8 +174,6 @@ pub inline fn Prints.echoes(self, split: Size, nearest: Size) -> Echoes {
   after_split = @bytes.load_le32(split / 8)
   var wanted: Wanted = [0; print_size]
   for i in 0..print_size {
-    invariant every done in 0..i { is_print(wanted[done], @bytes, split + print_size - done) }
-
     proof a_print_of_four_bytes(@bytes, split / 8, print_size - i)
     wanted[i] = u16.wrap(after_split >> (print_size - i))
   }
@@ -234,11 +225,7 @@ inline fn Prints.lanes_from(self, split: Size, start: Size, wanted: Wanted) -> u
   at = (split + start + print_size) / 8
   row = @bytes[at..at + row_bytes]
   var found = [u16(0); row_prints]
-  for k in 0..row_prints {
-    invariant every done in 0..k { found[done] == @bytes.load_le16(at + 2 * done) }
-
-    found[k] = row.load_le16(2 * k)
-  }
+  for k in 0..row_prints { found[k] = row.load_le16(2 * k) }
 
   lanes = wanted_among(found, wanted)
   prove every distance in start..start + row_size {
@@ -246,7 +233,6 @@ inline fn Prints.lanes_from(self, split: Size, start: Size, wanted: Wanted) -> u
   } by {
     (lane, i) = ((distance - start) / print_size, (distance - start) % print_size)
     an_echo_has_a_wanted_print(self, split, wanted, start + lane * print_size, i)
-    prove found[lane] == wanted[i]
   }
 
   lanes
@@ -268,15 +254,7 @@ inline fn wanted_among(found: [u16; row_prints], wanted: Wanted) -> u64 {
       }
     }
 
-    spec before = gaps
-    for k in 0..row_prints {
-      invariant every lane in 0..row_prints {
-        gaps[lane]
-          == if lane < k { min(before[lane], found[lane] ^ wanted[i]) } else { before[lane] }
-      }
-
-      gaps[k] = min(gaps[k], found[k] ^ wanted[i])
-    }
+    for k in 0..row_prints { gaps[k] = min(gaps[k], found[k] ^ wanted[i]) }
   }
 
   masks.bitmask_x32(k => gaps[k] == 0)

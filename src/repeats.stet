@@ -41,22 +41,11 @@ pub proof fn is_the_slow_comparison(played: [u8], start: Int, length: Int) {
   require length >= 1, 0 <= start, start + 2 * length <= played.size
   claim is_played_twice(played, start, length)
     == (played[start..start + length] == played[start + length..start + 2 * length])
-
-  phrase = played[start..start + length]
-  again = played[start + length..start + 2 * length]
-  prove every k in 0..length { echoes(played, start + k, length) == (phrase[k] == again[k]) }
-  prove every at in start..start + length {
-    echoes(played, at, length) == (phrase[at - start] == again[at - start])
-  }
 }
 
 pub proof fn a_phrase_of_echoes_fits(played: [u8], start: Int, length: Int) {
   require length >= 1
   claim is_played_twice(played, start, length) == repeats(played, start, start + length, length)
-
-  if repeats(played, start, start + length, length) {
-    prove echoes(played, start, length) and echoes(played, start + length - 1, length)
-  }
 }
 
 pub proof fn echoes_add_up(played: [u8], at: Int, near: Int, further: Int) {
@@ -75,8 +64,6 @@ pub proof fn nothing_opens_in_a_groove(played: [u8], start: Int, length: Int, gr
   require 1 <= groove <= length
   require echoes(played, start - 1, groove), echoes(played, start - 1 + length, groove)
   claim not opens(played, start, length)
-
-  if is_played_twice(played, start, length) { prove echoes(played, start - 1 + groove, length) }
 }
 
 pub spec fn Stutter.is_in(self, played: [u8]) -> Bool { is_played_twice(played, @start, @length) }
@@ -118,9 +105,6 @@ pub proof fn a_range_shares_its_opening(played: [u8], range: Range, stutter: Stu
     == (stutter.is_in(played)
       and stutter.length == range.length
       and opening(played, stutter.start, stutter.length) == range.first_start)
-
-  first = opening(played, stutter.start, stutter.length)
-  prove if range.has(stutter) { first == range.first_start }
 }
 
 // The stutters of one length that start from `from` up to `to`.
@@ -162,8 +146,6 @@ pub spec fn slow_stutters(played: [u8], longest: Size) -> List<Stutter> {
 pub proof fn whole_ranges_are_apart(played: [u8], range: Range, other: Range) {
   require range.is_whole(played), other.is_whole(played)
   claim range.has(other.first()) == (range == other)
-
-  prove if range.has(other.first()) { range.first_start == other.first_start }
 }
 
 // Where the last stutter of this one's range starts.

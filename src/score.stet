@@ -144,19 +144,13 @@ inline fn add_beats(edit beats: Performance, text: [u8], start: Size) -> Size {
   var at = start
   while at < text.size {
     invariant has_only_beats(beats) and start <= at <= text.size
-    invariant beats.played == old beats.played + text[start..at].filter(is_beat)
-    invariant every i in start..at { is_beat(text[i]) or is_spacing(text[i]) }
 
     c = text[at]
     if c == '\n' { break }
     if is_beat(c) {
       count = beats.add_some(text[at..])
-      prove every i in at..at + count { is_beat(text[i]) } by {
-        prove text[i] == text[at..][i - at]
-      }
+      prove every i in at..at + count { is_beat(text[i]) }
 
-      prove text[at..at + count].filter(is_beat) == text[at..at + count]
-      prove text[start..at + count] == text[start..at] + text[at..at + count]
       at += count
     } else if is_spacing(c) {
       at += 1

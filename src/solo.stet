@@ -40,8 +40,6 @@ pub fn compose(size: Size) -> List<u8> {
   // solo can therefore be read as it's written: beat n gives bar n.
   var beats = copy bar_for('K').bytes, next = 1
   while beats.size < size {
-    invariant next >= 1 and beats.size == next * bar_size and is_solo(beats)
-
     beats.extend(bar_for(beats[next]))
     next += 1
   }
@@ -67,9 +65,6 @@ pub fn perform(size: Size) -> Performance {
     }
 
     prove is_section(section, seed)
-    prove every at in 0..section_size { section[at] == solo_beat(number * section_size + at) } by {
-      three_substitutions(number, at)
-    }
 
     beats.extend(section.first_items(size - beats.size))
     beats.reserve(size)  // How much room it takes isn't known until the drums have been played.
@@ -104,20 +99,6 @@ spec fn is_section(beats: [u8], seed: u8) -> Bool {
 
 spec fn in_section(seed: u8, at: Int) -> u8 {
   in_bar(in_bar(in_bar(seed, at / 169), at / 13 % 13), at % 13)
-}
-
-proof fn three_substitutions(number: Size, at: Size) {
-  require at < section_size
-  claim solo_beat(number * section_size + at) == in_section(solo_beat(number), at)
-
-  one_substitution(number, at / 169)
-  one_substitution(number * 13 + at / 169, at / 13 % 13)
-  one_substitution(number * 169 + at / 13, at % 13)
-}
-
-proof fn one_substitution(number: Int, at: Int) {
-  require number >= 0, 0 <= at < bar_size
-  claim solo_beat(number * bar_size + at) == in_bar(solo_beat(number), at)
 }
 
 // Spoils a performance, by playing a phrase again over the beats that follow it.

@@ -66,11 +66,9 @@ pub inline fn Search.begin(edit self, beats: Performance, scratch: Scratch, spli
   @has_tried_groove = false
   rest = Reading { origin: split, size: beats.size - split }
   @matcher = Matcher.new(rest, rest)
-  proof z_array.starts_ready(@matcher, beats.played, :ahead, scratch.z)
-  proof z_array.may_skip(@matcher, beats.played, :ahead, scratch.z, 0, @level.shortest)
   @limit = min(@level.limit, (rest.size + min(split, @level.spacing - 1)) / 2 + 1)
-  prove is_quiet(beats.played, @level.spacing, split, @limit, @level.limit)
   if @groove is some(groove) and @is_covered_by(beats, groove) {
+    // Any longer stretch here would reach back into the groove, and so belongs to an earlier split.
     proof a_groove_is_quiet(beats.played, @level.spacing, split, groove, @limit)
     @limit = min(@limit, groove.length)
   }
@@ -104,9 +102,7 @@ pub inline fn Search.try_length(
     found.heard == old found.heard
   }
 
-  proof z_array.may_skip(@matcher, played, :ahead, scratch.z, from, length)
   ahead = @matcher.match_at(beats, :ahead, edit scratch.z, length)
-  prove matches_ahead(played, @split, length, ahead)
   if @split == 0 {
     report(@level.spacing, 0, from, length, 0, ahead, edit found)
 
@@ -151,15 +147,10 @@ inline fn falls_short(
   claim if result { has_no_stretch(beats.played, spacing, split, length) }
 
   needed = max(length - ahead, 0)
-  prove every start in split - spacing + 1..split + 1 {
-    if is_played_twice(beats.played, start, length) { start <= split - needed }
-  }
 
   if needed >= spacing { return true }
   start = split - needed
   differences = beats.differences(start, start + length) & low_bits(needed)
-  spec flaw = start + lowest_bit(differences)
-  prove differences == 0 or (flaw < split and not echoes(beats.played, flaw, length))
   differences != 0
 }
 
@@ -186,19 +177,14 @@ pub inline fn Search.finish(
     @level.limit,
   )
 
-  spec rest = if @split == 0 { from } else { first_untried(@level, scratch.lengths, @waiting) }
-  proof nothing_to_report(found.heard, played, @level.spacing, @split, rest, @level.limit)
   if @waiting == 0 { return }
-  prove @level.shortest <= scratch.lengths[0] < @limit
   end = @split + @limit
   var matcher = Matcher.new(
     Reading { origin: @split, size: @level.spacing },
     Reading { origin: end, size: end },
   )
 
-  proof z_array.starts_ready(matcher, played, :behind, scratch.z)
   for i in reverse 0..@waiting {
-    invariant found.played == played
     invariant reports(
       old found.heard,
       found.heard,
@@ -208,44 +194,13 @@ pub inline fn Search.finish(
       first_untried(@level, scratch.lengths, i),
       @level.limit,
     )
-    invariant scratch.lengths == old scratch.lengths and scratch.aheads == old scratch.aheads
-    invariant matcher.pattern == Reading { origin: @split, size: @level.spacing }
-    invariant matcher.text == Reading { origin: end, size: end }
-    invariant matcher.is_ready(
-      played,
-      :behind,
-      scratch.z,
-      if i == @waiting { 0 } else { @limit - scratch.lengths[i] + 1 },
-    )
 
     (length, ahead) = (scratch.lengths[i], scratch.aheads[i])
     prove is_waiting(played, @level, @split, scratch.lengths, scratch.aheads, i) and length < @limit
-    prove i + 1 == @waiting
-      or is_waiting(played, @level, @split, scratch.lengths, scratch.aheads, i + 1)
-    proof z_array.may_skip(
-      matcher,
-      played,
-      :behind,
-      scratch.z,
-      if i + 1 == @waiting { 0 } else { @limit - scratch.lengths[i + 1] + 1 },
-      @limit - length,
-    )
     behind = matcher.match_at(beats, :behind, edit scratch.z, @limit - length)
 
-    spec before = found.heard
     spec untried = first_untried(@level, scratch.lengths, i)
     report(@level.spacing, @split, proof_only(untried), length, behind, ahead, edit found)
-    proof reports_add_up(
-      old found.heard,
-      before,
-      found.heard,
-      played,
-      @level.spacing,
-      @split,
-      untried,
-      length + 1,
-      @level.limit,
-    )
   }
 }
 
@@ -268,23 +223,8 @@ inline fn report(
   claim found.played == played
     and reports(old found.heard, found.heard, played, spacing, split, from, length + 1)
 
-  prove every start in split - spacing + 1..split + 1 {
-    if opens(played, start, length) { start == split - behind and behind + ahead >= length }
-  }
-
-  if behind + ahead < length or behind >= spacing {
-    proof nothing_to_report(found.heard, played, spacing, split, from, length + 1)
-    return
-  }
+  if behind + ahead < length or behind >= spacing { return }
 
   range = Range { length, first_start: split - behind, last_start: split + ahead - length }
   found.hear_range(range)
-  prove every stutter: Stutter {
-    range.has(stutter) == is_due(played, spacing, split, from, length + 1, stutter)
-  } by {
-    repeats.a_range_shares_its_opening(played, range, stutter)
-    if stutter.is_in(played) {
-      repeats.an_opening_opens(played, stutter.start, stutter.length)
-    }
-  }
 }

@@ -74,7 +74,6 @@ pub fn search(beats: Performance, share: Share, edit scratch: Scratch) {
     invariant level.spacing >= first_spacing and level == coarse_level(level.spacing)
     invariant scratch.prints.played == played and 8 * scratch.prints.first == share.start
     invariant scratch.prints.window() <= window_for(level.spacing)
-    invariant scratch.findings.played == played
     invariant covers(
       [],
       scratch.findings.heard,
@@ -132,8 +131,6 @@ fn search_excerpts(beats: Performance, share: Share, edit scratch: Scratch) {
 
   while origin < min(share.end, beats.size) {
     invariant origin % share_unit == 0 and share.start <= origin <= max(share.start, share.end)
-    invariant search.level == finest and search.split <= origin and search.knows_its_groove(played)
-    invariant scratch.findings.played == played
     invariant covers(
       old scratch.findings.heard,
       scratch.findings.heard,
@@ -145,25 +142,12 @@ fn search_excerpts(beats: Performance, share: Share, edit scratch: Scratch) {
     )
 
     scratch.excerpt.load(beats, origin)
-    spec before = scratch.findings.heard
     var starts: Starts = [0; excerpt.max_size / word_size]
     may_have_starts = sift(beats, edit scratch.excerpt, edit starts, edit scratch.findings)
-    spec sifted = scratch.findings.heard
     if may_have_starts {
       search_starts(beats, origin, starts, edit search, edit scratch.splits, edit scratch.findings)
-    } else {
-      proof nothing_starts(sifted, played, origin, origin + excerpt.max_size)
     }
 
-    prove covers(
-      before,
-      scratch.findings.heard,
-      played,
-      1,
-      finest.limit,
-      origin,
-      origin + excerpt.max_size,
-    )
     origin += excerpt.max_size
   }
 }
@@ -246,12 +230,6 @@ inline fn add_starts(part: Excerpt, length: Size, edit starts: Starts) {
 
     starts[index] |= part.before_ranges(index)
   }
-
-  prove every p in 0..excerpt.max_size {
-    if opens(part.source.played, part.origin + p + 1, length) { word_bit(starts, p) }
-  } by {
-    prove p < part.size and not part.has_mark(p) and part.has_mark(p + 1)
-  }
 }
 
 // Whether an excerpt repeats every `length` beats, and goes on doing so for long enough that none
@@ -264,13 +242,6 @@ fn is_groove(beats: Performance, origin: Size, length: Size) -> Bool {
 
   needed = min(excerpt.max_size + finest.limit, beats.size - origin - length)
   if beats.match_ahead(origin, origin + length, needed) < needed { return false }
-  prove every longer in length..finest.limit {
-    every start in origin + 1..origin + excerpt.max_size + 1 {
-      not opens(beats.played, start, longer)
-    }
-  } by {
-    repeats.nothing_opens_in_a_groove(beats.played, start, longer, length)
-  }
 
   true
 }
@@ -302,10 +273,6 @@ inline fn search_starts(
   )
 
   for i in 0..excerpt.max_size / short_limit {
-    invariant search.level == finest
-      and search.split <= origin + i * short_limit
-      and search.knows_its_groove(played)
-    invariant found.played == played
     invariant covers(
       old found.heard,
       found.heard,
@@ -317,18 +284,8 @@ inline fn search_starts(
     )
 
     split = origin + (i + 1) * short_limit
-    spec before = found.heard
     if has_any(starts, i) {
       search_split(beats, split, edit search, edit scratch, edit found)
-      proof a_fine_split_covers(before, found.heard, played, split)
-    } else {
-      prove every length in short_limit..finest.limit {
-        every start in split - short_limit + 1..split + 1 { not opens(played, start, length) }
-      } by {
-        prove not word_bit(starts, start - 1 - origin)
-      }
-
-      proof nothing_starts(before, played, split - short_limit, split)
     }
   }
 }
@@ -339,9 +296,6 @@ inline fn has_any(starts: Starts, half: Size) -> Bool {
     or every p in half * short_limit..(half + 1) * short_limit { not word_bit(starts, p) }
 
   own = (starts[half / 2] >> (half % 2 * short_limit)) & low_bits(short_limit)
-  prove every p in half * short_limit..(half + 1) * short_limit {
-    word_bit(starts, p) == bit(own, p - half * short_limit)
-  }
 
   own != 0
 }
@@ -363,10 +317,6 @@ fn search_split(
   search.begin(beats, scratch, split)
   var length = search.level.shortest
   while length < search.limit {
-    invariant search.level == old search.level and search.split == split
-    invariant search.is_underway(beats.played, scratch, length) and found.played == beats.played
-    invariant has_reported(old found.heard, found.heard, beats.played, search.level, split, length)
-
     search.try_length(beats, edit scratch, proof_only(length), length, edit found)
     length += 1
   }
@@ -391,13 +341,7 @@ simd fn search_level(beats: Performance, share: Share, level: Level, edit scratc
   )
 
   var search = splits.Search.new(level), split = share.start.round_up(level.spacing)
-  proof no_place_is_between_splits(played, level, split)
   while split < min(share.end, beats.size) {
-    invariant identical(scratch.prints, old scratch.prints) and scratch.findings.played == played
-    invariant split >= share.start
-      and split % level.spacing == 0
-      and (split == 0 or split >= level.spacing)
-    invariant search.level == level and search.split <= split and search.knows_its_groove(played)
     invariant covers(
       old scratch.findings.heard,
       scratch.findings.heard,
@@ -446,17 +390,13 @@ inline fn search_by_prints(
   var reader = taken.echoes(split, search.level.shortest)
   spec var from = level.shortest
   loop {
-    invariant search.level == level and search.split == split
     invariant reader.split == split
       and reader.is_reading(taken)
       and level.shortest <= from <= reader.from
-    invariant search.is_underway(beats.played, scratch, from) and found.played == beats.played
     invariant has_reported(old found.heard, found.heard, beats.played, level, split, from)
     invariant is_quiet(beats.played, level.spacing, split, from, reader.from)
 
-    spec passed = reader.from
     next = reader.next(taken, search.limit)
-    proof stretches_are_echoes(taken, level, split, passed, next else search.limit)
     length = next else {
       search.finish(beats, edit scratch, proof_only(from), edit found)
       return
@@ -468,6 +408,7 @@ inline fn search_by_prints(
       search.try_length(beats, edit scratch, proof_only(from), length, edit found)
       spec from = length + 1
     } else {
+      // A stretch of this length would have made the prints agree.
       proof a_stretch_has_its_windows(taken, level, split, length, last)
     }
   }

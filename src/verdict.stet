@@ -76,7 +76,6 @@ fn find_losers(players: [Player], listings: [Listing]) -> List<Size> {
   }
 
   audits = listings.map(listed => listed.audit)
-  prove every i in 0..players.size { audits[i].is_true_of(players[i].beats) }
   duel.losers(audits)
 }
 

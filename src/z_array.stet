@@ -60,7 +60,6 @@ fn Matcher.fill(edit self, beats: Performance, direction: Direction, edit z: [Si
 
   for at in @filled..last + 1 {
     invariant is_z_array(beats.played, direction, @pattern, z, at)
-    invariant @own_window.is_right(beats.played, direction, @pattern, @pattern, at)
     invariant @own_window.end == 0 or @own_window.start >= 1
 
     length = @own_window.match_at(beats, direction, @pattern, z, @pattern, at)
@@ -99,6 +98,8 @@ inline fn Window.match_at(
   @last = at
   if needs_z {
     length = @end - at
+
+    // The text matches here as far as the pattern matches itself, up to the window's end.
     proof z_has_the_answer(beats.played, direction, pattern, text, @start, @end, at, z[at - @start])
     if z[at - @start] < length { return z[at - @start] }
   }
@@ -109,7 +110,6 @@ inline fn Window.match_at(
     :behind => beats.match_behind(pattern.origin - length, text.origin - at - length, room)
   }
 
-  prove is_match(beats.played, direction, pattern, text, at, length) by { cases direction }
   if at + length >= @end {
     @start = at
     @end = at + length

@@ -68,32 +68,6 @@ spec fn marks_runs(
   }
 }
 
-proof fn pairs_make_longer_runs(
-  before: Marks,
-  marks: Marks,
-  rows: Int,
-  played: [u8],
-  origin: Int,
-  length: Int,
-  run: Int,
-  step: Int,
-) {
-  require 1 <= step <= run, marks_runs(before, rows, played, origin, length, run)
-  require every p in 0..rows * row_size {
-    word_bit(marks, p) == (word_bit(before, p) and word_bit(before, p + step))
-  }
-
-  claim marks_runs(marks, rows, played, origin, length, run + step)
-
-  prove every p in 0..rows * row_size - run - step + 1 {
-    word_bit(marks, p) == repeats(played, origin + p, origin + p + run + step, length)
-  } by {
-    prove word_bit(before, p) == repeats(played, origin + p, origin + p + run, length)
-    prove word_bit(before, p + step)
-      == repeats(played, origin + p + step, origin + p + step + run, length)
-  }
-}
-
 spec fn paired(marks: Marks, index: Int, step: Length) -> u64 {
   later = index + step / word_size
   (marks.get(index) else 0)
@@ -120,8 +94,6 @@ proof fn ones_count_marks(part: Excerpt, index: Size, count: Size) {
 proof fn one_more_bit(word: u64, k: Shift) {
   claim (word & low_bits(k + 1)).count_ones()
     == (word & low_bits(k)).count_ones() + Int(bit(word, k))
-
-  cases k
 }
 
 pub proof fn an_edge_opens(part: Excerpt, length: Int, p: Int) {

@@ -19,10 +19,6 @@ pub proof fn joining_sums_up(
 ) {
   require own.sums_up(heard), other.sums_up(more), joined.is_join_of(own, other)
   claim joined.sums_up(heard + more)
-
-  prove every stutter: Stutter {
-    (heard + more).count_of(stutter) == heard.count_of(stutter) + more.count_of(stutter)
-  }
 }
 
 proof fn marks_count_stutters(part: Excerpt, length: Size, end: Size) {
@@ -30,7 +26,6 @@ proof fn marks_count_stutters(part: Excerpt, length: Size, end: Size) {
   claim stutters_between(part.source.played, length, part.origin, part.origin + end).size
     == part.marks_before(end)
 
-  unfold stutters_between(part.source.played, length, part.origin, part.origin + end)
   if end > 0 { marks_count_stutters(part, length, end - 1) }
 }
 
@@ -39,7 +34,6 @@ proof fn a_range_counts_stutters(played: [u8], range: Range, end: Size) {
   claim stutters_between(played, range.length, range.first_start, end).size
     == end - range.first_start
 
-  unfold stutters_between(played, range.length, range.first_start, end)
   if end > range.first_start { a_range_counts_stutters(played, range, end - 1) }
 }
 
@@ -49,7 +43,6 @@ pub proof fn hearing_each_once_is_true(audit: Audit, heard: [Stutter], beats: Pe
   claim audit.is_true_of(beats)
 
   slow = repeats.slow_stutters(beats.played, beats.size)
-  prove every stutter: Stutter { heard.count_of(stutter) == slow.count_of(stutter) }
   prove is_permutation(heard, slow)
 }
 
@@ -69,38 +62,4 @@ proof fn a_range_is_noted(
 
   require notes.short_lengths == before.short_lengths
   claim notes.has_notes_on(played, heard + more)
-
-  prove every other: Range {
-    notes.times(other) == notebook.times_due(played, heard + more, other)
-  } by {
-    prove before.times(other) == notebook.times_due(played, heard, other)
-    if other.is_whole(played) { repeats.whole_ranges_are_apart(played, range, other) }
-  }
-}
-
-proof fn short_stutters_are_noted(
-  before: Notebook,
-  notes: Notebook,
-  played: [u8],
-  heard: [Stutter],
-  more: [Stutter],
-) {
-  require before.has_notes_on(played, heard),
-    notes.series == before.series,
-    notes.count == before.count
-  require every stutter: Stutter {
-    if more.count_of(stutter) > 0 { stutter.length < short_limit }
-  }
-
-  require every stutter: Stutter {
-    if before.may_have(stutter) or more.count_of(stutter) > 0 { notes.may_have(stutter) }
-  }
-
-  claim notes.has_notes_on(played, heard + more)
-
-  prove every range: Range {
-    notes.times(range) == notebook.times_due(played, heard + more, range)
-  } by {
-    prove before.times(range) == notebook.times_due(played, heard, range)
-  }
 }

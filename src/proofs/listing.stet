@@ -47,29 +47,6 @@ spec fn is_copy(pages: [Page], notes: Notebook, count: Size) -> Bool {
     }
 }
 
-proof fn one_more_is_copied(before: [Page], pages: [Page], notes: Notebook, count: Size) {
-  require count < notes.series.size, is_copy(before, notes, count)
-
-  spec series = notes.series[count]
-
-  require series.page() < before.size
-  require pages == before.with_item_at(series.page(), Page {
-    ..before[series.page()],
-    series: before[series.page()].series + [series],
-  })
-
-  claim is_copy(pages, notes, count + 1)
-
-  prove notes.series[..count + 1] == notes.series[..count] + [series]
-  prove every number: Size {
-    every range: Range {
-      times_in(page_at(pages, number).series, range)
-        == times_in(page_at(before, number).series, range)
-          + if number == series.page() { series.times(range) } else { 0 }
-    }
-  }
-}
-
 proof fn the_copy_lists_the_same(notes: Notebook, pages: [Page], played: [u8], heard: [Stutter]) {
   require notes.has_notes_on(played, heard), is_copy(pages, notes, notes.count)
   require pages.size == played.size / page_size + 1
@@ -78,12 +55,6 @@ proof fn the_copy_lists_the_same(notes: Notebook, pages: [Page], played: [u8], h
   }
 
   claim lists(pages, played, heard)
-
-  prove every range: Range {
-    times_in(notes.series[..notes.count], range) == times_due(played, heard, range)
-  } by {
-    prove notes.times(range) == times_due(played, heard, range)
-  }
 }
 
 spec fn are_joined(pages: [Page], own: [Page], others: [Page], count: Int) -> Bool {
@@ -99,17 +70,6 @@ proof fn joined_pages_list_both(own: Listing, other: Listing, pages: [Page]) {
   require own.has_ranges, other.has_ranges, own.played == other.played
   require are_joined(pages, own.pages, other.pages, other.pages.size)
   claim lists(pages, own.played, own.heard + other.heard)
-
-  prove every number: Size {
-    every range: Range {
-      times_in(page_at(pages, number).series, range)
-        == times_in(page_at(own.pages, number).series, range)
-          + times_in(page_at(other.pages, number).series, range)
-    }
-  } by {
-    prove page_at(pages, number).series
-      == page_at(own.pages, number).series + page_at(other.pages, number).series
-  }
 
   prove every range: Range {
     times_due(own.played, own.heard + other.heard, range)
@@ -198,7 +158,4 @@ pub proof fn hearing_each_once_is_true(listed: Listing, beats: Performance, with
   claim listed.is_true_of(beats, with_ranges)
 
   findings.hearing_each_once_is_true(listed.audit, listed.heard, beats)
-  prove every range: Range {
-    if range.is_whole(beats.played) { listed.heard.count_of(range.first()) == 1 }
-  }
 }

@@ -35,8 +35,6 @@ proof fn one_more_player(before: [Job], jobs: [Job], player: Size) {
   claim every other: Size {
     reach(jobs, other) == if other == player { last.share.end } else { reach(before, other) }
   }
-
-  prove jobs[..jobs.size - 1] == before[..before.size - 1]
 }
 
 // There's a listing of the job's share for each of its players.
@@ -71,8 +69,4 @@ proof fn shares_add_up(
   require other.is_of(beats, job.share), joined.has_ranges or not lists_ranges
   require joined.played == own.played, joined.heard == own.heard + other.heard
   claim has_reached(joined, beats, lists_ranges, job.carries_on(reached, player))
-
-  prove every stutter: Stutter {
-    joined.heard.count_of(stutter) == own.heard.count_of(stutter) + other.heard.count_of(stutter)
-  }
 }

@@ -66,16 +66,12 @@ spec fn packs(words: [u64], depth: Int, drums: [u8], played: [u8]) -> Bool {
 proof fn same_bits_make_same_number(a: Int, b: Int, depth: Depth) {
   require 0 <= a < 1 << depth, 0 <= b < 1 << depth
   claim have_same_bits(a, b, depth) == (a == b)
-
-  cases depth
 }
 
 proof fn next_bit_is_added(number: Int, plane: Depth, is_set: Bool) {
   require 0 <= number < 1 << plane
   claim number_bit(number + (Int(is_set) << plane), plane) == is_set
   claim have_same_bits(number + (Int(is_set) << plane), number, plane)
-
-  cases plane
 }
 
 proof fn zeros_change_nothing(
@@ -88,26 +84,6 @@ proof fn zeros_change_nothing(
   require packs(words, depth, drums, played)
   require words.is_prefix_of(longer), every at in words.size..longer.size { longer[at] == 0 }
   claim packs(longer, depth, drums, played)
-
-  prove every plane in 0..depth {
-    every index: Size {
-      word_of(longer, depth, plane, index) == word_of(words, depth, plane, index)
-    }
-  }
-}
-
-proof fn new_drum_keeps_numbers(words: [u64], depth: Depth, drums: [u8], played: [u8], drum: u8) {
-  require packs(words, depth, drums, played), is_played_on(drums, played), not drums.has(drum)
-  claim every known: u8 {
-    if drums.has(known) { number_of(drums + [drum], known) == number_of(drums, known) }
-  }
-
-  claim number_of(drums + [drum], drum) == drums.size
-  claim packs(words, depth, drums + [drum], played)
-
-  prove every known: u8 {
-    if drums.has(known) { number_of(drums + [drum], known) == number_of(drums, known) }
-  }
 }
 
 // The words have been copied up to this index and plane, into planes that are otherwise zeros.
@@ -140,8 +116,6 @@ proof fn new_plane_is_empty(
 
   require is_deepened(words, deeper, depth, played.size / word_size + 2, 0)
   claim packs(deeper, depth + 1, drums + [drum], played)
-
-  prove every number in 0..drums.size { not number_bit(number, depth) } by { cases depth }
 }
 
 // The words say which of a block's bytes are among the first `count` drums, and their numbers.
@@ -186,8 +160,6 @@ proof fn familiar_beats_are_spelled(
     every k in 0..count { not bit(~familiar, k) }
   claim spells(planes, depth, drums, bytes[..count])
   claim every k in 0..count { drums.has(bytes[k]) }
-
-  prove every k in 0..count { bit(familiar, k) } by { bits.bit_of_not(familiar, k) }
 }
 
 // What `merge` leaves in the two words of a plane that it writes.
@@ -239,8 +211,6 @@ proof fn merging_adds_beats(
       }
     }
   } by {
-    prove bit(word_of(before, depth, plane, index), k)
-      == packed_bit(drums, played, plane, index * word_size + k)
     merged_bit(
       word_of(before, depth, plane, index),
       planes[plane],
@@ -303,24 +273,6 @@ spec fn is_made_of_flips(numbers: Numbers, count: Int) -> Bool {
 proof fn usual_kits_are_renumbered_by_flips(numbers: Numbers, drums: [u8], others: [u8]) {
   require is_kit(drums, 2), is_kit(others, 2), renumbers(numbers, drums, others)
   claim is_made_of_flips(numbers, others.size)
-
-  prove not number_bit(0, 0) and number_bit(1, 0) and not number_bit(2, 0) and number_bit(3, 0)
-  prove not number_bit(0, 1) and not number_bit(1, 1) and number_bit(2, 1) and number_bit(3, 1)
-
-  if others.size == 4 {
-    prove every a in 0..4 {
-      every b in 0..a { numbers[a] != numbers[b] }
-    }
-
-    the_fourth_number_is_whats_left(numbers[0], numbers[1], numbers[2], numbers[3])
-  }
-}
-
-proof fn the_fourth_number_is_whats_left(a: u8, b: u8, c: u8, d: u8) {
-  require a < 4, b < 4, c < 4, d < 4, a != b, a != c, a != d, b != c, b != d, c != d
-  claim every plane in 0..2 {
-    (number_bit(a, plane) != number_bit(b, plane)) == (number_bit(c, plane) != number_bit(d, plane))
-  }
 }
 
 proof fn renumbered_beats_are_spelled(
@@ -337,13 +289,6 @@ proof fn renumbered_beats_are_spelled(
   require more.size <= word_size, index * word_size + more.size <= later.size
   require more == later.played[index * word_size..index * word_size + more.size]
   claim spells(planes, depth, drums, more)
-
-  prove every k in 0..more.size {
-    number_of(drums, more[k]) < drums.size
-      and number_of(drums, more[k]) == (numbers.get(later.number_at(index * word_size + k)) else 0)
-  } by {
-    prove more[k] == later.drums[later.number_at(index * word_size + k)]
-  }
 }
 
 // In the first `count` planes, a beat has the same bits as the one that's `distance` later.
@@ -365,8 +310,6 @@ pub proof fn planes_tell_beats_apart(beats: Performance, at: Int, distance: Int)
 
   agreeing_planes(beats, beats.depth, at, distance)
   same_bits_make_same_number(beats.number_at(at), beats.number_at(at + distance), beats.depth)
-  prove echoes(beats.played, at, distance)
-    == (beats.number_at(at) == beats.number_at(at + distance))
 }
 
 spec fn moved_word(words: [u64], depth: Int, position: Size, at: Int) -> u64 {
@@ -387,10 +330,6 @@ proof fn moved_word_has_beats(beats: Performance, position: Size, index: Size, p
   high = word_of(beats.words, beats.depth, plane, own + 1)
   prove moved_word(beats.words, beats.depth, position, index * beats.depth + plane)
     == straddle(low, high, position % word_size)
-  prove every k in 0..word_size { bit(low, k) == beats.plane_bit(plane, own * word_size + k) }
-  prove every k in 0..word_size {
-    bit(high, k) == beats.plane_bit(plane, (own + 1) * word_size + k)
-  }
 }
 
 spec fn are_equal_words(words: [u64], depth: Int, first: Size, second: Size, count: Int) -> Bool {
@@ -409,28 +348,13 @@ proof fn equal_words_repeat(beats: Performance, first: Size, second: Size, total
     prove every plane in 0..beats.depth {
       beats.plane_bit(plane, at) == beats.plane_bit(plane, at + second - first)
     } by {
-      prove index * beats.depth + plane < total by { cases beats.depth }
       moved_word_has_beats(beats, first, index, plane)
       moved_word_has_beats(beats, second, index, plane)
-      prove bit(
-        moved_word(beats.words, beats.depth, first, index * beats.depth + plane),
-        (at - first) % word_size,
-      ) == beats.plane_bit(plane, at)
-      prove bit(
-        moved_word(beats.words, beats.depth, second, index * beats.depth + plane),
-        (at - first) % word_size,
-      ) == beats.plane_bit(plane, at + second - first)
     }
 
     agreeing_planes(beats, beats.depth, at, second - first)
     planes_tell_beats_apart(beats, at, second - first)
   }
-}
-
-proof fn stored_bit(beats: Performance, plane: Size, index: Size, k: Shift) {
-  require plane < beats.depth
-  claim bit(word_of(beats.words, beats.depth, plane, index), k)
-    == beats.plane_bit(plane, index * word_size + k)
 }
 
 // A bit of the blend of the first `count` planes.
@@ -444,9 +368,5 @@ pub proof fn same_beats_blend_alike(beats: Performance, count: Depth, at: Int, d
     echoes(beats.played, at + 1, distance)
   claim beats.blend_bit(count, at) == beats.blend_bit(count, at + distance)
 
-  if count > 0 {
-    same_beats_blend_alike(beats, count - 1, at, distance)
-    planes_tell_beats_apart(beats, at + (count - 1) % 2, distance)
-    agreeing_planes(beats, beats.depth, at + (count - 1) % 2, distance)
-  }
+  if count > 0 { same_beats_blend_alike(beats, count - 1, at, distance) }
 }

@@ -25,8 +25,6 @@ proof fn same_beats_give_same_bits(
   require is_faithful(bytes, played, first, span), span >= 0, at >= first, distance >= 1
   require repeats(played, at, at + span + 1, distance)
   claim byte_bit(bytes, at) == byte_bit(bytes, at + distance)
-
-  prove echoes(played, at, distance)
 }
 
 proof fn the_blend_is_faithful(bytes: [u8], beats: Performance, first: Int) {
@@ -68,24 +66,8 @@ proof fn a_mix_is_faithful(
       }
     }
   } by {
-    same_beats_give_same_bits(before, played, first, span, at, later - at)
     same_beats_give_same_bits(before, played, first, span, at + near, later - at)
     same_beats_give_same_bits(before, played, first, span, at + far, later - at)
-  }
-}
-
-proof fn a_wider_span_is_faithful(bytes: [u8], played: [u8], first: Int, span: Int, wider: Int) {
-  require is_faithful(bytes, played, first, span), 0 <= span <= wider
-  claim is_faithful(bytes, played, first, wider)
-
-  prove every at in first..played.size {
-    every later in at + 1..played.size {
-      if repeats(played, at, at + wider + 1, later - at) {
-        byte_bit(bytes, at) == byte_bit(bytes, later)
-      }
-    }
-  } by {
-    same_beats_give_same_bits(bytes, played, first, span, at, later - at)
   }
 }
 
@@ -98,22 +80,12 @@ proof fn a_print_of_four_bytes(bytes: [u8], at: Int, shift: Int) {
   claim is_print(u16.wrap(bytes.load_le32(at) >> shift), bytes, 8 * at + shift)
 
   word = bytes.load_le32(at)
-  prove every k in 0..print_size { bit(u16.wrap(word >> shift), k) == bit(word, shift + k) }
-  prove every i in 0..4 { byte_of(word, i) == bytes[at + i] } by { cases i }
-  prove every k in 0..32 { bit(word, k) == byte_bit(bytes, 8 * at + k) } by {
-    bits.bit_of_byte(word, k)
-  }
+  prove every k in 0..32 { bit(word, k) == byte_bit(bytes, 8 * at + k) }
 }
 
 proof fn a_print_of_two_bytes(bytes: [u8], at: Int) {
   require 0 <= at, at + 2 <= bytes.size
   claim is_print(bytes.load_le16(at), bytes, 8 * at)
-
-  word = bytes.load_le16(at)
-  prove every i in 0..2 { byte_of(word, i) == bytes[at + i] } by { cases i }
-  prove every k in 0..16 { bit(word, k) == byte_bit(bytes, 8 * at + k) } by {
-    bits.bit_of_byte(word, k)
-  }
 }
 
 proof fn same_beats_give_same_prints(
@@ -128,21 +100,6 @@ proof fn same_beats_give_same_prints(
   require prints.is_echo(start, distance)
   require is_print(early, prints.bytes, at), is_print(late, prints.bytes, at + distance)
   claim early == late
-
-  prove every k in 0..print_size { bit(early, k) == bit(late, k) } by {
-    same_beats_give_same_bits(
-      prints.bytes,
-      prints.played,
-      8 * prints.first,
-      prints.span,
-      at + k,
-      distance,
-    )
-  }
-
-  difference = u64(early) ^ u64(late)
-  prove every k in 0..word_size { not bit(difference, k) } by { cases k < print_size }
-  prove difference == 0 or bit(difference, lowest_bit(difference))
 }
 
 spec fn Prints.wants(self, split: Size, wanted: Wanted) -> Bool {

@@ -32,12 +32,6 @@ proof fn a_groove_is_quiet(played: [u8], spacing: Int, split: Int, groove: Groov
   require is_groove(played, split - spacing, groove)
   require groove.end == played.size or groove.end >= split + groove.length + limit
   claim is_quiet(played, spacing, split, groove.length, limit)
-
-  prove every length in groove.length..limit {
-    every start in split - spacing + 1..split + 1 { not opens(played, start, length) }
-  } by {
-    repeats.nothing_opens_in_a_groove(played, start, length, groove.length)
-  }
 }
 
 // The length after the last of the first `count` that are waiting.
@@ -92,13 +86,6 @@ proof fn one_more_is_waiting(
   require is_waiting(played, level, split, more_lengths, more_aheads, count)
   require lengths[..count] == more_lengths[..count], aheads[..count] == more_aheads[..count]
   claim are_waiting(played, level, split, more_lengths, more_aheads, count + 1)
-
-  prove every i in 0..count {
-    is_waiting(played, level, split, more_lengths, more_aheads, i)
-  } by {
-    prove is_waiting(played, level, split, lengths, aheads, i)
-    prove first_untried(level, lengths, i) == first_untried(level, more_lengths, i)
-  }
 }
 
 // Every length below `next` has been ruled out, reported or left waiting, and none from the limit
@@ -167,10 +154,7 @@ pub proof fn nothing_to_report(
   to: Int,
 ) {
   require is_quiet(played, spacing, split, from, to)
-  claim every stutter: Stutter { not is_due(played, spacing, split, from, to, stutter) } by {
-    repeats.an_opening_opens(played, stutter.start, stutter.length)
-    prove has_no_stretch(played, spacing, split, stutter.length)
-  }
+  claim every stutter: Stutter { not is_due(played, spacing, split, from, to, stutter) }
 
   claim reports(heard, heard, played, spacing, split, from, to)
 }

@@ -1,29 +1,6 @@
 // Why the levels, the splits and the shares find each stutter once between them.
 part of stutters
 
-// Whichever stretch a split has to report, it matches these windows.
-proof fn a_stretch_has_its_windows(
-  taken: Prints,
-  level: Level,
-  split: Int,
-  length: Int,
-  window: Int,
-) {
-  require level.spacing + taken.window() <= level.shortest
-  require split <= window <= split + length - level.shortest, not taken.is_echo(window, length)
-  claim splits.has_no_stretch(taken.played, level.spacing, split, length)
-}
-
-proof fn stretches_are_echoes(taken: Prints, level: Level, split: Int, from: Int, to: Int) {
-  require level.spacing + taken.window() <= level.shortest <= from
-  require every length in from..to { not taken.is_echo(split, length) }
-  claim every length in from..to {
-    splits.has_no_stretch(taken.played, level.spacing, split, length)
-  } by {
-    a_stretch_has_its_windows(taken, level, split, length, split)
-  }
-}
-
 // The split has reported each of the level's stutters that it should, once.
 spec fn reports_level(
   before: [Stutter],
@@ -134,19 +111,12 @@ spec fn covers(
   }
 }
 
-proof fn multiples_are_apart(a: Int, b: Int, spacing: Int) {
-  require spacing >= 1, a >= 0, b >= 0, a % spacing == 0, b % spacing == 0
-  claim a == b or a + spacing <= b or b + spacing <= a
-}
-
 proof fn no_place_is_between_splits(played: [u8], level: Level, split: Int) {
   require is_coarse(level), split >= 0, split % level.spacing == 0
   claim every stutter: Stutter {
     if level.shortest <= stutter.length < level.limit {
       place(played, stutter) >= 0 and not (split - level.spacing < place(played, stutter) < split)
     }
-  } by {
-    multiples_are_apart(place(played, stutter), split, level.spacing)
   }
 }
 
@@ -161,15 +131,6 @@ proof fn a_coarse_split_covers(
     split % level.spacing == 0,
     reports_level(before, after, played, level, split)
   claim covers(before, after, played, level.shortest, level.limit, split, split + 1)
-
-  prove every stutter: Stutter {
-    if level.shortest <= stutter.length < level.limit {
-      (place(played, stutter) == split)
-        == (split - level.spacing < opening(played, stutter.start, stutter.length) <= split)
-    }
-  } by {
-    multiples_are_apart(place(played, stutter), split, level.spacing)
-  }
 }
 
 proof fn a_fine_split_covers(before: [Stutter], after: [Stutter], played: [u8], split: Size) {
@@ -181,19 +142,6 @@ proof fn a_fine_split_covers(before: [Stutter], after: [Stutter], played: [u8], 
 spec fn has_no_starts(played: [u8], from: Int, to: Int, shortest: Int, limit: Int) -> Bool {
   every length in shortest..limit {
     every start in from + 1..to + 1 { not opens(played, start, length) }
-  }
-}
-
-proof fn nothing_starts(heard: [Stutter], played: [u8], from: Int, to: Int) {
-  require has_no_starts(played, from, to, short_limit, finest.limit)
-  claim covers(heard, heard, played, short_limit, finest.limit, from, to)
-
-  prove every stutter: Stutter {
-    if stutter.is_in(played) and short_limit <= stutter.length < finest.limit {
-      not (from <= place(played, stutter) < to)
-    }
-  } by {
-    repeats.an_opening_opens(played, stutter.start, stutter.length)
   }
 }
 
@@ -218,4 +166,17 @@ proof fn clear_lengths_have_nothing(part: Excerpt, from: Int, to: Int) {
       not stutter.is_in(played)
     }
   }
+}
+
+// Whichever stretch a split has to report, it matches these windows.
+proof fn a_stretch_has_its_windows(
+  taken: Prints,
+  level: Level,
+  split: Int,
+  length: Int,
+  window: Int,
+) {
+  require level.spacing + taken.window() <= level.shortest
+  require split <= window <= split + length - level.shortest, not taken.is_echo(window, length)
+  claim splits.has_no_stretch(taken.played, level.spacing, split, length)
 }

@@ -54,10 +54,6 @@ spec fn Fields.has_zero(self, words: Row) -> Bool {
   any k in 0..row_words { @find_zero(words[k]) & @high != 0 }
 }
 
-proof fn high_bits_stay(a: u64, b: u64, high: u64) {
-  claim ((a | b) & high != 0) == (a & high != 0 or b & high != 0) by bits
-}
-
 spec fn span(from: Shift, count: Size) -> u64 { low_bits(count) <<% from }
 
 proof fn clear_bits(word: u64, from: Shift, count: Size) {
@@ -65,12 +61,8 @@ proof fn clear_bits(word: u64, from: Shift, count: Size) {
   claim (word & span(from, count) == 0) == every k in from..from + count { not bit(word, k) }
 
   masked = word & span(from, count)
-  prove every k in 0..word_size {
-    bit(masked, k) == (from <= k < from + count and bit(word, k))
-  }
 
   prove masked == 0 or bit(masked, lowest_bit(masked))
-  prove every k in from..from + count { bit(word, k) == bit(masked, k) }
 }
 
 proof fn a_zero_field_is_found(fields: Fields, word: u64, from: Shift) {
@@ -78,8 +70,6 @@ proof fn a_zero_field_is_found(fields: Fields, word: u64, from: Shift) {
   claim fields.find_zero(word) & fields.high != 0
 
   prove has_bit(fields.low, from)
-
-  cases fields.width
 }
 
 proof fn a_zero_field_is_in_the_row(fields: Fields, words: Row, at: Size) {
@@ -91,9 +81,7 @@ proof fn a_zero_field_is_in_the_row(fields: Fields, words: Row, at: Size) {
   claim fields.has_zero(words)
 
   (word, from) = (words[at / word_size], fields.start_of(at) % word_size)
-  prove every k in from..from + fields.width { not bit(word, k) } by {
-    prove not word_bit(words, at / word_size * word_size + k)
-  }
+  prove every k in from..from + fields.width { not bit(word, k) }
 
   clear_bits(word, from, fields.width)
   a_zero_field_is_found(fields, word, from)
@@ -123,8 +111,6 @@ proof fn a_stutter_clears_a_field(
     field = fields.start_of(inside)
     prove every p in field..field + fields.width { not word_bit(differences, p) } by {
       performance.same_beats_blend_alike(part.source, part.depth, first + p, length)
-      prove word_bit(early, p) == part.source.blend_bit(part.depth, first + p)
-      prove word_bit(late, p) == part.source.blend_bit(part.depth, first + p + length)
     }
 
     a_zero_field_is_in_the_row(fields, differences, inside)
@@ -139,8 +125,6 @@ proof fn negating_keeps_low_zeros(fields: Fields, word: u64, from: Shift, count:
   claim fields.from_first_bit(word) & span(from, count) == 0
 
   prove has_bit(fields.low, from)
-
-  cases fields.width
 }
 
 proof fn first_bits_stop(fields: Fields, count: Size, from: Shift, k: Shift) {
@@ -151,7 +135,7 @@ proof fn first_bits_stop(fields: Fields, count: Size, from: Shift, k: Shift) {
   claim not bit(fields.first_bits(count), k)
 
   prove has_bit(fields.low, from)
-  prove not has_bit(fields.first_bits(count), k) by { cases fields.width }
+  prove not has_bit(fields.first_bits(count), k)
 }
 
 // For a stutter that starts `into` beats after the start of a field.
