@@ -58,7 +58,7 @@ The search (src/stutters.stet) is Main-Lorentz: it halves the performance, and u
 - Nearly every longer phrase is ruled out before the Z-arrays are asked about it, by the same comparisons or by fingerprints (src/prints.stet). The Z-arrays are filled only as far as they're needed.
 - Reading a large file, auditing and listing use all cores. Each core has its own scratch space. Set `STET_CORES` to use fewer.
 
-We measured these on four cores with AVX-512, with the output thrown away. The contest is 32 players with a million beats each, in a 38 MB file. `bench/load.py FOLDER ./referee` writes it and times all three.
+We measured these on four cores with AVX-512, with the output thrown away. The contest is 32 players with a million beats each, in a 38 MB file. `bench/load.py FOLDER ./referee` writes it and times all three. The code has since been recut for its proofs, and side by side, `judge` takes about 7% longer on the contest than it did here.
 
 | Command | Time | Peak memory |
 |-|-|-|
