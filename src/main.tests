@@ -43,6 +43,28 @@ test "a byte-order mark is dropped from the start, and the last line needs no en
   })
 }
 
+test "rounds that were each saved with a byte-order mark can be joined" with scenarios {
+  round = "\u{feff}Ann: KS\r\n"
+  with_referee(() => {
+    expect run_command("judge", input: round + round) == lost([
+      "Ann: 4 beats, 1 stutter, the first ending on beat 4",
+      "",
+      "Ann loses on beat 4, for playing 2 beats twice running:",
+      "  KS  (beats 1 to 2)",
+      "  KS  (beats 3 to 4)",
+    ])
+  })
+}
+
+test "a comment can't lose the duel" with scenarios {
+  indent = each("\u{a0}", "\u{feff}")
+  with_referee(() => {
+    expect run_command("judge", input: "Ann: KS\n{indent}# Note: good luck\n") == CommandResult {
+      stdout: "Ann: 2 beats, clean\n\nNobody loses: no phrase was played twice running.\n",
+    }
+  })
+}
+
 test "nobody loses a clean duel" with scenarios {
   with_referee(() => {
     expect run_command("judge", input: "Ann: KSkS\nBo: K\nCy:") == CommandResult {

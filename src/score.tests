@@ -12,6 +12,10 @@ test "spacing and comments are skipped, and a name that comes up again carries o
     == [("Zoë B", "Ks1K"), ("Bo", "")]
 }
 
+test "a name carries on whether its accent is typed as one character or two" {
+  expect read("Zo\u{eb}: KS\nZoe\u{308}: KS\n") == [("Zoë", "KSKS")]
+}
+
 test "mistakes" {
   expect read("KSHK") fails :no_name
   expect read("  : KSHK") fails :no_name
