@@ -39,6 +39,34 @@ test "what's written reads back the same" (moves: slow.Moves, bar_size: slow.Cou
   expect read(write("Ann", beats, bar_size)) == [("Ann", beats.utf8_lossy())]
 }
 
+fn any_blank() -> Text {
+  blanks = [" ", "\t", "\u{a0}", "\u{2003}", "\u{3000}", "\u{200b}", "\u{2060}", "\u{feff}"]
+  var blank = ""
+  for _ in 0..Sim.below(3) { blank.add(sim.one_of(blanks)) }
+  blank
+}
+
+// This starts from what was played, so it shares no rule with the reader.
+test "a score reads as it looks, however its names and the space around them were typed" (
+  lines: u8,
+) {
+  band = [("Ann", "Ann"), ("ann", "ann"), ("Zoë B", "Zoe\u{308} B"), ("수", "\u{1109}\u{116e}")]
+  var notation = "", played = Map<Text, Text>()
+  for _ in 0..lines % 16 {
+    (name, decomposed) = sim.one_of(band)
+    beats = sim.one_of(["", "K", "SH"])
+    played.get_or_insert(name, "").add(beats)
+    notation.add("{any_blank()}{sim.one_of([name, decomposed])}{any_blank()}: {beats}\n")
+    if Sim.below(2) == 0 {
+      notation.add(
+        "{any_blank()}{sim.one_of(["", "# Round 2", "# Note: good luck", "#Ann: KK"])}\n"
+      )
+    }
+  }
+
+  expect read(notation) == played.into_list()
+}
+
 // The plain reader, which takes a line at a time and checks all of it.
 fn plain_read(notation: [u8]) -> List<(Text, Text)> {
   var performances = Map<Text, Text>()
