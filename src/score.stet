@@ -102,7 +102,7 @@ inline fn line_ending(text: [u8]) -> Size? {
 // such a player, this returns their position and where their beats start. That name has been
 // checked already.
 inline fn Score.expected_label(self, text: [u8]) -> (Size, Size)? {
-  if @performances.is_empty() or text.starts_with("#") { return none }
+  if @performances.is_empty() { return none }
   next = if @last_player + 1 < @performances.size { @last_player + 1 } else { 0 }
   @label_of(next, text) else @label_of(@last_player, text)
 }
@@ -118,16 +118,23 @@ inline fn Score.label_of(self, player: Size, text: [u8]) -> (Size, Size)? {
 // The same for any name, which may be a new player's. Returns none for a line that has no beats.
 fn Score.read_label(edit self, line: [u8]) -> (Size, Size)? {
   text = line.utf8() else fail @bad_line(:not_utf8)
-  if text.is_blank() or text.trim_start().starts_with("#") { return none }
+  visible = trim_blanks(text)
+  if visible.is_blank() or visible.starts_with("#") { return none }
 
   (label, some(_)) = text.cut(':') else fail @bad_line(:no_name)
-  name = unicode.trim(label)
+  name = unicode.nfc(trim_blanks(label))  // An accent can be typed in two ways.
   if name.is_empty() { fail @bad_line(:no_name) }
   for c in name.chars {
     if c.is_unsafe_to_print() { fail @bad_line(:unprintable_name) }
   }
 
   (@performances.position_or_insert(name, Performance.new()), label.size + 1)
+}
+
+// Trims spaces, including those with no width. One is the byte-order mark, which joining files
+// leaves at the start of a line.
+fn trim_blanks(text: Str) -> Str {
+  unicode.trim_where(text, c => c.is_space() or c is '\u{200b}' | '\u{2060}' | '\u{feff}')
 }
 
 // Adds the beats from `start` on, and returns where there's something other than a beat or spacing.

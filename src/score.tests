@@ -81,10 +81,10 @@ fn plain_read(notation: [u8]) -> List<(Text, Text)> {
 
 fn plain_add_line(edit performances: Map<Text, Text>, line: [u8]) {
   text = line.utf8() else fail Mistake.not_utf8
-  if text.is_blank() or text.trim_start().starts_with("#") { return }
+  if text.is_blank() or trim_blanks(text).starts_with("#") { return }
 
   (label, some(notation)) = text.cut(':') else fail Mistake.no_name
-  name = unicode.trim(label)
+  name = unicode.nfc(trim_blanks(label))
   if name.is_empty() { fail Mistake.no_name }
   if name.char_list().any(c => c.is_unsafe_to_print()) { fail Mistake.unprintable_name }
 
