@@ -65,6 +65,13 @@ test "a comment can't lose the duel" with scenarios {
   })
 }
 
+test "a comment that ends with a lone CR doesn't hide the players after it" with scenarios {
+  with_referee(() => {
+    expect run_command("judge", input: "Cy: K\n# Final\rAnn: KK\rBo: KS\r")
+      == refused("line 2: the comment has a line break in it: end each line with LF or CR LF")
+  })
+}
+
 test "nobody loses a clean duel" with scenarios {
   with_referee(() => {
     expect run_command("judge", input: "Ann: KSkS\nBo: K\nCy:") == CommandResult {
