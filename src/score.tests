@@ -67,6 +67,17 @@ test "a score reads as it looks, however its names and the space around them wer
   expect read(notation) == played.into_list()
 }
 
+test "whatever ends its lines, a score is read in full or refused" {
+  ending = each("\n", "\r\n", "\r", "\r\r\n", "\u{b}", "\u{c}", "\u{85}", "\u{2028}", "\u{2029}")
+  line = each("", "# Final", "Ann:")
+  played = read("Ann: K\n{line}{ending}Bo: SS\n") catch _ {
+    expect ending is not "\n" | "\r\n"
+    return
+  }
+
+  expect played == [("Ann", "K"), ("Bo", "SS")]
+}
+
 // The plain reader, which takes a line at a time and checks all of it.
 fn plain_read(notation: [u8]) -> List<(Text, Text)> {
   var performances = Map<Text, Text>()
