@@ -24,7 +24,13 @@ spec fn has_only_beats(beats: Performance) -> Bool {
 }
 
 pub data BadLine { number: Int, mistake: Mistake }
-pub type Mistake = not_utf8 | no_name | unprintable_name | not_a_beat(column: Int, found: Char)
+
+pub type Mistake =
+  | not_utf8
+  | no_name
+  | unprintable_name
+  | break_in_comment
+  | not_a_beat(column: Int, found: Char)
 
 pub Mistake is Shown {
   fn text(self) -> Text {
@@ -32,6 +38,7 @@ pub Mistake is Shown {
       :not_utf8 => "the line isn't UTF-8"
       :no_name => "expected a name, a colon and beats, as in \"Ann: KSHK\""
       :unprintable_name => "the name has a character that can't be printed"
+      :break_in_comment => "the comment has a line break in it: end each line with LF or CR LF"
       :not_a_beat(column, found) => {
         shown = if found is '!'..='~' { "'{found}'" } else { "U+{Int(found).hex(4).upper_ascii()}" }
         "{shown} in column {column} isn't a beat: a beat is a letter from A to Z or a digit"
@@ -119,7 +126,12 @@ inline fn Score.label_of(self, player: Size, text: [u8]) -> (Size, Size)? {
 fn Score.read_label(edit self, line: [u8]) -> (Size, Size)? {
   text = line.utf8() else fail @bad_line(:not_utf8)
   visible = trim_blanks(text)
-  if visible.is_blank() or visible.starts_with("#") { return none }
+  if visible.is_blank() { return none }
+  if visible.starts_with("#") {
+    // An editor may show the rest as a line of its own, which mustn't go unread.
+    if visible.chars.any(is_line_break) { fail @bad_line(:break_in_comment) }
+    return none
+  }
 
   (label, some(_)) = text.cut(':') else fail @bad_line(:no_name)
   name = unicode.nfc(trim_blanks(label))  // An accent can be typed in two ways.
@@ -136,6 +148,8 @@ fn Score.read_label(edit self, line: [u8]) -> (Size, Size)? {
 fn trim_blanks(text: Str) -> Str {
   unicode.trim_where(text, c => c.is_space() or c is '\u{200b}' | '\u{2060}' | '\u{feff}')
 }
+
+fn is_line_break(c: Char) -> Bool { c is '\n'..='\r' | '\u{85}' | '\u{2028}' | '\u{2029}' }
 
 // Adds the beats from `start` on, and returns where there's something other than a beat or spacing.
 inline fn add_beats(edit beats: Performance, text: [u8], start: Size) -> Size {

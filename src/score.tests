@@ -92,7 +92,9 @@ fn plain_read(notation: [u8]) -> List<(Text, Text)> {
 
 fn plain_add_line(edit performances: Map<Text, Text>, line: [u8]) {
   text = line.utf8() else fail Mistake.not_utf8
-  if text.is_blank() or trim_blanks(text).starts_with("#") { return }
+  is_comment = trim_blanks(text).starts_with("#")
+  if is_comment and trim_blanks(text).chars.any(is_line_break) { fail Mistake.break_in_comment }
+  if text.is_blank() or is_comment { return }
 
   (label, some(notation)) = text.cut(':') else fail Mistake.no_name
   name = unicode.nfc(trim_blanks(label))
