@@ -1,5 +1,6 @@
 // These tests run the real main on a simulated machine.
-import server/scenarios { CommandResult, run_command, start_command }
+import sim
+import server/scenarios { CommandResult, run_command, start_command, write_file }
 import ./slow
 import ./solo
 
@@ -173,6 +174,32 @@ test "a score that can't be read gets no verdict" with scenarios {
       == refused("line 1: the name has a character that can't be printed")
     expect run_command("judge", input: "Ann: K-S")
       == refused("line 1: '-' in column 7 isn't a beat: a beat is a letter from A to Z or a digit")
+  })
+}
+
+test "a score that's saved while it's read is judged as one version, or refused" with scenarios {
+  // The smaller file takes several reads, and the larger is read in pieces.
+  (kilobytes, operations) = each((10, 20), (1100, 80))
+  interval = "#{"-".repeat(998)}\n".repeat(kilobytes)
+
+  // Both are clean, but the start of one and the end of the other make a stutter.
+  (draft, corrected) = ("Ann: K\n{interval}Ann: S\n", "Ann: S\n{interval}Ann: K\n")
+  operation = each(1..=operations)
+  with_referee(() => {
+    write_file("score", draft)
+    (result, save) = sim.pause_at_file_operation(
+      operation,
+      1m,
+      () => run_command("judge score"),
+      _ => write_file("score", corrected),
+    )
+
+    if operation == operations { expect save is none }  // So no operation was left out.
+    if save is none or result.exit_code != 2 {
+      expect result == run_command("judge", input: draft)
+    } else {
+      expect result == refused("\"score\": it changed while it was being read")
+    }
   })
 }
 
