@@ -20,6 +20,7 @@
 - An accented letter is the same whether it's typed as one character or two, and is printed as one. Otherwise names are compared exactly, so "Ann" and "ann" are two players, and two people who share a name are taken for one. A name can't hold a colon or a control character, or start with `#`.
 - Lines end with LF or CR LF. A comment that goes on after any other line break, such as a lone CR, refuses the score, since it could hide a player.
 - There are no rests. Any other character among the beats refuses the whole score, with its line and column. So does a score with no players.
+- A file whose size or modification time changes while it's being read gets no verdict, even if it has only grown.
 - Stutters that overlap, or lie inside others, all count: `KKKK` has four.
 - `--all` orders a player's ranges by the beat on which each one's first stutter finishes, and then by length.
 - A phrase of more than 48 beats is shown by its first and last 24.

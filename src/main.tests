@@ -198,7 +198,7 @@ test "a score that's saved while it's read is judged as one version, or refused"
     if save is none or result.exit_code != 2 {
       expect result == run_command("judge", input: draft)
     } else {
-      expect result == refused("\"score\": it changed while it was being read")
+      expect result == refused("\"score\": it has changed since it was read")
     }
   })
 }

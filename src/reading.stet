@@ -16,9 +16,8 @@ pub fn read_score(path: Path?, piece_size: Size = piece_bytes) -> Score {
   require piece_size >= 1
 
   file = if path is some(name) { io.open(name) } else { io.open_stdin() }
-  duel = match take file {
-    some(opened) if is_large(opened, piece_size) => read_in_pieces(opened, piece_size)
-    some(opened) => read_lines(opened.into_reader())
+  duel = match file {
+    some(opened) => read_file(opened, piece_size)
     none => read_lines(io.stdin())
   }
 
@@ -26,9 +25,14 @@ pub fn read_score(path: Path?, piece_size: Size = piece_bytes) -> Score {
   duel
 }
 
-fn is_large(file: io.File, piece_size: Size) -> Bool {
-  stat = file.stat()
-  stat.kind is :file and stat.size > 4 * piece_size
+fn read_file(file: io.File, piece_size: Size) -> Score {
+  if file.stat().kind is not :file { return read_lines(file.reader()) }
+
+  // Parts of two versions could join into a stutter that's in neither.
+  file.fail_if_changed(() => {
+    is_large = file.size() > 4 * piece_size
+    if is_large { read_in_pieces(file, piece_size) } else { read_lines(file.reader()) }
+  })
 }
 
 // Reads the lines that start before the position `end`.
