@@ -26,6 +26,25 @@ test "mistakes" {
   expect read("Ann: KS Bo: SK") fails :not_a_beat(11, ':')
 }
 
+// The claims on `add_beats` share `is_beat` and `is_spacing` with the code, so this spells them
+// out.
+test "the beats are just the ASCII letters and digits, and spacing is a space, a tab or a bar" {
+  drums = "ABCDEFGHIJKLMNOPQRSTUVWXYZabcdefghijklmnopqrstuvwxyz0123456789"
+  byte = u8(each(0..256))
+  notation = concat(["Ann: K", [byte], "S"])
+  if drums.bytes.has(byte) {
+    expect read(notation) == [("Ann", "K{Char(byte)}S")]
+  } else if " \t|".bytes.has(byte) {
+    expect read(notation) == [("Ann", "KS")]
+  } else if byte == '\n' {
+    expect read(notation) fails :no_name
+  } else if byte < 128 {
+    expect read(notation) fails :not_a_beat(7, _)
+  } else {
+    expect read(notation) fails :not_utf8
+  }
+}
+
 test "a character that might not show is given by its number" {
   expect "{Mistake.not_a_beat(6, '\u{a0}')}".starts_with("U+00A0 in column 6 ")
 }
