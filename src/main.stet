@@ -72,6 +72,13 @@ fn boasted_solo(plant: (SoloBeats, SoloBeats)?) -> Performance {
   claim if plant is none { solo.is_solo(result.played) }
   claim if plant is some((start, length)) { is_played_twice(result.played, start - 1, length) }
 
+  // Outside the repeat, a spoiled solo is still the solo.
+  claim if plant is some((start, length)) {
+    every at in 0..result.size {
+      start + length <= at + 1 < start + 2 * length or result.played[at] == solo.solo_beat(at)
+    }
+  }
+
   (start, length) = plant else return solo.perform(solo.full_size)
   var beats = solo.compose(solo.full_size)
   solo.plant(edit beats, start - 1, length)

@@ -14,7 +14,7 @@ table bar_for(beat: u8) -> Str {
 }
 
 // The solo's beat at a position: it starts with a kick, and beat n gives bar n.
-spec fn solo_beat(at: Int) -> u8 {
+pub spec fn solo_beat(at: Int) -> u8 {
   claim result is 'K' | 'S' | 'H'
 
   if at <= 0 { 'K' } else { in_bar(solo_beat(at / bar_size), at % bar_size) }

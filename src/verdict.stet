@@ -30,6 +30,9 @@ pub fn judge(players: [Player], lists_ranges: Bool) -> Verdict {
   // The counts and the ranges that it prints come from these.
   claim panel.are_true(result.listings, players, lists_ranges)
 
+  // Each stutter that's shown is that player's own, and nobody finished one sooner.
+  claim before evidence(loser, shown) { is_first_of_all(shown, loser, players) }
+
   listings = panel.audit_all(players, lists_ranges)
   var text = ""
   losers = find_losers(players, listings)
