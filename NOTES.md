@@ -4,6 +4,8 @@
 - Should stopping early lose? The brief only punishes repeats, so a player who plays three clean beats, or none, can't lose.
 - Do players take turns? We take them to play side by side, so "finished first" compares beat numbers, each counted from the start of that player's own performance.
 - How far down must the halving and the Z-arrays go? We take the brief to allow a base case and filters: Z-arrays find every stutter whose phrase has 32 beats or more, at the splits and lengths that a quicker test can't rule out, and shorter ones are found by comparing words.
+- Should a likely slip in a name be refused? A player's beats are split, which can hide a stutter, if their name is typed once as "Ann" and once as "ann", with a look-alike letter, or with an invisible character other than the spaces around it. And "#1: KK" is a comment, so that player is left out. Only the list of players in the verdict shows it.
+- Should a score have to mark its end? One that was cut short among its beats, as by a pipe whose writer died, is judged as if the players had stopped there.
 
 ## Rules that must always hold
 1. Nobody loses for a phrase that they didn't play twice running.

@@ -66,7 +66,7 @@ We measured these on four cores with AVX-512, with the output thrown away. The c
 | `judge` on the contest | 27 ms | 14 MB |
 | `judge --all` on the contest, which prints about 60 MB | 36 ms | 19 MB |
 
-A million beats on one drum, which hold 250 billion stutters, take 8 ms. The slowest million that we found, which is one drum with a slip every few thousand beats, takes 35 ms. src/main.counts is a profile for the compiler, and `stet build --profile` takes a new one.
+A million beats on one drum, which hold 250 billion stutters, take 8 ms. With a slip every few thousand beats, they take 35 ms. Large kits can be slower. On a machine about half as fast, a million beats that were chosen to defeat the fingerprints took 130 ms, and a million on 62 drums, with a space after each, took 600 ms. src/main.counts is a profile for the compiler, and `stet build --profile` takes a new one.
 
 ## How sure it is
 
@@ -85,8 +85,9 @@ The claims are about the beats as they were read, and use the words of src/repea
 - Each player's first stutter is also compared with their beats again, one at a time.
 
 **Only tested**
-- The rest of reading a score: its lines, names and mistakes, and cutting a file into pieces.
-- Printing: the wording, the numbers, the order of the ranges, and that each page of them is printed once.
+- The rest of reading a score: which characters are beats, its lines, names and mistakes, cutting a file into pieces, and refusing one that changes meanwhile.
+- The command line: handing the players or the solo to the audit, and passing on the exit code.
+- Printing: the wording, the numbers, the order of the ranges, and that each loser and each page of ranges is printed once.
 - The solo has no stutter. The tests run the proved audit on it, and the substitution passes Crochemore's test, which doesn't use the search.
 - The speed.
 
