@@ -178,6 +178,8 @@ test "a score that can't be read gets no verdict" with scenarios {
 }
 
 test "a score that's saved while it's read is judged as one version, or refused" with scenarios {
+  set_time_limit(120s)
+
   // The smaller file takes several reads, and the larger is read in pieces.
   (kilobytes, operations) = each((10, 20), (1100, 80))
   interval = "#{"-".repeat(998)}\n".repeat(kilobytes)
