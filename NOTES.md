@@ -1,11 +1,7 @@
 # Notes
 
 ## Open questions
-- Should stopping early lose? The brief only punishes repeats, so a player who plays three clean beats, or none, can't lose.
-- Do players take turns? We take them to play side by side, so "finished first" compares beat numbers, each counted from the start of that player's own performance.
-- How far down must the halving and the Z-arrays go? We take the brief to allow a base case and filters: Z-arrays find every stutter whose phrase has 32 beats or more, at the splits and lengths that a quicker test can't rule out, and shorter ones are found by comparing words.
 - Should a likely slip in a name be refused? A player's beats are split, which can hide a stutter, if their name is typed once as "Ann" and once as "ann", with a look-alike letter, or with an invisible character other than the spaces around it. And "#1: KK" is a comment, so that player is left out. Only the list of players in the verdict shows it.
-- Should a score have to mark its end? One that was cut short among its beats, as by a pipe whose writer died, is judged as if the players had stopped there.
 
 ## Rules that must always hold
 1. Nobody loses for a phrase that they didn't play twice running.
@@ -18,6 +14,11 @@
 8. The verdict, and which mistake in a score is reported, don't depend on the number of cores.
 
 ## Other rules
+- Players play side by side, so "finished first" compares beat numbers, each counted from the start of that player's own performance.
+- Stopping early doesn't lose a duel, so a player who plays three clean beats, or none, can't lose.
+- A score needs no end mark. One that was cut short among its beats is judged as if the players had stopped there.
+- Short phrases may be found without Z-arrays, and quicker tests may rule out longer ones.
+- Large kits are fast enough at the speeds that README.md gives.
 - Any kind of space is ignored around a name or before a comment's `#`. That includes a no-break space, a zero-width one and a byte-order mark, so files that start with one can be joined.
 - An accented letter is the same whether it's typed as one character or two, and is printed as one. Otherwise names are compared exactly, so "Ann" and "ann" are two players, and two people who share a name are taken for one. A name can't hold a colon or a control character, or start with `#`.
 - Lines end with LF or CR LF. A comment that goes on after any other line break, such as a lone CR, refuses the score, since it could hide a player.
