@@ -57,6 +57,41 @@ test "rounds that were each saved with a byte-order mark can be joined" with sce
   })
 }
 
+fn clash(line: Int, later: Str, earlier: Str) -> CommandResult {
+  refused(
+    "line {line}: \"{later}\" and \"{earlier}\" differ only in capitals or spaces: "
+      + "type one player's name the same way each time, or tell two players further apart"
+  )
+}
+
+test "a name that's typed two ways is refused" with scenarios {
+  with_referee(() => {
+    expect run_command("judge", input: "Ann: KS\nBo: KSHKK\nann: KS\n") == clash(3, "ann", "Ann")
+
+    write_file("final.txt", "Ann Lee: KSH\nBo: KSHK\nAnn  Lee: KSH\n")
+    expect run_command("judge final.txt --all") == clash(3, "Ann  Lee", "Ann Lee")
+  })
+}
+
+test "a clash of names comes before a bad beat, unless that's on an earlier line" with scenarios {
+  with_referee(() => {
+    expect run_command("judge", input: "Zoë: KS\nZ\u{200b}OE\u{308}: KS\nBo: K?\n")
+      == clash(2, "Z\u{200b}OË", "Zoë")
+    expect run_command("judge", input: "Ann: K\nann: ?\n") == clash(2, "ann", "Ann")
+    expect run_command("judge", input: "Ann: ?\nann: K\n")
+      == refused("line 1: '?' in column 6 isn't a beat: a beat is a letter from A to Z or a digit")
+  })
+}
+
+test "an accent makes another player, however it's typed" with scenarios {
+  with_referee(() => {
+    expect run_command("judge", input: "Zoe: KS\nZoë: KS\n Zoe\u{308} : H\n") == CommandResult {
+      stdout: "Zoe: 2 beats, clean\nZoë: 3 beats, clean\n\n"
+        + "Nobody loses: no phrase was played twice running.\n",
+    }
+  })
+}
+
 test "a comment can't lose the duel" with scenarios {
   indent = each("\u{a0}", "\u{feff}")
   with_referee(() => {
