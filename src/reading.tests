@@ -39,6 +39,42 @@ test "a file reads the same wherever it's cut into pieces, mistakes and all" (li
   expect unpacked(read_score("score", piece_size)) == unpacked(whole)
 }
 
+// Each row has ways to type one name, and no two rows have the same name.
+const typed_names: List<List<Text>> = [
+  ["Ann Lee", "ann lee", "Ann  Lee", "ANNLEE", "Ann\u{a0}Lee", "A\u{2060}nn\u{feff} Lee"],
+  ["Zoë", "ZOË", "Zo\u{200b}ë", "Zoe\u{200b}\u{308}"],
+  ["Zoe", "Z\u{3000}oe"],
+  ["Νίκος", "ΝΊΚΟΣ"],
+  ["Strauß", "STRAUẞ"],
+  ["Strauss", "STRAUSS"],
+]
+
+// This starts from who played, so it shares no rule with the reader.
+test "each player is listed once, or else the earliest mistake is reported" (lines: u8) {
+  var text = "", spellings = Map<Size, Text>(), mistakes = List<Text>()
+  for number in 1..=1 + lines % 24 {
+    player = Sim.below(typed_names.size)
+    first = copy spellings.get_or_insert(player, sim.one_of(typed_names[player]))
+    name = if Sim.below(3) == 0 { sim.one_of(typed_names[player]) } else { first }
+    beats = if Sim.below(12) == 0 { "?" } else { "KS" }
+    if name != first { mistakes.push("{number}: \"{name}\" and \"{first}\" ") }
+    if beats == "?" { mistakes.push("{number}: '?' ") }
+    text.add("{name}: {beats}\n")
+  }
+
+  Fs.files["score"] = copy text.bytes
+  for piece_size in [1, 16, 40, piece_bytes] {
+    duel = read_score("score", piece_size) catch score.BadLine(bad) {
+      expect mistakes.first() is some(earliest)
+        and "{bad.number}: {bad.mistake}".starts_with(earliest)
+      continue
+    }
+
+    expect mistakes == []
+    expect duel.performances.keys() == spellings.values()
+  }
+}
+
 test "a line can be longer than the reader's buffer, and than a piece" {
   beats = "KSHKHS".repeat(2500)
   Fs.files["score"] = copy "Ann: {beats}\nBo: K\nAnn: {beats}".bytes
