@@ -18,26 +18,34 @@ pub fn read_score(path: Path?, piece_size: Size = piece_bytes) -> Score {
   file = if path is some(name) { io.open(name) } else { io.open_stdin() }
   duel = match file {
     some(opened) => read_file(opened, piece_size)
-    none => read_lines(io.stdin())
+    none => read_whole(io.stdin())
   }
 
   if duel.performances.is_empty() { fail NoPlayers {} }
+  if duel.first_clash() is some(clash) { fail clash }
   duel
 }
 
 fn read_file(file: io.File, piece_size: Size) -> Score {
-  if file.stat().kind is not :file { return read_lines(file.reader()) }
+  if file.stat().kind is not :file { return read_whole(file.reader()) }
 
   // Parts of two versions could join into a stutter that's in neither.
   file.fail_if_changed(() => {
     is_large = file.size() > 4 * piece_size
-    if is_large { read_in_pieces(file, piece_size) } else { read_lines(file.reader()) }
+    if is_large { read_in_pieces(file, piece_size) } else { read_whole(file.reader()) }
   })
 }
 
-// Reads the lines that start before the position `end`.
-fn read_lines(take input: io.Reader, end: Size = system.no_limit) -> Score {
-  var duel = Score.new(), unfinished = 0
+fn read_whole(take input: io.Reader) -> Score {
+  var duel = Score.new()
+  read_lines(edit duel, input) catch score.BadLine(bad) { fail duel.first_clash() else bad }
+
+  duel
+}
+
+// Adds the lines that start before the position `end`.
+fn read_lines(edit duel: Score, take input: io.Reader, end: Size = system.no_limit) {
+  var unfinished = 0
   while input.position() < end {
     is_over = input.fill(unfinished + 1) <= unfinished
     text = input.buffered()
@@ -47,8 +55,6 @@ fn read_lines(take input: io.Reader, end: Size = system.no_limit) -> Score {
     unfinished = text.size - size
     input.skip(size)
   }
-
-  duel
 }
 
 // Returns the size of the whole lines that start before `end`. None ends in the first `unfinished`
@@ -64,8 +70,9 @@ fn without_mark(lines: [u8], position: Int) -> [u8] {
   if position == 0 { lines.strip_prefix(byte_order_mark) else lines } else { lines }
 }
 
-// A piece can't know its line numbers, so its mistake waits until the earlier pieces are joined.
-type Piece = read(Score) | refused(score.BadLine)
+// A piece can't know its line numbers, or whether its names clash with those before it, so its
+// mistake waits until it's joined to the earlier pieces.
+data Piece { lines: Score, bad_line: score.BadLine? = none }
 
 fn read_in_pieces(file: io.File, piece_size: Size) -> Score {
   size = file.size()
@@ -75,15 +82,15 @@ fn read_in_pieces(file: io.File, piece_size: Size) -> Score {
     :in_order,
     Score.new(),
     start => read_piece(file, start, min(start + piece_size, size), size),
-    (edit duel, take piece) => match take piece {
-      :refused(bad) => fail score.BadLine { ..bad, number: duel.line_count + bad.number }
-      :read(more) => {
-        is_first = duel.performances.is_empty()
-        duel.append(more)
-
-        // The rest of the file is likely to be much the same. Room that's never used costs nothing.
-        if is_first { duel.reserve(piece_count + 1, size) }
+    (edit duel, take piece) => {
+      (is_first, lines_before) = (duel.performances.is_empty(), duel.line_count)
+      duel.append(take piece.lines)
+      if piece.bad_line is some(bad) {
+        fail duel.first_clash() else score.BadLine { ..bad, number: lines_before + bad.number }
       }
+
+      // The rest of the file is likely to be much the same. Room that's never used costs nothing.
+      if is_first { duel.reserve(piece_count + 1, size) }
     },
   )
 }
@@ -101,5 +108,10 @@ fn read_piece(file: io.File, start: Size, end: Size, size: Size) -> Piece {
 
   // The reader only notices a file that has become shorter since it was made.
   if file.size() < size { fail file.error(:busy) }
-  :read(read_lines(input, end) catch score.BadLine(bad) { return :refused(bad) })
+  var lines = Score.new()
+  read_lines(edit lines, input, end) catch score.BadLine(bad) {
+    return Piece { lines, bad_line: bad }
+  }
+
+  Piece { lines }
 }

@@ -54,8 +54,9 @@ test "each player is listed once, or else the earliest mistake is reported" (lin
   var text = "", spellings = Map<Size, Text>(), mistakes = List<Text>()
   for number in 1..=1 + lines % 24 {
     player = Sim.below(typed_names.size)
-    first = copy spellings.get_or_insert(player, sim.one_of(typed_names[player]))
-    name = if Sim.below(3) == 0 { sim.one_of(typed_names[player]) } else { first }
+    spelling = sim.one_of(typed_names[player])
+    first = copy spellings.get_or_insert(player, spelling)
+    name = if Sim.below(3) == 0 { spelling } else { first }
     beats = if Sim.below(12) == 0 { "?" } else { "KS" }
     if name != first { mistakes.push("{number}: \"{name}\" and \"{first}\" ") }
     if beats == "?" { mistakes.push("{number}: '?' ") }

@@ -8,12 +8,14 @@
 // Each ASCII letter or digit is one beat on the drum that it stands for. Spaces, tabs and bar lines
 // are only for the eye. A name that comes up again carries on with the same performance.
 import unicode
+import ./names
 import ./performance { Performance }
 
 // Each player's beats, in the order that the players first appear.
 pub type Score {
   pub readonly performances: Map<Text, Performance>,
   pub readonly line_count: Int = 0,
+  first_lines: List<Int> = [],  // the line on which each player first appears
   last_player: Size = 0,
 }
   // Packing runs on over any drum that it knows, so spacing must never have become one.
@@ -30,6 +32,7 @@ pub type Mistake =
   | no_name
   | unprintable_name
   | break_in_comment
+  | name_clash(later: Text, earlier: Text)
   | not_a_beat(column: Int, found: Char)
 
 pub Mistake is Shown {
@@ -39,6 +42,10 @@ pub Mistake is Shown {
       :no_name => "expected a name, a colon and beats, as in \"Ann: KSHK\""
       :unprintable_name => "the name has a character that can't be printed"
       :break_in_comment => "the comment has a line break in it: end each line with LF or CR LF"
+      :name_clash(later, earlier) => {
+        "\"{later}\" and \"{earlier}\" differ only in capitals or spaces: "
+          + "type one player's name the same way each time, or tell two players further apart"
+      }
       :not_a_beat(column, found) => {
         shown = if found is '!'..='~' { "'{found}'" } else { "U+{Int(found).hex(4).upper_ascii()}" }
         "{shown} in column {column} isn't a beat: a beat is a letter from A to Z or a digit"
@@ -49,7 +56,9 @@ pub Mistake is Shown {
 
 pub fn Score.new() -> Score { Score { performances: Map() } }
 
-// Reads whole lines, each of which ends with LF or CR LF, unless it's the last of the score.
+// Reads whole lines, each of which ends with LF or CR LF, unless it's the last of the score. After
+// a mistake, the score has the names up to that point, which may hold an earlier one: see
+// `first_clash`.
 pub simd fn Score.add_lines(edit self, text: [u8]) {
   var start: Size = 0
   while start < text.size {
@@ -69,14 +78,26 @@ pub simd fn Score.add_lines(edit self, text: [u8]) {
 
 // Carries on with the score that was read from the lines after these.
 pub fn Score.append(edit self, take later: Score) {
-  @line_count += later.line_count
-  for (name, beats) in take later.performances.into_list() {
+  for player, (name, beats) in take later.performances.into_list() {
     if edit @performances.get(name) is some(earlier) {
       earlier.append(beats)
     } else {
       @performances[name] = beats
+      @first_lines.push(@line_count + later.first_lines[player])
     }
   }
+
+  @line_count += later.line_count
+}
+
+// Finds the first line whose name differs from an earlier one only in capitals or spaces.
+pub fn Score.first_clash(self) -> BadLine? {
+  var listed = List<Str>()
+  for name, _ in @performances { listed.push(name) }
+
+  clash = try names.first_clash(listed)
+  mistake = Mistake.name_clash(listed[clash.later], listed[clash.earlier])
+  BadLine { number: @first_lines[clash.later], mistake }
 }
 
 // Makes room for each performance to become `times` as long, but for no more than `most_beats` in
@@ -140,14 +161,12 @@ fn Score.read_label(edit self, line: [u8]) -> (Size, Size)? {
     if c.is_unsafe_to_print() { fail @bad_line(:unprintable_name) }
   }
 
-  (@performances.position_or_insert(name, Performance.new()), label.size + 1)
+  player = @performances.position_or_insert(name, Performance.new())
+  if player == @first_lines.size { @first_lines.push(@line_count) }
+  (player, label.size + 1)
 }
 
-// Trims spaces, including those with no width. One is the byte-order mark, which joining files
-// leaves at the start of a line.
-fn trim_blanks(text: Str) -> Str {
-  unicode.trim_where(text, c => c.is_space() or c is '\u{200b}' | '\u{2060}' | '\u{feff}')
-}
+fn trim_blanks(text: Str) -> Str { unicode.trim_where(text, names.is_blank) }
 
 fn is_line_break(c: Char) -> Bool { c is '\n'..='\r' | '\u{85}' | '\u{2028}' | '\u{2029}' }
 

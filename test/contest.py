@@ -51,3 +51,24 @@ with open("contest", "wb") as file:
     file.write("".join(lines).encode())
 code, verdict, errors = run("judge", "contest")
 assert (code, verdict) == (2, "") and errors.startswith("referee: line 30000: '-' in column 10 "), errors
+
+# Among 200,000 players, the earliest clash of names is found, however far apart its lines are.
+crowd = [f"Player {number}: KSH\n" for number in range(1, 200_001)]
+clash = '"PLAYER7" and "Player 7" '
+for slips, reason in [
+    ({}, None),
+    ({200_000: "PLAYER7: K\n"}, f"line 200000: {clash}"),
+    ({150_000: "PLAYER7: K\n", 150_001: "player 1: K\n", 190_000: "?\n"}, f"line 150000: {clash}"),
+    ({150_000: "PLAYER7: ?\n"}, f"line 150000: {clash}"),
+    ({149_999: "Bo: ?\n", 150_000: "PLAYER7: K\n"}, "line 149999: '?' "),
+]:
+    score = "".join(slips.get(number, line) for number, line in enumerate(crowd, 1)).encode()
+    with open("crowd", "wb") as file:
+        file.write(score)
+    code, verdict, errors = run("judge", score=score)
+    if reason:
+        assert (code, verdict) == (2, "") and errors.startswith(f"referee: {reason}"), errors
+    else:
+        assert (code, verdict.count(": 3 beats, clean\n"), errors) == (0, len(crowd), "")
+    for cores in "134":
+        assert run("judge", "crowd", cores=cores) == (code, verdict, errors)
