@@ -45,6 +45,7 @@ const typed_names: List<List<Text>> = [
   ["Zoë", "ZOË", "Zo\u{200b}ë", "Zoe\u{200b}\u{308}"],
   ["Zoe", "Z\u{3000}oe"],
   ["Νίκος", "ΝΊΚΟΣ"],
+  ["Işık", "IŞIK", "ı şık"],
   ["Strauß", "STRAUẞ"],
   ["Strauss", "STRAUSS"],
 ]
