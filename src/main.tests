@@ -92,6 +92,29 @@ test "an accent makes another player, however it's typed" with scenarios {
   })
 }
 
+test "a player's number isn't taken for a comment" with scenarios {
+  advice = "this could be a player or a comment: "
+    + "drop the # for a player, or put a space after it for a comment"
+  with_referee(() => {
+    expect run_command("judge", input: "#7 Ann: KK\nBo: KSHH\n") == refused("line 1: {advice}")
+    expect run_command("judge", input: "Bo: KSHH\n  #7 Ann: KK\nbo: K\n")
+      == refused("line 2: {advice}")
+    expect run_command("judge", input: "Bo: KSHH\nbo: K\n#7 Ann: KK\n") == clash(2, "bo", "Bo")
+  })
+}
+
+test "a comment can have a number or a colon, and a name can end with a number" with scenarios {
+  with_referee(() => {
+    expect run_command("judge", input: "#1 of 3\n# 7 Ann: KK\n#Ann: KK\nBo #7: KSHH\n") == lost([
+      "Bo #7: 4 beats, 1 stutter, the first ending on beat 4",
+      "",
+      "Bo #7 loses on beat 4, for playing 1 beat twice running:",
+      "  H  (beat 3)",
+      "  H  (beat 4)",
+    ])
+  })
+}
+
 test "a comment can't lose the duel" with scenarios {
   indent = each("\u{a0}", "\u{feff}")
   with_referee(() => {
