@@ -97,6 +97,25 @@ test "whatever ends its lines, a score is read in full or refused" {
   expect played == [("Ann", "K"), ("Bo", "SS")]
 }
 
+test "a line that starts with # is refused just if it could be a numbered player's" (_run: u8) {
+  digits = "0123456789".char_list()
+  for next in digits + " \u{200b}#/:A٧７²".char_list() {
+    for rest in ["", " of 3", ":", "2 Ann: KK", " at 7:30"] {
+      notation = "Bo: K\n{any_blank()}#{next}{rest}{sim.one_of(["\n", "\r\n"])}Bo: S"
+      if digits.has(next) and rest.contains(":") {
+        _ = read(notation) catch mistake {
+          expect "{mistake}".contains("drop the #")
+          continue
+        }
+
+        panic("a player went unread")
+      }
+
+      expect read(notation) == [("Bo", "KS")]
+    }
+  }
+}
+
 // The plain reader, which takes a line at a time and checks all of it.
 fn plain_read(notation: [u8]) -> List<(Text, Text)> {
   var performances = Map<Text, Text>()
