@@ -32,6 +32,7 @@ pub type Mistake =
   | no_name
   | unprintable_name
   | break_in_comment
+  | numbered_comment
   | name_clash(later: Text, earlier: Text)
   | not_a_beat(column: Int, found: Char)
 
@@ -42,6 +43,10 @@ pub Mistake is Shown {
       :no_name => "expected a name, a colon and beats, as in \"Ann: KSHK\""
       :unprintable_name => "the name has a character that can't be printed"
       :break_in_comment => "the comment has a line break in it: end each line with LF or CR LF"
+      :numbered_comment => {
+        "this could be a player or a comment: "
+          + "drop the # for a player, or put a space after it for a comment"
+      }
       :name_clash(later, earlier) => {
         "\"{later}\" and \"{earlier}\" differ only in capitals or spaces: "
           + "type one player's name the same way each time, or tell two players further apart"
@@ -151,6 +156,10 @@ fn Score.read_label(edit self, line: [u8]) -> (Size, Size)? {
   if visible.starts_with("#") {
     // An editor may show the rest as a line of its own, which mustn't go unread.
     if visible.chars.any(is_line_break) { fail @bad_line(:break_in_comment) }
+    if visible.bytes is ['#', '0'..='9', ..] and visible.has(':') {
+      fail @bad_line(:numbered_comment)
+    }
+
     return none
   }
 

@@ -132,6 +132,12 @@ fn plain_add_line(edit performances: Map<Text, Text>, line: [u8]) {
   text = line.utf8() else fail Mistake.not_utf8
   is_comment = trim_blanks(text).starts_with("#")
   if is_comment and trim_blanks(text).chars.any(is_line_break) { fail Mistake.break_in_comment }
+  for digit in 0..=9 {
+    if trim_blanks(text).starts_with("#{digit}") and text.contains(":") {
+      fail Mistake.numbered_comment
+    }
+  }
+
   if text.is_blank() or is_comment { return }
 
   (label, some(notation)) = text.cut(':') else fail Mistake.no_name
@@ -149,8 +155,10 @@ fn plain_add_line(edit performances: Map<Text, Text>, line: [u8]) {
 }
 
 fn any_line() -> List<u8> {
-  labels = ["Ann:", "Ann:", "Bo:", "Bo  :", " Bo:", "Anna:", "Zoë:", "\u{a0}#1:", "#1:", "\u{c}#"]
-  var line = copy sim.one_of(labels).bytes
+  labels = ["Ann:", "Ann:", "Bo:", "Bo  :", " Bo:", "Anna:", "Zoë:", "\u{a0}# 1:", "#1", "\u{c}#"]
+  slips = ["\u{a0}#1:", "#1:"]
+  label = if Sim.below(12) == 0 { sim.one_of(slips) } else { sim.one_of(labels) }
+  var line = copy label.bytes
   for _ in 0..Sim.below(5) {
     line.extend(sim.one_of([" ", "\t|", "K", "KSH", "T", "c0w8e11", "KSHS".repeat(16)]))
   }
