@@ -1,9 +1,15 @@
 import sim
 import ./slow
 
-fn read(notation: [u8]) -> List<(Text, Text)> {
+fn checked_score(notation: [u8]) -> Score {
   var score = Score.new()
-  score.add_lines(notation) catch bad { fail bad.mistake }
+  score.add_lines(notation) catch bad { fail score.first_clash() else bad }
+  if score.first_clash() is some(clash) { fail clash }
+  score
+}
+
+fn read(notation: [u8]) -> List<(Text, Text)> {
+  score = checked_score(notation) catch bad { fail bad.mistake }
   score.performances.map((name, beats) => (copy name, beats.beats(0, beats.size).utf8_lossy()))
 }
 
@@ -69,7 +75,7 @@ fn any_blank() -> Text {
 test "a score reads as it looks, however its names and the space around them were typed" (
   lines: u8,
 ) {
-  band = [("Ann", "Ann"), ("ann", "ann"), ("Zoë B", "Zoe\u{308} B"), ("수", "\u{1109}\u{116e}")]
+  band = [("Ann", "Ann"), ("An", "An"), ("Zoë B", "Zoe\u{308} B"), ("수", "\u{1109}\u{116e}")]
   var notation = "", played = Map<Text, Text>()
   for _ in 0..lines % 16 {
     (name, decomposed) = sim.one_of(band)
@@ -144,6 +150,9 @@ fn plain_add_line(edit performances: Map<Text, Text>, line: [u8]) {
   name = unicode.nfc(trim_blanks(label))
   if name.is_empty() { fail Mistake.no_name }
   if name.char_list().any(c => c.is_unsafe_to_print()) { fail Mistake.unprintable_name }
+  for earlier, _ in performances {
+    if earlier != name and plain_is_alike(earlier, name) { fail Mistake.name_clash(name, earlier) }
+  }
 
   if notation.bytes.find_where(c => not is_beat(c) and not is_spacing(c)) is some(at) {
     // All that comes before it in the notation is ASCII, so a character starts here.
@@ -154,9 +163,14 @@ fn plain_add_line(edit performances: Map<Text, Text>, line: [u8]) {
   performances.get_or_insert(name, "").add(notation.bytes.filter(c => is_beat(c)).utf8_lossy())
 }
 
+// This is enough for the names that `any_line` makes. reading.tests has other spaces and alphabets.
+fn plain_is_alike(one: Str, other: Str) -> Bool {
+  unicode.equals_no_case(one.replace(" ", ""), other.replace(" ", ""))
+}
+
 fn any_line() -> List<u8> {
   labels = ["Ann:", "Ann:", "Bo:", "Bo  :", " Bo:", "Anna:", "Zoë:", "\u{a0}# 1:", "#1", "\u{c}#"]
-  slips = ["\u{a0}#1:", "#1:"]
+  slips = ["\u{a0}#1:", "#1:", "ann:", "B o:", "ZOË:"]
   label = if Sim.below(12) == 0 { sim.one_of(slips) } else { sim.one_of(labels) }
   var line = copy label.bytes
   for _ in 0..Sim.below(5) {
@@ -174,8 +188,7 @@ test "a score reads as it would a line at a time, mistakes and all" (lines: u8) 
   whole = List.filled_by(lines % 16, _ => any_line()).flatten()
   notation = whole[..max(whole.size - Sim.below(3), 0)]
   expected = plain_read(notation) catch bad {
-    var score = Score.new()
-    score.add_lines(notation) catch found {
+    _ = checked_score(notation) catch found {
       expect found == bad
       return
     }
