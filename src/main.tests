@@ -290,6 +290,13 @@ test "a repeat can't be planted outside the solo" with scenarios {
   })
 }
 
+test "a second plant is refused" with scenarios {
+  with_referee(() => {
+    expect run_command("boast --plant 5 3 --plant 1000 10")
+      == refused("--plant can only be given once (see --help)")
+  })
+}
+
 test "a reader that has heard enough of the solo ends it quietly" with scenarios {
   with_referee(() => {
     process = start_command("solo")
