@@ -109,7 +109,7 @@ fn run(command: Command) -> u8 {
 fn refuse(message: Text) -> u8 { io.report(2, "referee: {system.unquoted_line(message)}") }
 
 fn main() -> u8 {
-  command = cli.read<Command>("referee") catch e { return cli.report(e) }
+  command = cli.read<Command>("referee", reject_repeats: true) catch e { return cli.report(e) }
   run(command) catch e {
     match e {
       score.BadLine(bad) => refuse("line {bad.number}: {bad.mistake}")

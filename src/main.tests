@@ -291,9 +291,16 @@ test "a repeat can't be planted outside the solo" with scenarios {
 }
 
 test "a second plant is refused" with scenarios {
+  second = each("--plant 1000 10", "--plant 5 3", "--all --plant 1000 10")
   with_referee(() => {
-    expect run_command("boast --plant 5 3 --plant 1000 10")
-      == refused("--plant can only be given once (see --help)")
+    expect run_command("boast --plant 5 3 {second}")
+      == refused("--plant was given twice (see --help)")
+  })
+}
+
+test "--all can be repeated, since that drops nothing" with scenarios {
+  with_referee(() => {
+    expect run_command("judge final.txt --all --all") == run_command("judge final.txt --all")
   })
 }
 
