@@ -9,8 +9,26 @@ pub data Clash { earlier: Size, later: Size }
 // start of a line.
 pub fn is_blank(c: Char) -> Bool { c.is_space() or c is '\u{200b}' | '\u{2060}' | '\u{feff}' }
 
+// Two names are alike if they have the same key, or the same Turkish one and either looks Turkish.
+pub fn are_alike(one: Str, other: Str) -> Bool {
+  key(one) == key(other)
+    or ((has_turkish_i(one) or has_turkish_i(other)) and turkish_key(one) == turkish_key(other))
+}
+
 // Finds the first name that clashes with one before it.
 pub fn first_clash(names: [Str]) -> Clash? {
+  // No two names are alike before the one that's found, or at all if none is.
+  claim every later in 0..(result?.later else names.size) {
+    every earlier in 0..later { not are_alike(names[earlier], names[later]) }
+  }
+
+  // Names that differ in any other way never clash.
+  claim if result is some(Clash { earlier, later }) {
+    earlier < later < names.size
+      and (key(names[earlier]) == key(names[later])
+        or turkish_key(names[earlier]) == turkish_key(names[later]))
+  }
+
   usual = first_repeat(parallel.map(names, name => key(name)))
   if not names.any(name => has_turkish_i(name)) { return usual }
 
@@ -42,9 +60,20 @@ fn turkish_key(name: Str) -> Text { key(name.replace("I", "ı").replace("İ", "i
 fn has_turkish_i(name: Str) -> Bool { name.contains("ı") or name.contains("İ") }
 
 fn first_repeat(take keys: List<Text>) -> Clash? {
+  claim if result is some(Clash { earlier, later }) {
+    earlier < later < (old keys).size and (old keys)[earlier] == (old keys)[later]
+  }
+
+  claim every later in 0..(result?.later else (old keys).size) {
+    every earlier in 0..later { (old keys)[earlier] != (old keys)[later] }
+  }
+
   var seen = Map<Text, Size>()
   seen.reserve(keys.size)
   for later, each in take keys {
+    invariant every at in 0..later { seen.get((old keys)[at]) == at }
+    invariant every known, at in seen { at < later and (old keys)[at] == known }
+
     if seen.put(each, later) is some(earlier) { return Clash { earlier, later } }
   }
 

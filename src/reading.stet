@@ -15,6 +15,9 @@ pub type NoPlayers {}
 pub fn read_score(path: Path?, piece_size: Size = piece_bytes) -> Score {
   require piece_size >= 1
 
+  // No two players have names that differ only in capitals or spaces.
+  claim if succeeds { result.has_distinct_names() }
+
   file = if path is some(name) { io.open(name) } else { io.open_stdin() }
   duel = match file {
     some(opened) => read_file(opened, piece_size)

@@ -95,10 +95,25 @@ pub fn Score.append(edit self, take later: Score) {
   @line_count += later.line_count
 }
 
+pub spec fn Score.has_distinct_names(self) -> Bool {
+  every later in 0..@performances.size {
+    every earlier in 0..later {
+      not names.are_alike(@performances.key_at(earlier), @performances.key_at(later))
+    }
+  }
+}
+
 // Finds the first line whose name differs from an earlier one only in capitals or spaces.
 pub fn Score.first_clash(self) -> BadLine? {
+  claim if result is none { @has_distinct_names() }
+
   var listed = List<Str>()
-  for name, _ in @performances { listed.push(name) }
+  for player in 0..@performances.size {
+    invariant listed.size == player
+      and every at in 0..player { listed[at] == @performances.key_at(at) }
+
+    listed.push(@performances.key_at(player))
+  }
 
   clash = try names.first_clash(listed)
   mistake = Mistake.name_clash(listed[clash.later], listed[clash.earlier])
