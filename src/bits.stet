@@ -95,7 +95,6 @@ pub inline fn zeros_below(word: u64, end: Size) -> Size {
 
   top = word <<% (word_size - end)
   zeros = top.leading_zeros()
-  prove top == 0 or has_bit(top, word_size - 1 - zeros) by bits
   prove every k in 0..end { bit(word, k) == bit(top, k + word_size - end) }
   zeros
 }

@@ -96,7 +96,6 @@ inline fn fill_track(edit track: [u8], beats: Performance, number: Size, origin:
   first = origin / word_size
   var next = track_row(beats, number, first)
   for row in 0..rows {
-    invariant is_track(track, beats, number, origin, row * row_size)
     invariant is_row(next, beats, number, origin + row * row_size)
 
     low = next

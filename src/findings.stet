@@ -116,11 +116,7 @@ pub inline fn Findings.hear_range(edit self, range: Range) {
   spec more = stutters_between(@played, range.length, range.first_start, range.last_start + 1)
   proof a_range_counts_stutters(@played, range, range.last_start + 1)
   @audit.add(count, range.first())
-  spec notes = @notebook
   @notebook.note_range(range)
-  proof if @notebook.is_complete {
-    a_range_is_noted(notes, @notebook, @played, @heard, more, range)
-  }
 
   @heard = proof_only(@heard + more)
 }

@@ -64,8 +64,6 @@ pub fn perform(size: Size) -> Performance {
       else => sections.hat
     }
 
-    prove is_section(section, seed)
-
     beats.extend(section.first_items(size - beats.size))
     beats.reserve(size)  // How much room it takes isn't known until the drums have been played.
   }

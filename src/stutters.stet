@@ -126,7 +126,6 @@ fn search_excerpts(beats: Performance, share: Share, edit scratch: Scratch) {
   var search = splits.Search.new(finest), origin = share.start
   if origin == 0 {
     search_split(beats, 0, edit search, edit scratch.splits, edit scratch.findings)
-    proof a_fine_split_covers(old scratch.findings.heard, scratch.findings.heard, played, 0)
   }
 
   while origin < min(share.end, beats.size) {

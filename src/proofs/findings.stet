@@ -45,21 +45,3 @@ pub proof fn hearing_each_once_is_true(audit: Audit, heard: [Stutter], beats: Pe
   slow = repeats.slow_stutters(beats.played, beats.size)
   prove is_permutation(heard, slow)
 }
-
-proof fn a_range_is_noted(
-  before: Notebook,
-  notes: Notebook,
-  played: [u8],
-  heard: [Stutter],
-  more: [Stutter],
-  range: Range,
-) {
-  require before.has_notes_on(played, heard), range.is_whole(played), range.length >= short_limit
-  require every stutter: Stutter { more.count_of(stutter) == Int(range.has(stutter)) }
-  require every other: Range {
-    notes.times(other) == before.times(other) + Int(other == range)
-  }
-
-  require notes.short_lengths == before.short_lengths
-  claim notes.has_notes_on(played, heard + more)
-}

@@ -352,7 +352,6 @@ proof fn equal_words_repeat(beats: Performance, first: Size, second: Size, total
       moved_word_has_beats(beats, second, index, plane)
     }
 
-    agreeing_planes(beats, beats.depth, at, second - first)
     planes_tell_beats_apart(beats, at, second - first)
   }
 }

@@ -133,11 +133,6 @@ proof fn a_coarse_split_covers(
   claim covers(before, after, played, level.shortest, level.limit, split, split + 1)
 }
 
-proof fn a_fine_split_covers(before: [Stutter], after: [Stutter], played: [u8], split: Size) {
-  require reports_level(before, after, played, finest, split)
-  claim covers(before, after, played, short_limit, finest.limit, split - short_limit, split)
-}
-
 // No range with one of these lengths starts just after any beat from `from` up to `to`.
 spec fn has_no_starts(played: [u8], from: Int, to: Int, shortest: Int, limit: Int) -> Bool {
   every length in shortest..limit {

@@ -156,6 +156,7 @@ proof fn z_has_the_answer(
   )
   claim known >= end - at or is_match(played, direction, pattern, text, at, known)
 
+  // Up to `end`, the text repeats the pattern, so comparing with one is comparing with the other.
   own = gap(direction, pattern, pattern, at - start)
   outer = gap(direction, pattern, text, start)
   low = if direction is :ahead { Int(pattern.origin) } else { pattern.origin - (end - at) }
