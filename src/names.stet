@@ -1,4 +1,5 @@
 // Finds names that are likely to be one player's, typed in two ways.
+import fnv
 import parallel
 import unicode
 
@@ -29,7 +30,9 @@ pub fn first_clash(names: [Str]) -> Clash? {
         or turkish_key(names[earlier]) == turkish_key(names[later]))
   }
 
-  usual = first_repeat(parallel.map(names, name => key(name)))
+  // Usually no keys match, and their hashes show that sooner.
+  hashes = parallel.map(names, name => fnv.hash_64(key(name)))
+  usual = if are_distinct(hashes) { none } else { first_repeat(names.map(name => key(name))) }
   if not names.any(name => has_turkish_i(name)) { return usual }
 
   turkish = first_repeat(parallel.map(names, name => turkish_key(name))) else return usual
@@ -57,7 +60,25 @@ fn key(name: Str) -> Text {
 // alphabets, since i and ı each clash with I, but not with each other.
 fn turkish_key(name: Str) -> Text { key(name.replace("I", "ı").replace("İ", "i")) }
 
-fn has_turkish_i(name: Str) -> Bool { name.contains("ı") or name.contains("İ") }
+fn has_turkish_i(name: Str) -> Bool {
+  not name.is_ascii() and (name.contains("ı") or name.contains("İ"))
+}
+
+fn are_distinct(hashes: [u64]) -> Bool {
+  claim if result {
+    every later in 0..hashes.size {
+      every earlier in 0..later { hashes[earlier] != hashes[later] }
+    }
+  }
+
+  var seen = Set<u64>()
+  seen.reserve(hashes.size)
+  for hash in hashes {
+    if not seen.add(hash) { return false }
+  }
+
+  true
+}
 
 fn first_repeat(take keys: List<Text>) -> Clash? {
   claim if result is some(Clash { earlier, later }) {

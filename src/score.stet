@@ -108,6 +108,7 @@ pub fn Score.first_clash(self) -> BadLine? {
   claim if result is none { @has_distinct_names() }
 
   var listed = List<Str>()
+  listed.reserve(@performances.size)
   for player in 0..@performances.size {
     invariant listed.size == player
       and every at in 0..player { listed[at] == @performances.key_at(at) }
