@@ -1,7 +1,7 @@
 # Notes
 
 ## Open questions
-- Should a likely slip in a name be refused? A player's beats are split, which can hide a stutter, if their name is typed once as "Ann" and once as "ann", with a look-alike letter, or with an invisible character other than the spaces around it. And "#1: KK" is a comment, so that player is left out. Only the list of players in the verdict shows it.
+- Does "in any alphabet" cover Turkish capitals, where I goes with ı, and İ with i? We take it to, so "Yılmaz" clashes with "YILMAZ", and "Ali" with both "ALI" and "ALİ". "Sıla" and "Sila" are two players. A name's capitals are read all the Turkish way or all the usual way, so "Işık Ali" and "IŞIK ALI" are two as well.
 
 ## Rules that must always hold
 1. Nobody loses for a phrase that they didn't play twice running.
@@ -11,7 +11,9 @@
 5. The solo is a million beats on three drums, with no stutter.
 6. The solo gets the same audit as anyone's playing, and a repeat planted anywhere in it is caught.
 7. The audit takes seconds at most, and reuses its scratch space. With `--all`, only the list and the notebook that it's copied from take more memory. Nothing left there by one player changes another's verdict.
-8. The verdict, and which mistake in a score is reported, don't depend on the number of cores.
+8. The verdict doesn't depend on the number of cores.
+9. No verdict lists two players whose names differ only in capitals or spaces, however far apart their lines are.
+10. The mistake that's reported is the earliest in the score, on any number of cores.
 
 ## Other rules
 - Players play side by side, so "finished first" compares beat numbers, each counted from the start of that player's own performance.
@@ -20,11 +22,13 @@
 - Short phrases may be found without Z-arrays, and quicker tests may rule out longer ones.
 - Large kits are fast enough at the speeds that README.md gives.
 - Any kind of space is ignored around a name or before a comment's `#`. That includes a no-break space, a zero-width one and a byte-order mark, so files that start with one can be joined.
-- An accented letter is the same whether it's typed as one character or two, and is printed as one. Otherwise names are compared exactly, so "Ann" and "ann" are two players, and two people who share a name are taken for one. A name can't hold a colon or a control character, or start with `#`.
+- An accented letter is the same whether it's typed as one character or two, and is printed as one. Two people who share a name are taken for one. A name can't hold a colon or a control character, or start with `#`.
+- A clash of names is reported on the first line that has the later spelling. The message quotes both, as a verdict would print them.
+- Within a line, a clash of names comes before a bad beat. But a line that isn't UTF-8 is refused for that first, and so is a numbered comment with a line break in it.
 - Lines end with LF or CR LF. A comment that goes on after any other line break, such as a lone CR, refuses the score, since it could hide a player.
 - There are no rests. Any other character among the beats refuses the whole score, with its line and column. So does a score with no players.
 - A file whose size or modification time changes while it's being read gets no verdict, even if it has only grown.
 - Stutters that overlap, or lie inside others, all count: `KKKK` has four.
 - `--all` orders a player's ranges by the beat on which each one's first stutter finishes, and then by length.
 - A phrase of more than 48 beats is shown by its first and last 24.
-- `--plant` refuses a phrase whose repeat would run past the end of the solo.
+- `--plant` refuses a phrase whose repeat would run past the end of the solo. `--all` may be repeated.

@@ -16,6 +16,13 @@ Build it with `stet build -o referee`.
 
 `judge` reads a file, or else standard input. Each line is a name, a colon and beats. Each ASCII letter or digit is a beat on its own drum, so `K` isn't `k`. Spaces, tabs, `|` and lines that start with `#` are ignored. A name that comes up again carries on with the same performance.
 
+Two likely slips are refused, since either could send the wrong player home:
+
+- **Names that differ only in capitals or spaces,** such as `Ann` and `ann`, or `Jo Ann` and `Joann`. That goes for any alphabet, letter for letter, and any kind of space, including those with no width. Names that differ in any other way are two players, with no warning: `Zoe` and `Zoë`, `Strauß` and `STRAUSS`, or two that differ by look-alike letters or by an invisible character that isn't a space.
+- **A comment that could be a numbered player,** such as `#7 Ann: KK`, which has a digit right after its `#`, and a colon. Drop the `#` for a player, or put a space after it for a comment.
+
+If a score has several mistakes, the one on the earliest line is reported.
+
 The loser is whoever completes a stutter on the earliest beat. Players who do so on the same beat lose together. The exit code is 0 if nobody loses, 1 if somebody does, and 2 if there's no verdict.
 
 `--all` lists every stutter, with neighbours of one length as a range:
@@ -37,7 +44,7 @@ The loser is whoever completes a stutter on the earliest beat. Players who do so
 
     Nobody loses: no phrase was played twice running.
 
-The solo grows from one kick by Leech's substitution, on kick, snare and hi-hat. `./referee solo` prints it, so you can edit it and hand it to `judge`. Or have `--plant START LENGTH` repeat a phrase over the beats that follow it. The joins often make short stutters of their own, which may finish first:
+The solo grows from one kick by Leech's substitution, on kick, snare and hi-hat. `./referee solo` prints it, so you can edit it and hand it to `judge`. Or have `--plant START LENGTH` repeat a phrase over the beats that follow it. A second `--plant` is refused. The joins often make short stutters of their own, which may finish first:
 
     $ ./referee boast --plant 500000 1000 --all
     Referee: 1,000,000 beats, 3 stutters, the first ending on beat 501,000
@@ -66,7 +73,7 @@ We measured these on four cores with AVX-512, with the output thrown away. The c
 | `judge` on the contest | 27 ms | 14 MB |
 | `judge --all` on the contest, which prints about 60 MB | 36 ms | 19 MB |
 
-A million beats on one drum, which hold 250 billion stutters, take 8 ms. With a slip every few thousand beats, they take 35 ms. Large kits can be slower. On a machine about half as fast, a million beats that were chosen to defeat the fingerprints took 130 ms, and a million on 62 drums, with a space after each, took 600 ms. src/main.counts is a profile for the compiler, and `stet build --profile` takes a new one.
+A million beats on one drum, which hold 250 billion stutters, take 8 ms. With a slip every few thousand beats, they take 35 ms. Large kits can be slower. On a machine about half as fast, a million beats that were chosen to defeat the fingerprints took 130 ms, and a million on 62 drums, with a space after each, took 600 ms. 200,000 players with four beats each take about 100 ms, of which up to a third goes on comparing their names. src/main.counts is a profile for the compiler, and `stet build --profile` takes a new one.
 
 ## How sure it is
 
@@ -74,6 +81,7 @@ The claims are about the beats as they were read, and use the words of src/repea
 
 **Proved**
 - Packing keeps the beats, and so does joining the pieces of a performance. After a line's label, each letter and digit is added in order, and only spacing is passed over.
+- No score gets past the reader with two names that are alike. The search for such names finds the first in the list of players, and invents none. Which names count as alike, and the line that's reported, are only tested.
 - An audit misses no stutter and invents none. Its count is what a slow comparison of every phrase gives, and the stutter that it names finished first. That covers the fingerprints, the grooves, the Z-arrays and the levels, whatever was left in the scratch space.
 - The shares that the cores take cover every beat once, and add up to the audit of the whole performance. That assumes that the library's `cores.map` gives what a plain loop would.
 - With `--all`, the pages hold each range that's as wide as it can be, once, and nothing else. Those ranges expand to exactly the stutters that were played, each once. The proof stops where a page hands its ranges to the code that writes the lines.
@@ -85,8 +93,8 @@ The claims are about the beats as they were read, and use the words of src/repea
 - Each player's first stutter is also compared with their beats again, one at a time.
 
 **Only tested**
-- The rest of reading a score: which characters are beats, its lines, names and mistakes, cutting a file into pieces, and refusing one that changes meanwhile.
-- The command line: handing the players or the solo to the audit, and passing on the exit code.
+- The rest of reading a score: which characters are beats, its lines, names and mistakes, that the earliest mistake is the one reported, cutting a file into pieces, and refusing one that changes meanwhile.
+- The command line: refusing a second `--plant`, handing the players or the solo to the audit, and passing on the exit code.
 - Printing: the wording, the numbers, the order of the ranges, and that each loser and each page of ranges is printed once.
 - The solo has no stutter. The tests run the proved audit on it, and the substitution passes Crochemore's test, which doesn't use the search.
 - The speed.
