@@ -1,7 +1,8 @@
 # Notes
 
 ## Open questions
-- Does "in any alphabet" cover Turkish capitals, where I goes with ı, and İ with i? We take it to, so "Yılmaz" clashes with "YILMAZ", and "Ali" with both "ALI" and "ALİ". "Sıla" and "Sila" are two players. A name's capitals are read all the Turkish way or all the usual way, so "Işık Ali" and "IŞIK ALI" are two as well.
+- Is a staff "otherwise sound" if it runs into a line that's no row, name, comment or blank? We take it not to be, since that line may be a mistyped row of it. So the line is reported, even if the rows above it pass 200 sets.
+- Should a row that ends with a colon, such as `HH|x-x-|:`, be refused? The ticket makes any line with a colon a name, so it starts a player called "HH|x-x-|", who gets the rows below it. Only the list of players in the verdict shows it.
 
 ## Rules that must always hold
 1. Nobody loses for a phrase that they didn't play twice running.
@@ -14,6 +15,8 @@
 8. The verdict doesn't depend on the number of cores.
 9. No verdict lists two players whose names differ only in capitals or spaces, however far apart their lines are.
 10. The mistake that's reported is the earliest in the score, on any number of cores.
+11. Silence never loses, and never hides a stutter. A repeat of nothing but rests isn't a stutter, and every repeat with a stroke in it is counted, once.
+12. The same playing gets the same verdict, however a tab's rows are ordered and wherever it's cut into bars and staves.
 
 ## Other rules
 - Players play side by side, so "finished first" compares beat numbers, each counted from the start of that player's own performance.
@@ -23,12 +26,17 @@
 - Large kits are fast enough at the speeds that README.md gives.
 - Any kind of space is ignored around a name or before a comment's `#`. That includes a no-break space, a zero-width one and a byte-order mark, so files that start with one can be joined.
 - An accented letter is the same whether it's typed as one character or two, and is printed as one. Two people who share a name are taken for one. A name can't hold a colon or a control character, or start with `#`.
+- Capitals include Turkish ones, where I goes with ı, and İ with i. So "Yılmaz" clashes with "YILMAZ", and "Ali" with both "ALI" and "ALİ". "Sıla" and "Sila" are two players. A name's capitals are read all the Turkish way or all the usual way, so "Işık Ali" and "IŞIK ALI" are two as well.
 - A clash of names is reported on the first line that has the later spelling. The message quotes both, as a verdict would print them.
-- Within a line, a clash of names comes before a bad beat. But a line that isn't UTF-8 is refused for that first, and so is a numbered comment with a line break in it.
+- Within a line, a clash of names comes before a bad beat, or anything after the colon in a tab. But a line that isn't UTF-8 is refused for that first, and so is a numbered comment with a line break in it.
 - Lines end with LF or CR LF. A comment that goes on after any other line break, such as a lone CR, refuses the score, since it could hide a player.
-- There are no rests. Any other character among the beats refuses the whole score, with its line and column. So does a score with no players.
+- Only a tab has rests. Without `--tab`, any other character among the beats refuses the whole score, with its line and column. So does a score with no players.
 - A file whose size or modification time changes while it's being read gets no verdict, even if it has only grown.
 - Stutters that overlap, or lie inside others, all count: `KKKK` has four.
 - `--all` orders a player's ranges by the beat on which each one's first stutter finishes, and then by length.
 - A phrase of more than 48 beats is shown by its first and last 24.
-- `--plant` refuses a phrase whose repeat would run past the end of the solo. `--all` may be repeated.
+- `--plant` refuses a phrase whose repeat would run past the end of the solo. `--all` and `--tab` may be repeated.
+- In a tab, a line of any kind of space is blank, and so ends a staff.
+- A row needs no cells and no closing bar line, so long as it lines up with its staff's first. A drum counts toward a player's 32 as soon as a row names it, even if it's never struck.
+- A staff that passes 200 sets is reported ahead of a bad comment or name below its last row.
+- A tab's phrase of more than 48 beats has ` ... ` between its ends, with the spaces. A tab's solo has five bars of 13 beats to a staff.
