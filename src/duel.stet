@@ -37,6 +37,7 @@ fn confirm(found: Audit, beats: Performance) {
 
   stutter = found.first else return
   if stutter.length == 0 or stutter.finish() > beats.size { panic(false_report) }
+  if beats.rests_from(stutter.start, stutter.length) == stutter.length { panic(false_report) }
   for at in stutter.start..stutter.start + stutter.length {
     if beats.beat(at) != beats.beat(at + stutter.length) { panic(false_report) }
   }

@@ -2,7 +2,7 @@
 // quickest way to look for phrases of a given length, so long as there are few lengths to try.
 //
 // A beat *matches* if it's played again that distance later, so a stutter of length L starts
-// wherever L beats in a row match.
+// wherever L beats in a row match, unless they're all rests.
 part proofs/excerpt, proofs/suspects
 
 import masks
@@ -11,7 +11,7 @@ import ./bits {
   store_row, straddle, straddle_rows, word_bit, word_size, xor_rows,
 }
 import ./performance { Performance, Depth, max_depth }
-import ./repeats { echoes, is_played_twice, repeats }
+import ./repeats { echoes, is_played_twice, is_rest, is_silent, repeats, rest_beat }
 
 const max_rows = 16
 pub const max_size = max_rows * row_size
@@ -35,13 +35,15 @@ pub type Excerpt {
   remaining: Size = 0,  // the beats from the origin to the end of the performance
   rows: Rows = 0,
   depth: Depth = 0,
-  tracks: List<u8>,  // the blend of all the planes, and then each of them
-  marks: Marks,      // a bit for each beat, from the last `mark_stutters`
+  tracks: List<u8>,      // the blend of all the planes, and then each of them
+  marks: Marks,          // a bit for each beat, from the last `mark_stutters`
+  rests: Marks? = none,  // a bit for each rest, if the performance has any
   pub readonly source: ProofOnly<Performance>,
 } where tracks.size >= (1 + depth) * track_bytes
   claim @origin + @remaining == @source.size and @depth == @source.depth
   claim @size == min(@remaining, max_size) and @rows == @size.ceil_div(row_size)
   claim has_tracks(@tracks, 1 + @depth, @source, @origin, min(@remaining, (@rows + 2) * row_size))
+  claim are_rests(@rests, @source.played, @origin, min(@remaining, (@rows + 1) * row_size))
 
 // Makes room for performances with up to this many planes.
 pub fn Excerpt.new(depth: Depth = max_depth) -> Excerpt {
@@ -71,6 +73,24 @@ pub simd fn Excerpt.load(edit self, beats: Performance, origin: Size) {
   for plane in 0..@depth {
     add_track(edit @tracks, beats, 1 + plane, origin, rows, proof_only(end))
   }
+
+  @rests = none
+  if beats.drums.has(rest_beat) {
+    @rests = mark_rests(beats, origin, min(@remaining, (@rows + 1) * row_size))
+  }
+}
+
+// Returns a bit for each rest among `count` beats from the origin on.
+fn mark_rests(beats: Performance, origin: Size, count: Size) -> Marks {
+  proved require origin % word_size == 0, origin + count <= beats.size
+  claim are_rests(result, beats.played, origin, count)
+
+  var rests: Marks = [0; padded_rows * row_words]
+  for index in 0..count.ceil_div(word_size) {
+    rests[index] = beats.rests_in(origin / word_size + index)
+  }
+
+  rests
 }
 
 inline fn add_track(
@@ -353,15 +373,8 @@ pub simd fn Excerpt.mark_stutters(edit self, length: Length) {
   // Near the end of the performance, there's no later beat to match.
   clear_from(edit @marks, @remaining - length, @rows + 1)
 
-  // A mark stands for `run` matches in a row. Two marks that far apart make a run twice as long.
-  var run = 1
-  while run < length {
-    invariant 1 <= run <= length and marks_runs(@marks, @rows + 1, played, @origin, length, run)
-
-    step = min(run, length - run)
-    keep_pairs(edit @marks, @rows, step)
-    run += step
-  }
+  keep_runs(edit @marks, @rows, length)
+  if @rests is some(rests) { clear_silences(edit @marks, rests, @rows, length) }
 
   prove every p in 0..@size + 1 {
     word_bit(@marks, p) == is_played_twice(played, @origin + p, length)
@@ -393,6 +406,32 @@ inline fn clear_from(edit marks: Marks, position: Size, rows: Size) {
   if position / word_size >= end { return }
   marks[position / word_size] &= low_bits(position % word_size)
   marks[position / word_size + 1..end].fill(0)
+}
+
+// Keeps the marks that start a run of `length` in a row.
+inline fn keep_runs(edit marks: Marks, last_row: Rows, length: Length) {
+  claim marks_runs(marks, old marks, last_row + 1, length)
+
+  // A mark stands for `run` in a row. Two marks that far apart make a run twice as long.
+  var run = 1
+  while run < length {
+    invariant 1 <= run <= length and marks_runs(marks, old marks, last_row + 1, run)
+
+    step = min(run, length - run)
+    keep_pairs(edit marks, last_row, step)
+    run += step
+  }
+}
+
+// Clears the marks at which `length` rests in a row start.
+simd fn clear_silences(edit marks: Marks, rests: Marks, last_row: Rows, length: Length) {
+  claim every p in 0..(last_row + 1) * row_size - length + 1 {
+    word_bit(marks, p) == (word_bit(old marks, p) and not is_run(rests, p, length))
+  }
+
+  var silences = copy rests
+  keep_runs(edit silences, last_row, length)
+  for index in 0..(last_row + 1) * row_words { marks[index] &= ~silences[index] }
 }
 
 // Keeps the marks that have another `step` beats later.

@@ -40,6 +40,19 @@ test "the marks are the stutters that a slow comparison finds" (moves: slow.Move
   for short in 1..=24 { check(beats, short, edit excerpt) }
 }
 
+test "so are those of a performance with rests" (moves: slow.Moves, length: Tried) {
+  var excerpt = Excerpt.new()
+  beats = concat([slow.play(moves).replace("K", "-"), "-".repeat(length)]).repeat(3)
+  for tried in [length, length.ceil_div(2), 1, 2, 3, 8] { check(beats, tried, edit excerpt) }
+}
+
+test "a silence isn't marked where one excerpt ends and the next begins" {
+  var excerpt = Excerpt.new()
+  length = each(1, 31, 255)
+  clean = solo.compose(max_size + each(-length, -1, 0, 1))
+  check(concat([clean, "-".repeat(2 * length), "S"]), length, edit excerpt)
+}
+
 test "any bytes can be drums" (beats: List<u8>) {
   var excerpt = Excerpt.new()
   phrase = beats.first_items(255)

@@ -21,6 +21,10 @@ test "ranges are listed in the order that they finish, and then by length" (extr
   check(medleys.any_medley(page_size + extra))
 }
 
+test "silences are left out of the list, the count and the first stutter" (extra: u8) {
+  check(medleys.any_medley_with_rests(page_size + extra))
+}
+
 test "a repeat that finishes at the turn of a page is listed once" {
   length = each(1, 31, 32, 200)
   end = page_size + each(-1, 0, 1)

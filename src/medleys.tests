@@ -23,3 +23,16 @@ pub fn any_medley(size: Size) -> List<u8> {
   beats.truncate(size)
   beats
 }
+
+// The same with rests for kicks, and silences of all sizes cut into it.
+pub fn any_medley_with_rests(size: Size) -> List<u8> {
+  var beats = any_medley(size).replace("K", "-")
+  if size == 0 { return beats }
+  for _ in 0..Sim.below(8) {
+    start = Sim.below(size)
+    end = start + Sim.below(2 << Sim.below(size.bit_width()))
+    beats[start..min(end, size)].fill('-')
+  }
+
+  beats
+}

@@ -9,7 +9,7 @@ import ./bits {
   Row, Shift, bit, low_bits, lowest_bit, row_size, row_words, straddle, straddle_rows, word_bit,
   word_size, xor_rows, zeros_below,
 }
-import ./repeats { echoes, repeats }
+import ./repeats { echoes, is_rest, is_silent, repeats, rest_beat }
 
 // Word i of plane p is words[i * depth + p]. The bits after the last beat are zeros, and there are
 // enough of them to read a whole word from any position up to the end.
@@ -402,6 +402,26 @@ pub fn Performance.beat(self, at: Size) -> u8 {
 
   proof same_bits_make_same_number(number, @number_at(at), @depth)
   @drums[number]
+}
+
+// Returns how many beats in a row are rests from a position on, up to `limit`.
+pub inline fn Performance.rests_from(self, start: Size, limit: Size) -> Size {
+  claim result <= limit and is_silent(@played, start, start + result)
+  claim result == limit or not is_rest(@played, start + result)
+
+  room = min(limit, @size - start)
+  if room <= 0 or @beat(start) != rest_beat { return 0 }
+  1 + @match_ahead(start, start + 1, room - 1)
+}
+
+// Returns a bit for each beat of a word that's a rest.
+pub fn Performance.rests_in(self, index: Size) -> u64 {
+  claim every k in 0..min(@size - index * word_size, word_size) {
+    bit(result, k) == is_rest(@played, index * word_size + k)
+  }
+
+  number = @drums.find(rest_beat) else return 0
+  @played_in(index, number)
 }
 
 // The depth is a parameter so that it can be a constant.

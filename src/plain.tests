@@ -7,7 +7,9 @@ pub fn ranges(beats: [u8]) -> List<(Int, Int, Int)> {
   search(beats, beats.reversed(), 0, edit z, (length, start, end) => {
     // If the edge of a part cut the stretch short, then it crosses an earlier split, and was
     // reported whole from there.
-    if is_whole(beats, length, start, end) { found.push((length, start, end - 2 * length)) }
+    if is_whole(beats, length, start, end) and beats[start..end].any(beat => beat != '-') {
+      found.push((length, start, end - 2 * length))
+    }
   })
 
   found.sorted()

@@ -1,6 +1,9 @@
 // What it means to stutter, in the words that the claims use. Nothing here knows of packing or
 // searching. Positions count from 0.
 
+// The beat on which no drum is struck. It's compared like any other, but silence isn't a phrase.
+pub const rest_beat: u8 = '-'
+
 // A phrase of `length` beats that's played at `start`, and at once again.
 pub data Stutter { start: Size, length: Size }
 
@@ -28,24 +31,37 @@ pub spec fn repeats(played: [u8], from: Int, to: Int, distance: Int) -> Bool {
   every at in from..to { echoes(played, at, distance) }
 }
 
-// A phrase of `length` beats is played at `start`, and at once again.
+pub spec fn is_rest(played: [u8], at: Int) -> Bool {
+  0 <= at < played.size and played[at] == rest_beat
+}
+
+// There's nothing but rests from `from` up to `to`.
+pub spec fn is_silent(played: [u8], from: Int, to: Int) -> Bool {
+  every at in from..to { is_rest(played, at) }
+}
+
+// A phrase of `length` beats, with a stroke in it, is played at `start`, and at once again.
 pub spec fn is_played_twice(played: [u8], start: Int, length: Int) -> Bool {
   length >= 1
     and 0 <= start
     and start + 2 * length <= played.size
     and repeats(played, start, start + length, length)
+    and not is_silent(played, start, start + length)
 }
 
 // That's what the spec's slow comparison of each phrase with the next would say.
 pub proof fn is_the_slow_comparison(played: [u8], start: Int, length: Int) {
   require length >= 1, 0 <= start, start + 2 * length <= played.size
   claim is_played_twice(played, start, length)
-    == (played[start..start + length] == played[start + length..start + 2 * length])
+    == (played[start..start + length] == played[start + length..start + 2 * length]
+      and any beat in played[start..start + length] { beat != rest_beat })
 }
 
 pub proof fn a_phrase_of_echoes_fits(played: [u8], start: Int, length: Int) {
   require length >= 1
-  claim is_played_twice(played, start, length) == repeats(played, start, start + length, length)
+  claim is_played_twice(played, start, length)
+    == (repeats(played, start, start + length, length)
+      and not is_silent(played, start, start + length))
 }
 
 pub proof fn echoes_add_up(played: [u8], at: Int, near: Int, further: Int) {
@@ -91,6 +107,7 @@ pub proof fn an_opening_opens(played: [u8], start: Int, length: Int) {
 pub spec fn Range.is_whole(self, played: [u8]) -> Bool {
   @last_start + 2 * @length <= played.size
     and repeats(played, @first_start, @last_start + @length, @length)
+    and not is_silent(played, @first_start, @first_start + @length)
     and not echoes(played, @first_start - 1, @length)
     and not echoes(played, @last_start + @length, @length)
 }

@@ -10,12 +10,16 @@ pub fn stutters(beats: [u8]) -> List<(Int, Int)> {
   found
 }
 
-// Where the stutters of one length start.
+// Where the stutters of one length start. A '-' is a rest, and a repeat of nothing else is no
+// stutter.
 pub fn starts(beats: [u8], length: Size) -> List<Int> {
   var found = List<Int>()
   for start in 0..=beats.size - 2 * length {
     middle = start + length
-    if beats[start..middle] == beats[middle..middle + length] { found.push(start) }
+    phrase = beats[start..middle]
+    if phrase == beats[middle..middle + length] and phrase.any(beat => beat != '-') {
+      found.push(start)
+    }
   }
 
   found

@@ -2,14 +2,16 @@
 //
 // A *stretch* repeats a phrase at least twice, and is as long as it can be. For a phrase length,
 // Z-arrays say how many beats match `ahead` of and `behind` the split and the point that far after
-// it. There's a stretch if those add up to a whole phrase.
+// it. There's a stretch if those add up to a whole phrase, and it has a stroke in it.
 part proofs/splits
 
 import ./bits { bit, low_bits, lowest_bit }
 import ./findings { Findings }
 import ./notebook { short_limit }
 import ./performance { Performance }
-import ./repeats { Range, Stutter, echoes, is_played_twice, opening, opens, repeats }
+import ./repeats {
+  Range, Stutter, echoes, is_played_twice, is_rest, is_silent, opening, opens, repeats,
+}
 import ./z_array { Matcher, Reading }
 
 // One round of halving: its splits are the multiples of `spacing`, and its phrase lengths go from
@@ -36,6 +38,7 @@ pub type Search {
   pub readonly level: Level,
   pub readonly split: Size = 0,
   pub readonly limit: Size = 0,  // no length from here on needs to be tried at this split
+  silence: Size = 0,             // the rests from the split on, counted once for all of the lengths
   matcher: Matcher,
   waiting: Size = 0,  // how many lengths in the scratch space matched far enough ahead
   groove: Groove? = none,
@@ -72,6 +75,8 @@ pub inline fn Search.begin(edit self, beats: Performance, scratch: Scratch, spli
     proof a_groove_is_quiet(beats.played, @level.spacing, split, groove, @limit)
     @limit = min(@limit, groove.length)
   }
+
+  @silence = beats.rests_from(split, @limit)
 }
 
 inline fn Search.is_covered_by(self, beats: Performance, groove: Groove) -> Bool {
@@ -104,7 +109,7 @@ pub inline fn Search.try_length(
 
   ahead = @matcher.match_at(beats, :ahead, edit scratch.z, length)
   if @split == 0 {
-    report(@level.spacing, 0, from, length, 0, ahead, edit found)
+    report(@level.spacing, 0, from, length, 0, ahead, @silence, edit found)
 
     return
   }
@@ -200,7 +205,7 @@ pub inline fn Search.finish(
     behind = matcher.match_at(beats, :behind, edit scratch.z, @limit - length)
 
     spec untried = first_untried(@level, scratch.lengths, i)
-    report(@level.spacing, @split, proof_only(untried), length, behind, ahead, edit found)
+    report(@level.spacing, @split, proof_only(untried), length, behind, ahead, @silence, edit found)
   }
 }
 
@@ -213,6 +218,7 @@ inline fn report(
   length: Size,
   behind: Size,
   ahead: Size,
+  silence: Size,
   edit found: Findings,
 ) {
   spec played = old found.played
@@ -220,10 +226,14 @@ inline fn report(
   proved require is_quiet(played, spacing, split, from, length)
   proved require matches_ahead(played, split, length, ahead),
     matches_behind(played, spacing, split, length, behind)
+  proved require is_silent(played, split, split + length) == (length <= silence)
   claim found.played == played
     and reports(old found.heard, found.heard, played, spacing, split, from, length + 1)
 
   if behind + ahead < length or behind >= spacing { return }
+
+  // All of a stretch's phrases have the same beats, in turn, as the one from the split on.
+  if length <= silence { return }
 
   range = Range { length, first_start: split - behind, last_start: split + ahead - length }
   found.hear_range(range)

@@ -34,8 +34,14 @@ test "ranges, worked by hand" {
   expect ranges("KKSKKS") == [(1, 0, 0), (1, 3, 3), (3, 0, 0)]
 }
 
+test "a repeat of nothing but rests is no stutter, and any other is" {
+  expect ranges("--") == [] and ranges("S----") == [] and ranges("-".repeat(5000)) == []
+  expect ranges("S-S-") == [(2, 0, 0)]
+  expect ranges("----S--S--S-----") == [(3, 2, 7)]
+}
+
 test "every short performance has exactly the slow comparison's stutters" {
-  (drums, longest) = each(("KS", 13), ("KSH", 8))
+  (drums, longest) = each(("KS", 13), ("KSH", 8), ("-S", 13), ("K-H", 8))
   var scratch = Scratch.new(longest)
   for size in 0..=longest {
     for number in 0..drums.size.pow(size) {
@@ -78,8 +84,20 @@ test "long medleys have the plain search's ranges, whoever used the scratch spac
   }
 }
 
+test "so do medleys with rests, before and after one with none" (extra: u8) {
+  size = sim.one_of([400, 1500, 4000, 9000]) + extra
+  var scratch = Scratch.new(size)
+  for beats in [
+    medleys.any_medley_with_rests(size),
+    medleys.any_medley(size / 3),
+    medleys.any_medley_with_rests(size / 3),
+  ] {
+    expect ranges_of(beats, edit scratch) == plain.ranges(beats)
+  }
+}
+
 test "so do grooves that slip, which are the worst case for the Z-arrays" {
-  groove = each("K", "KS", "KSHKSKH", solo.compose(100).utf8_lossy()).bytes
+  groove = each("K", "-", "KS", "--S", "KSHKSKH", solo.compose(100).utf8_lossy()).bytes
   bars = groove.repeat(900 / groove.size)
   beats = concat([each("", "C"), bars, groove.first_items(3), "T", bars, "T", bars, each("", "C")])
   expect ranges(beats) == plain.ranges(beats)
@@ -95,4 +113,13 @@ test "a lone repeat is found at the edges of each level's lengths and of each sp
       expect found_ranges.filter(range => range.0 == length) == [(length, start, start)]
     }
   }
+}
+
+test "one stroke makes a phrase of a silence, at the edges of each level's lengths" {
+  length = each(2, 31, finest.shortest, finest.limit - 1, finest.limit, 383, 384)
+  stroke = each(0, 1, length - 1)
+  phrase = concat(["-".repeat(stroke), "S", "-".repeat(length - stroke - 1)])
+  start = each(1, 127, 128)
+  beats = concat(["K".repeat(start), phrase, phrase])
+  expect ranges(beats).filter(range => range.2 >= start) == [(length, start, start)]
 }

@@ -54,18 +54,20 @@ pub spec fn Excerpt.marks_before(self, end: Int) -> Int {
   if end <= 0 { 0 } else { @marks_before(end - 1) + Int(@has_mark(end - 1)) }
 }
 
-// Each mark stands for `run` matches in a row, as long as those lie within the rows.
-spec fn marks_runs(
-  marks: Marks,
-  rows: Int,
-  played: [u8],
-  origin: Int,
-  length: Int,
-  run: Int,
-) -> Bool {
-  every p in 0..rows * row_size - run + 1 {
-    word_bit(marks, p) == repeats(played, origin + p, origin + p + run, length)
+// There's a bit for each rest among `count` beats from the origin on.
+spec fn are_rests(rests: Marks?, played: [u8], origin: Int, count: Int) -> Bool {
+  every p in 0..count {
+    is_rest(played, origin + p) == (rests is some(marks) and word_bit(marks, p))
   }
+}
+
+spec fn is_run(marks: Marks, start: Int, length: Int) -> Bool {
+  every p in start..start + length { word_bit(marks, p) }
+}
+
+// Each mark stands for `run` single ones in a row, as long as those lie within the rows.
+spec fn marks_runs(marks: Marks, singles: Marks, rows: Int, run: Int) -> Bool {
+  every p in 0..rows * row_size - run + 1 { word_bit(marks, p) == is_run(singles, p, run) }
 }
 
 spec fn paired(marks: Marks, index: Int, step: Length) -> u64 {

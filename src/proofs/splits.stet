@@ -97,6 +97,8 @@ pub spec fn Search.is_underway(self, played: [u8], scratch: Scratch, next: Int) 
     and @knows_its_groove(played)
     and @limit <= min(@level.limit, (played.size - @split + min(@split, spacing - 1)) / 2 + 1)
     and is_quiet(played, spacing, @split, @limit, @level.limit)
+    and is_silent(played, @split, @split + @silence)
+    and (@silence >= @limit or not is_rest(played, @split + @silence))
     and @matcher.pattern == @matcher.text
     and @matcher.text.origin == @split
     and @matcher.text.size == played.size - @split
