@@ -16,7 +16,7 @@ pub fn read_score(path: Path?, piece_size: Size = piece_bytes) -> Score {
   require piece_size >= 1
 
   // No two players have names that differ only in capitals or spaces.
-  claim if succeeds { result.has_distinct_names() }
+  claim if succeeds { score.has_distinct_names(result.performances) }
 
   file = if path is some(name) { io.open(name) } else { io.open_stdin() }
   duel = match file {

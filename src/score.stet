@@ -95,30 +95,35 @@ pub fn Score.append(edit self, take later: Score) {
   @line_count += later.line_count
 }
 
-pub spec fn Score.has_distinct_names(self) -> Bool {
-  every later in 0..@performances.size {
+pub fn Score.first_clash(self) -> BadLine? {
+  claim if result is none { has_distinct_names(@performances) }
+
+  clash_among(@performances, @first_lines)
+}
+
+pub spec fn has_distinct_names<T>(players: Map<Text, T>) -> Bool {
+  every later in 0..players.size {
     every earlier in 0..later {
-      not names.are_alike(@performances.key_at(earlier), @performances.key_at(later))
+      not names.are_alike(players.key_at(earlier), players.key_at(later))
     }
   }
 }
 
 // Finds the first line whose name differs from an earlier one only in capitals or spaces.
-pub fn Score.first_clash(self) -> BadLine? {
-  claim if result is none { @has_distinct_names() }
+pub fn clash_among<T>(players: Map<Text, T>, first_lines: [Int]) -> BadLine? {
+  claim if result is none { has_distinct_names(players) }
 
   var listed = List<Str>()
-  listed.reserve(@performances.size)
-  for player in 0..@performances.size {
-    invariant listed.size == player
-      and every at in 0..player { listed[at] == @performances.key_at(at) }
+  listed.reserve(players.size)
+  for player in 0..players.size {
+    invariant listed.size == player and every at in 0..player { listed[at] == players.key_at(at) }
 
-    listed.push(@performances.key_at(player))
+    listed.push(players.key_at(player))
   }
 
   clash = try names.first_clash(listed)
   mistake = Mistake.name_clash(listed[clash.later], listed[clash.earlier])
-  BadLine { number: @first_lines[clash.later], mistake }
+  BadLine { number: first_lines[clash.later], mistake }
 }
 
 // Makes room for each performance to become `times` as long, but for no more than `most_beats` in
@@ -170,28 +175,36 @@ fn Score.read_label(edit self, line: [u8]) -> (Size, Size)? {
   visible = trim_blanks(text)
   if visible.is_blank() { return none }
   if visible.starts_with("#") {
-    // An editor may show the rest as a line of its own, which mustn't go unread.
-    if visible.chars.any(is_line_break) { fail @bad_line(:break_in_comment) }
-    if visible.bytes is ['#', '0'..='9', ..] and visible.has(':') {
-      fail @bad_line(:numbered_comment)
-    }
-
+    check_comment(visible) catch mistake { fail @bad_line(mistake) }
     return none
   }
 
   (label, some(_)) = text.cut(':') else fail @bad_line(:no_name)
-  name = unicode.nfc(trim_blanks(label))  // An accent can be typed in two ways.
-  if name.is_empty() { fail @bad_line(:no_name) }
-  for c in name.chars {
-    if c.is_unsafe_to_print() { fail @bad_line(:unprintable_name) }
-  }
-
+  name = read_name(label) catch mistake { fail @bad_line(mistake) }
   player = @performances.position_or_insert(name, Performance.new())
   if player == @first_lines.size { @first_lines.push(@line_count) }
   (player, label.size + 1)
 }
 
-fn trim_blanks(text: Str) -> Str { unicode.trim_where(text, names.is_blank) }
+// The comment has been trimmed, so it starts with its #.
+pub fn check_comment(comment: Str) {
+  // An editor may show the rest as a line of its own, which mustn't go unread.
+  if comment.chars.any(is_line_break) { fail Mistake.break_in_comment }
+  if comment.bytes is ['#', '0'..='9', ..] and comment.has(':') { fail Mistake.numbered_comment }
+}
+
+// Returns a player's name, given what comes before the colon.
+pub fn read_name(label: Str) -> Text {
+  name = unicode.nfc(trim_blanks(label))  // An accent can be typed in two ways.
+  if name.is_empty() { fail Mistake.no_name }
+  for c in name.chars {
+    if c.is_unsafe_to_print() { fail Mistake.unprintable_name }
+  }
+
+  name
+}
+
+pub fn trim_blanks(text: Str) -> Str { unicode.trim_where(text, names.is_blank) }
 
 fn is_line_break(c: Char) -> Bool { c is '\n'..='\r' | '\u{85}' | '\u{2028}' | '\u{2029}' }
 
