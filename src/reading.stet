@@ -1,9 +1,10 @@
-// Reads a score from a file or standard input, without ever holding all of its text. A large file
-// is read in pieces, on all cores.
+// Reads a score or a tab from a file or standard input, without ever holding all of its text. A
+// large score is read in pieces, on all cores.
 import cores
 import io
 import system
 import ./score { Score }
+import ./tab { Tab }
 
 const byte_order_mark = "\u{feff}"
 
@@ -18,8 +19,7 @@ pub fn read_score(path: Path?, piece_size: Size = piece_bytes) -> Score {
   // No two players have names that differ only in capitals or spaces.
   claim if succeeds { score.has_distinct_names(result.performances) }
 
-  file = if path is some(name) { io.open(name) } else { io.open_stdin() }
-  duel = match file {
+  duel = match open(path) {
     some(opened) => read_file(opened, piece_size)
     none => read_whole(io.stdin())
   }
@@ -27,6 +27,11 @@ pub fn read_score(path: Path?, piece_size: Size = piece_bytes) -> Score {
   if duel.performances.is_empty() { fail NoPlayers {} }
   if duel.first_clash() is some(clash) { fail clash }
   duel
+}
+
+// Returns none if there's no path, and standard input isn't a file.
+fn open(path: Path?) -> io.File? {
+  if path is some(name) { io.open(name) } else { io.open_stdin() }
 }
 
 fn read_file(file: io.File, piece_size: Size) -> Score {
@@ -117,4 +122,32 @@ fn read_piece(file: io.File, start: Size, end: Size, size: Size) -> Piece {
   }
 
   Piece { lines }
+}
+
+pub fn read_tab(path: Path?) -> Tab {
+  // No two players have names that differ only in capitals or spaces.
+  claim if succeeds { score.has_distinct_names(result.parts) }
+
+  duel = match open(path) {
+    some(file) if file.stat().kind is :file =>
+      file.fail_if_changed(() => read_staves(file.reader()))
+    some(file) => read_staves(file.reader())
+    none => read_staves(io.stdin())
+  }
+
+  if duel.parts.is_empty() { fail NoPlayers {} }
+  if duel.first_clash() is some(clash) { fail clash }
+  duel
+}
+
+fn read_staves(take input: io.Reader) -> Tab {
+  var duel = Tab.new()
+  {
+    input.each_line(line => duel.add_line(line))
+    duel.end_staff()
+  } catch score.BadLine(bad) {
+    fail duel.first_clash() else bad
+  }
+
+  duel
 }

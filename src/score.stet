@@ -8,6 +8,7 @@
 // Each ASCII letter or digit is one beat on the drum that it stands for. Spaces, tabs and bar lines
 // are only for the eye. A name that comes up again carries on with the same performance.
 import unicode
+import ./kit
 import ./names
 import ./performance { Performance }
 
@@ -35,6 +36,15 @@ pub type Mistake =
   | numbered_comment
   | name_clash(later: Text, earlier: Text)
   | not_a_beat(column: Int, found: Char)
+  // The rest are only made in a tab.
+  | no_name_or_row
+  | text_after_name
+  | row_before_name
+  | not_a_cell(column: Int, found: Char)
+  | uneven_row
+  | second_row(drum: Text)
+  | too_many_drums
+  | too_many_sets
 
 pub Mistake is Shown {
   fn text(self) -> Text {
@@ -52,11 +62,24 @@ pub Mistake is Shown {
           + "type one player's name the same way each time, or tell two players further apart"
       }
       :not_a_beat(column, found) => {
-        shown = if found is '!'..='~' { "'{found}'" } else { "U+{Int(found).hex(4).upper_ascii()}" }
-        "{shown} in column {column} isn't a beat: a beat is a letter from A to Z or a digit"
+        "{shown(found)} in column {column} isn't a beat: a beat is a letter from A to Z or a digit"
       }
+      :no_name_or_row => "expected a name and a colon, as in \"Ann:\", or a row, as in \"HH|x-x-|\""
+      :text_after_name => "there's more after the name's colon: put the rows on the lines below it"
+      :row_before_name => "the row comes before any player's name, such as \"Ann:\""
+      :not_a_cell(column, found) => {
+        "{shown(found)} in column {column} isn't a cell: a cell is -, a letter from A to Z or a digit"
+      }
+      :uneven_row => "the cells and bar lines don't line up with those of the staff's first row"
+      :second_row(drum) => "{drum} has a row in this staff already: end a staff with a blank line"
+      :too_many_drums => "the row takes its player past {kit.max_drums} drums"
+      :too_many_sets => "the staff takes its player past {kit.max_sets} different sets of drums"
     }
   }
+}
+
+fn shown(c: Char) -> Text {
+  if c is '!'..='~' { "'{c}'" } else { "U+{Int(c).hex(4).upper_ascii()}" }
 }
 
 pub fn Score.new() -> Score { Score { performances: Map() } }

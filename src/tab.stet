@@ -1,0 +1,137 @@
+// The notation for a duel in drum tabs:
+//
+//   # A comment
+//   Ann:
+//   HH|x-x-|x-x-|
+//   BD|o---|o---|
+//
+// A line with a colon names the player of the rows below it. Rows that follow one another make a
+// staff, and a blank line or a name ends it. Comments and names have the same rules as in a score.
+import ./kit { Kit }
+import ./score { BadLine, Mistake }
+import ./staff { Staff, bar_line, is_stroke }
+
+// What one player has played, in their kit's beats.
+pub data Part { kit: Kit, beats: List<u8> }
+
+// Each player's part, in the order that the players first appear.
+pub type Tab {
+  pub readonly parts: Map<Text, Part>,
+  first_lines: List<Int> = [],  // the line on which each player first appears
+  line_count: Int = 0,
+  player: Size = 0,  // who was named last
+  staff: Staff,
+  last_row: Int = 0,  // its line
+
+  // A comment doesn't end a staff, so its mistake waits to see if the staff has an earlier one.
+  bad_comment: BadLine? = none,
+}
+
+pub fn Tab.new() -> Tab { Tab { parts: Map(), staff: Staff.new() } }
+
+// Reads a line, without its ending. After a mistake, the tab has the names up to that point, which
+// may hold an earlier one: see `first_clash`.
+pub fn Tab.add_line(edit self, line: [u8]) {
+  @line_count += 1
+  match kind_of(line) {
+    :blank => @end_staff()
+    :comment => check_comment(line) catch mistake {
+      if @bad_comment is none { @bad_comment = @bad_line(mistake) }
+    }
+    :name => {
+      @end_staff()
+      @add_name(line) catch mistake { fail @bad_line(mistake) }
+    }
+    :row => {
+      if @bad_comment is some(bad) { fail bad }
+      @add_row(line) catch mistake {
+        fail @bad_line(if line.utf8() is none { :not_utf8 } else { mistake })
+      }
+    }
+  }
+}
+
+// Plays the rows so far, if there are any. Call this after the last line too.
+pub fn Tab.end_staff(edit self) {
+  if not @staff.is_empty() {
+    edit part = @parts.value_at(@player)
+    for at, set in @staff.columns {
+      if @staff.first_row[at] == bar_line { continue }
+      beat = part.kit.beat_for(set) else fail BadLine { number: @last_row, mistake: :too_many_sets }
+      part.beats.push(beat)
+    }
+
+    @staff.clear()
+  }
+
+  if @bad_comment is some(bad) { fail bad }
+}
+
+pub fn Tab.first_clash(self) -> BadLine? {
+  claim if result is none { score.has_distinct_names(@parts) }
+
+  score.clash_among(@parts, @first_lines)
+}
+
+fn Tab.bad_line(self, mistake: Mistake) -> BadLine { BadLine { number: @line_count, mistake } }
+
+const spacing = ascii_set(" \t")
+const letters_and_digits = ascii_set_where(c => c.is_letter() or c.is_digit())
+const cells_and_bars = ascii_set_where(c => is_stroke(c) or c == '-' or c == bar_line)
+
+// What a line has to be, if it has no mistake.
+type Kind = blank | comment | name | row
+
+fn kind_of(line: [u8]) -> Kind {
+  // Nearly every line is settled by its first byte, and needn't be decoded.
+  first = line.get(line.skip(0, spacing)) else return :blank
+  if not letters_and_digits.has(first) {
+    text = line.utf8_lossy()
+    visible = score.trim_blanks(text)
+    if visible.is_blank() { return :blank }
+    if visible.starts_with("#") { return :comment }
+  }
+
+  if line.has(':') { :name } else { :row }
+}
+
+fn check_comment(line: [u8]) {
+  text = line.utf8() else fail Mistake.not_utf8
+  score.check_comment(score.trim_blanks(text))
+}
+
+fn Tab.add_name(edit self, line: [u8]) {
+  text = line.utf8() else fail Mistake.not_utf8
+  (label, _) = text.cut(':')
+  name = score.read_name(label) catch :no_name { fail Mistake.no_name_or_row }
+  @player = @parts.position_or_insert(name, Part { kit: Kit.new(), beats: [] })
+  if @player == @first_lines.size { @first_lines.push(@line_count) }
+  if line.skip(label.size + 1, spacing) < line.size { fail Mistake.text_after_name }
+}
+
+fn Tab.add_row(edit self, line: [u8]) {
+  (name, row) = split_row(line)
+  if @parts.is_empty() { fail Mistake.row_before_name }
+  if not @staff.lines_up_with(row) { fail Mistake.uneven_row }
+  drum = @parts.value_at(@player).kit.drum_for(name) else fail Mistake.too_many_drums
+  if @staff.has_row_for(drum) { fail Mistake.second_row(name.utf8_lossy()) }
+  @staff.add_row(drum, row)
+  @last_row = @line_count
+}
+
+// Returns the drum's name, and the cells and bar lines.
+fn split_row(line: [u8]) -> ([u8], [u8]) {
+  name_start = line.skip(0, spacing)
+  name_end = line.skip(name_start, letters_and_digits)
+  start = line.skip(name_end, spacing)
+  if name_end == name_start or line.get(start) != bar_line { fail Mistake.no_name_or_row }
+
+  end = line.skip(start, cells_and_bars)
+  if line.skip(end, spacing) < line.size {
+    // All that comes before it is ASCII, so a character starts here.
+    (found, _) = line.decode_char(end) else fail Mistake.not_utf8
+    fail Mistake.not_a_cell(end + 1, found)
+  }
+
+  (line[name_start..name_end], line[start..end])
+}

@@ -1,0 +1,71 @@
+import system { FakeDisk }
+import ./reading
+
+with Fs, Disk, FileInfo, FileControl = FakeDisk.new()
+
+// Each player's name and beats, as a verdict would show them.
+fn read(notation: [u8]) -> List<(Text, Text)> {
+  Fs.files["tab"] = copy notation
+  reading.read_tab("tab").parts.map((name, part) => {
+    (copy name, part.beats.map(beat => part.kit.spell(beat)).join(" "))
+  })
+}
+
+fn mistake_in(notation: [u8]) -> (Int, Mistake)? {
+  _ = read(notation) catch BadLine(bad) { return (bad.number, bad.mistake) }
+  none
+}
+
+test "each column is a beat, and a drum with no row in a staff is silent" {
+  expect read("Ann:\nHH|x-x|-|\nBD|o--|1|\n\nT|-o\nt|oo\n") == [("Ann", "BD+HH - HH BD t T+t")]
+}
+
+test "a blank line or a name ends a staff, and a comment doesn't" {
+  expect read("Ann:\nK|x\n# Note: K|x\nS|x") == [("Ann", "K+S")]
+  between = each("", " \t", "\u{a0}", "Ann:", "Bo:\nAnn:")
+  expect read("Ann:\nK|x\n{between}\nS|x")[0] == ("Ann", "K S")
+}
+
+test "names, comments and line endings are read as in a score" {
+  expect read("\u{feff}# Final\r\n Zo\u{eb} : \t\r\nK|x\r\nBo:\n\u{feff}Zoe\u{308}:\nS|x")
+    == [("Zoë", "K S"), ("Bo", "")]
+  expect mistake_in("Ann:\n#7 Bo:\nK|x") == (2, :numbered_comment)
+  expect mistake_in("Ann:\n# Final\rK|x") == (2, :break_in_comment)
+  expect mistake_in("A\u{1b}nn:") == (1, :unprintable_name)
+  expect mistake_in("Ann:\nBo:\nann: K\n") == (3, :name_clash("ann", "Ann"))
+  expect mistake_in("Ann:\nK|x\r") == (2, :not_a_cell(4, '\r'))
+  expect mistake_in(concat(["Ann:\n", each("", "#", "Bo:", "K|", "K|?"), [0xff]])) == (2, :not_utf8)
+}
+
+test "spaces and tabs can stand around a drum's name and at the end of a row" {
+  expect read("Ann:\n \tHH \t|x-| \t\nBD|-o|\n\n7|\n") == [("Ann", "HH BD")]
+}
+
+test "mistakes" {
+  expect mistake_in("Ann: {each("K", "\u{a0}", ":", "# 1")}") == (1, :text_after_name)
+  expect mistake_in("# Ann:\nK|x\nAnn:") == (2, :row_before_name)
+  expect mistake_in("Ann:\nK|x x|") == (2, :not_a_cell(4, ' '))
+  expect mistake_in("Ann:\nHH|x-|x|\nSD|-|-o|") == (3, :uneven_row)
+  expect mistake_in("Ann:\nHH|x\nSD|x\n#\nHH|-") == (5, :second_row("HH"))
+  expect read("# Nobody came\n\n") fails reading.NoPlayers {}
+}
+
+test "a line that's of no kind is refused" {
+  line = each("KSH", "|x-|", "H H|x-|", "É|x|", "\u{a0}K|x|", "K-|x|", " :")
+  expect mistake_in("Ann:\n{line}") == (2, :no_name_or_row)
+}
+
+test "the strokes are just the ASCII letters and digits" {
+  strokes = "ABCDEFGHIJKLMNOPQRSTUVWXYZabcdefghijklmnopqrstuvwxyz0123456789"
+  byte = u8(each(0..256))
+  notation = concat(["Ann:\nK|", [byte], "x"])
+  match byte {
+    _ if strokes.bytes.has(byte) => expect read(notation) == [("Ann", "K K")]
+    '-' => expect read(notation) == [("Ann", "- K")]
+    '|' => expect read(notation) == [("Ann", "K")]
+    '\n' => expect mistake_in(notation) == (3, :no_name_or_row)
+    ':' => expect mistake_in(notation) == (2, :text_after_name)
+    128..=255 => expect mistake_in(notation) == (2, :not_utf8)
+    else => expect mistake_in(notation) == (2, :not_a_cell(3, Char(byte)))
+  }
+}
