@@ -69,3 +69,50 @@ test "the strokes are just the ASCII letters and digits" {
     else => expect mistake_in(notation) == (2, :not_a_cell(3, Char(byte)))
   }
 }
+
+test "each player can name 32 drums, whether or not they're struck" {
+  rows = List.filled_by(32, drum => "D{drum}|-\n").join("")
+  full = "Ann:\n{rows}Bo:\nK|x\nAnn:\n{rows}\n"
+  expect read(full) == [("Ann", "- -"), ("Bo", "K")]
+  expect mistake_in("{full}D0|x\nK|-\nS|?") == (71, :too_many_drums)
+}
+
+// Eight rows, whose columns spell the numbers from `first` to `last` in binary.
+fn counting(first: Int, last: Int) -> Text {
+  var rows = ""
+  for drum in 0..8 {
+    rows.add("D{drum}|")
+    for number in first..=last {
+      rows.add(if (number >> drum) & 1 == 1 { "x" } else { "-" })
+    }
+
+    rows.add("\n")
+  }
+
+  rows
+}
+
+test "each player can strike 200 sets, and rest too" {
+  full = "Ann:\n{counting(0, 150)}Bo:\n{counting(56, 255)}Ann:\n{counting(100, 200)}\n"
+  expect mistake_in(full + counting(0, 200)) is none
+  expect mistake_in(full + counting(201, 201)) == (36, :too_many_sets)
+}
+
+test "a staff with too many sets comes before the mistakes below its last row" {
+  below =
+    each("", "# Fine\n", "\n?", "ann:", "Bo: K", ":", "#7 Bo:", "#7 Bo:\n#\rK\n\n", "#7:\nBo:")
+  expect mistake_in("Ann:\n{counting(1, 201)}{below}") == (9, :too_many_sets)
+}
+
+test "but only if it's otherwise sound, and nothing above that row is wrong" {
+  (rows, silent_row) = (counting(1, 201), "K|{"-".repeat(201)}")
+  expect mistake_in("Ann:\n{rows}K|-") == (10, :uneven_row)
+  expect mistake_in("Ann:\n{rows}K K|-") == (10, :no_name_or_row)
+  expect mistake_in("Ann:\n{rows}#7 Bo:\n#\rK\n{silent_row}") == (10, :numbered_comment)
+  expect mistake_in("Ann:\nann:\n{rows}") == (2, :name_clash("ann", "Ann"))
+}
+
+test "a bad comment comes before the mistakes below it, and is never dropped" {
+  below = each("", "\n", "ann:", "Bo: K", "S|x", "S|?", "K|x", "#\rK", "# Fine")
+  expect mistake_in("Ann:\n{each("#", "K|x")}\n#7 Bo:\n{below}") == (3, :numbered_comment)
+}
