@@ -26,6 +26,7 @@ type Command =
 data Judge {
   file: cli.FileOrDash?,  // lines such as "Ann: KSHK", from standard input if it's left out
   all: Bool,              // list every stutter, with neighbours of one length as a range
+  tab: Bool,              // read drum tabs: a line such as "Ann:", and then rows such as "HH|x-x-|"
 }
 
 data Boast {
@@ -87,6 +88,16 @@ fn boasted_solo(plant: (SoloBeats, SoloBeats)?) -> Performance {
 
 fn run(command: Command) -> u8 {
   match command {
+    :judge(options) if options.tab => {
+      duel = reading.read_tab(options.file?.path())
+      performances = duel.parts.map((_, part) => Performance.of(part.beats))
+      var players = List<Player>()
+      for name, part in duel.parts {
+        players.push(Player { name, beats: performances[players.size], kit: part.kit })
+      }
+
+      announce(players, options.all)
+    }
     :judge(options) => {
       duel = reading.read_score(options.file?.path())
       var players = List<Player>()

@@ -263,6 +263,124 @@ test "a score that's saved while it's read is judged as one version, or refused"
   })
 }
 
+test "a tab is judged by the drums that are struck together" with scenarios {
+  ann = "Ann:\nHH|x-x-|x-x-|\nSD|--o-|--o-|\nBD|o---|o---|\n"
+  with_referee(() => {
+    expect run_command("judge --tab", input: "{ann}\nBo:\nHH|xx--|---x|\nBD|o---|o--o|\n") == lost([
+      "Ann: 8 beats, 1 stutter, the first ending on beat 8",
+      "Bo: 8 beats, clean",
+      "",
+      "Ann loses on beat 8, for playing 4 beats twice running:",
+      "  BD+HH - HH+SD -  (beats 1 to 4)",
+      "  BD+HH - HH+SD -  (beats 5 to 8)",
+    ])
+  })
+}
+
+test "a tab's players can tie, across staves and on their own drums" with scenarios {
+  with_referee(() => {
+    write_file(
+      "final.tab",
+      "Ann:\nkick |o-o|\n# the snare comes in\nSnare|xx-|\nBo:\nT|o--\nt|-o-\n\nT|o\n\nt|O-\n"
+        + "Ann:\n  Snare|Xg|  \n  kick |1-|\n\nkick|o|\nride|-|\n",
+    )
+    expect run_command("judge final.tab --tab") == lost([
+      "Ann: 6 beats, 1 stutter, the first ending on beat 6",
+      "Bo: 6 beats, 1 stutter, the first ending on beat 6",
+      "",
+      "It's a tie: 2 players stuttered on the same beat.",
+      "",
+      "Ann loses on beat 6, for playing 3 beats twice running:",
+      "  Snare+kick Snare kick  (beats 1 to 3)",
+      "  Snare+kick Snare kick  (beats 4 to 6)",
+      "",
+      "Bo loses on beat 6, for playing 3 beats twice running:",
+      "  T t -  (beats 1 to 3)",
+      "  T t -  (beats 4 to 6)",
+    ])
+  })
+}
+
+test "silence never loses" with scenarios {
+  with_referee(() => {
+    expect run_command("judge --tab --all", input: "Ann:\nSD|----|----|\nBo:\nCy:\nSD|o---|---o|\n")
+      == CommandResult {
+        stdout: "Ann: 8 beats, clean\nBo: 0 beats, clean\nCy: 8 beats, clean\n\n"
+          + "Nobody loses: no phrase was played twice running.\n",
+      }
+  })
+}
+
+test "silence never hides a stutter" with scenarios {
+  with_referee(() => {
+    expect run_command("judge --tab --all", input: "Cy:\nSD|----|o--o|--o-|----|\n") == lost([
+      "Cy: 16 beats, 6 stutters, the first ending on beat 8",
+      "  3 beats twice, starting on beats 3 to 8",
+      "",
+      "Cy loses on beat 8, for playing 3 beats twice running:",
+      "  - - SD  (beats 3 to 5)",
+      "  - - SD  (beats 6 to 8)",
+    ])
+  })
+}
+
+test "a tab's phrase of more than 48 beats is shown by its ends" with scenarios {
+  (length, shown) =
+    each((48, "BD+CC{" -".repeat(47)}"), (49, "BD+CC{" -".repeat(23)} ...{" -".repeat(24)}"))
+  rests = "-".repeat(length - 1)
+  with_referee(() => {
+    expect run_command("judge --tab", input: "Di:\n" + "CC|x{rests}|\nBD|o{rests}|\n\n".repeat(2))
+      == lost([
+        "Di: {2 * length} beats, 1 stutter, the first ending on beat {2 * length}",
+        "",
+        "Di loses on beat {2 * length}, for playing {length} beats twice running:",
+        "  {shown}  (beats 1 to {length})",
+        "  {shown}  (beats {length + 1} to {2 * length})",
+      ])
+  })
+}
+
+test "a tab that can't be read gets no verdict" with scenarios {
+  with_referee(() => {
+    expect run_command("judge --tab", input: "Ann:\nHH|x-x-|x-x-|\nSD|--o|---o-|\nann:\n")
+      == refused(
+        "line 3: the cells and bar lines don't line up with those of the staff's first row"
+      )
+    expect run_command(
+      "judge --tab",
+      input: "Ann:\nHH|x-x-|\nSD|--o-|\n# second bar\nHH|x--x|\nSD|o o-|\n",
+    ) == refused("line 5: HH has a row in this staff already: end a staff with a blank line")
+    expect run_command("judge --tab", input: "Ann:\nSD|o o-|\n") == refused(
+      "line 2: U+0020 in column 5 isn't a cell: a cell is -, a letter from A to Z or a digit"
+    )
+    expect run_command("judge --tab final.txt")
+      == refused("line 2: there's more after the name's colon: put the rows on the lines below it")
+    expect run_command("judge --tab", input: "# Nobody came\n") == refused("there are no players")
+  })
+}
+
+test "a tab that's saved while it's read is judged as one version, or refused" with scenarios {
+  interval = "#{"-".repeat(998)}\n".repeat(10)
+  (draft, corrected) = ("Ann:\nK|x\n\n{interval}S|x\n", "Ann:\nS|x\n\n{interval}K|x\n")
+  operation = each(1..=20)
+  with_referee(() => {
+    write_file("tab", draft)
+    (result, save) = sim.pause_at_file_operation(
+      operation,
+      1m,
+      () => run_command("judge --tab tab"),
+      _ => write_file("tab", corrected),
+    )
+
+    if operation == 20 { expect save is none }  // So no operation was left out.
+    if save is none or result.exit_code != 2 {
+      expect result == run_command("judge --tab", input: draft)
+    } else {
+      expect result == refused("\"tab\": it has changed since it was read")
+    }
+  })
+}
+
 test "the million-beat solo passes its audit" with scenarios {
   set_time_limit(120s)
   with_referee(() => {

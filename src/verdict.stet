@@ -144,16 +144,23 @@ fn evidence(loser: Player, stutter: Stutter) -> Text {
   text.add("for playing {stutter.length.with_noun("beat")} twice running:\n")
   for start in [stutter.start, stutter.start + stutter.length] {
     end = start + stutter.length
-    text.add("  {shortened(loser.beats.beats(start, end))}  ({positions(start, end - 1)})\n")
+    phrase = shortened(loser, loser.beats.beats(start, end))
+    text.add("  {phrase}  ({positions(start, end - 1)})\n")
   }
 
   text
 }
 
-fn shortened(phrase: [u8]) -> Text {
-  if phrase.size <= longest_shown { return phrase.utf8_lossy() }
+fn shortened(player: Player, phrase: [u8]) -> Text {
+  if phrase.size <= longest_shown { return spelled(player, phrase) }
   half = longest_shown / 2
-  "{phrase[..half].utf8_lossy()}...{phrase[phrase.size - half..].utf8_lossy()}"
+  gap = if player.kit is none { "..." } else { " ... " }
+  "{spelled(player, phrase[..half])}{gap}{spelled(player, phrase[phrase.size - half..])}"
+}
+
+fn spelled(player: Player, phrase: [u8]) -> Text {
+  kit = player.kit else return phrase.utf8_lossy()
+  phrase.map(beat => kit.spell(beat)).join(" ")
 }
 
 fn positions(first: Int, last: Int) -> Text {
