@@ -10,6 +10,7 @@ import ./reading
 import ./repeats { is_played_twice }
 import ./score
 import ./solo
+import ./tab
 import ./verdict
 
 const soloist = "Referee"
@@ -21,7 +22,7 @@ const few_passages = 16
 type Command =
   | judge(Judge)  // name the loser of a duel, and show the stutter that finished first
   | boast(Boast)  // compose a million-beat solo, and audit it like anyone's playing
-  | solo          // print that solo, in the notation that judge reads
+  | solo(Solo)    // print that solo, in the notation that judge reads
 
 data Judge {
   file: cli.FileOrDash?,  // lines such as "Ann: KSHK", from standard input if it's left out
@@ -36,11 +37,16 @@ data Boast {
   where plant is not some((start, length)) or start - 1 + 2 * length <= solo.full_size,
     "--plant: the phrase and its repeat don't fit in the solo"
 
+data Solo {
+  tab: Bool,  // print it as a drum tab
+}
+
 type SoloBeats = Int where 1 <= it <= solo.full_size
 
 Command is cli.Cli
 Judge is cli.Cli { file as "FILE" }
 Boast is cli.Cli { plant as "--plant START LENGTH" }
+Solo is cli.Cli
 
 // Prints the verdict, and returns the exit code.
 fn announce(players: [Player], lists_ranges: Bool) -> u8 {
@@ -109,8 +115,14 @@ fn run(command: Command) -> u8 {
       beats = boasted_solo(options.plant)
       announce([Player { name: soloist, beats }], options.all)
     }
-    :solo => {
-      notation = score.write(soloist, solo.compose(solo.full_size), solo.bar_size)
+    :solo(options) => {
+      beats = solo.compose(solo.full_size)
+      notation = if options.tab {
+        tab.write(soloist, beats, solo.drums, solo.bar_size)
+      } else {
+        score.write(soloist, beats, solo.bar_size)
+      }
+
       io.with_stdout(add => add(notation))
       0
     }

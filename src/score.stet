@@ -274,7 +274,7 @@ fn bad_beat(line: [u8], at: Size) -> Mistake {
 fn is_beat(c: u8) -> Bool { c.is_letter() or c.is_digit() }
 fn is_spacing(c: u8) -> Bool { c is ' ' | '\t' | '|' }
 
-const bars_per_line = 5
+pub const bars_per_line = 5
 
 // Writes a performance in this notation, in bars of the given size.
 pub fn write(name: Str, beats: [u8], bar_size: Size) -> List<u8> {

@@ -6,6 +6,7 @@ import ./performance { Performance }
 
 pub const full_size = 1_000_000
 pub const bar_size = 13
+pub const drums = "KSH"
 
 table bar_for(beat: u8) -> Str {
   'K'  => "KSHSKHSHKSHSK"

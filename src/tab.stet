@@ -135,3 +135,28 @@ fn split_row(line: [u8]) -> ([u8], [u8]) {
 
   (line[name_start..name_end], line[start..end])
 }
+
+// Writes a performance as a tab, in bars of the given size. Each beat is the name of one of the
+// drums, or else it's written as a rest.
+pub fn write(name: Str, beats: [u8], drums: [u8], bar_size: Size) -> List<u8> {
+  require bar_size >= 1
+
+  var notation = concat([name, ":"])
+  for line in beats.chunks(bar_size * score.bars_per_line) {
+    notation.push('\n')
+    for drum in drums {
+      notation.extend([drum, bar_line])
+      for bar in line.chunks(bar_size) {
+        for beat in bar {
+          notation.push(if beat == drum { 'x' } else { '-' })
+        }
+
+        notation.push(bar_line)
+      }
+
+      notation.push('\n')
+    }
+  }
+
+  notation
+}

@@ -1,5 +1,6 @@
 import system { FakeDisk }
 import ./reading
+import ./slow
 
 with Fs, Disk, FileInfo, FileControl = FakeDisk.new()
 
@@ -115,4 +116,15 @@ test "but only if it's otherwise sound, and nothing above that row is wrong" {
 test "a bad comment comes before the mistakes below it, and is never dropped" {
   below = each("", "\n", "ann:", "Bo: K", "S|x", "S|?", "K|x", "#\rK", "# Fine")
   expect mistake_in("Ann:\n{each("#", "K|x")}\n#7 Bo:\n{below}") == (3, :numbered_comment)
+}
+
+test "a performance is written in bars and staves" {
+  expect write("Ann", "KSKSKSKSKSS", "KS", 2)
+    == "Ann:\nK|x-|x-|x-|x-|x-|\nS|-x|-x|-x|-x|-x|\n\nK|-|\nS|x|\n".bytes
+}
+
+test "what's written reads back the same" (moves: slow.Moves, bar_size: slow.Count) {
+  beats = slow.play(moves)
+  expect read(write("Ann", beats, "KSH", bar_size))
+    == [("Ann", beats.map(beat => "{Char(beat)}").join(" "))]
 }

@@ -57,3 +57,13 @@ code, verdict = run("judge", "--all", score="Animal: " + "K" * SIZE)
 assert code == 1
 assert verdict.startswith("Animal: 1,000,000 beats, 250,000,000,000 stutters, the first ending on beat 2\n")
 assert ranges(verdict) == [(length, 0, SIZE - 2 * length) for length in range(1, SIZE // 2 + 1)]
+
+# As a tab, it's the same solo, in lines of 80 characters at most.
+code, tab = run("solo", "--tab")
+name, _, staves = tab.partition("\n")
+assert (code, name) == (0, "Referee:") and max(map(len, tab.splitlines())) <= 80
+for drum in "KSH":
+    cells = "".join(re.findall(f"^{drum}(.*)", staves, re.M)).replace("|", "")
+    assert cells == "".join("x" if beat == drum else "-" for beat in solo)
+assert {line[:2] for line in staves.splitlines()} == {"K|", "S|", "H|", ""}
+assert run("judge", "--tab", score=tab) == clean
