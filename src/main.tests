@@ -340,6 +340,69 @@ test "a tab's phrase of more than 48 beats is shown by its ends" with scenarios 
   })
 }
 
+// The sets of drums that the generated playing has, as a verdict shows them.
+table set_for(beat: u8) -> Str {
+  'S'  => "SD"
+  'H'  => "SD+hh"
+  'T'  => "2+SD+hh"
+  'C'  => "hh"
+  else => "-"
+}
+
+// Writes the playing as a tab, with its staves, bars, order of rows and strokes chosen at random.
+fn any_tab(name: Str, beats: [u8]) -> Text {
+  var tab = "{name}:\n", start = 0
+  while start < beats.size {
+    staff = beats[start..].first_items(1 + Sim.below(20))
+    bars = staff.map(_ => sim.one_of(["", "", "|", "||"]))
+    var drums: List<Str> = ["hh", "SD", "2", "ride"]
+    while not drums.is_empty() {
+      drum = drums.remove(Sim.below(drums.size))
+      strokes = staff.map(beat => set_for(beat).split('+').has(drum))
+      if not strokes.has(true) and drum != "SD" and Sim.below(2) == 0 { continue }
+      tab.add("{drum}|")
+      for at, is_struck in strokes {
+        tab.add(if is_struck { sim.one_of(["x", "O", "3"]) } else { "-" })
+        tab.add(bars[at])
+      }
+
+      tab.add(sim.one_of(["\n", " \r\n", "\n# Note: loud\n"]))
+    }
+
+    tab.add(sim.one_of(["\n", "{name}:\n"]))
+    start += staff.size
+  }
+
+  tab
+}
+
+// This starts from what was played, so it shares no rule with the reader.
+test "the same playing gets the slow referee's verdict, however its tab is laid out" (
+  moves: slow.Moves,
+) with scenarios {
+  kit = sim.one_of(["-SH", "--S", "-TC", "SHC"])
+  beats = slow.play(moves).map(beat => kit["KSH".find(beat) else panic("it's one of the three")])
+  with_referee(() => {
+    result = run_command("judge --tab --all", input: any_tab("Ann", beats))
+    expect run_command("judge --tab --all", input: any_tab("Ann", beats)) == result
+
+    (length, start) = slow.first_stutters(beats).first() else {
+      expect result.exit_code == 0
+        and result.stdout.starts_with("Ann: {beats.size.with_noun("beat")}, clean\n\n")
+      return
+    }
+
+    count = slow.stutters(beats).size.with_noun("stutter")
+    expect result.exit_code == 1
+    expect result.stdout.lines()[0]
+      == "Ann: {beats.size} beats, {count}, the first ending on beat {start + 2 * length}"
+    if length <= 48 {
+      phrase = beats[start..start + length].map(beat => set_for(beat)).join(" ")
+      expect result.stdout.count("\n  {phrase}  (") == 2
+    }
+  })
+}
+
 test "a tab that can't be read gets no verdict" with scenarios {
   with_referee(() => {
     expect run_command("judge --tab", input: "Ann:\nHH|x-x-|x-x-|\nSD|--o|---o-|\nann:\n")

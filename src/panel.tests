@@ -14,7 +14,12 @@ fn ranges(listed: Listing, beats: Performance) -> List<Range> {
 test "however the work is divided, each player is audited as if alone" (extra: u8) {
   set_time_limit(120s)
   sizes = [40, 0, 300, 2 * stutters.share_unit + Int(extra), 12, 700, 5]
-  band = sizes.map(size => Performance.of(medleys.any_medley(size)))
+  band = sizes.map(size => {
+    Performance.of(
+      if Sim.below(3) == 0 { medleys.any_medley_with_rests(size) } else { medleys.any_medley(size) }
+    )
+  })
+
   players = band.map(beats => Player { name: "", beats })
   lists_ranges = Sim.below(4) > 0
   jobs = plan(players, sim.one_of([1, 1200]), sim.one_of([1, 2, 4]))
