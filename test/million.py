@@ -67,3 +67,24 @@ for drum in "KSH":
     assert cells == "".join("x" if beat == drum else "-" for beat in solo)
 assert {line[:2] for line in staves.splitlines()} == {"K|", "S|", "H|", ""}
 assert run("judge", "--tab", score=tab) == clean
+
+
+def nine_rows(strokes, width):
+    """Returns a tab of a million beats, which are rests but for these strokes on all nine drums."""
+    cells = ["-"] * SIZE
+    for at in strokes:
+        cells[at] = "x"
+    bars = ["".join(cells[at:at + width]) for at in range(0, SIZE, width)]
+    staves = {bar: "".join(f"D{drum}|{bar}|\n" for drum in range(9)) for bar in set(bars)}
+    return "Ann:\n" + "\n".join(staves[bar] for bar in bars)
+
+
+# A silence has as many repeats as hammering does, but none is a stutter, however the tab is cut.
+for width in (1, 64, SIZE):
+    for strokes in ([], [0], [SIZE // 2]):
+        assert run("judge", "--tab", "--all", score=nine_rows(strokes, width)) == (0, clean[1].replace("Referee", "Ann"))
+
+    # Two strokes make a phrase of the rests between them.
+    code, verdict = run("judge", "--tab", "--all", score=nine_rows([300_000, 700_000], width))
+    assert code == 1 and ranges(verdict) == [(400_000, 0, 200_000)]
+    assert verdict.startswith("Ann: 1,000,000 beats, 200,001 stutters, the first ending on beat 800,000\n")

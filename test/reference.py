@@ -49,6 +49,8 @@ def reference(beats):
                 if end - start >= length:
                     found.append((length, start, end - length))
 
+    # A - is a rest, and a repeat of nothing else is no stutter.
+    found = [each for each in found if beats[each[1]:each[1] + each[0]].strip(b"-")]
     return sorted(found, key=lambda each: (each[1] + 2 * each[0], each[0]))
 
 
@@ -94,12 +96,12 @@ def fibonacci(size):
     return longer[:size]
 
 
-def check(score, expected, cores):
+def check(score, expected, cores, notation=()):
     with open("score", "wb") as file:
         file.write(score)
     brief = [line for line in expected if not line.startswith(" ")]
     for options, lines in (["--all"], expected), ([], brief):
-        printed = run("judge", *options, "score", cores=cores).split("\n\n")[0].split("\n")
+        printed = run("judge", *notation, *options, "score", cores=cores).split("\n\n")[0].split("\n")
         for got, wanted in zip(printed + [None], lines + [None]):
             assert got == wanted, f"on {cores} cores, expected {wanted!r}, but got {got!r}"
 
@@ -129,3 +131,29 @@ score = b"".join(
     for name, beats in players.items()
 )
 check(score, sum(reports.values(), []), "4")
+
+
+def as_tab(name, beats):
+    """Writes the beats on nine rows, which come in another order in each staff."""
+    drums = rng.sample(range(1, 512), 256)
+    drums[ord("-")] = 0
+    rows = [(row, beats.translate(bytes(b"-x"[each >> row & 1] for each in drums))) for row in range(9)]
+    lines, at = [name.encode() + b":"], 0
+    while at < len(beats):
+        end = at + 1 + rng.randrange(1 << rng.randrange(16))
+        lines += [b"D%d|%b|" % (row, cells[at:end]) for row, cells in rng.sample(rows, 9)] + [b""]
+        at = end
+    return b"\n".join(lines)
+
+
+# Tabs have rests, and up to 200 other beats.
+sets = bytes(range(50, 250))
+drummers = {
+    "Resting": medley(SIZE // 2, b"----" + sets[:3]).replace(b"K", b"-"),
+    "Kit": sets + medley(SIZE // 4, b"-" * 200 + sets).translate(bytes.maketrans(b"K", b"-")),
+    "Gaps": b"".join(b"-" * rng.choice([0, 31, 32, 191, 192, 700, 3000]) + b"S" for _ in range(100)),
+}
+for name, beats in drummers.items():
+    tab, expected = as_tab(name, beats), report(name, beats)
+    for cores in "14":
+        check(tab, expected, cores, ["--tab"])
