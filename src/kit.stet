@@ -33,7 +33,8 @@ pub spec fn Kit.stands_for(self, beat: u8, set: DrumSet) -> Bool {
 
 // Returns the beat for a set, which may be a new one, or none if that's one too many.
 pub fn Kit.beat_for(edit self, set: DrumSet) -> u8? {
-  claim (result is none) == (not (old @sets).has(set) and (old @sets).count(s => s != 0) == 200)
+  // The kit is full when it has the rest and 200 other sets.
+  claim (result is none) == (not (old @sets).has(set) and (old @sets).size == 1 + 200)
 
   // A set has just one beat, which is the rest only if no drum is struck.
   claim if result is some(beat) {

@@ -69,6 +69,19 @@ pub proof fn echoes_add_up(played: [u8], at: Int, near: Int, further: Int) {
   claim echoes(played, at, near + further) == echoes(played, at, near)
 }
 
+// So leaving out the silent repeats drops whole ranges, and never part of one.
+pub proof fn neighbours_are_silent_together(played: [u8], start: Int, later: Int, length: Int) {
+  require length >= 1, start <= later, repeats(played, start, later, length)
+  decreases later - start
+  claim is_silent(played, start, start + length) == is_silent(played, later, later + length)
+
+  if start < later {
+    neighbours_are_silent_together(played, start + 1, later, length)
+    prove echoes(played, start, length)
+    prove is_rest(played, start) == is_rest(played, start + length)
+  }
+}
+
 // The stutter has no neighbour before it, so it's the first of its range.
 pub spec fn opens(played: [u8], start: Int, length: Int) -> Bool {
   is_played_twice(played, start, length) and not echoes(played, start - 1, length)
@@ -90,6 +103,11 @@ pub spec fn opening(played: [u8], start: Int, length: Int) -> Int {
 
   claim result <= start and (start < 0 or result >= 0)
   claim repeats(played, result, start, length) and not echoes(played, result - 1, length)
+  claim if length >= 1 {
+    is_silent(played, result, result + length) == is_silent(played, start, start + length)
+  } by {
+    neighbours_are_silent_together(played, result, start, length)
+  }
 
   if start > 0 and echoes(played, start - 1, length) {
     opening(played, start - 1, length)
@@ -122,6 +140,10 @@ pub proof fn a_range_shares_its_opening(played: [u8], range: Range, stutter: Stu
     == (stutter.is_in(played)
       and stutter.length == range.length
       and opening(played, stutter.start, stutter.length) == range.first_start)
+
+  if range.has(stutter) {
+    neighbours_are_silent_together(played, range.first_start, stutter.start, range.length)
+  }
 }
 
 // The stutters of one length that start from `from` up to `to`.

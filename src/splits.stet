@@ -233,7 +233,11 @@ inline fn report(
   if behind + ahead < length or behind >= spacing { return }
 
   // All of a stretch's phrases have the same beats, in turn, as the one from the split on.
-  if length <= silence { return }
+  proof repeats.neighbours_are_silent_together(played, split - behind, split, length)
+  if length <= silence {
+    proof a_silence_has_no_stretch(played, spacing, split, length)
+    return
+  }
 
   range = Range { length, first_start: split - behind, last_start: split + ahead - length }
   found.hear_range(range)

@@ -33,6 +33,13 @@ pub fn judge(players: [Player], lists_ranges: Bool) -> Verdict {
   // Each stutter that's shown is that player's own, and nobody finished one sooner.
   claim before evidence(loser, shown) { is_first_of_all(shown, loser, players) }
 
+  // Nobody loses for keeping silent.
+  claim before evidence(loser, shown) {
+    any at in shown.start..shown.start + shown.length {
+      loser.beats.played.get(at) is some(beat) and beat != '-'
+    }
+  }
+
   listings = panel.audit_all(players, lists_ranges)
   var text = ""
   losers = find_losers(players, listings)

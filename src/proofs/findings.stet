@@ -34,7 +34,10 @@ proof fn a_range_counts_stutters(played: [u8], range: Range, end: Size) {
   claim stutters_between(played, range.length, range.first_start, end).size
     == end - range.first_start
 
-  if end > range.first_start { a_range_counts_stutters(played, range, end - 1) }
+  if end > range.first_start {
+    a_range_counts_stutters(played, range, end - 1)
+    repeats.neighbours_are_silent_together(played, range.first_start, end - 1, range.length)
+  }
 }
 
 pub proof fn hearing_each_once_is_true(audit: Audit, heard: [Stutter], beats: Performance) {
