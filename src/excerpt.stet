@@ -412,9 +412,9 @@ inline fn clear_from(edit marks: Marks, position: Size, rows: Size) {
 inline fn keep_runs(edit marks: Marks, last_row: Rows, length: Length) {
   claim marks_runs(marks, old marks, last_row + 1, length)
 
-  // A mark stands for `run` in a row. Two marks that far apart make a run twice as long.
   var run = 1
   while run < length {
+    // A mark stands for `run` in a row. Two marks that far apart make a run twice as long.
     invariant 1 <= run <= length and marks_runs(marks, old marks, last_row + 1, run)
 
     step = min(run, length - run)

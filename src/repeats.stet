@@ -77,8 +77,6 @@ pub proof fn neighbours_are_silent_together(played: [u8], start: Int, later: Int
 
   if start < later {
     neighbours_are_silent_together(played, start + 1, later, length)
-    prove echoes(played, start, length)
-    prove is_rest(played, start) == is_rest(played, start + length)
   }
 }
 

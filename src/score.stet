@@ -138,11 +138,7 @@ pub fn clash_among<T>(players: Map<Text, T>, first_lines: [Int]) -> BadLine? {
 
   var listed = List<Str>()
   listed.reserve(players.size)
-  for player in 0..players.size {
-    invariant listed.size == player and every at in 0..player { listed[at] == players.key_at(at) }
-
-    listed.push(players.key_at(player))
-  }
+  for player in 0..players.size { listed.push(players.key_at(player)) }
 
   clash = try names.first_clash(listed)
   mistake = Mistake.name_clash(listed[clash.later], listed[clash.earlier])

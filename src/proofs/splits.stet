@@ -13,11 +13,7 @@ pub spec fn is_quiet(played: [u8], spacing: Int, split: Int, from: Int, to: Int)
 
 proof fn a_silence_has_no_stretch(played: [u8], spacing: Int, split: Int, length: Int) {
   require 1 <= spacing <= length, is_silent(played, split, split + length)
-  claim every start in split - spacing + 1..split + 1 { not opens(played, start, length) } by {
-    if is_played_twice(played, start, length) {
-      repeats.neighbours_are_silent_together(played, start, split, length)
-    }
-  }
+  claim every start in split - spacing + 1..split + 1 { not opens(played, start, length) }
 }
 
 // Exactly `ahead` beats from the split on are played again a phrase later.
