@@ -97,6 +97,7 @@ test "each player can strike 200 sets, and rest too" {
   full = "Ann:\n{counting(0, 150)}Bo:\n{counting(56, 255)}Ann:\n{counting(100, 200)}\n"
   expect mistake_in(full + counting(0, 200)) is none
   expect mistake_in(full + counting(201, 201)) == (36, :too_many_sets)
+  expect mistake_in("Ann:\n{counting(1, 200)}\n{counting(201, 201)}") == (18, :too_many_sets)
 }
 
 test "a staff with too many sets comes before the mistakes below its last row" {
