@@ -37,6 +37,40 @@ The loser is whoever completes a stutter on the earliest beat. Players who do so
       K  (beat 1)
       K  (beat 2)
 
+## Judging drum tabs
+
+`judge --tab` reads tabs, which can have rests, and drums that are struck together:
+
+    $ cat final.tab
+    Ann:
+    HH|x-x-|x-x-|
+    SD|--o-|--o-|
+    BD|o---|o---|
+
+    Bo:
+    HH|xx--|---x|
+    BD|o---|o--o|
+    $ ./referee judge --tab final.tab
+    Ann: 8 beats, 1 stutter, the first ending on beat 8
+    Bo: 8 beats, clean
+
+    Ann loses on beat 8, for playing 4 beats twice running:
+      BD+HH - HH+SD -  (beats 1 to 4)
+      BD+HH - HH+SD -  (beats 5 to 8)
+
+Comments, names, ties, exit codes and `--all` work as above. Any other line with a colon names the player of the rows below it. A row is a drum's name in ASCII letters and digits, a `|`, and then cells and bar lines. Spaces and tabs may stand around the drum's name and at the row's end. A cell is `-` for no stroke, or any ASCII letter or digit for a stroke. Which one makes no difference, so an open hi-hat needs its own row.
+
+Rows that follow one another make a staff, which a blank line or a name ends, and a comment doesn't. Each column of cells is one beat: the set of drums struck in it. A drum with no row in a staff is silent there.
+
+A beat with no stroke is a rest, which is numbered and compared like any other. But a repeat of nothing but rests is no stutter, so `SD|o----` is clean, and `SD|o-o-` loses on beat 4.
+
+A tab is refused for any of these, or for having no players:
+
+- Anything but spaces and tabs after a name's colon, a row before any name, or a line of no known kind.
+- Any other character among the cells, including a space.
+- A row whose cells and bar lines don't line up with those of its staff's first row, or a drum's second row in one staff.
+- A player's 33rd drum, or their 201st different set, not counting the rest. For a set, the line given is its staff's last row.
+
 ## The solo
 
     $ ./referee boast
@@ -44,7 +78,7 @@ The loser is whoever completes a stutter on the earliest beat. Players who do so
 
     Nobody loses: no phrase was played twice running.
 
-The solo grows from one kick by Leech's substitution, on kick, snare and hi-hat. `./referee solo` prints it, so you can edit it and hand it to `judge`. Or have `--plant START LENGTH` repeat a phrase over the beats that follow it. A second `--plant` is refused. The joins often make short stutters of their own, which may finish first:
+The solo grows from one kick by Leech's substitution, on kick, snare and hi-hat. `./referee solo` prints it, so you can edit it and hand it to `judge`, and `solo --tab` prints it as a tab. Or have `--plant START LENGTH` repeat a phrase over the beats that follow it. A second `--plant` is refused. The joins often make short stutters of their own, which may finish first:
 
     $ ./referee boast --plant 500000 1000 --all
     Referee: 1,000,000 beats, 3 stutters, the first ending on beat 501,000
@@ -63,7 +97,7 @@ The search (src/stutters.stet) is Main-Lorentz: it halves the performance, and u
 - Beats are packed into bits, two for each beat on three drums, and compared up to 512 at a time (src/performance.stet).
 - The halving stops at stutters that fit in a 64-bit word. Those, with phrases of up to 31 beats, are found by comparing words (src/excerpt.stet).
 - Nearly every longer phrase is ruled out before the Z-arrays are asked about it, by the same comparisons or by fingerprints (src/prints.stet). The Z-arrays are filled only as far as they're needed.
-- Reading a large file, auditing and listing use all cores. Each core has its own scratch space. Set `STET_CORES` to use fewer.
+- Reading a large score, auditing and listing use all cores. Each core has its own scratch space. Set `STET_CORES` to use fewer.
 
 We measured these on four cores with AVX-512, with the output thrown away. The contest is 32 players with a million beats each, in a 38 MB file. `bench/load.py FOLDER ./referee` writes it and times all three. The code has since been recut for its proofs, and side by side, `judge` takes about 7% longer on the contest than it did here.
 
@@ -75,14 +109,18 @@ We measured these on four cores with AVX-512, with the output thrown away. The c
 
 A million beats on one drum, which hold 250 billion stutters, take 8 ms. With a slip every few thousand beats, they take 35 ms. Large kits can be slower. On a machine about half as fast, a million beats that were chosen to defeat the fingerprints took 130 ms, and a million on 62 drums, with a space after each, took 600 ms. 200,000 players with four beats each take about 100 ms, of which up to a third goes on comparing their names. src/main.counts is a profile for the compiler, and `stet build --profile` takes a new one.
 
+A tab is read on one core, and each set of drums becomes one byte for the same search (src/kit.stet). On a somewhat slower machine than the table's, a million beats on nine rows took 40 to 130 ms, from all rests to none, and up to 300 ms on one core. Cut into a million staves of one beat each, they took about 550 ms.
+
 ## How sure it is
 
 The claims are about the beats as they were read, and use the words of src/repeats.stet, which knows nothing of packing or searching. Their lemmas are in src/proofs. They cover the runs that give an answer: that the referee never panics or hangs is only tested.
 
 **Proved**
 - Packing keeps the beats, and so does joining the pieces of a performance. After a line's label, each letter and digit is added in order, and only spacing is passed over.
-- No score gets past the reader with two names that are alike. The search for such names finds the first in the list of players, and invents none. Which names count as alike, and the line that's reported, are only tested.
+- In a tab, a row adds its drum to just the columns where it has a stroke, whichever rows came before. Each of a player's sets has one beat of its own, and only the empty set's is the rest.
+- No score or tab gets past the reader with two names that are alike. The search for such names finds the first in the list of players, and invents none. Which names count as alike, and the line that's reported, are only tested.
 - An audit misses no stutter and invents none. Its count is what a slow comparison of every phrase gives, and the stutter that it names finished first. That covers the fingerprints, the grooves, the Z-arrays and the levels, whatever was left in the scratch space.
+- Silence never loses, and never hides a stutter. All through this list, a stutter is any repeat with a stroke in it, and no other.
 - The shares that the cores take cover every beat once, and add up to the audit of the whole performance. That assumes that the library's `cores.map` gives what a plain loop would.
 - With `--all`, the pages hold each range that's as wide as it can be, once, and nothing else. Those ranges expand to exactly the stutters that were played, each once. The proof stops where a page hands its ranges to the code that writes the lines.
 - An audit allocates no memory, with or without `--all`. For `--all`, making the scratch space's notebook and copying the list out of it do. If the notebook fills up, the audit is run again with a larger one.
@@ -94,9 +132,10 @@ The claims are about the beats as they were read, and use the words of src/repea
 
 **Only tested**
 - The rest of reading a score: which characters are beats, its lines, names and mistakes, that the earliest mistake is the one reported, cutting a file into pieces, and refusing one that changes meanwhile.
+- The rest of reading a tab: its lines, cells, staves, drums' names and mistakes, and handing each column on as a beat. So it's only tested that the same playing gets the same verdict, however its rows are ordered and wherever it's cut into bars and staves.
 - The command line: refusing a second `--plant`, handing the players or the solo to the audit, and passing on the exit code.
-- Printing: the wording, the numbers, the order of the ranges, and that each loser and each page of ranges is printed once.
+- Printing: the solo in either notation, the wording, the drums in a phrase, the numbers, the order of the ranges, and that each loser and each page of ranges is printed once.
 - The solo has no stutter. The tests run the proved audit on it, and the substitution passes Crochemore's test, which doesn't use the search.
 - The speed.
 
-The whole search is tested too. It's compared with the slow comparison on every performance of up to 13 beats on two drums or 8 on three, and with a plain Main-Lorentz search on generated ones of up to about 9,000 (src/plain.tests). test/reference.py compares the built program's counts and ranges with a search of another kind, on up to a million beats and on one to four cores.
+The whole search is tested too. It's compared with the slow comparison on every performance of up to 13 beats on two drums or 8 on three, where one may be the rest, and with a plain Main-Lorentz search on generated ones of up to about 9,000 (src/plain.tests). test/reference.py compares the built program's counts and ranges with a search of another kind, on scores of up to a million beats and tabs of half that, and on one to four cores.
