@@ -301,6 +301,54 @@ test "a tab's players can tie, across staves and on their own drums" with scenar
   })
 }
 
+test "a tab's rows can stop short" with scenarios {
+  rows = "HH|x-x-|x-x-|\nSD|--o-|--o\nBD|o---|"
+  with_referee(() => {
+    expect run_command("judge --tab", input: "Ann:\n{rows}\nCC|x\n\nBo:\n{rows}o\n") == lost([
+      "Ann: 8 beats, clean",
+      "Bo: 8 beats, 1 stutter, the first ending on beat 8",
+      "",
+      "Bo loses on beat 8, for playing 4 beats twice running:",
+      "  BD+HH - HH+SD -  (beats 1 to 4)",
+      "  BD+HH - HH+SD -  (beats 5 to 8)",
+    ])
+    expect run_command(
+      "judge --tab --all",
+      input: "Cy:\nSD|--o-|\nBD|o\n\nSD|--o-|--|\nBD|o---|o\n",
+    )
+      == lost([
+        "Cy: 10 beats, 3 stutters, the first ending on beat 8",
+        "  4 beats twice, starting on beats 1 to 3",
+        "",
+        "Cy loses on beat 8, for playing 4 beats twice running:",
+        "  BD - SD -  (beats 1 to 4)",
+        "  BD - SD -  (beats 5 to 8)",
+      ])
+
+    write_file(
+      "final.tab",
+      "Ann:\r\nSD|-o--|----|\r\n# no crash today\r\nCC|\r\nBD|o \t\r\n"
+        + "Bo:\r\nHH|x-|--|\r\nBD|-o|\r\nSD|--|o",
+    )
+    expect run_command("judge --tab final.tab") == CommandResult {
+      stdout: "Ann: 8 beats, clean\nBo: 4 beats, clean\n\n"
+        + "Nobody loses: no phrase was played twice running.\n",
+    }
+  })
+}
+
+test "a short row that has dropped something is refused, and so is a second one" with scenarios {
+  top = "Ann:\nHH|x-x-|x-x-|\n"
+  uneven = "the cells and bar lines don't line up with those of the staff's first row"
+  with_referee(() => {
+    expect run_command("judge --tab", input: "{top}BD|o\nSD|--o|\n") == refused("line 4: {uneven}")
+    expect run_command("judge --tab", input: "{top}CC|\nBD|o---|\nSD|--o-o\n")
+      == refused("line 5: {uneven}")
+    expect run_command("judge --tab", input: "{top}CC|\nSD|--o\nCC|x---|\n")
+      == refused("line 5: CC has a row in this staff already: end a staff with a blank line")
+  })
+}
+
 test "silence never loses" with scenarios {
   with_referee(() => {
     expect run_command("judge --tab --all", input: "Ann:\nSD|----|----|\nBo:\nCy:\nSD|o---|---o|\n")
@@ -350,22 +398,30 @@ table set_for(beat: u8) -> Str {
 }
 
 // Writes the playing as a tab, with its staves, bars, order of rows and strokes chosen at random.
-fn any_tab(name: Str, beats: [u8]) -> Text {
+// If rows may be short, each but a staff's first stops at some point after its last stroke.
+fn any_tab(name: Str, beats: [u8], has_short_rows: Bool) -> Text {
   var tab = "{name}:\n", start = 0
   while start < beats.size {
     staff = beats[start..].first_items(1 + Sim.below(20))
     bars = staff.map(_ => sim.one_of(["", "", "|", "||"]))
-    var drums: List<Str> = ["hh", "SD", "2", "ride"]
+    var drums: List<Str> = ["hh", "SD", "2", "ride"], is_first_row = true
     while not drums.is_empty() {
       drum = drums.remove(Sim.below(drums.size))
       strokes = staff.map(beat => set_for(beat).split('+').has(drum))
       if not strokes.has(true) and drum != "SD" and Sim.below(2) == 0 { continue }
-      tab.add("{drum}|")
+      var row = "{drum}|"
       for at, is_struck in strokes {
-        tab.add(if is_struck { sim.one_of(["x", "O", "3"]) } else { "-" })
-        tab.add(bars[at])
+        row.add(if is_struck { sim.one_of(["x", "O", "3"]) } else { "-" })
+        row.add(bars[at])
       }
 
+      if has_short_rows and not is_first_row {
+        needed = max(row.trim_chars(ascii_set("-|")).size, drum.size + 1)
+        row.truncate(needed + Sim.below(row.size - needed + 1))
+      }
+
+      is_first_row = false
+      tab.add(row)
       tab.add(sim.one_of(["\n", " \r\n", "\n# Note: loud\n"]))
     }
 
@@ -383,8 +439,11 @@ test "the same playing gets the slow referee's verdict, however its tab is laid 
   kit = sim.one_of(["-SH", "--S", "-TC", "SHC"])
   beats = slow.play(moves).map(beat => kit["KSH".find(beat) else panic("it's one of the three")])
   with_referee(() => {
-    result = run_command("judge --tab --all", input: any_tab("Ann", beats))
-    expect run_command("judge --tab --all", input: any_tab("Ann", beats)) == result
+    result = run_command("judge --tab --all", input: any_tab("Ann", beats, false))
+    for has_short_rows in [false, true] {
+      expect run_command("judge --tab --all", input: any_tab("Ann", beats, has_short_rows))
+        == result
+    }
 
     (length, start) = slow.first_stutters(beats).first() else {
       expect result.exit_code == 0

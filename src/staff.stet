@@ -20,15 +20,15 @@ pub fn Staff.is_empty(self) -> Bool { @drums == 0 }
 
 pub fn Staff.has_row_for(self, drum: Drum) -> Bool { (@drums >> drum) & 1 == 1 }
 
-// Here a row is its cells and bar lines.
+// Here a row is its cells and bar lines. It may stop short of the first row, but not run past it.
 pub fn Staff.lines_up_with(self, row: [u8]) -> Bool {
   claim result
     == (@is_empty()
-      or (row.size == @first_row.size
+      or (row.size <= @first_row.size
         and every at in 0..row.size { (row[at] == bar_line) == (@first_row[at] == bar_line) }))
 
   if @is_empty() { return true }
-  if row.size != @first_row.size { return false }
+  if row.size > @first_row.size { return false }
   for at, cell in row {
     if (cell == bar_line) != (@first_row[at] == bar_line) { return false }
   }
@@ -37,14 +37,15 @@ pub fn Staff.lines_up_with(self, row: [u8]) -> Bool {
 }
 
 pub fn Staff.add_row(edit self, drum: Drum, row: [u8]) {
-  require @is_empty() or row.size == @columns.size
+  require @is_empty() or row.size <= @columns.size
 
   // The drum joins the columns where it has a stroke, and nothing else changes. So the order of the
-  // rows makes no difference.
-  claim @columns.size == row.size and every at in 0..row.size {
+  // rows makes no difference, and a short row's drum is silent from where it stops.
+  claim @first_row == if (old self).is_empty() { row } else { old @first_row }
+  claim every at in 0..@columns.size {
     every other in 0..kit.max_drums {
       has_bit(@columns[at], other)
-        == ((other == drum and is_stroke(row[at]))
+        == ((other == drum and at < row.size and is_stroke(row[at]))
           or (not (old self).is_empty() and has_bit((old @columns)[at], other)))
     }
   }

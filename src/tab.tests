@@ -42,6 +42,35 @@ test "spaces and tabs can stand around a drum's name and at the end of a row" {
   expect read("Ann:\n \tHH \t|x-| \t\nBD|-o|\n\n7|\n") == [("Ann", "HH BD")]
 }
 
+test "a row can stop after any cell or bar line, and its drum is then silent" {
+  (row, beats) = each(
+    ("|", "HH - HH -"),
+    ("|o", "HH+SD - HH -"),
+    ("|-o", "HH SD HH -"),
+    ("|-o|", "HH SD HH -"),
+    ("|-o|o", "HH SD HH+SD -"),
+    ("|--|-o", "HH - HH SD"),
+  )
+  expect read("Ann:\nHH|x-|x-|\nSD{row}{each("", " \t", "\r\n")}") == [("Ann", beats)]
+}
+
+test "a short row shortens neither its staff nor the rows below it" {
+  expect read("Ann:\nHH|x-|--|\nCC|x\nSD|--|-o|\n\nHH|-x\nSD|") == [("Ann", "CC+HH - - SD - HH")]
+}
+
+test "a short row has to line up as far as it goes, and no row can run past the first" {
+  row = each("|--o|", "|--o-o", "|--o--", "||", "|--o-|--o-|o", "|--o-|--o-|-", "|--o-|--o-||")
+  expect mistake_in("Ann:\nHH|x-x-|x-x-|\n{each("CC|", "BD|o---|")}\nSD{row}") == (4, :uneven_row)
+  expect mistake_in("Ann:\nCC|x\nHH|x-x-|") == (3, :uneven_row)
+}
+
+test "a short row is still its drum's one row in the staff, and one of the player's 32" {
+  expect mistake_in("Ann:\nHH|x-x-|x-x-|\nCC|\nSD|--o\nCC|x---|\n") == (5, :second_row("CC"))
+  rows = List.filled_by(31, drum => "D{drum}|\n").join("")
+  expect read("Ann:\nHH|x-|\n{rows}") == [("Ann", "HH -")]
+  expect mistake_in("Ann:\nHH|x-|\n{rows}CC|") == (34, :too_many_drums)
+}
+
 test "mistakes" {
   expect mistake_in("Ann: {each("K", "\u{a0}", ":", "# 1")}") == (1, :text_after_name)
   expect mistake_in("# Ann:\nK|x\nAnn:") == (2, :row_before_name)
@@ -108,7 +137,8 @@ test "a staff with too many sets comes before the mistakes below its last row" {
 
 test "but only if it's otherwise sound, and nothing above that row is wrong" {
   (rows, silent_row) = (counting(1, 201), "K|{"-".repeat(201)}")
-  expect mistake_in("Ann:\n{rows}K|-") == (10, :uneven_row)
+  expect mistake_in("Ann:\n{rows}K|-|") == (10, :uneven_row)
+  expect mistake_in("Ann:\n{rows}K|-") == (10, :too_many_sets)  // A short row is sound.
   expect mistake_in("Ann:\n{rows}K K|-") == (10, :no_name_or_row)
   expect mistake_in("Ann:\n{rows}#7 Bo:\n#\rK\n{silent_row}") == (10, :numbered_comment)
   expect mistake_in("Ann:\nann:\n{rows}") == (2, :name_clash("ann", "Ann"))
