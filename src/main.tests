@@ -349,6 +349,22 @@ test "a short row that has dropped something is refused, and so is a second one"
   })
 }
 
+test "a row with a repeat sign is refused in a tab, but is a name in a score" with scenarios {
+  with_referee(() => {
+    expect run_command("judge --tab", input: "Ann:\nHH|x-x-|:\nSD|--o-|:\n") == refused(
+      "line 2: ':' in column 9 isn't a cell: a cell is -, a letter from A to Z or a digit"
+    )
+    expect run_command("judge", input: "A|B: KS|KS\nHH|x-x-|: K\n") == lost([
+      "A|B: 4 beats, 1 stutter, the first ending on beat 4",
+      "HH|x-x-|: 1 beat, clean",
+      "",
+      "A|B loses on beat 4, for playing 2 beats twice running:",
+      "  KS  (beats 1 to 2)",
+      "  KS  (beats 3 to 4)",
+    ])
+  })
+}
+
 test "silence never loses" with scenarios {
   with_referee(() => {
     expect run_command("judge --tab --all", input: "Ann:\nSD|----|----|\nBo:\nCy:\nSD|o---|---o|\n")

@@ -5,8 +5,9 @@
 //   HH|x-x-|x-x-|
 //   BD|o---|o---|
 //
-// A line with a colon names the player of the rows below it. Rows that follow one another make a
-// staff, and a blank line or a name ends it. Comments and names have the same rules as in a score.
+// A line with a colon names the player of the rows below it, unless it starts as a row does. Rows
+// that follow one another make a staff, and a blank line or a name ends it. Comments and names have
+// the same rules as in a score.
 import ./kit { Kit }
 import ./score { BadLine, Mistake }
 import ./staff { Staff, bar_line, is_stroke }
@@ -92,7 +93,7 @@ fn kind_of(line: [u8]) -> Kind {
     if visible.starts_with("#") { return :comment }
   }
 
-  if line.has(':') { :name } else { :row }
+  if line.has(':') and row_start(line) is none { :name } else { :row }
 }
 
 fn check_comment(line: [u8]) {
@@ -119,13 +120,18 @@ fn Tab.add_row(edit self, line: [u8]) {
   @last_row = @line_count
 }
 
-// Returns the drum's name, and the cells and bar lines.
-fn split_row(line: [u8]) -> ([u8], [u8]) {
+// If the line starts as a row does, returns the drum's name, and where the opening bar line is.
+fn row_start(line: [u8]) -> ([u8], Size)? {
   name_start = line.skip(0, spacing)
   name_end = line.skip(name_start, letters_and_digits)
   start = line.skip(name_end, spacing)
-  if name_end == name_start or line.get(start) != bar_line { fail Mistake.no_name_or_row }
+  if name_end == name_start or line.get(start) != bar_line { return none }
+  (line[name_start..name_end], start)
+}
 
+// Returns the drum's name, and the cells and bar lines.
+fn split_row(line: [u8]) -> ([u8], [u8]) {
+  (name, start) = row_start(line) else fail Mistake.no_name_or_row
   end = line.skip(start, cells_and_bars)
   if line.skip(end, spacing) < line.size {
     // All that comes before it is ASCII, so a character starts here.
@@ -133,7 +139,7 @@ fn split_row(line: [u8]) -> ([u8], [u8]) {
     fail Mistake.not_a_cell(end + 1, found)
   }
 
-  (line[name_start..name_end], line[start..end])
+  (name, line[start..end])
 }
 
 // Writes a performance as a tab, in bars of the given size. Each beat is the name of one of the

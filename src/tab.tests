@@ -85,6 +85,22 @@ test "a line that's of no kind is refused" {
   expect mistake_in("Ann:\n{line}") == (2, :no_name_or_row)
 }
 
+test "a line that starts as a row does is a row, even if it has a colon" {
+  (line, column, found) = each(
+    ("HH|x-x-|:", 9, ':'),
+    (" \tHH \t|x-|: ", 11, ':'),
+    ("HH|:x-x-:|", 4, ':'),
+    ("A|B:", 4, ':'),
+    ("Ann | Bo:", 6, ' '),
+  )
+  expect mistake_in("{each("#", "Ann:")}\n{line}\nSD|--o-|") == (2, :not_a_cell(column, found))
+}
+
+test "any other name can still have a bar line in it" {
+  name = each("Jo Ann|B", "|A", "Zoë|B", "A-|B")
+  expect read("{name}:\nK|x") == [("{name}", "K")]
+}
+
 test "the strokes are just the ASCII letters and digits" {
   strokes = "ABCDEFGHIJKLMNOPQRSTUVWXYZabcdefghijklmnopqrstuvwxyz0123456789"
   byte = u8(each(0..256))
@@ -94,7 +110,6 @@ test "the strokes are just the ASCII letters and digits" {
     '-' => expect read(notation) == [("Ann", "- K")]
     '|' => expect read(notation) == [("Ann", "K")]
     '\n' => expect mistake_in(notation) == (3, :no_name_or_row)
-    ':' => expect mistake_in(notation) == (2, :text_after_name)
     128..=255 => expect mistake_in(notation) == (2, :not_utf8)
     else => expect mistake_in(notation) == (2, :not_a_cell(3, Char(byte)))
   }
@@ -139,6 +154,7 @@ test "but only if it's otherwise sound, and nothing above that row is wrong" {
   (rows, silent_row) = (counting(1, 201), "K|{"-".repeat(201)}")
   expect mistake_in("Ann:\n{rows}K|-|") == (10, :uneven_row)
   expect mistake_in("Ann:\n{rows}K|-") == (10, :too_many_sets)  // A short row is sound.
+  expect mistake_in("Ann:\n{rows}K|-:") == (10, :not_a_cell(4, ':'))
   expect mistake_in("Ann:\n{rows}K K|-") == (10, :no_name_or_row)
   expect mistake_in("Ann:\n{rows}#7 Bo:\n#\rK\n{silent_row}") == (10, :numbered_comment)
   expect mistake_in("Ann:\nann:\n{rows}") == (2, :name_clash("ann", "Ann"))
