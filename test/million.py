@@ -88,3 +88,10 @@ for width in (1, 64, SIZE):
     code, verdict = run("judge", "--tab", "--all", score=nine_rows([300_000, 700_000], width))
     assert code == 1 and ranges(verdict) == [(400_000, 0, 200_000)]
     assert verdict.startswith("Ann: 1,000,000 beats, 200,001 stutters, the first ending on beat 800,000\n")
+
+# Under a first row of a million beats, the other 31 drums stop at their last stroke, or at once.
+rows = ["HH|" + "-" * SIZE, "SD|" + "-" * 300_000 + "x" + "-" * 399_999 + "x"] + [f"D{drum}|" for drum in range(30)]
+filled = [name + "|" + cells.ljust(SIZE, "-") for name, cells in (row.split("|") for row in rows)]
+code, verdict = run("judge", "--tab", "--all", score="\n".join(["Ann:", *rows]))
+assert code == 1 and ranges(verdict) == [(400_000, 0, 200_000)]
+assert run("judge", "--tab", "--all", score="\n".join(["Ann:", *filled])) == (code, verdict)

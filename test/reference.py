@@ -133,15 +133,16 @@ score = b"".join(
 check(score, sum(reports.values(), []), "4")
 
 
-def as_tab(name, beats):
-    """Writes the beats on nine rows, which come in another order in each staff."""
+def as_tab(name, beats, has_short_rows):
+    """Writes the beats on nine rows, which come in another order in each staff. Short rows stop at their last stroke."""
     drums = rng.sample(range(1, 512), 256)
     drums[ord("-")] = 0
     rows = [(row, beats.translate(bytes(b"-x"[each >> row & 1] for each in drums))) for row in range(9)]
     lines, at = [name.encode() + b":"], 0
     while at < len(beats):
         end = at + 1 + rng.randrange(1 << rng.randrange(16))
-        lines += [b"D%d|%b|" % (row, cells[at:end]) for row, cells in rng.sample(rows, 9)] + [b""]
+        first, *others = [b"D%d|%b|" % (row, cells[at:end]) for row, cells in rng.sample(rows, 9)]
+        lines += [first] + [row[:-1].rstrip(b"-") if has_short_rows else row for row in others] + [b""]
         at = end
     return b"\n".join(lines)
 
@@ -154,6 +155,8 @@ drummers = {
     "Gaps": b"".join(b"-" * rng.choice([0, 31, 32, 191, 192, 700, 3000]) + b"S" for _ in range(100)),
 }
 for name, beats in drummers.items():
-    tab, expected = as_tab(name, beats), report(name, beats)
-    for cores in "14":
-        check(tab, expected, cores, ["--tab"])
+    expected = report(name, beats)
+    for has_short_rows in False, True:
+        tab = as_tab(name, beats, has_short_rows)
+        for cores in "14":
+            check(tab, expected, cores, ["--tab"])
