@@ -12,6 +12,11 @@ pub type Staff {
 }
   claim @columns.size == @first_row.size
 
+  // A bar line's column is no beat, so a stroke there would never be judged.
+  claim every at in 0..@columns.size {
+    if @first_row[at] == bar_line { @columns[at] == 0 }
+  }
+
 pub fn Staff.new() -> Staff { Staff {} }
 
 pub fn is_stroke(cell: u8) -> Bool { cell.is_letter() or cell.is_digit() }
@@ -38,6 +43,14 @@ pub fn Staff.lines_up_with(self, row: [u8]) -> Bool {
 
 pub fn Staff.add_row(edit self, drum: Drum, row: [u8]) {
   require @is_empty() or row.size <= @columns.size
+  proved require @lines_up_with(row)
+
+  // Every stroke is heard, in the column where it stands, and that column is a beat.
+  claim every at in 0..row.size {
+    if is_stroke(row[at]) {
+      at < @columns.size and @first_row[at] != bar_line and has_bit(@columns[at], drum)
+    }
+  }
 
   // The drum joins the columns where it has a stroke, and nothing else changes. So the order of the
   // rows makes no difference, and a short row's drum is silent from where it stops.
