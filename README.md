@@ -120,7 +120,7 @@ The claims are about the beats as they were read, and use the words of src/repea
 
 **Proved**
 - Packing keeps the beats, and so does joining the pieces of a performance. After a line's label, each letter and digit is added in order, and only spacing is passed over.
-- In a tab, a row adds its drum to just the columns where it has a stroke, whichever rows came before. Each of a player's sets has one beat of its own, and only the empty set's is the rest.
+- In a tab, a row adds its drum to just the columns where it has a stroke, whichever rows came before, so a short row adds just what it would if it were filled out. No stroke that's added falls on a bar line, or past the end of its staff. Each of a player's sets has one beat of its own, and only the empty set's is the rest.
 - No score or tab gets past the reader with two names that are alike. The search for such names finds the first in the list of players, and invents none. Which names count as alike, and the line that's reported, are only tested.
 - An audit misses no stutter and invents none. Its count is what a slow comparison of every phrase gives, and the stutter that it names finished first. That covers the fingerprints, the grooves, the Z-arrays and the levels, whatever was left in the scratch space.
 - Silence never loses, and never hides a stutter. All through this list, a stutter is any repeat with a stroke in it, and no other.
@@ -135,7 +135,7 @@ The claims are about the beats as they were read, and use the words of src/repea
 
 **Only tested**
 - The rest of reading a score: which characters are beats, its lines, names and mistakes, that the earliest mistake is the one reported, cutting a file into pieces, and refusing one that changes meanwhile.
-- The rest of reading a tab: its lines, cells, staves, drums' names and mistakes, and handing each column on as a beat. So it's only tested that the same playing gets the same verdict, however its rows are ordered and wherever it's cut into bars and staves.
+- The rest of reading a tab: its lines, cells, staves, drums' names and mistakes, and handing each column on as a beat. So it's only tested that every stroke reaches the audit, and that the same playing gets the same verdict, however its rows are ordered, whether or not they stop short, and wherever it's cut into bars and staves.
 - The command line: refusing a second `--plant`, handing the players or the solo to the audit, and passing on the exit code.
 - Printing: the solo in either notation, the wording, the drums in a phrase, the numbers, the order of the ranges, and that each loser and each page of ranges is printed once.
 - The solo has no stutter. The tests run the proved audit on it, and the substitution passes Crochemore's test, which doesn't use the search.
