@@ -116,28 +116,32 @@ A tab is read on one core, and each set of drums becomes one byte for the same s
 
 ## How sure it is
 
-The claims are about the beats as they were read, and use the words of src/repeats.stet, which knows nothing of packing or searching. Their lemmas are in src/proofs. They cover the runs that give an answer: that the referee never panics or hangs is only tested.
+The proofs are about the beats as they were read. Most of the way from your text to those beats, and from the findings to the printed verdict, is only tested. That the referee never panics or hangs is only tested too. A stutter is any repeat with a stroke in it, as src/repeats.stet defines it, and the lemmas are in src/proofs.
 
-**Proved**
-- Packing keeps the beats, and so does joining the pieces of a performance. After a line's label, each letter and digit is added in order, and only spacing is passed over.
-- In a tab, a row adds its drum to just the columns where it has a stroke, whichever rows came before, so a short row adds just what it would if it were filled out. No stroke that's added falls on a bar line, or past the end of its staff. Each of a player's sets has one beat of its own, and only the empty set's is the rest.
-- No score or tab gets past the reader with two names that are alike. The search for such names finds the first in the list of players, and invents none. Which names count as alike, and the line that's reported, are only tested.
-- An audit misses no stutter and invents none. Its count is what a slow comparison of every phrase gives, and the stutter that it names finished first. That covers the fingerprints, the grooves, the Z-arrays and the levels, whatever was left in the scratch space.
-- Silence never loses, and never hides a stutter. All through this list, a stutter is any repeat with a stroke in it, and no other.
-- The shares that the cores take cover every beat once, and add up to the audit of the whole performance. That assumes that the library's `cores.map` gives what a plain loop would.
-- With `--all`, the pages hold each range that's as wide as it can be, once, and nothing else. Those ranges expand to exactly the stutters that were played, each once. The proof stops where a page hands its ranges to the code that writes the lines.
-- An audit allocates no memory, with or without `--all`. For `--all`, making the scratch space's notebook and copying the list out of it do. If the notebook fills up, the audit is run again with a larger one.
+**Proved of judging**
+- An audit misses no stutter and invents none. Its count is what a slow comparison of every phrase gives, and the stutter that it names finished first. Nothing left over from an earlier player's audit changes that.
+- Silence never loses, and never hides a stutter.
+- Both hold on any number of cores, assuming that the library's `cores.map` gives what a plain loop would.
 - A player is picked as a loser exactly when they played a stutter and nobody finished one sooner, and that's the stutter picked to be shown. Once the verdict is printed, the exit code is 1 if anybody stuttered, and 0 if not.
-- Every `boast` audits a million beats on three drums. Without `--plant` they're the ones that `solo` composes, and with it, the phrase really is played twice. Planting changes no beat outside the repeat.
+- The ranges found for `--all` expand to exactly the stutters that were played, each once, and each range is as wide as it can be.
+- The search allocates no memory, once it has its scratch space. For `--all`, making room for the ranges and copying them out do, and the search is run again if they need more room.
+- The solo that `boast` composes is a million beats on three drums. Without `--plant`, it's the one that `solo` composes. With it, the phrase really is played twice, and no beat outside the repeat changes.
+
+**Proved of reading**
+- In a plain score, each beat after a line's colon is added in order, and only spacing is passed over. Packing a player's beats, or joining two stretches of them, changes none.
+- In a tab, a row adds its drum to just the columns where it has a stroke, whichever rows came before. So a short row adds just what it would if it were filled out. No stroke is added on a bar line, or past the end of its staff.
+- Two different sets of a player's drums are never taken for the same beat, nor one set for two. Only a beat with no drum is a rest.
+- No score or tab is accepted with two names that are alike.
 
 **Checked on every run**
 - Each player's first stutter is also compared with their beats again, one at a time.
 
 **Only tested**
-- The rest of reading a score: which characters are beats, its lines, names and mistakes, that the earliest mistake is the one reported, cutting a file into pieces, and refusing one that changes meanwhile.
-- The rest of reading a tab: its lines, cells, staves, drums' names and mistakes, and handing each column on as a beat. So it's only tested that every stroke reaches the audit, and that the same playing gets the same verdict, however its rows are ordered, whether or not they stop short, and wherever it's cut into bars and staves.
+- That every beat or stroke that's typed reaches the audit, under the right player. That covers which characters are beats or strokes, telling names from rows and comments, putting a large file's pieces back in order, and turning a staff's columns into beats.
+- That the same playing gets the same verdict, however a tab's rows are ordered, whether or not they stop short, and wherever it's cut into bars and staves.
+- Refusals: which names count as alike, the other mistakes, that the earliest is the one reported, and refusing a file that changes while it's read.
 - The command line: refusing a second `--plant`, handing the players or the solo to the audit, and passing on the exit code.
-- Printing: the solo in either notation, the wording, the drums in a phrase, the numbers, the order of the ranges, and that each loser and each page of ranges is printed once.
+- Printing: the solo in either notation, the wording, the drums in a phrase, the numbers, the order of the ranges, and that each loser and each range is printed once.
 - The solo has no stutter. The tests run the proved audit on it, and the substitution passes Crochemore's test, which doesn't use the search.
 - The speed.
 
