@@ -22,3 +22,37 @@ Each of these follows README.md or NOTES.md, but can send the wrong player home,
 - 32 and 33 drums, 200 and 201 sets, and which mistake is reported when another follows them.
 - Four million beats of 13 hard kinds (silence, growing gaps, grooves in grooves, Fibonacci, Thue-Morse), in both notations. Also 100 million beats, a million tied players, and a megabyte name. A file on one or four cores and a pipe on three gave the same answers, and the slowest took 2.5 s.
 - A tab that's appended to, cut, overwritten or replaced while it's read. A link, a folder, partly read input, a full disk, the edges of `--plant`, and `solo` piped into `judge` in each notation.
+
+## 2027-01-07, second review, at 5d1bc86
+
+**One bug found.** It's a narrow one, since it needs both an unusual redirection and a save during the read.
+
+### Bug: a file on standard input can change while it's read, and still get a verdict
+It happens if a script has read some of the file first, such as its title, or if the file is open for writing too. The padding here only makes the read last long enough to hit:
+
+    version() { echo '# Final'; echo "Ann: $1"; yes '#' | head -n 20000000; echo "Ann: $2"; }
+    version KS HK > final
+    version HS KS > new
+    (sleep 0.05; dd if=new of=final bs=1M conv=notrunc status=none) &
+    { read -r title; ./referee judge; } < final
+
+- **The right answer** is no verdict, and exit code 2. NOTES.md says "A file whose size or modification time changes while it's being read gets no verdict", and makes no exception. Ann is also clean in both versions, `KSHK` and `HSKS`, so rule 1 says that she can't lose.
+- **The program** says that Ann loses on beat 4 for playing `KS` twice, and exits with 1, with no warning. It did so in five runs out of five. So did `./referee judge <> final`, and both forms with `--tab`, on the same beats written as tabs.
+- With `cp new final` in place of `dd`, it dropped Ann's last line, and said "Ann: 2 beats, clean".
+- `./referee judge final` and `./referee judge < final` refuse the same change, as they should.
+
+### For the owner to decide
+These are besides the first review's eight. Each follows README.md or NOTES.md, but can give a wrong verdict with no warning. The likeliest come first, and a ` / ` stands for a line break.
+
+1. **A stray blank line in a tab plays a staff's rows one after another.** `Ann: / HH|x-x-| / SD|--o-|` is clean, but double-spaced, as pasted text can be, it loses on beat 4. It works the other way too. `Ann: / SD|o-o-| / # fill / T1|o---|` is one staff, and clean, though it loses if the comment was meant to start another.
+2. **Joining files can hide a line.** If one round ends with a comment and no line ending, `cat` makes the next round's first line part of that comment. `Ann: KS / # end of round 1` and then `Ann: KS / Bo: KSH` has no loser. In a tab, the hidden name's rows go to the player above. Should the last line need an ending, or README.md warn of this?
+3. **A tab's drum names are several beats in a plain score.** `Ann: HH SD BD` loses on beat 2, for `H` and `H`.
+4. **In a tab, `0` is a stroke, and a row that counts the beats is a drum.** `Ann: / SD|1000|` loses on beat 2.
+5. **More names that look the same are two players.** With `KS` on each line, nobody loses for `O'Neil` and `O’Neil`, which a phone or a word processor may swap unasked. The same goes for `Bo ❤` with and without U+FE0F, and for a Persian name typed with a space and with a half-space (U+200C). README.md says that spaces with no width count as spaces, and a line of only U+200C is blank, but in a name it's a letter.
+
+### What was tried
+- 2,874 scores of 1 MB or more, with mistakes, clashes, new players, CR LF and byte-order marks placed where the file is cut into pieces. On 1 to 64 cores, each matched a separate reader, and the same bytes through a pipe.
+- 587 duels in both notations, with repeats and silences placed where a performance is shared between cores, on 1 to 256 cores, built with and without AVX-512. The whole verdict and the exit code matched those worked out from test/reference.py's search.
+- 144,664 Unicode characters in names, composed and decomposed, and 3,797 pairs of cases. Every letter-for-letter pair was refused, and no two different letters were.
+- Input from a terminal, a socket and a non-blocking pipe, and a byte at a time. 60 MB of `--all` sent to slow readers, with the program stopped and continued. Closed streams, interrupts, and about 50 odd command lines and values of `STET_CORES`.
+- 36 shapes of input that might take quadratic time, such as a row of 100 million beats through a pipe, one huge player among 500,000 small ones, and a million Turkish names. The slowest took 2 s.
