@@ -365,6 +365,30 @@ test "a row with a repeat sign is refused in a tab, but is a name in a score" wi
   })
 }
 
+test "a row that ends in a repeat count is refused" with scenarios {
+  advice = "the row ends in a repeat count: repeats must be written out"
+  with_referee(() => {
+    expect run_command("judge --tab", input: "Ann:\nSD|o--|x2\n") == refused("line 2: {advice}")
+    expect run_command("judge --tab", input: "Ann:\nHH|x-x-|x-x-|\nBD|o\nSD|--o-|16X \t\nann:\n")
+      == refused("line 4: {advice}")
+  })
+}
+
+test "what only looks like a repeat count is strokes" with scenarios {
+  with_referee(() => {
+    expect run_command("judge --tab", input: "Ann:\nSD|x2\nBo:\nSD|o--|x2|\nCy:\nSD|o--|2\n")
+      == lost([
+        "Ann: 2 beats, 1 stutter, the first ending on beat 2",
+        "Bo: 5 beats, 1 stutter, the first ending on beat 5",
+        "Cy: 4 beats, clean",
+        "",
+        "Ann loses on beat 2, for playing 1 beat twice running:",
+        "  SD  (beat 1)",
+        "  SD  (beat 2)",
+      ])
+  })
+}
+
 test "silence never loses" with scenarios {
   with_referee(() => {
     expect run_command("judge --tab --all", input: "Ann:\nSD|----|----|\nBo:\nCy:\nSD|o---|---o|\n")
