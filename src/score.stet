@@ -41,6 +41,7 @@ pub type Mistake =
   | text_after_name
   | row_before_name
   | not_a_cell(column: Int, found: Char)
+  | repeat_count
   | uneven_row
   | second_row(drum: Text)
   | too_many_drums
@@ -70,6 +71,7 @@ pub Mistake is Shown {
       :not_a_cell(column, found) => {
         "{shown(found)} in column {column} isn't a cell: a cell is -, a letter from A to Z or a digit"
       }
+      :repeat_count => "the row ends in a repeat count: repeats must be written out"
       :uneven_row => "the cells and bar lines don't line up with those of the staff's first row"
       :second_row(drum) => "{drum} has a row in this staff already: end a staff with a blank line"
       :too_many_drums => "the row takes its player past {kit.max_drums} drums"

@@ -115,6 +115,40 @@ test "the strokes are just the ASCII letters and digits" {
   }
 }
 
+// Every text of up to `most` of these pieces.
+fn all_texts(pieces: [Str], most: Size) -> List<Text> {
+  if most == 0 { return [""] }
+  shorter = all_texts(pieces, most - 1)
+  var texts: List<Text> = [""]
+  for piece in pieces {
+    for rest in shorter { texts.push("{piece}{rest}") }
+  }
+
+  texts
+}
+
+test "a row is refused if it ends in a count, and otherwise each of its cells is a beat" {
+  numbers = all_texts(["0", "9"], 3).filter(digits => digits != "")
+  counts = numbers.flat_map(n => ["|x{n}", "|X{n}", "|{n}x", "|{n}X"])
+  (opening, spaces) = each(("", ""), ("|", ""), ("o-|", ""), ("o-|", " \t"))
+  for ending in all_texts(["x", "X", "0", "9", "o", "-", "|"], 4) {
+    cells = "{opening}{ending}"
+    notation = "Ann:\nSD|{cells}{spaces}\n"
+    if counts.any(count => cells.ends_with(count)) {
+      expect mistake_in(notation) == (2, :repeat_count)
+    } else {
+      beats = cells.replace("|", "").bytes.map(cell => if cell == '-' { "-" } else { "SD" })
+      expect read(notation) == [("Ann", beats.join(" "))]
+    }
+  }
+}
+
+test "a count is refused as a count, whatever is above its row" {
+  above = each("#\n#", "Ann:\nHH|x--|x--|", "Ann:\nHH|x--|", "Ann:\nHH|x-|", "Ann:\nSD|o--|xx")
+  count = each("x2", "X16", "4x", "x12345678901234567890")
+  expect mistake_in("{above}\nSD|o--|{count}{each("", "\r\n")}") == (3, :repeat_count)
+}
+
 test "each player can name 32 drums, whether or not they're struck" {
   rows = List.filled_by(32, drum => "D{drum}|-\n").join("")
   full = "Ann:\n{rows}Bo:\nK|x\nAnn:\n{rows}\n"
