@@ -70,9 +70,12 @@ A tab is refused for any of these, or for having no players:
 
 - Anything but spaces and tabs after a name's colon, a row before any name, or a line of no known kind.
 - Any other character among the cells, including a space, or the colon of a repeat sign, as in `HH|x-x-|:`.
+- A row that ends in a repeat count, such as `SD|o--|x2`. Repeats must be written out.
 - A row that runs past its staff's first row, or doesn't line up with it as far as it goes. So under `HH|x-x-|x-x-|`, both `SD|--o|` and `SD|--o-o` are refused.
 - A drum's second row in one staff, however short either is.
 - A player's 33rd drum, or their 201st different set, not counting the rest. For a set, the line given is its staff's last row.
+
+A count is `x` or `X` and then digits, or digits and then `x` or `X`, as in `x2`, `X16` and `4x`. It's only recognised when it's all that follows a row's last bar line, and the opening `|` isn't one. **Anything else is played as strokes, with no warning,** such as `SD|x2`, `SD|o--|x2|`, `SD|o--|2` and `SD|o--|twice`. If you do mean two strokes after the last bar line, type `xx`.
 
 ## The solo
 

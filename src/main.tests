@@ -437,6 +437,14 @@ table set_for(beat: u8) -> Str {
   else => "-"
 }
 
+// Strokes that happen to spell a count would be refused, so they're typed as README.md advises.
+fn without_count(row: Str) -> Text {
+  (bars, some(ending)) = row.cut_last('|') else panic("a row opens with a bar line")
+  number = "3".repeat(max(ending.size - 1, 1))
+  is_count = bars != "" and (ending == "x{number}" or ending == "{number}x")
+  if is_count { "{bars}|{"x".repeat(ending.size)}" } else { row }
+}
+
 // Writes the playing as a tab, with its staves, bars, order of rows and strokes chosen at random.
 // If rows may be short, each but a staff's first stops at some point after its last stroke.
 fn any_tab(name: Str, beats: [u8], has_short_rows: Bool) -> Text {
@@ -461,7 +469,7 @@ fn any_tab(name: Str, beats: [u8], has_short_rows: Bool) -> Text {
       }
 
       is_first_row = false
-      tab.add(row)
+      tab.add(drum + without_count(row[drum.size..]))
       tab.add(sim.one_of(["\n", " \r\n", "\n# Note: loud\n"]))
     }
 

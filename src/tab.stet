@@ -139,7 +139,21 @@ fn split_row(line: [u8]) -> ([u8], [u8]) {
     fail Mistake.not_a_cell(end + 1, found)
   }
 
-  (name, line[start..end])
+  row = line[start..end]
+  if ends_in_count(row) { fail Mistake.repeat_count }
+  (name, row)
+}
+
+// A count, such as x2 or 16X, is all that follows the last bar line, unless that's the opening one.
+fn ends_in_count(row: [u8]) -> Bool {
+  (_, some(ending)) = row[1..].cut_last(bar_line) else return false
+  number = match ending {
+    ['x' | 'X', _, ..] => ending[1..]
+    [_, .., 'x' | 'X'] => ending[..ending.size - 1]
+    else => return false
+  }
+
+  number.all(c => c.is_digit())
 }
 
 // Writes a performance as a tab, in bars of the given size. Each beat is the name of one of the
