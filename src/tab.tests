@@ -149,6 +149,22 @@ test "a count is refused as a count, whatever is above its row" {
   expect mistake_in("{above}\nSD|o--|{count}{each("", "\r\n")}") == (3, :repeat_count)
 }
 
+test "whatever a line holds, it starts no player with a bar line in their name" {
+  for line in all_texts(["B", "|", ":", "-", " ", "\u{a0}", "#", "é"], 4) {
+    notation = "Ann:\n{line}\nSD|o\n"
+    (label, after_colon) = line.cut(':')
+    is_comment = line.replace("\u{a0}", " ").trim().starts_with("#")
+    if is_comment {
+      expect read(notation) == [("Ann", "SD")]
+    } else if after_colon is not none and label.has('|') {
+      expect mistake_in(notation) is some((2, :no_name_or_row | :not_a_cell(_, _)))
+    } else if mistake_in(notation) is none {
+      expect read(notation).all(((name, _)) => not name.has('|'))
+      expect read(notation).size == if after_colon is none { 1 } else { 2 }
+    }
+  }
+}
+
 test "each player can name 32 drums, whether or not they're struck" {
   rows = List.filled_by(32, drum => "D{drum}|-\n").join("")
   full = "Ann:\n{rows}Bo:\nK|x\nAnn:\n{rows}\n"
