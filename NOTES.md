@@ -2,7 +2,6 @@
 
 ## Open questions
 - Should a staff's first row be allowed to stop short too? The ticket only lets a row stop short of the first, so a row that runs past the first is still refused, even by a closing bar line. So moving a short row to the top of its staff gets a tab refused, though it never gets it another verdict.
-- Should `HH|x-x-|:` be refused when it's indented by a no-break space, or anything else but spaces and tabs? A row can't start that way, so the line still names a player, who gets the rows below it.
 
 ## Rules that must always hold
 1. Nobody loses for a phrase that they didn't play twice running.
@@ -20,6 +19,7 @@
 13. A tab with short rows gets the verdict that it would get with those rows filled out with dashes and bar lines, unless one ends in a count.
 14. Every stroke that's typed is judged, in the column where it stands.
 15. A row that ends in a count is never judged.
+16. No player in a tab has a `|` in their name.
 
 ## Other rules
 - Players play side by side, so "finished first" compares beat numbers, each counted from the start of that player's own performance.
@@ -41,7 +41,6 @@
 - `--plant` refuses a phrase whose repeat would run past the end of the solo. `--all` and `--tab` may be repeated.
 - In a tab, a line of any kind of space is blank, and so ends a staff.
 - A row needs no cells and no closing bar line. It may stop short of its staff's first row, so long as it lines up as far as it goes, and its drum is then silent for the rest of the staff. A drum counts toward a player's 32 as soon as a row names it, even if it's never struck.
-- In a tab, a line that starts with a drum's name and a `|` is a row even if it has a colon. So `A|B:` and `Ann | Bo:` are refused there, though a plain score can have those names.
 - Within a row, a character that isn't a cell comes first, and then a count, ahead of any other mistake. So `HH|:x-x-:|x2` is refused for its colon, and `SD|o--| x2` for its space.
 - A staff that passes 200 sets is reported ahead of a bad comment or name below its last row. But a line of no known kind straight after it is reported in its place, since that may be a mistyped row of it.
 - A tab's phrase of more than 48 beats has ` ... ` between its ends, with the spaces. A tab's solo has five bars of 13 beats to a staff.

@@ -58,7 +58,7 @@ The loser is whoever completes a stutter on the earliest beat. Players who do so
       BD+HH - HH+SD -  (beats 1 to 4)
       BD+HH - HH+SD -  (beats 5 to 8)
 
-Comments, names, ties, exit codes and `--all` work as above. Any other line with a colon names the player of the rows below it, unless it starts with a drum's name and a `|`, which makes it a row. A row is a drum's name in ASCII letters and digits, a `|`, and then cells and bar lines. Spaces and tabs may stand around the drum's name and at the row's end. A cell is `-` for no stroke, or any ASCII letter or digit for a stroke. Which one makes no difference, so an open hi-hat needs its own row.
+Comments, names, ties, exit codes and `--all` work as above. Any other line with a colon names the player of the rows below it, unless a `|` comes before its first colon. So a name in a tab can't hold a `|`, though one in a plain score can. A row is a drum's name in ASCII letters and digits, a `|`, and then cells and bar lines. Spaces and tabs may stand around the drum's name and at the row's end. A cell is `-` for no stroke, or any ASCII letter or digit for a stroke. Which one makes no difference, so an open hi-hat needs its own row.
 
 Rows that follow one another make a staff, which a blank line or a name ends, and a comment doesn't. Each column of cells is one beat: the set of drums struck in it. A drum with no row in a staff is silent there.
 
@@ -68,7 +68,7 @@ A beat with no stroke is a rest, which is numbered and compared like any other. 
 
 A tab is refused for any of these, or for having no players:
 
-- Anything but spaces and tabs after a name's colon, a row before any name, or a line of no known kind.
+- Anything but spaces and tabs after a name's colon, a row before any name, or a line of no known kind, such as `Hi-Hat|xxxx|:`.
 - Any other character among the cells, including a space, or the colon of a repeat sign, as in `HH|x-x-|:`.
 - A row that ends in a repeat count, such as `SD|o--|x2`. Repeats must be written out.
 - A row that runs past its staff's first row, or doesn't line up with it as far as it goes. So under `HH|x-x-|x-x-|`, both `SD|--o|` and `SD|--o-o` are refused.

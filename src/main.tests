@@ -365,12 +365,13 @@ test "a row with a repeat sign is refused in a tab, but is a name in a score" wi
   })
 }
 
-test "a repeat sign starts no player, even if its row has no drum's name" with scenarios {
+test "a repeat sign starts no player in a tab, even if its row has no drum's name" with scenarios {
   expected = "expected a name and a colon, as in \"Ann:\", or a row, as in \"HH|x-x-|\""
   row = each("Hi-Hat|xxxx|:", "Hi Hat|xxxx|:", "|xxxx|:", "\u{a0}HH|x-x-|:")
   with_referee(() => {
     expect run_command("judge --tab", input: "Ann:\n{row}\nSD|oo--|\n")
       == refused("line 2: {expected}")
+    expect run_command("judge", input: "{row} KS").stdout.contains("|: 2 beats, clean\n")
     expect run_command("judge --tab", input: "Ann:\n# HH|x-x-|:\n{row}\nSD|oo--|\n")
       == refused("line 3: {expected}")
   })

@@ -5,9 +5,9 @@
 //   HH|x-x-|x-x-|
 //   BD|o---|o---|
 //
-// A line with a colon names the player of the rows below it, unless it starts as a row does. Rows
-// that follow one another make a staff, and a blank line or a name ends it. Comments and names have
-// the same rules as in a score.
+// A line with a colon names the player of the rows below it, unless a bar line comes before the
+// colon. Rows that follow one another make a staff, and a blank line or a name ends it. Otherwise,
+// comments and names have the same rules as in a score.
 import ./kit { Kit }
 import ./score { BadLine, Mistake }
 import ./staff { Staff, bar_line, is_stroke }
@@ -77,6 +77,7 @@ pub fn Tab.first_clash(self) -> BadLine? {
 fn Tab.bad_line(self, mistake: Mistake) -> BadLine { BadLine { number: @line_count, mistake } }
 
 const spacing = ascii_set(" \t")
+const colon_and_bar = ascii_set(":|")
 const letters_and_digits = ascii_set_where(c => c.is_letter() or c.is_digit())
 const cells_and_bars = ascii_set_where(c => is_stroke(c) or c == '-' or c == bar_line)
 
@@ -93,7 +94,7 @@ fn kind_of(line: [u8]) -> Kind {
     if visible.starts_with("#") { return :comment }
   }
 
-  if line.has(':') and row_start(line) is none { :name } else { :row }
+  if line.find_in(colon_and_bar) is some(at) and line[at] == ':' { :name } else { :row }
 }
 
 fn check_comment(line: [u8]) {
@@ -120,18 +121,12 @@ fn Tab.add_row(edit self, line: [u8]) {
   @last_row = @line_count
 }
 
-// If the line starts as a row does, returns the drum's name, and where the opening bar line is.
-fn row_start(line: [u8]) -> ([u8], Size)? {
+// Returns the drum's name, and the cells and bar lines.
+fn split_row(line: [u8]) -> ([u8], [u8]) {
   name_start = line.skip(0, spacing)
   name_end = line.skip(name_start, letters_and_digits)
   start = line.skip(name_end, spacing)
-  if name_end == name_start or line.get(start) != bar_line { return none }
-  (line[name_start..name_end], start)
-}
-
-// Returns the drum's name, and the cells and bar lines.
-fn split_row(line: [u8]) -> ([u8], [u8]) {
-  (name, start) = row_start(line) else fail Mistake.no_name_or_row
+  if name_end == name_start or line.get(start) != bar_line { fail Mistake.no_name_or_row }
   end = line.skip(start, cells_and_bars)
   if line.skip(end, spacing) < line.size {
     // All that comes before it is ASCII, so a character starts here.
@@ -141,7 +136,7 @@ fn split_row(line: [u8]) -> ([u8], [u8]) {
 
   row = line[start..end]
   if ends_in_count(row) { fail Mistake.repeat_count }
-  (name, row)
+  (line[name_start..name_end], row)
 }
 
 // A count, such as x2 or 16X, is all that follows the last bar line, unless that's the opening one.

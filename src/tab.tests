@@ -72,7 +72,7 @@ test "a short row is still its drum's one row in the staff, and one of the playe
 }
 
 test "mistakes" {
-  expect mistake_in("Ann: {each("K", "\u{a0}", ":", "# 1")}") == (1, :text_after_name)
+  expect mistake_in("Ann: {each("K", "\u{a0}", ":", "# 1", "K|x")}") == (1, :text_after_name)
   expect mistake_in("# Ann:\nK|x\nAnn:") == (2, :row_before_name)
   expect mistake_in("Ann:\nK|x x|") == (2, :not_a_cell(4, ' '))
   expect mistake_in("Ann:\nHH|x-|x|\nSD|-|-o|") == (3, :uneven_row)
@@ -96,9 +96,9 @@ test "a line that starts as a row does is a row, even if it has a colon" {
   expect mistake_in("{each("#", "Ann:")}\n{line}\nSD|--o-|") == (2, :not_a_cell(column, found))
 }
 
-test "any other name can still have a bar line in it" {
+test "any other line with a bar line before its colon is of no kind" {
   name = each("Jo Ann|B", "|A", "Zoë|B", "A-|B")
-  expect read("{name}:\nK|x") == [("{name}", "K")]
+  expect mistake_in("{name}:\nK|x") == (1, :no_name_or_row)
 }
 
 test "the strokes are just the ASCII letters and digits" {
