@@ -337,6 +337,41 @@ test "a tab's rows can stop short" with scenarios {
   })
 }
 
+test "a short row can be on top" with scenarios {
+  rows = each("CC|x\nHH|x-x-|", "HH|x-x-|\nCC|x", "HH|x-x-\nSD|--o-|")
+  with_referee(() => {
+    expect run_command("judge --tab", input: "Ann:\n{rows}\n") == CommandResult {
+      stdout: "Ann: 4 beats, clean\n\nNobody loses: no phrase was played twice running.\n",
+    }
+  })
+}
+
+test "a staff is as long as its longest row, wherever that is" with scenarios {
+  ann = "Ann:\nCC|x\nHH|x-x-\nSD|--o-|\nBD|o---|o\n"
+  bo = "Bo:\nCC|\nBD|o---|o\nSD|--o-|--o\nHH|x-x-|x-x-|\n"
+  with_referee(() => {
+    expect run_command("judge --tab --all", input: "{ann}\n{bo}") == lost([
+      "Ann: 5 beats, clean",
+      "Bo: 8 beats, 1 stutter, the first ending on beat 8",
+      "  4 beats twice, starting on beat 1",
+      "",
+      "Bo loses on beat 8, for playing 4 beats twice running:",
+      "  BD+HH - HH+SD -  (beats 1 to 4)",
+      "  BD+HH - HH+SD -  (beats 5 to 8)",
+    ])
+  })
+}
+
+test "the row that's refused is the first that fails to line up with one above it" with scenarios {
+  uneven = "the cells and bar lines don't line up with those of a row above it in the staff"
+  with_referee(() => {
+    expect run_command("judge --tab", input: "Ann:\nCC|x\nHH|x-x-|x-x-|\nBD|o\nSD|--o-o\n")
+      == refused("line 5: {uneven}")
+    expect run_command("judge --tab", input: "Ann:\nSD|--o|\nCC|x\nHH|x-x-|x-x-|\n")
+      == refused("line 4: {uneven}")
+  })
+}
+
 test "a short row that has dropped something is refused, and so is a second one" with scenarios {
   top = "Ann:\nHH|x-x-|x-x-|\n"
   uneven = "the cells and bar lines don't line up with those of the staff's first row"
