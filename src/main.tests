@@ -493,29 +493,29 @@ fn without_count(row: Str) -> Text {
 }
 
 // Writes the playing as a tab, with its staves, bars, order of rows and strokes chosen at random.
-// If rows may be short, each but a staff's first stops at some point after its last stroke.
+// If rows may be short, all but one in each staff stop at some point after their last stroke.
 fn any_tab(name: Str, beats: [u8], has_short_rows: Bool) -> Text {
   var tab = "{name}:\n", start = 0
   while start < beats.size {
     staff = beats[start..].first_items(1 + Sim.below(20))
     bars = staff.map(_ => sim.one_of(["", "", "|", "||"]))
-    var drums: List<Str> = ["hh", "SD", "2", "ride"], is_first_row = true
+    var drums: List<Str> = ["hh", "SD", "2", "ride"]
+    full_row = sim.one_of(drums)
     while not drums.is_empty() {
       drum = drums.remove(Sim.below(drums.size))
       strokes = staff.map(beat => set_for(beat).split('+').has(drum))
-      if not strokes.has(true) and drum != "SD" and Sim.below(2) == 0 { continue }
+      if not strokes.has(true) and drum != full_row and Sim.below(2) == 0 { continue }
       var row = "{drum}|"
       for at, is_struck in strokes {
         row.add(if is_struck { sim.one_of(["x", "O", "3"]) } else { "-" })
         row.add(bars[at])
       }
 
-      if has_short_rows and not is_first_row {
+      if has_short_rows and drum != full_row {
         needed = max(row.trim_chars(ascii_set("-|")).size, drum.size + 1)
         row.truncate(needed + Sim.below(row.size - needed + 1))
       }
 
-      is_first_row = false
       tab.add(drum + without_count(row[drum.size..]))
       tab.add(sim.one_of(["\n", " \r\n", "\n# Note: loud\n"]))
     }

@@ -64,6 +64,41 @@ test "a short row has to line up as far as it goes, and no row can run past the 
   expect mistake_in("Ann:\nCC|x\nHH|x-x-|") == (3, :uneven_row)
 }
 
+// These two are a slow model of a staff, from the notation's words. A row is what follows its
+// opening bar line.
+fn line_up(a: Str, b: Str) -> Bool {
+  every at in 0..min(a.size, b.size) { (a[at] == '|') == (b[at] == '|') }
+}
+
+fn slow_beats(rows: [(Str, Str)]) -> Text {
+  var beats = List<Text>()
+  for at in 0..(rows.map(((_, row)) => row.size).max() else 0) {
+    if rows.any(((_, row)) => row.get(at) == '|') { continue }
+    struck = rows.filter(((_, row)) => row.get(at) == 'o').map(((drum, _)) => copy drum)
+    beats.push(if struck.is_empty() { "-" } else { struck.join("+") })
+  }
+
+  beats.join(" ")
+}
+
+// It has every order of any three rows, and the model's answer doesn't depend on the order.
+test "a staff is read if every two rows line up, with each stroke in the column where it stands" {
+  rows = all_texts(["o", "-", "|"], 3)
+  top = rows[each(0..rows.size)]
+  for middle in rows {
+    for bottom in rows {
+      notation = "Ann:\nA|{top}\nB|{middle}\nC|{bottom}\n"
+      if not line_up(top, middle) {
+        expect mistake_in(notation) == (3, :uneven_row)
+      } else if not line_up(top, bottom) or not line_up(middle, bottom) {
+        expect mistake_in(notation) == (4, :uneven_row)
+      } else {
+        expect read(notation) == [("Ann", slow_beats([("A", top), ("B", middle), ("C", bottom)]))]
+      }
+    }
+  }
+}
+
 test "a short row is still its drum's one row in the staff, and one of the player's 32" {
   expect mistake_in("Ann:\nHH|x-x-|x-x-|\nCC|\nSD|--o\nCC|x---|\n") == (5, :second_row("CC"))
   rows = List.filled_by(31, drum => "D{drum}|\n").join("")
