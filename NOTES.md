@@ -1,7 +1,7 @@
 # Notes
 
 ## Open questions
-- Should a staff's first row be allowed to stop short too? The ticket only lets a row stop short of the first, so a row that runs past the first is still refused, even by a closing bar line. So moving a short row to the top of its staff gets a tab refused, though it never gets it another verdict.
+None.
 
 ## Rules that must always hold
 1. Nobody loses for a phrase that they didn't play twice running.
@@ -15,9 +15,9 @@
 9. No verdict lists two players whose names differ only in capitals or spaces, however far apart their lines are.
 10. The mistake that's reported is the earliest in the score, on any number of cores.
 11. Silence never loses, and never hides a stutter. A repeat of nothing but rests isn't a stutter, and every repeat with a stroke in it is counted, once.
-12. The same playing gets the same verdict, however a tab's rows are ordered and wherever it's cut into bars and staves, so long as no row is left ending in a count.
+12. Reordering a staff's rows never changes the verdict, or whether there is one. The same playing gets the same verdict wherever it's cut into bars and staves, so long as no row is left ending in a count.
 13. A tab with short rows gets the verdict that it would get with those rows filled out with dashes and bar lines, unless one ends in a count.
-14. Every stroke that's typed is judged, in the column where it stands.
+14. In a tab that's accepted, every stroke is judged in the column where it stands.
 15. A row that ends in a count is never judged.
 16. No player in a tab has a `|` in their name.
 
@@ -40,7 +40,7 @@
 - A phrase of more than 48 beats is shown by its first and last 24.
 - `--plant` refuses a phrase whose repeat would run past the end of the solo. `--all` and `--tab` may be repeated.
 - In a tab, a line of any kind of space is blank, and so ends a staff.
-- A row needs no cells and no closing bar line. It may stop short of its staff's first row, so long as it lines up as far as it goes, and its drum is then silent for the rest of the staff. A drum counts toward a player's 32 as soon as a row names it, even if it's never struck.
+- A row needs no cells and no closing bar line. A drum counts toward a player's 32 as soon as a row names it, even if it's never struck.
 - Within a row, a character that isn't a cell comes first, and then a count, ahead of any other mistake. So `HH|:x-x-:|x2` is refused for its colon, and `SD|o--| x2` for its space.
 - A staff that passes 200 sets is reported ahead of a bad comment or name below its last row. But a line of no known kind straight after it is reported in its place, since that may be a mistyped row of it.
 - A tab's phrase of more than 48 beats has ` ... ` between its ends, with the spaces. A tab's solo has five bars of 13 beats to a staff.

@@ -62,7 +62,7 @@ Comments, names, ties, exit codes and `--all` work as above. Any other line with
 
 Rows that follow one another make a staff, which a blank line or a name ends, and a comment doesn't. Each column of cells is one beat: the set of drums struck in it. A drum with no row in a staff is silent there.
 
-A row may stop short of its staff's first row, as Ann's last two do, after any cell or bar line, even its opening `|`. Its drum is silent for the rest of that staff.
+A staff is as long as its longest row. Any row may stop short, as Ann's last two do, after any cell or bar line, even its opening `|`. Its drum is silent for the rest of that staff.
 
 A beat with no stroke is a rest, which is numbered and compared like any other. But a repeat of nothing but rests is no stutter, so `SD|o----` is clean, and `SD|o-o-` loses on beat 4.
 
@@ -71,7 +71,7 @@ A tab is refused for any of these, or for having no players:
 - Anything but spaces and tabs after a name's colon, a row before any name, or a line of no known kind, such as `Hi-Hat|xxxx|:`.
 - Any other character among the cells, including a space, or the colon of a repeat sign, as in `HH|x-x-|:`.
 - A row that ends in a repeat count, such as `SD|o--|x2`. Repeats must be written out.
-- A row that runs past its staff's first row, or doesn't line up with it as far as it goes. So under `HH|x-x-|x-x-|`, both `SD|--o|` and `SD|--o-o` are refused.
+- Two rows of a staff that don't line up as far as the shorter goes. So neither `SD|--o|` nor `SD|--o-o` can share a staff with `HH|x-x-|x-x-|`. The line given is that of the first row that fails to line up with one above it.
 - A drum's second row in one staff, however short either is.
 - A player's 33rd drum, or their 201st different set, not counting the rest. For a set, the line given is its staff's last row.
 

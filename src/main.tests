@@ -374,7 +374,7 @@ test "the row that's refused is the first that fails to line up with one above i
 
 test "a short row that has dropped something is refused, and so is a second one" with scenarios {
   top = "Ann:\nHH|x-x-|x-x-|\n"
-  uneven = "the cells and bar lines don't line up with those of the staff's first row"
+  uneven = "the cells and bar lines don't line up with those of a row above it in the staff"
   with_referee(() => {
     expect run_command("judge --tab", input: "{top}BD|o\nSD|--o|\n") == refused("line 4: {uneven}")
     expect run_command("judge --tab", input: "{top}CC|\nBD|o---|\nSD|--o-o\n")
@@ -561,7 +561,7 @@ test "a tab that can't be read gets no verdict" with scenarios {
   with_referee(() => {
     expect run_command("judge --tab", input: "Ann:\nHH|x-x-|x-x-|\nSD|--o|---o-|\nann:\n")
       == refused(
-        "line 3: the cells and bar lines don't line up with those of the staff's first row"
+        "line 3: the cells and bar lines don't line up with those of a row above it in the staff"
       )
     expect run_command(
       "judge --tab",

@@ -72,7 +72,8 @@ pub Mistake is Shown {
         "{shown(found)} in column {column} isn't a cell: a cell is -, a letter from A to Z or a digit"
       }
       :repeat_count => "the row ends in a repeat count: repeats must be written out"
-      :uneven_row => "the cells and bar lines don't line up with those of the staff's first row"
+      :uneven_row =>
+        "the cells and bar lines don't line up with those of a row above it in the staff"
       :second_row(drum) => "{drum} has a row in this staff already: end a staff with a blank line"
       :too_many_drums => "the row takes its player past {kit.max_drums} drums"
       :too_many_sets => "the staff takes its player past {kit.max_sets} different sets of drums"

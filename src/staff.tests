@@ -6,11 +6,11 @@ test "a column has the drums that are struck in it, whichever letter or digit sa
   expect staff.has_row_for(0) and staff.has_row_for(31) and not staff.has_row_for(1)
 }
 
-test "a row lines up if it has the first row's cells and bar lines, as far as it goes" {
+test "a row lines up if it has the staff's cells and bar lines, as far as the shorter goes" {
   var staff = Staff.new()
   staff.add_row(0, "|x-|x|")
-  expect staff.lines_up_with("|--|o|"[..each(1..=6)])
-  expect not staff.lines_up_with(each("|-|-o|", "|--|o||", "|---o|", "|--|o-", "|-|", "|--o", "||"))
+  expect staff.lines_up_with("|--|o||o"[..each(1..=8)])
+  expect not staff.lines_up_with(each("|-|-o|", "|--|o-|", "|---o|", "|--|o-", "|-|", "|--o", "||"))
 }
 
 test "nothing is left of the staff before" {

@@ -57,7 +57,7 @@ pub fn Tab.end_staff(edit self) {
   if not @staff.is_empty() {
     edit part = @parts.value_at(@player)
     for at, set in @staff.columns {
-      if @staff.first_row[at] == bar_line { continue }
+      if @staff.longest_row[at] == bar_line { continue }
       beat = part.kit.beat_for(set) else fail BadLine { number: @last_row, mistake: :too_many_sets }
       part.beats.push(beat)
     }

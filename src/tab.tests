@@ -58,10 +58,16 @@ test "a short row shortens neither its staff nor the rows below it" {
   expect read("Ann:\nHH|x-|--|\nCC|x\nSD|--|-o|\n\nHH|-x\nSD|") == [("Ann", "CC+HH - - SD - HH")]
 }
 
-test "a short row has to line up as far as it goes, and no row can run past the first" {
-  row = each("|--o|", "|--o-o", "|--o--", "||", "|--o-|--o-|o", "|--o-|--o-|-", "|--o-|--o-||")
+test "a row can run past those above it, which lengthens the staff" {
+  (ending, more) = each(("o", " SD"), ("-", " -"), ("|", ""))
+  expect read("Ann:\nHH|x-x-|x-x-|\nCC|\nSD|--o-|--o-|{ending}")
+    == [("Ann", "HH - HH+SD - HH - HH+SD -{more}")]
+}
+
+test "a short row has to line up as far as it goes" {
+  row = each("|--o|", "|--o-o", "|--o--", "||")
   expect mistake_in("Ann:\nHH|x-x-|x-x-|\n{each("CC|", "BD|o---|")}\nSD{row}") == (4, :uneven_row)
-  expect mistake_in("Ann:\nCC|x\nHH|x-x-|") == (3, :uneven_row)
+  expect mistake_in("Ann:\nSD{row}\nCC|\nHH|x-x-|x-x-|") == (4, :uneven_row)
 }
 
 // These two are a slow model of a staff, from the notation's words. A row is what follows its
