@@ -77,7 +77,6 @@ pub fn Tab.first_clash(self) -> BadLine? {
 fn Tab.bad_line(self, mistake: Mistake) -> BadLine { BadLine { number: @line_count, mistake } }
 
 const spacing = ascii_set(" \t")
-const colon_and_bar = ascii_set(":|")
 const letters_and_digits = ascii_set_where(c => c.is_letter() or c.is_digit())
 const cells_and_bars = ascii_set_where(c => is_stroke(c) or c == '-' or c == bar_line)
 
@@ -94,7 +93,7 @@ fn kind_of(line: [u8]) -> Kind {
     if visible.starts_with("#") { return :comment }
   }
 
-  if line.find_in(colon_and_bar) is some(at) and line[at] == ':' { :name } else { :row }
+  if line.cut(':') is (label, some(_)) and not label.has(bar_line) { :name } else { :row }
 }
 
 fn check_comment(line: [u8]) {
@@ -111,7 +110,7 @@ fn Tab.add_name(edit self, line: [u8]) {
   if line.skip(label.size + 1, spacing) < line.size { fail Mistake.text_after_name }
 }
 
-fn Tab.add_row(edit self, line: [u8]) {
+inline fn Tab.add_row(edit self, line: [u8]) {
   (name, row) = split_row(line)
   if @parts.is_empty() { fail Mistake.row_before_name }
   if not @staff.lines_up_with(row) { fail Mistake.uneven_row }
@@ -141,6 +140,8 @@ fn split_row(line: [u8]) -> ([u8], [u8]) {
 
 // A count, such as x2 or 16X, is all that follows the last bar line, unless that's the opening one.
 fn ends_in_count(row: [u8]) -> Bool {
+  // Few rows have a digit so near their end, and the others needn't be searched.
+  if row is not [.., '0'..='9'] | [.., '0'..='9', _] { return false }
   (_, some(ending)) = row[1..].cut_last(bar_line) else return false
   number = match ending {
     ['x' | 'X', _, ..] => ending[1..]
