@@ -95,3 +95,12 @@ filled = [name + "|" + cells.ljust(SIZE, "-") for name, cells in (row.split("|")
 code, verdict = run("judge", "--tab", "--all", score="\n".join(["Ann:", *rows]))
 assert code == 1 and ranges(verdict) == [(400_000, 0, 200_000)]
 assert run("judge", "--tab", "--all", score="\n".join(["Ann:", *filled])) == (code, verdict)
+
+# The long row can come last too, or below 31 others that are each longer than the one above.
+assert run("judge", "--tab", "--all", score="\n".join(["Ann:", *reversed(rows)])) == (code, verdict)
+stairs = [f"D{drum}|" + "-" * (drum * 32_000) for drum in range(30)]
+assert run("judge", "--tab", "--all", score="\n".join(["Ann:", *sorted(stairs + rows[:2], key=len)])) == (code, verdict)
+
+# A million digits that just miss being a count are a million strokes.
+code, verdict = run("judge", "--tab", score="Ann:\nSD||x" + "2" * (SIZE - 2) + "x")
+assert code == 1 and verdict.startswith("Ann: 1,000,000 beats, 250,000,000,000 stutters,")

@@ -141,8 +141,10 @@ def as_tab(name, beats, has_short_rows):
     lines, at = [name.encode() + b":"], 0
     while at < len(beats):
         end = at + 1 + rng.randrange(1 << rng.randrange(16))
-        first, *others = [b"D%d|%b|" % (row, cells[at:end]) for row, cells in rng.sample(rows, 9)]
-        lines += [first] + [row[:-1].rstrip(b"-") if has_short_rows else row for row in others] + [b""]
+        full, *others = [b"D%d|%b|" % (row, cells[at:end]) for row, cells in rng.sample(rows, 9)]
+        staff = [row[:-1].rstrip(b"-") if has_short_rows else row for row in others]
+        staff.insert(rng.randrange(9), full)
+        lines += staff + [b""]
         at = end
     return b"\n".join(lines)
 
