@@ -34,7 +34,7 @@ None.
 - Within a line, a clash of names comes before a bad beat, or anything after the colon in a tab. But a line that isn't UTF-8 is refused for that first, and so is a numbered comment with a line break in it.
 - Lines end with LF or CR LF. A comment that goes on after any other line break, such as a lone CR, refuses the score, since it could hide a player.
 - Only a tab has rests. Without `--tab`, any other character among the beats refuses the whole score, with its line and column. So does a score with no players.
-- A file whose size or modification time changes while it's being read gets no verdict, even if it has only grown.
+- A watched file whose size or modification time changes while it's being read gets no verdict, even if it has only grown. A regular file is watched if it's named on the command line, or if it's on standard input, still at its start and open only for reading. All other input is judged as it arrives, from wherever a script left off. Watching the other files on standard input would take more access than package.stet gives: `may read /dev/stdin`.
 - Stutters that overlap, or lie inside others, all count: `KKKK` has four.
 - `--all` orders a player's ranges by the beat on which each one's first stutter finishes, and then by length.
 - A phrase of more than 48 beats is shown by its first and last 24.

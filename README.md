@@ -23,6 +23,13 @@ Two likely slips are refused, since either could send the wrong player home:
 
 If a score has several mistakes, the one on the earliest line is reported.
 
+**A file that changes while it's read gets no verdict, but only if it's watched.** With or without `--tab`, just two kinds of input are watched, by their size and modification time:
+
+- A regular file that's named, as in `referee judge final`.
+- A regular file on standard input that's still at its start and is open only for reading, as in `referee judge < final`.
+
+The rest is judged as it arrives: a pipe, a terminal, a file that's open for writing too (`referee judge <> final`), and one that a script has read part of (`{ read -r title; referee judge; } < final`), which is judged from where the script left off. If such a file is saved meanwhile, the verdict may be on parts of two versions, with no warning. So if a file may be saved during judging, name it.
+
 The loser is whoever completes a stutter on the earliest beat. Players who do so on the same beat lose together. The exit code is 0 if nobody loses, 1 if somebody does, and 2 if there's no verdict.
 
 `--all` lists every stutter, with neighbours of one length as a range:

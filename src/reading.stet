@@ -29,7 +29,8 @@ pub fn read_score(path: Path?, piece_size: Size = piece_bytes) -> Score {
   duel
 }
 
-// Returns none if there's no path, and standard input isn't a file.
+// Returns none for standard input that isn't a file, is partly read or is open for writing too.
+// Such input can't be watched for changes, short of letting the referee read /dev/stdin.
 fn open(path: Path?) -> io.File? {
   if path is some(name) { io.open(name) } else { io.open_stdin() }
 }

@@ -25,6 +25,16 @@ expect_text out 'Bo loses on beat 4,'
 echo 'Ann: KSHK' | expect_exit 0 "$PROGRAM" judge
 expect_text out 'Nobody loses'
 
+# A file on standard input is judged from where a script left off, and may be open for writing too.
+printf 'The final\nAnn: KSKS\n' > titled
+printf 'The final\nAnn:\nSD|o-o-|\n' > titled.tab
+{ read -r title; expect_exit 1 "$PROGRAM" judge; } < titled
+expect_text out 'Ann loses on beat 4,'
+{ read -r title; expect_exit 1 "$PROGRAM" judge --tab; } < titled.tab
+expect_text out 'Ann loses on beat 4,'
+expect_exit 1 "$PROGRAM" judge <> duel
+expect_text out 'Bo loses on beat 4,'
+
 expect_exit 2 "$PROGRAM" judge missing
 expect_text err 'no such file or folder'
 
