@@ -69,6 +69,8 @@ Comments, names, ties, exit codes and `--all` work as above. Any other line with
 
 Rows that follow one another make a staff, which a blank line or a name ends, and a comment doesn't. Each column of cells is one beat: the set of drums struck in it. A drum with no row in a staff is silent there.
 
+**Don't double-space a tab.** A blank line between two rows ends the staff, so they're played one after the other, and that can change the verdict with no warning. `HH|x-x-|` straight above `SD|--o-|` is 4 beats, clean. With a blank line between them, it's 8 beats, and loses on beat 4.
+
 A staff is as long as its longest row. Any row may stop short, as Ann's last two do, after any cell or bar line, even its opening `|`. Its drum is silent for the rest of that staff.
 
 A beat with no stroke is a rest, which is numbered and compared like any other. But a repeat of nothing but rests is no stutter, so `SD|o----` is clean, and `SD|o-o-` loses on beat 4.
