@@ -141,6 +141,7 @@ The proofs are about the beats as they were read. Most of the way from your text
 
 **Proved of reading**
 - In a plain score, each beat after a line's colon is added in order, and only spacing is passed over. Packing a player's beats, or joining two stretches of them, changes none.
+- No row joins a staff unless it lines up with every row that's already there, as far as the shorter goes. The staff is as long as the longest of them.
 - In a tab, a row adds its drum to just the columns where it has a stroke, whichever rows came before. So a short row adds just what it would if it were filled out. No stroke is added on a bar line, or past the end of its staff.
 - Two different sets of a player's drums are never taken for the same beat, nor one set for two. Only a beat with no drum is a rest.
 - No score or tab is accepted with two names that are alike.
@@ -150,8 +151,8 @@ The proofs are about the beats as they were read. Most of the way from your text
 
 **Only tested**
 - That every beat or stroke that's typed reaches the audit, under the right player. That covers which characters are beats or strokes, telling names from rows and comments, putting a large file's pieces back in order, and turning a staff's columns into beats.
-- That the same playing gets the same verdict, however a tab's rows are ordered, whether or not they stop short, and wherever it's cut into bars and staves.
-- Refusals: which names count as alike, the other mistakes, that the earliest is the one reported, and refusing a file that changes while it's read.
+- That reordering a staff's rows never changes the verdict, or whether there is one. And that the same playing gets the same verdict, whether or not its rows stop short, and wherever it's cut into bars and staves, so long as no row ends in a count.
+- Refusals: which names count as alike, a row that ends in a count, a `|` in a tab's name, the other mistakes, that the earliest is the one reported, and refusing a watched file that changes while it's read.
 - The command line: refusing a second `--plant`, handing the players or the solo to the audit, and passing on the exit code.
 - Printing: the solo in either notation, the wording, the drums in a phrase, the numbers, the order of the ranges, and that each loser and each range is printed once.
 - The solo has no stutter. The tests run the proved audit on it, and the substitution passes Crochemore's test, which doesn't use the search.
