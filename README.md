@@ -16,14 +16,14 @@ Build it with `stet build -o referee`.
 
 `judge` reads a file, or else standard input. Each line is a name, a colon and beats. Each ASCII letter or digit is a beat on its own drum, so `K` isn't `k`. Spaces, tabs, `|` and lines that start with `#` are ignored. A name that comes up again carries on with the same performance.
 
-Two likely slips are refused, since either could send the wrong player home:
+A score with no players is refused. So are two likely slips, since either could send the wrong player home:
 
 - **Names that differ only in capitals or spaces,** such as `Ann` and `ann`, or `Jo Ann` and `Joann`. That goes for any alphabet, letter for letter, and any kind of space, including those with no width. Names that differ in any other way are two players, with no warning: `Zoe` and `Zoë`, `Strauß` and `STRAUSS`, or two that differ by look-alike letters or by an invisible character that isn't a space.
 - **A comment that could be a numbered player,** such as `#7 Ann: KK`, which has a digit right after its `#`, and a colon. Drop the `#` for a player, or put a space after it for a comment.
 
 If a score has several mistakes, the one on the earliest line is reported.
 
-**A file that changes while it's read gets no verdict, but only if it's watched.** With or without `--tab`, just two kinds of input are watched, by their size and modification time:
+**A file that changes while it's read gets no verdict, even if it has only grown, but only if it's watched.** With or without `--tab`, just two kinds of input are watched, by their size and modification time:
 
 - A regular file that's named, as in `referee judge final`.
 - A regular file on standard input that's still at its start and is open only for reading, as in `referee judge < final`.
