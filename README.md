@@ -140,7 +140,7 @@ The proofs are about the beats as they were read. Most of the way from your text
 - The solo that `boast` composes is a million beats on three drums. Without `--plant`, it's the one that `solo` composes. With it, the phrase really is played twice, and no beat outside the repeat changes.
 
 **Proved of reading**
-- In a plain score, each beat after a line's colon is added in order, and only spacing is passed over. Packing a player's beats, or joining two stretches of them, changes none.
+- In a plain score, each beat after a line's colon is added in order, and only spaces, tabs and bar lines are passed over. Packing a player's beats, or joining two stretches of them, changes none.
 - No row joins a staff unless it lines up with every row that's already there, as far as the shorter goes. The staff is as long as the longest of them.
 - In a tab, a row adds its drum to just the columns where it has a stroke, whichever rows came before. So a short row adds just what it would if it were filled out. No stroke is added on a bar line, or past the end of its staff.
 - Two different sets of a player's drums are never taken for the same beat, nor one set for two. Only a beat with no drum is a rest.

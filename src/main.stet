@@ -4,6 +4,7 @@ import cli
 import cores
 import io
 import system
+import ./mistakes { BadLine }
 import ./panel { Player }
 import ./performance { Performance }
 import ./reading
@@ -135,7 +136,7 @@ fn main() -> u8 {
   command = cli.read<Command>("referee", reject_repeats: true) catch e { return cli.report(e) }
   run(command) catch e {
     match e {
-      score.BadLine(bad) => refuse("line {bad.number}: {bad.mistake}")
+      BadLine(bad) => refuse("line {bad.number}: {bad.mistake}")
       reading.NoPlayers(_) => refuse("there are no players")
       io.Error(error) => io.report(2, "referee: {error}")
     }

@@ -3,6 +3,7 @@
 import cores
 import io
 import system
+import ./mistakes { BadLine }
 import ./score { Score }
 import ./tab { Tab }
 
@@ -47,7 +48,7 @@ fn read_file(file: io.File, piece_size: Size) -> Score {
 
 fn read_whole(take input: io.Reader) -> Score {
   var duel = Score.new()
-  read_lines(edit duel, input) catch score.BadLine(bad) { fail duel.first_clash() else bad }
+  read_lines(edit duel, input) catch BadLine(bad) { fail duel.first_clash() else bad }
 
   duel
 }
@@ -81,7 +82,7 @@ fn without_mark(lines: [u8], position: Int) -> [u8] {
 
 // A piece can't know its line numbers, or whether its names clash with those before it, so its
 // mistake waits until it's joined to the earlier pieces.
-data Piece { lines: Score, bad_line: score.BadLine? = none }
+data Piece { lines: Score, bad_line: BadLine? = none }
 
 fn read_in_pieces(file: io.File, piece_size: Size) -> Score {
   size = file.size()
@@ -95,7 +96,7 @@ fn read_in_pieces(file: io.File, piece_size: Size) -> Score {
       (is_first, lines_before) = (duel.performances.is_empty(), duel.line_count)
       duel.append(take piece.lines)
       if piece.bad_line is some(bad) {
-        fail duel.first_clash() else score.BadLine { ..bad, number: lines_before + bad.number }
+        fail duel.first_clash() else BadLine { ..bad, number: lines_before + bad.number }
       }
 
       // The rest of the file is likely to be much the same. Room that's never used costs nothing.
@@ -118,9 +119,7 @@ fn read_piece(file: io.File, start: Size, end: Size, size: Size) -> Piece {
   // The reader only notices a file that has become shorter since it was made.
   if file.size() < size { fail file.error(:busy) }
   var lines = Score.new()
-  read_lines(edit lines, input, end) catch score.BadLine(bad) {
-    return Piece { lines, bad_line: bad }
-  }
+  read_lines(edit lines, input, end) catch BadLine(bad) { return Piece { lines, bad_line: bad } }
 
   Piece { lines }
 }
@@ -146,7 +145,7 @@ fn read_staves(take input: io.Reader) -> Tab {
   {
     input.each_line(line => duel.add_line(line))
     duel.end_staff()
-  } catch score.BadLine(bad) {
+  } catch BadLine(bad) {
     fail duel.first_clash() else bad
   }
 

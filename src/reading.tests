@@ -28,7 +28,7 @@ test "a file reads the same wherever it's cut into pieces, mistakes and all" (li
   piece_size = sim.one_of([1, 2, 5, 23, 100])
   var whole = Score.new()
   whole.add_lines(without_mark(text, 0)) catch bad {
-    _ = read_score("score", piece_size) catch score.BadLine(found) {
+    _ = read_score("score", piece_size) catch BadLine(found) {
       expect found == bad
       return
     }
@@ -66,7 +66,7 @@ test "each player is listed once, or else the earliest mistake is reported" (lin
 
   Fs.files["score"] = copy text.bytes
   for piece_size in [1, 16, 40, piece_bytes] {
-    duel = read_score("score", piece_size) catch score.BadLine(bad) {
+    duel = read_score("score", piece_size) catch BadLine(bad) {
       expect mistakes.first() is some(earliest)
         and "{bad.number}: {bad.mistake}".starts_with(earliest)
       continue

@@ -1,4 +1,4 @@
-// The notation for a duel. Each line is a name, a colon and some beats:
+// The plain notation for a duel. Each line is a name, a colon and some beats:
 //
 //   # A comment
 //   Ann: K S H K | S K H S
@@ -7,9 +7,9 @@
 //
 // Each ASCII letter or digit is one beat on the drum that it stands for. Spaces, tabs and bar lines
 // are only for the eye. A name that comes up again carries on with the same performance.
-import unicode
-import ./kit
+import ./mistakes { BadLine, Mistake }
 import ./names
+import ./notation { bars_per_line, check_comment, read_name, trim_blanks }
 import ./performance { Performance }
 
 // Each player's beats, in the order that the players first appear.
@@ -19,70 +19,11 @@ pub type Score {
   first_lines: List<Int> = [],  // the line on which each player first appears
   last_player: Size = 0,
 }
-  // Packing runs on over any drum that it knows, so spacing must never have become one.
+  // Packing runs on over any drum that it knows, so a separator must never have become one.
   claim every _, beats in @performances { has_only_beats(beats) }
 
 spec fn has_only_beats(beats: Performance) -> Bool {
   every drum in beats.drums { is_beat(drum) }
-}
-
-pub data BadLine { number: Int, mistake: Mistake }
-
-pub type Mistake =
-  | not_utf8
-  | no_name
-  | unprintable_name
-  | break_in_comment
-  | numbered_comment
-  | name_clash(later: Text, earlier: Text)
-  | not_a_beat(column: Int, found: Char)
-  // The rest are only made in a tab.
-  | no_name_or_row
-  | text_after_name
-  | row_before_name
-  | not_a_cell(column: Int, found: Char)
-  | repeat_count
-  | uneven_row
-  | second_row(drum: Text)
-  | too_many_drums
-  | too_many_sets
-
-pub Mistake is Shown {
-  fn text(self) -> Text {
-    match self {
-      :not_utf8 => "the line isn't UTF-8"
-      :no_name => "expected a name, a colon and beats, as in \"Ann: KSHK\""
-      :unprintable_name => "the name has a character that can't be printed"
-      :break_in_comment => "the comment has a line break in it: end each line with LF or CR LF"
-      :numbered_comment => {
-        "this could be a player or a comment: "
-          + "drop the # for a player, or put a space after it for a comment"
-      }
-      :name_clash(later, earlier) => {
-        "\"{later}\" and \"{earlier}\" differ only in capitals or spaces: "
-          + "type one player's name the same way each time, or tell two players further apart"
-      }
-      :not_a_beat(column, found) => {
-        "{shown(found)} in column {column} isn't a beat: a beat is a letter from A to Z or a digit"
-      }
-      :no_name_or_row => "expected a name and a colon, as in \"Ann:\", or a row, as in \"HH|x-x-|\""
-      :text_after_name => "there's more after the name's colon: put the rows on the lines below it"
-      :row_before_name => "the row comes before any player's name, such as \"Ann:\""
-      :not_a_cell(column, found) => {
-        "{shown(found)} in column {column} isn't a cell: a cell is -, a letter from A to Z or a digit"
-      }
-      :repeat_count => "the row ends in a repeat count: repeats must be written out"
-      :uneven_row =>
-        "the cells and bar lines don't line up with those of a row above it in the staff"
-      :second_row(drum) => "{drum} has a row in this staff already: end a staff with a blank line"
-      :too_many_drums => "the row takes its player past {kit.max_drums} drums"
-      :too_many_sets => "the staff takes its player past {kit.max_sets} different sets of drums"
-    }
-  }
-}
-
-fn shown(c: Char) -> Text {
-  if c is '!'..='~' { "'{c}'" } else { "U+{Int(c).hex(4).upper_ascii()}" }
 }
 
 pub fn Score.new() -> Score { Score { performances: Map() } }
@@ -202,44 +143,23 @@ fn Score.read_label(edit self, line: [u8]) -> (Size, Size)? {
   }
 
   (label, some(_)) = text.cut(':') else fail @bad_line(:no_name)
-  name = read_name(label) catch mistake { fail @bad_line(mistake) }
+  name = (read_name(label) catch mistake { fail @bad_line(mistake) }) else fail @bad_line(:no_name)
   player = @performances.position_or_insert(name, Performance.new())
   if player == @first_lines.size { @first_lines.push(@line_count) }
   (player, label.size + 1)
 }
 
-// The comment has been trimmed, so it starts with its #.
-pub fn check_comment(comment: Str) {
-  // An editor may show the rest as a line of its own, which mustn't go unread.
-  if comment.chars.any(is_line_break) { fail Mistake.break_in_comment }
-  if comment.bytes is ['#', '0'..='9', ..] and comment.has(':') { fail Mistake.numbered_comment }
-}
-
-// Returns a player's name, given what comes before the colon.
-pub fn read_name(label: Str) -> Text {
-  name = unicode.nfc(trim_blanks(label))  // An accent can be typed in two ways.
-  if name.is_empty() { fail Mistake.no_name }
-  for c in name.chars {
-    if c.is_unsafe_to_print() { fail Mistake.unprintable_name }
-  }
-
-  name
-}
-
-pub fn trim_blanks(text: Str) -> Str { unicode.trim_where(text, names.is_blank) }
-
-fn is_line_break(c: Char) -> Bool { c is '\n'..='\r' | '\u{85}' | '\u{2028}' | '\u{2029}' }
-
-// Adds the beats from `start` on, and returns where there's something other than a beat or spacing.
+// Adds the beats from `start` on, and returns where there's something other than a beat or a
+// separator.
 inline fn add_beats(edit beats: Performance, text: [u8], start: Size) -> Size {
   proved require has_only_beats(beats), start <= text.size
   claim has_only_beats(beats)
 
-  // It adds each letter and digit, in order, and passes over nothing else but spacing.
+  // It adds each letter and digit, in order, and passes over nothing else but separators.
   claim start <= result <= text.size
   claim beats.played == old beats.played + text[start..result].filter(is_beat)
-  claim every at in start..result { is_beat(text[at]) or is_spacing(text[at]) }
-  claim result == text.size or not (is_beat(text[result]) or is_spacing(text[result]))
+  claim every at in start..result { is_beat(text[at]) or is_separator(text[at]) }
+  claim result == text.size or not (is_beat(text[result]) or is_separator(text[result]))
 
   var at = start
   while at < text.size {
@@ -252,7 +172,7 @@ inline fn add_beats(edit beats: Performance, text: [u8], start: Size) -> Size {
       prove every i in at..at + count { is_beat(text[i]) }
 
       at += count
-    } else if is_spacing(c) {
+    } else if is_separator(c) {
       at += 1
     } else {
       break
@@ -271,9 +191,7 @@ fn bad_beat(line: [u8], at: Size) -> Mistake {
 }
 
 fn is_beat(c: u8) -> Bool { c.is_letter() or c.is_digit() }
-fn is_spacing(c: u8) -> Bool { c is ' ' | '\t' | '|' }
-
-pub const bars_per_line = 5
+fn is_separator(c: u8) -> Bool { c is ' ' | '\t' | '|' }
 
 // Writes a performance in this notation, in bars of the given size.
 pub fn write(name: Str, beats: [u8], bar_size: Size) -> List<u8> {

@@ -1,4 +1,6 @@
 import sim
+import unicode
+import ./notation { is_line_break }
 import ./slow
 
 fn checked_score(notation: [u8]) -> Score {
@@ -13,7 +15,7 @@ fn read(notation: [u8]) -> List<(Text, Text)> {
   score.performances.map((name, beats) => (copy name, beats.beats(0, beats.size).utf8_lossy()))
 }
 
-test "spacing and comments are skipped, and a name that comes up again carries on" {
+test "separators and comments are skipped, and a name that comes up again carries on" {
   expect read("# Final: round 1\n\n Zoë B : K s|1\t\nBo:\n  # Bo: KK\nZoë B:K\n")
     == [("Zoë B", "Ks1K"), ("Bo", "")]
 }
@@ -32,9 +34,9 @@ test "mistakes" {
   expect read("Ann: KS Bo: SK") fails :not_a_beat(11, ':')
 }
 
-// The claims on `add_beats` share `is_beat` and `is_spacing` with the code, so this spells them
+// The claims on `add_beats` share `is_beat` and `is_separator` with the code, so this spells them
 // out.
-test "the beats are just the ASCII letters and digits, and spacing is a space, a tab or a bar" {
+test "the beats are just the ASCII letters and digits, and the separators a space, a tab and |" {
   drums = "ABCDEFGHIJKLMNOPQRSTUVWXYZabcdefghijklmnopqrstuvwxyz0123456789"
   byte = u8(each(0..256))
   notation = concat(["Ann: K", [byte], "S"])
@@ -49,10 +51,6 @@ test "the beats are just the ASCII letters and digits, and spacing is a space, a
   } else {
     expect read(notation) fails :not_utf8
   }
-}
-
-test "a character that might not show is given by its number" {
-  expect "{Mistake.not_a_beat(6, '\u{a0}')}".starts_with("U+00A0 in column 6 ")
 }
 
 test "a performance is written in bars" {
@@ -154,7 +152,7 @@ fn plain_add_line(edit performances: Map<Text, Text>, line: [u8]) {
     if earlier != name and plain_is_alike(earlier, name) { fail Mistake.name_clash(name, earlier) }
   }
 
-  if notation.bytes.find_where(c => not is_beat(c) and not is_spacing(c)) is some(at) {
+  if notation.bytes.find_where(c => not is_beat(c) and not is_separator(c)) is some(at) {
     // All that comes before it in the notation is ASCII, so a character starts here.
     (found, _) = notation.decode_char(at) else panic("the line is UTF-8")
     fail Mistake.not_a_beat(label.char_count() + 1 + at + 1, found)

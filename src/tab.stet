@@ -6,10 +6,12 @@
 //   BD|o---|o---|
 //
 // A line with a colon names the player of the rows below it, unless a bar line comes before the
-// colon. Rows that follow one another make a staff, and a blank line or a name ends it. Otherwise,
-// comments and names have the same rules as in a score.
+// colon. Rows that follow one another make a staff, and a blank line or a name ends it. The other
+// rules for comments and names are in notation.stet.
 import ./kit { Kit }
-import ./score { BadLine, Mistake }
+import ./mistakes { BadLine, Mistake }
+import ./notation { bars_per_line, check_comment, decode_line, read_name, trim_blanks }
+import ./score
 import ./staff { Staff, bar_line, is_stroke }
 
 // What one player has played, in their kit's beats.
@@ -36,7 +38,7 @@ pub fn Tab.add_line(edit self, line: [u8]) {
   @line_count += 1
   match kind_of(line) {
     :blank => @end_staff()
-    :comment => check_comment(line) catch mistake {
+    :comment => check_comment(trim_blanks(decode_line(line))) catch mistake {
       if @bad_comment is none { @bad_comment = @bad_line(mistake) }
     }
     :name => {
@@ -88,7 +90,7 @@ fn kind_of(line: [u8]) -> Kind {
   first = line.get(line.skip(0, spacing)) else return :blank
   if not letters_and_digits.has(first) {
     text = line.utf8_lossy()
-    visible = score.trim_blanks(text)
+    visible = trim_blanks(text)
     if visible.is_blank() { return :blank }
     if visible.starts_with("#") { return :comment }
   }
@@ -96,15 +98,9 @@ fn kind_of(line: [u8]) -> Kind {
   if line.cut(':') is (label, some(_)) and not label.has(bar_line) { :name } else { :row }
 }
 
-fn check_comment(line: [u8]) {
-  text = line.utf8() else fail Mistake.not_utf8
-  score.check_comment(score.trim_blanks(text))
-}
-
 fn Tab.add_name(edit self, line: [u8]) {
-  text = line.utf8() else fail Mistake.not_utf8
-  (label, _) = text.cut(':')
-  name = score.read_name(label) catch :no_name { fail Mistake.no_name_or_row }
+  (label, _) = decode_line(line).cut(':')
+  name = read_name(label) else fail Mistake.no_name_or_row
   @player = @parts.position_or_insert(name, Part { kit: Kit.new(), beats: [] })
   if @player == @first_lines.size { @first_lines.push(@line_count) }
   if line.skip(label.size + 1, spacing) < line.size { fail Mistake.text_after_name }
@@ -158,7 +154,7 @@ pub fn write(name: Str, beats: [u8], drums: [u8], bar_size: Size) -> List<u8> {
   require bar_size >= 1
 
   var notation = concat([name, ":"])
-  for line in beats.chunks(bar_size * score.bars_per_line) {
+  for line in beats.chunks(bar_size * bars_per_line) {
     notation.push('\n')
     for drum in drums {
       notation.extend([drum, bar_line])
