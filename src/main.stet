@@ -97,9 +97,9 @@ fn run(command: Command) -> u8 {
   match command {
     :judge(options) if options.tab => {
       duel = reading.read_tab(options.file?.path())
-      performances = duel.parts.map((_, part) => Performance.of(part.beats))
+      performances = duel.roster.entries.map((_, part) => Performance.of(part.beats))
       var players = List<Player>()
-      for name, part in duel.parts {
+      for name, part in duel.roster.entries {
         players.push(Player { name, beats: performances[players.size], kit: part.kit })
       }
 
@@ -108,7 +108,7 @@ fn run(command: Command) -> u8 {
     :judge(options) => {
       duel = reading.read_score(options.file?.path())
       var players = List<Player>()
-      for name, beats in duel.performances { players.push(Player { name, beats }) }
+      for name, beats in duel.roster.entries { players.push(Player { name, beats }) }
 
       announce(players, options.all)
     }

@@ -18,15 +18,15 @@ pub fn read_score(path: Path?, piece_size: Size = piece_bytes) -> Score {
   require piece_size >= 1
 
   // No two players have names that differ only in capitals or spaces.
-  claim if succeeds { score.has_distinct_names(result.performances) }
+  claim if succeeds { result.roster.has_distinct_names() }
 
   duel = match open(path) {
     some(opened) => read_file(opened, piece_size)
     none => read_whole(io.stdin())
   }
 
-  if duel.performances.is_empty() { fail NoPlayers {} }
-  if duel.first_clash() is some(clash) { fail clash }
+  if duel.roster.entries.is_empty() { fail NoPlayers {} }
+  if duel.roster.first_clash() is some(clash) { fail clash }
   duel
 }
 
@@ -48,7 +48,7 @@ fn read_file(file: io.File, piece_size: Size) -> Score {
 
 fn read_whole(take input: io.Reader) -> Score {
   var duel = Score.new()
-  read_lines(edit duel, input) catch BadLine(bad) { fail duel.first_clash() else bad }
+  read_lines(edit duel, input) catch BadLine(bad) { fail duel.roster.first_clash() else bad }
 
   duel
 }
@@ -93,10 +93,10 @@ fn read_in_pieces(file: io.File, piece_size: Size) -> Score {
     Score.new(),
     start => read_piece(file, start, min(start + piece_size, size), size),
     (edit duel, take piece) => {
-      (is_first, lines_before) = (duel.performances.is_empty(), duel.line_count)
+      (is_first, lines_before) = (duel.roster.entries.is_empty(), duel.roster.line_count)
       duel.append(take piece.lines)
       if piece.bad_line is some(bad) {
-        fail duel.first_clash() else BadLine { ..bad, number: lines_before + bad.number }
+        fail duel.roster.first_clash() else BadLine { ..bad, number: lines_before + bad.number }
       }
 
       // The rest of the file is likely to be much the same. Room that's never used costs nothing.
@@ -126,7 +126,7 @@ fn read_piece(file: io.File, start: Size, end: Size, size: Size) -> Piece {
 
 pub fn read_tab(path: Path?) -> Tab {
   // No two players have names that differ only in capitals or spaces.
-  claim if succeeds { score.has_distinct_names(result.parts) }
+  claim if succeeds { result.roster.has_distinct_names() }
 
   duel = match open(path) {
     some(file) if file.stat().kind is :file =>
@@ -135,8 +135,8 @@ pub fn read_tab(path: Path?) -> Tab {
     none => read_staves(io.stdin())
   }
 
-  if duel.parts.is_empty() { fail NoPlayers {} }
-  if duel.first_clash() is some(clash) { fail clash }
+  if duel.roster.entries.is_empty() { fail NoPlayers {} }
+  if duel.roster.first_clash() is some(clash) { fail clash }
   duel
 }
 
@@ -146,7 +146,7 @@ fn read_staves(take input: io.Reader) -> Tab {
     input.each_line(line => duel.add_line(line))
     duel.end_staff()
   } catch BadLine(bad) {
-    fail duel.first_clash() else bad
+    fail duel.roster.first_clash() else bad
   }
 
   duel

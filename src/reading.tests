@@ -19,7 +19,9 @@ fn any_text(lines: Size) -> List<u8> {
 }
 
 fn unpacked(duel: Score) -> List<(Text, List<u8>, List<u8>)> {
-  duel.performances.map((name, beats) => (copy name, copy beats.drums, beats.beats(0, beats.size)))
+  duel.roster.entries.map(
+    (name, beats) => (copy name, copy beats.drums, beats.beats(0, beats.size))
+  )
 }
 
 test "a file reads the same wherever it's cut into pieces, mistakes and all" (lines: u8) {
@@ -73,7 +75,7 @@ test "each player is listed once, or else the earliest mistake is reported" (lin
     }
 
     expect mistakes == []
-    expect duel.performances.keys() == spellings.values()
+    expect duel.roster.entries.keys() == spellings.values()
   }
 }
 
@@ -81,7 +83,7 @@ test "a line can be longer than the reader's buffer, and than a piece" {
   beats = "KSHKHS".repeat(2500)
   Fs.files["score"] = copy "Ann: {beats}\nBo: K\nAnn: {beats}".bytes
   duel = read_score("score", each(5000, piece_bytes))
-  expect duel.performances.map((name, played) => (copy name, played.beats(0, played.size)))
+  expect duel.roster.entries.map((name, played) => (copy name, played.beats(0, played.size)))
     == [("Ann", beats.bytes.repeat(2)), ("Bo", ['K'])]
 }
 

@@ -1,18 +1,19 @@
 import sim
 import unicode
+import ./mistakes { BadLine }
 import ./notation { is_line_break }
 import ./slow
 
 fn checked_score(notation: [u8]) -> Score {
   var score = Score.new()
-  score.add_lines(notation) catch bad { fail score.first_clash() else bad }
-  if score.first_clash() is some(clash) { fail clash }
+  score.add_lines(notation) catch bad { fail score.roster.first_clash() else bad }
+  if score.roster.first_clash() is some(clash) { fail clash }
   score
 }
 
 fn read(notation: [u8]) -> List<(Text, Text)> {
   score = checked_score(notation) catch bad { fail bad.mistake }
-  score.performances.map((name, beats) => (copy name, beats.beats(0, beats.size).utf8_lossy()))
+  score.roster.entries.map((name, beats) => (copy name, beats.beats(0, beats.size).utf8_lossy()))
 }
 
 test "separators and comments are skipped, and a name that comes up again carries on" {

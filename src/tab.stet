@@ -10,18 +10,15 @@
 // rules for comments and names are in notation.stet.
 import ./kit { Kit }
 import ./mistakes { BadLine, Mistake }
-import ./notation { bars_per_line, check_comment, decode_line, read_name, trim_blanks }
-import ./score
+import ./notation { bars_per_line, check_comment, decode_line, trim_blanks }
+import ./roster { Roster }
 import ./staff { Staff, bar_line, is_stroke }
 
 // What one player has played, in their kit's beats.
 pub data Part { kit: Kit, beats: List<u8> }
 
-// Each player's part, in the order that the players first appear.
 pub type Tab {
-  pub readonly parts: Map<Text, Part>,
-  first_lines: List<Int> = [],  // the line on which each player first appears
-  line_count: Int = 0,
+  pub readonly roster: Roster<Part>,
   player: Size = 0,  // who was named last
   staff: Staff,
   last_row: Int = 0,  // its line
@@ -30,25 +27,25 @@ pub type Tab {
   bad_comment: BadLine? = none,
 }
 
-pub fn Tab.new() -> Tab { Tab { parts: Map(), staff: Staff.new() } }
+pub fn Tab.new() -> Tab { Tab { roster: Roster.new(), staff: Staff.new() } }
 
 // Reads a line, without its ending. After a mistake, the tab has the names up to that point, which
-// may hold an earlier one: see `first_clash`.
+// may hold an earlier one: see `Roster.first_clash`.
 pub fn Tab.add_line(edit self, line: [u8]) {
-  @line_count += 1
+  @roster.count_line()
   match kind_of(line) {
     :blank => @end_staff()
     :comment => check_comment(trim_blanks(decode_line(line))) catch mistake {
-      if @bad_comment is none { @bad_comment = @bad_line(mistake) }
+      if @bad_comment is none { @bad_comment = @roster.bad_line(mistake) }
     }
     :name => {
       @end_staff()
-      @add_name(line) catch mistake { fail @bad_line(mistake) }
+      @add_name(line) catch mistake { fail @roster.bad_line(mistake) }
     }
     :row => {
       if @bad_comment is some(bad) { fail bad }
       @add_row(line) catch mistake {
-        fail @bad_line(if line.utf8() is none { :not_utf8 } else { mistake })
+        fail @roster.bad_line(if line.utf8() is none { :not_utf8 } else { mistake })
       }
     }
   }
@@ -57,7 +54,7 @@ pub fn Tab.add_line(edit self, line: [u8]) {
 // Plays the rows so far, if there are any. Call this after the last line too.
 pub fn Tab.end_staff(edit self) {
   if not @staff.is_empty() {
-    edit part = @parts.value_at(@player)
+    edit part = @roster.playing_of(@player)
     for at, set in @staff.columns {
       if @staff.longest_row[at] == bar_line { continue }
       beat = part.kit.beat_for(set) else fail BadLine { number: @last_row, mistake: :too_many_sets }
@@ -69,14 +66,6 @@ pub fn Tab.end_staff(edit self) {
 
   if @bad_comment is some(bad) { fail bad }
 }
-
-pub fn Tab.first_clash(self) -> BadLine? {
-  claim if result is none { score.has_distinct_names(@parts) }
-
-  score.clash_among(@parts, @first_lines)
-}
-
-fn Tab.bad_line(self, mistake: Mistake) -> BadLine { BadLine { number: @line_count, mistake } }
 
 const spacing = ascii_set(" \t")
 const letters_and_digits = ascii_set_where(c => c.is_letter() or c.is_digit())
@@ -100,20 +89,19 @@ fn kind_of(line: [u8]) -> Kind {
 
 fn Tab.add_name(edit self, line: [u8]) {
   (label, _) = decode_line(line).cut(':')
-  name = read_name(label) else fail Mistake.no_name_or_row
-  @player = @parts.position_or_insert(name, Part { kit: Kit.new(), beats: [] })
-  if @player == @first_lines.size { @first_lines.push(@line_count) }
+  @player =
+    @roster.enroll(label, Part { kit: Kit.new(), beats: [] }) else fail Mistake.no_name_or_row
   if line.skip(label.size + 1, spacing) < line.size { fail Mistake.text_after_name }
 }
 
 inline fn Tab.add_row(edit self, line: [u8]) {
   (name, row) = split_row(line)
-  if @parts.is_empty() { fail Mistake.row_before_name }
+  if @roster.entries.is_empty() { fail Mistake.row_before_name }
   if not @staff.lines_up_with(row) { fail Mistake.uneven_row }
-  drum = @parts.value_at(@player).kit.drum_for(name) else fail Mistake.too_many_drums
+  drum = @roster.playing_of(@player).kit.drum_for(name) else fail Mistake.too_many_drums
   if @staff.has_row_for(drum) { fail Mistake.second_row(name.utf8_lossy()) }
   @staff.add_row(drum, row)
-  @last_row = @line_count
+  @last_row = @roster.line_count
 }
 
 // Returns the drum's name, and the cells and bar lines.
