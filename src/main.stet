@@ -9,6 +9,7 @@ import ./panel { Player }
 import ./performance { Performance }
 import ./reading
 import ./repeats { is_played_twice }
+import ./roster { NoPlayers }
 import ./score
 import ./solo
 import ./tab
@@ -137,7 +138,7 @@ fn main() -> u8 {
   run(command) catch e {
     match e {
       BadLine(bad) => refuse("line {bad.number}: {bad.mistake}")
-      reading.NoPlayers(_) => refuse("there are no players")
+      NoPlayers(_) => refuse("there are no players")
       io.Error(error) => io.report(2, "referee: {error}")
     }
   }

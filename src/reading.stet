@@ -12,22 +12,38 @@ const byte_order_mark = "\u{feff}"
 // A piece is large enough to be worth handing to a core.
 const piece_bytes = 256 * 1024
 
-pub type NoPlayers {}
-
 pub fn read_score(path: Path?, piece_size: Size = piece_bytes) -> Score {
   require piece_size >= 1
 
   // No two players have names that differ only in capitals or spaces.
   claim if succeeds { result.roster.has_distinct_names() }
 
-  duel = match open(path) {
-    some(opened) => read_file(opened, piece_size)
-    none => read_whole(io.stdin())
-  }
+  score = read_input(path, file => read_score_file(file, piece_size), input => read_whole(input))
+  score.roster.check()
+  score
+}
 
-  if duel.roster.entries.is_empty() { fail NoPlayers {} }
-  if duel.roster.first_clash() is some(clash) { fail clash }
-  duel
+pub fn read_tab(path: Path?) -> Tab {
+  // No two players have names that differ only in capitals or spaces.
+  claim if succeeds { result.roster.has_distinct_names() }
+
+  tab = read_input(path, file => read_staves(file.reader()), input => read_staves(input))
+  tab.roster.check()
+  tab
+}
+
+// Decides which input is watched for changes. A regular file is, since parts of two versions could
+// join into a stutter that's in neither. Anything else is read as it arrives.
+fn read_input<T: Owned, E>(
+  path: Path?,
+  read_watched: fn(io.File) -> T fails E | io.Error,
+  read_stream: fn(take io.Reader) -> T fails E | io.Error,
+) -> T {
+  match open(path) {
+    some(file) if file.stat().kind is :file => file.fail_if_changed(() => read_watched(file))
+    some(file) => read_stream(file.reader())
+    none => read_stream(io.stdin())
+  }
 }
 
 // Returns none for standard input that isn't a file, is partly read or is open for writing too.
@@ -36,31 +52,38 @@ fn open(path: Path?) -> io.File? {
   if path is some(name) { io.open(name) } else { io.open_stdin() }
 }
 
-fn read_file(file: io.File, piece_size: Size) -> Score {
-  if file.stat().kind is not :file { return read_whole(file.reader()) }
+fn read_staves(take input: io.Reader) -> Tab {
+  var tab = Tab.new()
+  {
+    input.each_line(line => tab.add_line(line))
+    tab.end_staff()
+  } catch BadLine(bad) {
+    fail tab.roster.earliest_mistake(bad)
+  }
 
-  // Parts of two versions could join into a stutter that's in neither.
-  file.fail_if_changed(() => {
-    is_large = file.size() > 4 * piece_size
-    if is_large { read_in_pieces(file, piece_size) } else { read_whole(file.reader()) }
-  })
+  tab
+}
+
+fn read_score_file(file: io.File, piece_size: Size) -> Score {
+  is_large = file.size() > 4 * piece_size
+  if is_large { read_in_pieces(file, piece_size) } else { read_whole(file.reader()) }
 }
 
 fn read_whole(take input: io.Reader) -> Score {
-  var duel = Score.new()
-  read_lines(edit duel, input) catch BadLine(bad) { fail duel.roster.first_clash() else bad }
+  var score = Score.new()
+  read_lines(edit score, input) catch BadLine(bad) { fail score.roster.earliest_mistake(bad) }
 
-  duel
+  score
 }
 
 // Adds the lines that start before the position `end`.
-fn read_lines(edit duel: Score, take input: io.Reader, end: Size = system.no_limit) {
+fn read_lines(edit score: Score, take input: io.Reader, end: Size = system.no_limit) {
   var unfinished = 0
   while input.position() < end {
     is_over = input.fill(unfinished + 1) <= unfinished
     text = input.buffered()
     size = if is_over { text.size } else { whole_lines(text, unfinished, end - input.position()) }
-    duel.add_lines(without_mark(text[..size], input.position()))
+    score.add_lines(without_mark(text[..size], input.position()))
     if is_over { break }
     unfinished = text.size - size
     input.skip(size)
@@ -92,15 +115,16 @@ fn read_in_pieces(file: io.File, piece_size: Size) -> Score {
     :in_order,
     Score.new(),
     start => read_piece(file, start, min(start + piece_size, size), size),
-    (edit duel, take piece) => {
-      (is_first, lines_before) = (duel.roster.entries.is_empty(), duel.roster.line_count)
-      duel.append(take piece.lines)
+    (edit score, take piece) => {
+      (is_first, lines_before) = (score.roster.entries.is_empty(), score.roster.line_count)
+      score.append(take piece.lines)
       if piece.bad_line is some(bad) {
-        fail duel.roster.first_clash() else BadLine { ..bad, number: lines_before + bad.number }
+        fail score.roster.earliest_mistake(BadLine { ..bad, number: lines_before + bad.number })
       }
 
-      // The rest of the file is likely to be much the same. Room that's never used costs nothing.
-      if is_first { duel.reserve(piece_count + 1, size) }
+      // What remains of the file is likely to be much the same. Room that's never used costs
+      // nothing.
+      if is_first { score.reserve(piece_count + 1, size) }
     },
   )
 }
@@ -122,32 +146,4 @@ fn read_piece(file: io.File, start: Size, end: Size, size: Size) -> Piece {
   read_lines(edit lines, input, end) catch BadLine(bad) { return Piece { lines, bad_line: bad } }
 
   Piece { lines }
-}
-
-pub fn read_tab(path: Path?) -> Tab {
-  // No two players have names that differ only in capitals or spaces.
-  claim if succeeds { result.roster.has_distinct_names() }
-
-  duel = match open(path) {
-    some(file) if file.stat().kind is :file =>
-      file.fail_if_changed(() => read_staves(file.reader()))
-    some(file) => read_staves(file.reader())
-    none => read_staves(io.stdin())
-  }
-
-  if duel.roster.entries.is_empty() { fail NoPlayers {} }
-  if duel.roster.first_clash() is some(clash) { fail clash }
-  duel
-}
-
-fn read_staves(take input: io.Reader) -> Tab {
-  var duel = Tab.new()
-  {
-    input.each_line(line => duel.add_line(line))
-    duel.end_staff()
-  } catch BadLine(bad) {
-    fail duel.roster.first_clash() else bad
-  }
-
-  duel
 }

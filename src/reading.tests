@@ -18,8 +18,8 @@ fn any_text(lines: Size) -> List<u8> {
   concat([text, sim.one_of(["Di: K", "Di: K\n"])])
 }
 
-fn unpacked(duel: Score) -> List<(Text, List<u8>, List<u8>)> {
-  duel.roster.entries.map(
+fn unpacked(score: Score) -> List<(Text, List<u8>, List<u8>)> {
+  score.roster.entries.map(
     (name, beats) => (copy name, copy beats.drums, beats.beats(0, beats.size))
   )
 }
@@ -68,22 +68,22 @@ test "each player is listed once, or else the earliest mistake is reported" (lin
 
   Fs.files["score"] = copy text.bytes
   for piece_size in [1, 16, 40, piece_bytes] {
-    duel = read_score("score", piece_size) catch BadLine(bad) {
+    score = read_score("score", piece_size) catch BadLine(bad) {
       expect mistakes.first() is some(earliest)
         and "{bad.number}: {bad.mistake}".starts_with(earliest)
       continue
     }
 
     expect mistakes == []
-    expect duel.roster.entries.keys() == spellings.values()
+    expect score.roster.entries.keys() == spellings.values()
   }
 }
 
 test "a line can be longer than the reader's buffer, and than a piece" {
   beats = "KSHKHS".repeat(2500)
   Fs.files["score"] = copy "Ann: {beats}\nBo: K\nAnn: {beats}".bytes
-  duel = read_score("score", each(5000, piece_bytes))
-  expect duel.roster.entries.map((name, played) => (copy name, played.beats(0, played.size)))
+  score = read_score("score", each(5000, piece_bytes))
+  expect score.roster.entries.map((name, played) => (copy name, played.beats(0, played.size)))
     == [("Ann", beats.bytes.repeat(2)), ("Bo", ['K'])]
 }
 

@@ -10,6 +10,8 @@ pub type Roster<T> {
   first_lines: List<Int> = [],  // the line on which each player first appears
 }
 
+pub type NoPlayers {}
+
 pub fn Roster.new<T>() -> Roster<T> { Roster { entries: Map() } }
 
 // Call this as each line starts.
@@ -46,8 +48,23 @@ pub inline fn Roster.append<T>(edit self, take later: Roster<T>, join: fn(edit T
   @line_count += later.line_count
 }
 
+// Once every line has been read, this refuses a duel with no players, or with a clash of names.
+pub fn Roster.check(self) {
+  claim if succeeds { @has_distinct_names() }
+
+  if @entries.is_empty() { fail NoPlayers {} }
+  if @first_clash() is some(clash) { fail clash }
+}
+
+// Returns the mistake to report, given the one that stopped the reading. This is what makes the
+// earliest mistake win: names aren't compared as they're read, so there may be a clash among those
+// so far, and it would come first.
+pub fn Roster.earliest_mistake(self, stopped_at: BadLine) -> BadLine {
+  @first_clash() else stopped_at
+}
+
 // Finds the first line whose name differs from an earlier one only in capitals or spaces.
-pub fn Roster.first_clash(self) -> BadLine? {
+fn Roster.first_clash(self) -> BadLine? {
   claim if result is none { @has_distinct_names() }
 
   var listed = List<Str>()

@@ -24,7 +24,7 @@ pub fn Score.new() -> Score { Score { roster: Roster.new() } }
 
 // Reads whole lines, each of which ends with LF or CR LF, unless it's the last of the score. After
 // a mistake, the score has the names up to that point, which may hold an earlier one: see
-// `Roster.first_clash`.
+// `Roster.earliest_mistake`.
 pub simd fn Score.add_lines(edit self, text: [u8]) {
   var start: Size = 0
   while start < text.size {

@@ -6,8 +6,8 @@ import ./slow
 
 fn checked_score(notation: [u8]) -> Score {
   var score = Score.new()
-  score.add_lines(notation) catch bad { fail score.roster.first_clash() else bad }
-  if score.roster.first_clash() is some(clash) { fail clash }
+  score.add_lines(notation) catch bad { fail score.roster.earliest_mistake(bad) }
+  score.roster.check() catch roster.NoPlayers(_) {}  // An empty score's lines are still read.
   score
 }
 

@@ -30,7 +30,7 @@ pub type Tab {
 pub fn Tab.new() -> Tab { Tab { roster: Roster.new(), staff: Staff.new() } }
 
 // Reads a line, without its ending. After a mistake, the tab has the names up to that point, which
-// may hold an earlier one: see `Roster.first_clash`.
+// may hold an earlier one: see `Roster.earliest_mistake`.
 pub fn Tab.add_line(edit self, line: [u8]) {
   @roster.count_line()
   match kind_of(line) {

@@ -118,7 +118,7 @@ test "mistakes" {
   expect mistake_in("Ann:\nK|x x|") == (2, :not_a_cell(4, ' '))
   expect mistake_in("Ann:\nHH|x-|x|\nSD|-|-o|") == (3, :uneven_row)
   expect mistake_in("Ann:\nHH|x\nSD|x\n#\nHH|-") == (5, :second_row("HH"))
-  expect read("# Nobody came\n\n") fails reading.NoPlayers {}
+  expect read("# Nobody came\n\n") fails roster.NoPlayers {}
 }
 
 test "a line that's of no kind is refused" {
