@@ -5,8 +5,8 @@ import cores
 import io
 import system
 import ./mistakes { BadLine }
-import ./panel { Player }
 import ./performance { Performance }
+import ./player { Player }
 import ./reading
 import ./repeats { is_played_twice }
 import ./roster { NoPlayers }
@@ -97,21 +97,12 @@ fn boasted_solo(plant: (SoloBeats, SoloBeats)?) -> Performance {
 fn run(command: Command) -> u8 {
   match command {
     :judge(options) if options.tab => {
-      duel = reading.read_tab(options.file?.path())
-      performances = duel.roster.entries.map((_, part) => Performance.of(part.beats))
-      var players = List<Player>()
-      for name, part in duel.roster.entries {
-        players.push(Player { name, beats: performances[players.size], kit: part.kit })
-      }
-
-      announce(players, options.all)
+      drum_tab = reading.read_tab(options.file?.path())
+      announce(drum_tab.players(), options.all)
     }
     :judge(options) => {
-      duel = reading.read_score(options.file?.path())
-      var players = List<Player>()
-      for name, beats in duel.roster.entries { players.push(Player { name, beats }) }
-
-      announce(players, options.all)
+      plain_score = reading.read_score(options.file?.path())
+      announce(plain_score.players(), options.all)
     }
     :boast(options) => {
       beats = boasted_solo(options.plant)

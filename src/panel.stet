@@ -2,14 +2,11 @@
 part proofs/panel
 
 import cores
-import ./kit { Kit }
 import ./listing { Listing }
 import ./performance { Performance }
+import ./player { Player }
 import ./repeats { Stutter }
 import ./stutters { Share }
-
-// Only a tab's players have kits. In a score, each beat is its own drum's letter.
-pub data Player { name: Str, beats: read Performance, kit: read Kit? = none }
 
 // A job has at least this many beats, to be worth handing to a core.
 const least_job_beats = 200_000

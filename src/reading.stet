@@ -27,8 +27,9 @@ pub fn read_tab(path: Path?) -> Tab {
   // No two players have names that differ only in capitals or spaces.
   claim if succeeds { result.roster.has_distinct_names() }
 
-  tab = read_input(path, file => read_staves(file.reader()), input => read_staves(input))
+  var tab = read_input(path, file => read_staves(file.reader()), input => read_staves(input))
   tab.roster.check()
+  tab.pack()
   tab
 }
 

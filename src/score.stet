@@ -10,6 +10,7 @@
 import ./mistakes { Mistake }
 import ./notation { bars_per_line, check_comment, decode_line, trim_blanks }
 import ./performance { Performance }
+import ./player { Player }
 import ./roster { Roster }
 
 pub type Score { pub readonly roster: Roster<Performance>, last_player: Size = 0 }
@@ -49,6 +50,10 @@ pub simd fn Score.add_lines(edit self, text: [u8]) {
 // Carries on with the score that was read from the lines after these.
 pub fn Score.append(edit self, take later: Score) {
   @roster.append(take later.roster, (edit earlier, beats) => earlier.append(beats))
+}
+
+pub fn Score.players(self) -> List<Player> {
+  @roster.entries.map((name, beats) => Player { name, beats })
 }
 
 // Makes room for each performance to become `times` as long, but for no more than `most_beats` in

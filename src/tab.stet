@@ -11,11 +11,18 @@
 import ./kit { Kit }
 import ./mistakes { BadLine, Mistake }
 import ./notation { bars_per_line, check_comment, decode_line, trim_blanks }
+import ./performance { Performance }
+import ./player { Player }
 import ./roster { Roster }
 import ./staff { Staff, bar_line, is_stroke }
 
-// What one player has played, in their kit's beats.
-pub data Part { kit: Kit, beats: List<u8> }
+// What one player has played, in their kit's beats. A staff can be too short to be worth packing,
+// so the beats wait in `unpacked` until the whole tab has been read.
+pub type Part {
+  kit: Kit = Kit.new(),
+  unpacked: List<u8> = [],
+  beats: Performance = Performance.new(),
+}
 
 pub type Tab {
   pub readonly roster: Roster<Part>,
@@ -58,13 +65,27 @@ pub fn Tab.end_staff(edit self) {
     for at, set in @staff.columns {
       if @staff.longest_row[at] == bar_line { continue }
       beat = part.kit.beat_for(set) else fail BadLine { number: @last_row, mistake: :too_many_sets }
-      part.beats.push(beat)
+      part.unpacked.push(beat)
     }
 
     @staff.clear()
   }
 
   if @bad_comment is some(bad) { fail bad }
+}
+
+// Packs each part's beats for the search. Call this once the last staff has ended.
+pub fn Tab.pack(edit self) {
+  claim if (old @roster).has_distinct_names() { @roster.has_distinct_names() }
+
+  for player in 0..@roster.entries.size {
+    edit part = @roster.playing_of(player)
+    part.beats.extend(replace(edit part.unpacked, []))
+  }
+}
+
+pub fn Tab.players(self) -> List<Player> {
+  @roster.entries.map((name, part) => Player { name, beats: part.beats, kit: part.kit })
 }
 
 const spacing = ascii_set(" \t")
@@ -89,8 +110,7 @@ fn kind_of(line: [u8]) -> Kind {
 
 fn Tab.add_name(edit self, line: [u8]) {
   (label, _) = decode_line(line).cut(':')
-  @player =
-    @roster.enroll(label, Part { kit: Kit.new(), beats: [] }) else fail Mistake.no_name_or_row
+  @player = @roster.enroll(label, Part {}) else fail Mistake.no_name_or_row
   if line.skip(label.size + 1, spacing) < line.size { fail Mistake.text_after_name }
 }
 

@@ -7,8 +7,9 @@ with Fs, Disk, FileInfo, FileControl = FakeDisk.new()
 // Each player's name and beats, as a verdict would show them.
 fn read(notation: [u8]) -> List<(Text, Text)> {
   Fs.files["tab"] = copy notation
-  reading.read_tab("tab").roster.entries.map((name, part) => {
-    (copy name, part.beats.map(beat => part.kit.spell(beat)).join(" "))
+  tab = reading.read_tab("tab")
+  tab.roster.entries.map((name, part) => {
+    (copy name, part.beats.beats(0, part.beats.size).map(beat => part.kit.spell(beat)).join(" "))
   })
 }
 

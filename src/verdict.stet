@@ -3,7 +3,8 @@ import ./duel
 import ./findings { Audit }
 import ./listing { Listing }
 import ./notebook
-import ./panel { Player }
+import ./panel
+import ./player { Player }
 import ./range_text { RangeText }
 import ./repeats { Stutter }
 
