@@ -14,7 +14,7 @@ import ./performance { Performance, Depth, max_depth }
 import ./repeats { echoes, is_played_twice, is_rest, is_silent, repeats, rest_beat }
 
 const max_rows = 16
-pub const max_size = max_rows * row_size
+pub const excerpt_size = max_rows * row_size
 
 // Comparisons run on for a row after the excerpt, and read into the row after that.
 const padded_rows = max_rows + 2
@@ -31,7 +31,7 @@ type Marks = [u64; padded_rows * row_words]
 
 pub type Excerpt {
   pub readonly origin: Size = 0,
-  pub readonly size: Size where it <= max_size = 0,
+  pub readonly size: Size where it <= excerpt_size = 0,
   remaining: Size = 0,  // the beats from the origin to the end of the performance
   rows: Rows = 0,
   depth: Depth = 0,
@@ -41,7 +41,7 @@ pub type Excerpt {
   pub readonly source: ProofOnly<Performance>,
 } where tracks.size >= (1 + depth) * track_bytes
   claim @origin + @remaining == @source.size and @depth == @source.depth
-  claim @size == min(@remaining, max_size) and @rows == @size.ceil_div(row_size)
+  claim @size == min(@remaining, excerpt_size) and @rows == @size.ceil_div(row_size)
   claim has_tracks(@tracks, 1 + @depth, @source, @origin, min(@remaining, (@rows + 2) * row_size))
   claim are_rests(@rests, @source.played, @origin, min(@remaining, (@rows + 1) * row_size))
 
@@ -63,7 +63,7 @@ pub simd fn Excerpt.load(edit self, beats: Performance, origin: Size) {
   @source = proof_only(beats)
   @origin = origin
   @remaining = beats.size - origin
-  @size = min(@remaining, max_size)
+  @size = min(@remaining, excerpt_size)
   @rows = @size.ceil_div(row_size)
   @depth = beats.depth
 
@@ -282,7 +282,7 @@ pub simd fn Excerpt.next_suspect(self, first: Length, limit: Length) -> Length? 
   for length in first..min(limit, @remaining / 2 + 1) {
     if length >= 16 and not @has_echo(blend, length) { continue }
 
-    // Three or four drums are the usual kit, and a constant depth unrolls the loop over planes.
+    // Most players use three or four drums, and a constant depth unrolls the loop over planes.
     if @depth == 2 {
       if @has_matching_ends(2, length) { return length }
     } else if @has_matching_ends(@depth, length) {
@@ -313,8 +313,8 @@ inline fn Excerpt.has_echo(self, blend: [Row; max_rows + 1], length: Length) -> 
   fields.any_zero(found)
 }
 
-// If a stutter starts partway into a field, then the rest of that field matches, and so does the
-// first part of the field that's a phrase later, and all that's between them. Of what's between,
+// If a stutter starts partway into a field, then that field matches from there on, and so does the
+// start of the field that's a phrase later, and all that's between them. Of what's between,
 // this tests only one field's width, which is all of it for lengths up to 128.
 inline fn Excerpt.has_matching_ends(self, depth: Depth, length: Length) -> Bool {
   proved require depth == @depth

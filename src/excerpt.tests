@@ -9,7 +9,7 @@ fn is_suspect(excerpt: Excerpt, length: Length) -> Bool {
 fn check(beats: [u8], length: Length, edit excerpt: Excerpt) {
   packed = Performance.of(beats)
   starts = slow.starts(beats, length)
-  for origin in 0..=beats.size - 2 * length by max_size {
+  for origin in 0..=beats.size - 2 * length by excerpt_size {
     excerpt.load(packed, origin)
     end = origin + excerpt.size
     if starts.any(start => origin <= start <= end) { expect is_suspect(excerpt, length) }
@@ -49,7 +49,7 @@ test "so are those of a performance with rests" (moves: slow.Moves, length: Trie
 test "a silence isn't marked where one excerpt ends and the next begins" {
   var excerpt = Excerpt.new()
   length = each(1, 31, 255)
-  clean = solo.compose(max_size + each(-length, -1, 0, 1))
+  clean = solo.compose(excerpt_size + each(-length, -1, 0, 1))
   check(concat([clean, "-".repeat(2 * length), "S"]), length, edit excerpt)
 }
 
@@ -71,12 +71,12 @@ test "a lone repeat is suspected wherever it starts in a word" {
 test "a repeat is found where one excerpt ends and the next begins" {
   var excerpt = Excerpt.new()
   length = each(1, 31, 64, 255)
-  start = max_size + each(-2 * length, -length, -1, 0, 1)
-  check(slow.lone_repeat(solo.compose(max_size + 600), start, length), length, edit excerpt)
+  start = excerpt_size + each(-2 * length, -length, -1, 0, 1)
+  check(slow.lone_repeat(solo.compose(excerpt_size + 600), start, length), length, edit excerpt)
 }
 
 test "clean playing isn't suspected" {
   var excerpt = Excerpt.new()
-  excerpt.load(Performance.of(solo.compose(2 * max_size)), 0)
+  excerpt.load(Performance.of(solo.compose(2 * excerpt_size)), 0)
   expect excerpt.next_suspect(1, 129) is none
 }

@@ -82,25 +82,29 @@ pub fn Findings.begin(edit self, beats: Performance) {
 }
 
 // The excerpt has just marked its stutters of a short length. They can be too many to hear singly.
-pub fn Findings.hear_short(edit self, part: Excerpt, length: Size) {
-  spec end = part.origin + part.size
-  proved require part.source.played == @played, part.is_marked_for(length), length < short_limit
+pub fn Findings.hear_short(edit self, excerpt: Excerpt, length: Size) {
+  spec end = excerpt.origin + excerpt.size
+  proved require excerpt.source.played == @played,
+    excerpt.is_marked_for(length),
+    length < short_limit
   claim @played == old @played
   claim every stutter: Stutter {
     @heard.count_of(stutter)
       == (old @heard).count_of(stutter) + Int(
-        stutter.is_in(@played) and stutter.length == length and part.origin <= stutter.start < end
+        stutter.is_in(@played)
+          and stutter.length == length
+          and excerpt.origin <= stutter.start < end
       )
   }
 
-  start = part.first_mark() else return
+  start = excerpt.first_mark() else return
 
-  (count, earliest) = (part.count_marks(), Stutter { start, length })
-  spec more = stutters_between(@played, length, part.origin, end)
-  proof marks_count_stutters(part, length, part.size)
+  (count, earliest) = (excerpt.count_marks(), Stutter { start, length })
+  spec more = stutters_between(@played, length, excerpt.origin, end)
+  proof marks_count_stutters(excerpt, length, excerpt.size)
 
   @audit.add(count, earliest)
-  @notebook.note_short(part.origin, part.origin + part.size, length)
+  @notebook.note_short(excerpt.origin, excerpt.origin + excerpt.size, length)
 
   @heard = proof_only(@heard + more)
 }

@@ -7,7 +7,7 @@ part proofs/listing
 
 import ./bits { bit, lowest_bit, with_bit, without_lowest_bit, word_bit, word_size }
 import ./duel
-import ./excerpt { Excerpt }
+import ./excerpt { Excerpt, excerpt_size }
 import ./findings { Audit, Findings }
 import ./notebook { Notebook, Series, page_of, page_size, short_limit, times_due, times_in }
 import ./performance { Performance }
@@ -297,10 +297,10 @@ inline fn each_short_range(
         + Int(range.is_whole(played) and finish(range) == end and bit(lengths, range.length))
   }
 
-  var rest = lengths
-  while rest != 0 {
+  var unvisited = lengths
+  while unvisited != 0 {
     invariant every length in 0..word_size {
-      if bit(rest, length) { bit(lengths, length) }
+      if bit(unvisited, length) { bit(lengths, length) }
     }
 
     invariant every range: Range {
@@ -309,12 +309,12 @@ inline fn each_short_range(
           range.is_whole(played)
             and finish(range) == end
             and bit(lengths, range.length)
-            and not bit(rest, range.length)
+            and not bit(unvisited, range.length)
         )
     }
 
-    length = lowest_bit(rest)
-    rest = without_lowest_bit(rest)
+    length = lowest_bit(unvisited)
+    unvisited = without_lowest_bit(unvisited)
     pass_on(range_from(beats, end - 2 * length, length), visit, edit visited)
   }
 }
@@ -399,34 +399,34 @@ simd fn find_short(beats: Performance, first_finish: Size, lengths: u64) -> Shor
   }
 
   origin = max(first_finish - word_size, 0)
-  var part = Excerpt.new(beats.depth)
-  part.load(beats, origin)
+  var excerpt = Excerpt.new(beats.depth)
+  excerpt.load(beats, origin)
   for length in 1..min(short_limit, (beats.size - origin) / 2 + 1) {
     invariant short.has_exactly(played, first_finish, lengths, length)
 
     if (lengths >> length) & 1 == 0 { continue }
-    part.mark_stutters(length)
-    short.add_marked(part, first_finish, length)
+    excerpt.mark_stutters(length)
+    short.add_marked(excerpt, first_finish, length)
   }
 
   short
 }
 
 // Adds the ranges of the length that the excerpt has just marked.
-inline fn ShortRanges.add_marked(edit self, part: Excerpt, first_finish: Size, length: Size) {
-  spec played = part.source.played
+inline fn ShortRanges.add_marked(edit self, excerpt: Excerpt, first_finish: Size, length: Size) {
+  spec played = excerpt.source.played
   spec size = old @lengths_at.size
-  proved require part.is_marked_for(length), 1 <= length < short_limit, size <= page_size
-  proved require first_finish % page_size == 0, part.origin == max(first_finish - word_size, 0)
-  claim @adds(old self, played, first_finish, length, part.origin + excerpt.max_size)
+  proved require excerpt.is_marked_for(length), 1 <= length < short_limit, size <= page_size
+  proved require first_finish % page_size == 0, excerpt.origin == max(first_finish - word_size, 0)
+  claim @adds(old self, played, first_finish, length, excerpt.origin + excerpt_size)
 
-  if first_finish == 0 and 2 * length < @lengths_at.size and part.first_mark() == 0 {
+  if first_finish == 0 and 2 * length < @lengths_at.size and excerpt.first_mark() == 0 {
     @add(2 * length, length)
   }
 
-  for index in 0..part.size.ceil_div(word_size) {
-    first = part.origin + index * word_size
-    var edges = part.before_ranges(index)
+  for index in 0..excerpt.size.ceil_div(word_size) {
+    first = excerpt.origin + index * word_size
+    var edges = excerpt.before_ranges(index)
     spec var from = 0
 
     while edges != 0 {

@@ -12,7 +12,7 @@ pub fn trim_blanks(text: Str) -> Str { unicode.trim_where(text, names.is_blank) 
 
 // The comment has been trimmed, so it starts with its #.
 pub fn check_comment(comment: Str) {
-  // An editor may show the rest as a line of its own, which mustn't go unread.
+  // An editor may show what follows as a line of its own, which mustn't go unread.
   if comment.chars.any(is_line_break) { fail Mistake.break_in_comment }
   if comment.bytes is ['#', '0'..='9', ..] and comment.has(':') { fail Mistake.numbered_comment }
 }

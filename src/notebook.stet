@@ -1,9 +1,9 @@
-// Where an audit notes enough to list every range afterward. It's scratch space like the rest: it
+// Where an audit notes enough to list every range afterward. Like all scratch space, it
 // never grows during an audit, and says if it had too little room.
 part proofs/notebook
 
 import ./bits { bit, with_bit, word_size }
-import ./excerpt
+import ./excerpt { excerpt_size }
 import ./repeats { Range, Stutter }
 
 // Phrases of fewer beats than this are *short*.
@@ -11,7 +11,7 @@ pub const short_limit = word_size / 2
 
 // A page is for the ranges whose first stutters finish in this many beats. A short stutter starts
 // less than a word before its page, so one excerpt holds both.
-pub const page_size = excerpt.max_size - word_size
+pub const page_size = excerpt_size - word_size
 
 pub fn page_of(stutter: Stutter) -> Int { stutter.finish() / page_size }
 

@@ -53,7 +53,7 @@ fn longest(players: [Player]) -> Size {
 }
 
 // Short performances go together. Sharing one out repeats some work, so that's only done if it's
-// more than a core's part of the whole.
+// more than one core's fair share of the work.
 fn plan(players: [Player], least_beats: Size, core_count: Size) -> List<Job> {
   require least_beats >= 1, core_count >= 1
 

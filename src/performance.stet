@@ -23,7 +23,7 @@ pub type Performance {
   pub readonly played: ProofOnly<List<u8>> = proof_only([]),
 }
   claim @played.size == @size
-  claim is_kit(@drums, @depth) and is_played_on(@drums, @played)
+  claim is_numbering(@drums, @depth) and is_played_on(@drums, @played)
   claim packs(@words, @depth, @drums, @played)
 
 // The number of planes.
@@ -113,9 +113,9 @@ inline fn Performance.add_familiar(edit self, bytes: [u8]) -> Size {
 
   block = first_block(bytes)
 
-  // Three or four drums are the usual kit.
+  // Most players use three or four drums.
   if @depth == 2 {
-    (familiar, planes) = sort_usual_kit(block, @drums)
+    (familiar, planes) = sort_two_planes(block, @drums)
 
     // Here the caller doesn't have to wait for the comparisons to know where it's got to.
     if ~familiar == 0 and bytes.size >= word_size {
@@ -130,7 +130,7 @@ inline fn Performance.add_familiar(edit self, bytes: [u8]) -> Size {
     return count
   }
 
-  (familiar, planes) = sort_any_kit(block, @drums, @depth)
+  (familiar, planes) = sort_any_depth(block, @drums, @depth)
   count = min(lowest_bit(~familiar), bytes.size)
   proof familiar_beats_are_spelled(familiar, planes, @depth, @drums, block, bytes, count)
   @add_word(@depth, count, planes, proof_only(bytes[..count]))
@@ -138,8 +138,8 @@ inline fn Performance.add_familiar(edit self, bytes: [u8]) -> Size {
 }
 
 // Each of these returns a bit for each byte that's one of the drums, and those drums' numbers.
-inline fn sort_usual_kit(block: Block, drums: [u8]) -> (u64, Planes) {
-  proved require is_kit(drums, 2)
+inline fn sort_two_planes(block: Block, drums: [u8]) -> (u64, Planes) {
+  proved require is_numbering(drums, 2)
   claim is_sorted_out(result.0, result.1, 2, drums, drums.size, block)
 
   (zero, one, two) = (hits(block, drums[0]), hits(block, drums[1]), hits(block, drums[2]))
@@ -148,8 +148,8 @@ inline fn sort_usual_kit(block: Block, drums: [u8]) -> (u64, Planes) {
   (zero | low | high, two_planes(low, high))
 }
 
-inline fn sort_any_kit(block: Block, drums: [u8], depth: Depth) -> (u64, Planes) {
-  proved require is_kit(drums, depth)
+inline fn sort_any_depth(block: Block, drums: [u8], depth: Depth) -> (u64, Planes) {
+  proved require is_numbering(drums, depth)
   claim is_sorted_out(result.0, result.1, depth, drums, drums.size, block)
 
   var familiar: u64 = 0, planes: Planes = [0; max_depth]
@@ -284,21 +284,21 @@ fn numbers_in(drums: [u8], others: [u8]) -> Numbers {
 inline fn Performance.add_renumbered(
   edit self,
   depth: Depth,
-  are_usual_kits: Bool,
+  both_have_two_planes: Bool,
   later: Performance,
   numbers: Numbers,
 ) {
   require depth == @depth
   proved require renumbers(numbers, @drums, later.drums)
-  proved require if are_usual_kits { depth == 2 and later.depth == 2 }
+  proved require if both_have_two_planes { depth == 2 and later.depth == 2 }
   claim @played == old @played + later.played and @drums == old @drums
 
   for index in 0..later.size.ceil_div(word_size) {
     invariant @played == old @played + later.played[..min(index * word_size, later.size)]
 
     count = min(later.size - index * word_size, word_size)
-    planes = if are_usual_kits {
-      proof usual_kits_are_renumbered_by_flips(numbers, @drums, later.drums)
+    planes = if both_have_two_planes {
+      proof two_planes_are_renumbered_by_flips(numbers, @drums, later.drums)
       later.renumbered_by_flips(index, numbers)
     } else {
       later.renumbered(index, numbers, depth)
@@ -597,7 +597,7 @@ pub inline fn Performance.differences(self, first: Size, second: Size) -> u64 {
     echoes(@played, at, second - first) == not bit(result, at - first)
   }
 
-  // Three or four drums are the usual kit, and a constant depth unrolls the loop over planes.
+  // Most players use three or four drums, and a constant depth unrolls the loop over planes.
   differences = if @depth == 2 {
     @differences_in(2, first, second)
   } else {

@@ -12,10 +12,10 @@ test "or however they were numbered before they were joined" (
   pieces: List<slow.Moves>,
   noise: List<u8>,
 ) {
-  parts = pieces.map(slow.play) + [noise] + pieces.map(slow.play)
+  segments = pieces.map(slow.play) + [noise] + pieces.map(slow.play)
   var packed = Performance.new()
-  for part in parts { packed.append(Performance.of(part)) }
-  whole = Performance.of(parts.flatten())
+  for segment in segments { packed.append(Performance.of(segment)) }
+  whole = Performance.of(segments.flatten())
   expect (packed.size, packed.depth) == (whole.size, whole.depth)
   expect packed.drums == whole.drums and packed.words == whole.words
 }

@@ -5,7 +5,7 @@
 pub fn ranges(beats: [u8]) -> List<(Int, Int, Int)> {
   var found = List<(Int, Int, Int)>(), z = List<Size>.filled(beats.size, 0)
   search(beats, beats.reversed(), 0, edit z, (length, start, end) => {
-    // If the edge of a part cut the stretch short, then it crosses an earlier split, and was
+    // If the edge of a segment cut the stretch short, then it crosses an earlier split, and was
     // reported whole from there.
     if is_whole(beats, length, start, end) and beats[start..end].any(beat => beat != '-') {
       found.push((length, start, end - 2 * length))
@@ -21,9 +21,9 @@ fn is_whole(beats: [u8], length: Size, start: Size, end: Size) -> Bool {
     and (end == beats.size or beats[end] != beats[end - length])
 }
 
-// Searches the part of the performance that starts at `low` and is as long as z. It calls found
+// Searches the segment of the performance that starts at `low` and is as long as z. It calls found
 // with the phrase length, start and end of each stretch that repeats a phrase at least twice and
-// crosses a split, as far as the stretch stays inside the part that was split.
+// crosses a split, as far as the stretch stays inside the segment that was split.
 fn search(beats: [u8], reversed: [u8], low: Size, edit z: [Size], found: fn(Size, Size, Size)) {
   if z.size < 2 { return }
   high = low + z.size
@@ -40,21 +40,21 @@ fn search(beats: [u8], reversed: [u8], low: Size, edit z: [Size], found: fn(Size
   search(beats, reversed, low + half, edit z[half..], found)
 }
 
-// Finds the stretches of a part that cross its split. For a phrase length, such a stretch also
+// Finds the stretches of a segment that cross its split. For a phrase length, such a stretch also
 // reaches the point that far before the split, or else the one that far after it. Z-arrays say how
 // many beats match `behind` and `ahead` of the split and that point, and there's a stutter if those
 // add up to a whole phrase.
 fn cross_split(
-  part: [u8],
+  segment: [u8],
   reversed: [u8],
   split: Size,
   edit z: [Size],
   found: fn(Size, Size, Size),
 ) {
-  require reversed.size == part.size, z.size == part.size, split <= part.size
+  require reversed.size == segment.size, z.size == segment.size, split <= segment.size
 
   // Both halves are read outward from the split.
-  right = part[split..]
+  right = segment[split..]
   left = reversed[right.size..]
   fill_z(left, edit z[..split])
   fill_z(right, edit z[split..])
@@ -62,13 +62,13 @@ fn cross_split(
   right_z = z[split..]
 
   // Stretches with a whole phrase before the split.
-  each_match(right, right_z, part, left.size, (at, ahead) => {
+  each_match(right, right_z, segment, left.size, (at, ahead) => {
     length = left.size - at
     behind = if length < left.size { left_z[length] } else { 0 }
     if behind + ahead >= length and ahead > 0 { found(length, at - behind, split + ahead) }
   })
 
-  // Stretches with only part of a phrase before it.
+  // Stretches with less than a phrase before it.
   each_match(left, left_z, reversed, right.size, (at, behind) => {
     length = right.size - at
     ahead = if length < right.size { right_z[length] } else { 0 }

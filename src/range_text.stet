@@ -4,7 +4,7 @@ import ./repeats { Range }
 // The line's words and three numbers, with room for a whole store after the last.
 const longest_line = 48 + 3 * 26 + 8
 
-// The text is bytes[..size], and the rest is room to write in.
+// The text is bytes[..size], and what follows is room to write in.
 pub type RangeText { bytes: List<u8> = [], size: Size = 0 }
 
 pub fn RangeText.new() -> RangeText { RangeText {} }

@@ -29,20 +29,21 @@ pub fn Score.new() -> Score { Score { roster: Roster.new() } }
 pub simd fn Score.add_lines(edit self, text: [u8]) {
   var start: Size = 0
   while start < text.size {
-    rest = text[start..]
+    unread = text[start..]
     @roster.count_line()
-    label = (@expected_label(rest) else @read_label(first_line(rest))) catch mistake {
+    label = (@expected_label(unread) else @read_label(first_line(unread))) catch mistake {
       fail @roster.bad_line(mistake)
     }
 
     (player, label_size) = label else {
-      start += rest.find_or_end('\n') + 1
+      start += unread.find_or_end('\n') + 1
       continue
     }
 
     @last_player = player
-    end = add_beats(edit @roster.playing_of(player), rest, label_size)
-    ending = line_ending(rest[end..]) else fail @roster.bad_line(bad_beat(first_line(rest), end))
+    end = add_beats(edit @roster.playing_of(player), unread, label_size)
+    ending =
+      line_ending(unread[end..]) else fail @roster.bad_line(bad_beat(first_line(unread), end))
     start += end + ending
   }
 }

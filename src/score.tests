@@ -105,9 +105,9 @@ test "whatever ends its lines, a score is read in full or refused" {
 test "a line that starts with # is refused just if it could be a numbered player's" (_run: u8) {
   digits = "0123456789".char_list()
   for next in digits + " \u{200b}#/:A٧７²".char_list() {
-    for rest in ["", " of 3", ":", "2 Ann: KK", " at 7:30"] {
-      notation = "Bo: K\n{any_blank()}#{next}{rest}{sim.one_of(["\n", "\r\n"])}Bo: S"
-      if digits.has(next) and rest.contains(":") {
+    for ending in ["", " of 3", ":", "2 Ann: KK", " at 7:30"] {
+      notation = "Bo: K\n{any_blank()}#{next}{ending}{sim.one_of(["\n", "\r\n"])}Bo: S"
+      if digits.has(next) and ending.contains(":") {
         _ = read(notation) catch mistake {
           expect "{mistake}".contains("drop the #")
           continue

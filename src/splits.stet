@@ -67,9 +67,9 @@ pub inline fn Search.begin(edit self, beats: Performance, scratch: Scratch, spli
   @split = split
   @waiting = 0
   @has_tried_groove = false
-  rest = Reading { origin: split, size: beats.size - split }
-  @matcher = Matcher.new(rest, rest)
-  @limit = min(@level.limit, (rest.size + min(split, @level.spacing - 1)) / 2 + 1)
+  after_split = Reading { origin: split, size: beats.size - split }
+  @matcher = Matcher.new(after_split, after_split)
+  @limit = min(@level.limit, (after_split.size + min(split, @level.spacing - 1)) / 2 + 1)
   if @groove is some(groove) and @is_covered_by(beats, groove) {
     // Any longer stretch here would reach back into the groove, and so belongs to an earlier split.
     proof a_groove_is_quiet(beats.played, @level.spacing, split, groove, @limit)

@@ -7,7 +7,7 @@
 part proofs/stutters
 
 import ./bits { bit, low_bits, word_bit, word_size }
-import ./excerpt { Excerpt }
+import ./excerpt { Excerpt, excerpt_size }
 import ./findings { Findings }
 import ./notebook { short_limit }
 import ./performance { Performance }
@@ -41,7 +41,7 @@ pub fn Scratch.new(longest: Size) -> Scratch {
   }
 }
 
-// A share of the search: the splits in part of the performance, and the short stutters that start
+// A share of the search: the splits between two positions, and the short stutters that start
 // there. Shares that cover the performance between them find each stutter once.
 pub data Share { start: Size = 0, end: Size = 1 << 56 }
   where start % share_unit == 0, end % share_unit == 0
@@ -53,7 +53,7 @@ pub spec fn has_each_once(heard: [Stutter], played: [u8], share: Share) -> Bool 
   }
 }
 
-pub const share_unit = excerpt.max_size
+pub const share_unit = excerpt_size
 
 // Leaves the result in `scratch.findings`.
 pub fn search(beats: Performance, share: Share, edit scratch: Scratch) {
@@ -141,48 +141,41 @@ fn search_excerpts(beats: Performance, share: Share, edit scratch: Scratch) {
     )
 
     scratch.excerpt.load(beats, origin)
-    var starts: Starts = [0; excerpt.max_size / word_size]
+    var starts: Starts = [0; excerpt_size / word_size]
     may_have_starts = sift(beats, edit scratch.excerpt, edit starts, edit scratch.findings)
     if may_have_starts {
       search_starts(beats, origin, starts, edit search, edit scratch.splits, edit scratch.findings)
     }
 
-    origin += excerpt.max_size
+    origin += excerpt_size
   }
 }
 
 // A bit for each beat of an excerpt, which is set if one of the finest level's stretches starts on
 // the next.
-type Starts = [u64; excerpt.max_size / word_size]
+type Starts = [u64; excerpt_size / word_size]
 
 // Reports an excerpt's short stutters, and sets the starts of its longer ones. Returns false only
 // if there are none of those.
 inline fn sift(
   beats: Performance,
-  edit part: Excerpt,
+  edit excerpt: Excerpt,
   edit starts: Starts,
   edit found: Findings,
 ) -> Bool {
   spec played = beats.played
-  spec origin = old part.origin
-  proved require part.source.played == played, found.played == played
+  spec origin = old excerpt.origin
+  proved require excerpt.source.played == played, found.played == played
   claim found.played == played
-  claim covers(
-    old found.heard,
-    found.heard,
-    played,
-    1,
-    short_limit,
-    origin,
-    origin + excerpt.max_size,
-  )
+  claim covers(old found.heard, found.heard, played, 1, short_limit, origin, origin + excerpt_size)
   claim has_starts(starts, played, origin, finest.limit)
-  claim result
-    or has_no_starts(played, origin, origin + excerpt.max_size, short_limit, finest.limit)
+  claim result or has_no_starts(played, origin, origin + excerpt_size, short_limit, finest.limit)
 
   var next = 1
   loop {
-    invariant 1 <= next <= finest.limit and part.source.played == played and part.origin == origin
+    invariant 1 <= next <= finest.limit
+      and excerpt.source.played == played
+      and excerpt.origin == origin
     invariant found.played == played and has_starts(starts, played, origin, next)
     invariant covers(
       old found.heard,
@@ -191,43 +184,43 @@ inline fn sift(
       1,
       min(next, short_limit),
       origin,
-      origin + excerpt.max_size,
+      origin + excerpt_size,
     )
 
-    suspect = part.next_suspect(next, finest.limit)
-    proof clear_lengths_have_nothing(part, next, suspect else finest.limit)
+    suspect = excerpt.next_suspect(next, finest.limit)
+    proof clear_lengths_have_nothing(excerpt, next, suspect else finest.limit)
     length = suspect else return next > short_limit
-    if length >= short_limit and is_groove(beats, part.origin, length) { return true }
-    part.mark_stutters(length)
+    if length >= short_limit and is_groove(beats, excerpt.origin, length) { return true }
+    excerpt.mark_stutters(length)
     if length < short_limit {
-      found.hear_short(part, length)
+      found.hear_short(excerpt, length)
     } else {
-      add_starts(part, length, edit starts)
+      add_starts(excerpt, length, edit starts)
     }
 
     next = length + 1
   }
 }
 
-inline fn add_starts(part: Excerpt, length: Size, edit starts: Starts) {
-  proved require part.is_marked_for(length), length >= 1
-  claim every p in 0..excerpt.max_size {
-    if word_bit(old starts, p) or opens(part.source.played, part.origin + p + 1, length) {
+inline fn add_starts(excerpt: Excerpt, length: Size, edit starts: Starts) {
+  proved require excerpt.is_marked_for(length), length >= 1
+  claim every p in 0..excerpt_size {
+    if word_bit(old starts, p) or opens(excerpt.source.played, excerpt.origin + p + 1, length) {
       word_bit(starts, p)
     }
   }
 
-  for index in 0..part.size.ceil_div(word_size) {
-    invariant every p in 0..excerpt.max_size {
+  for index in 0..excerpt.size.ceil_div(word_size) {
+    invariant every p in 0..excerpt_size {
       if word_bit(old starts, p)
-          or (p < min(index * word_size, part.size)
-            and not part.has_mark(p)
-            and part.has_mark(p + 1)) {
+          or (p < min(index * word_size, excerpt.size)
+            and not excerpt.has_mark(p)
+            and excerpt.has_mark(p + 1)) {
         word_bit(starts, p)
       }
     }
 
-    starts[index] |= part.before_ranges(index)
+    starts[index] |= excerpt.before_ranges(index)
   }
 }
 
@@ -236,10 +229,10 @@ inline fn add_starts(part: Excerpt, length: Size, edit starts: Starts) {
 fn is_groove(beats: Performance, origin: Size, length: Size) -> Bool {
   proved require length >= 1
   claim if result {
-    has_no_starts(beats.played, origin, origin + excerpt.max_size, length, finest.limit)
+    has_no_starts(beats.played, origin, origin + excerpt_size, length, finest.limit)
   }
 
-  needed = min(excerpt.max_size + finest.limit, beats.size - origin - length)
+  needed = min(excerpt_size + finest.limit, beats.size - origin - length)
   if beats.match_ahead(origin, origin + length, needed) < needed { return false }
 
   true
@@ -258,7 +251,7 @@ inline fn search_starts(
   proved require search.level == finest, search.split <= origin, search.knows_its_groove(played)
   proved require found.played == played, has_starts(starts, played, origin, finest.limit)
   claim search.level == finest
-    and search.split <= origin + excerpt.max_size
+    and search.split <= origin + excerpt_size
     and search.knows_its_groove(played)
   claim found.played == played
   claim covers(
@@ -268,10 +261,10 @@ inline fn search_starts(
     short_limit,
     finest.limit,
     origin,
-    origin + excerpt.max_size,
+    origin + excerpt_size,
   )
 
-  for i in 0..excerpt.max_size / short_limit {
+  for i in 0..excerpt_size / short_limit {
     invariant covers(
       old found.heard,
       found.heard,

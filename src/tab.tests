@@ -163,7 +163,7 @@ fn all_texts(pieces: [Str], most: Size) -> List<Text> {
   shorter = all_texts(pieces, most - 1)
   var texts: List<Text> = [""]
   for piece in pieces {
-    for rest in shorter { texts.push("{piece}{rest}") }
+    for ending in shorter { texts.push("{piece}{ending}") }
   }
 
   texts

@@ -38,9 +38,9 @@ code, verdict, errors = run("judge", "--all", "contest")
 assert (code, errors) == (1, "")
 assert run("judge", "--all", score=score, cores="1") == (code, verdict, errors)
 
-# Each player's part is what they get alone, and without --all only the ranges are left out.
+# Each player's lines are what they get alone, and without --all only the ranges are left out.
 alone = [run("judge", "--all", score=f"{name}: {beats}".encode())[1] for name, beats in players.items()]
-assert verdict.startswith("".join(part[:part.index("\n\n") + 1] for part in alone) + "\n")
+assert verdict.startswith("".join(own[:own.index("\n\n") + 1] for own in alone) + "\n")
 brief = "".join(line for line in verdict.splitlines(True) if " twice, starting on " not in line)
 assert run("judge", "contest") == (code, brief, errors)
 

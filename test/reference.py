@@ -111,7 +111,7 @@ solo = run("solo").replace("Referee:", "").replace(" ", "").replace("\n", "").en
 players = {
     "Solo": solo,
     "Medley": medley(SIZE, b"KSH"),
-    "Kit": medley(SIZE // 4, b"0123456789abcdefghij"),
+    "Twenty drums": medley(SIZE // 4, b"0123456789abcdefghij"),
     "Fibonacci": fibonacci(SIZE // 4),
     "Slips": b"".join(b"K" * rng.randrange(3000) + b"S" for _ in range(12)) + solo[:200_000],
     "Forgetful": solo[:300_000] + b"C" + solo[1234:300_000] + b"C" + solo[1234:2000],
@@ -153,7 +153,7 @@ def as_tab(name, beats, has_short_rows):
 sets = bytes(range(50, 250))
 drummers = {
     "Resting": medley(SIZE // 2, b"----" + sets[:3]).replace(b"K", b"-"),
-    "Kit": sets + medley(SIZE // 4, b"-" * 200 + sets).translate(bytes.maketrans(b"K", b"-")),
+    "Many sets": sets + medley(SIZE // 4, b"-" * 200 + sets).translate(bytes.maketrans(b"K", b"-")),
     "Gaps": b"".join(b"-" * rng.choice([0, 31, 32, 191, 192, 700, 3000]) + b"S" for _ in range(100)),
 }
 for name, beats in drummers.items():

@@ -82,14 +82,15 @@ proof fn paired_bit(marks: Marks, p: Int, step: Length) {
     == (word_bit(marks, p) and word_bit(marks, p + step))
 }
 
-proof fn ones_count_marks(part: Excerpt, index: Size, count: Size) {
-  require index < part.marks.size, count <= word_size
-  claim part.marks_before(index * word_size + count)
-    == part.marks_before(index * word_size) + (part.marks[index] & low_bits(count)).count_ones()
+proof fn ones_count_marks(excerpt: Excerpt, index: Size, count: Size) {
+  require index < excerpt.marks.size, count <= word_size
+  claim excerpt.marks_before(index * word_size + count)
+    == excerpt.marks_before(index * word_size)
+      + (excerpt.marks[index] & low_bits(count)).count_ones()
 
   if count > 0 {
-    ones_count_marks(part, index, count - 1)
-    one_more_bit(part.marks[index], count - 1)
+    ones_count_marks(excerpt, index, count - 1)
+    one_more_bit(excerpt.marks[index], count - 1)
   }
 }
 
@@ -98,8 +99,8 @@ proof fn one_more_bit(word: u64, k: Shift) {
     == (word & low_bits(k)).count_ones() + Int(bit(word, k))
 }
 
-pub proof fn an_edge_opens(part: Excerpt, length: Int, p: Int) {
-  require part.is_marked_for(length), length >= 1, 0 <= p < max_size
-  claim repeats.opens(part.source.played, part.origin + p + 1, length)
-    == (p < part.size and not part.has_mark(p) and part.has_mark(p + 1))
+pub proof fn an_edge_opens(excerpt: Excerpt, length: Int, p: Int) {
+  require excerpt.is_marked_for(length), length >= 1, 0 <= p < excerpt_size
+  claim repeats.opens(excerpt.source.played, excerpt.origin + p + 1, length)
+    == (p < excerpt.size and not excerpt.has_mark(p) and excerpt.has_mark(p + 1))
 }

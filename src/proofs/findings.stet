@@ -21,12 +21,12 @@ pub proof fn joining_sums_up(
   claim joined.sums_up(heard + more)
 }
 
-proof fn marks_count_stutters(part: Excerpt, length: Size, end: Size) {
-  require part.is_marked_for(length), end <= part.size
-  claim stutters_between(part.source.played, length, part.origin, part.origin + end).size
-    == part.marks_before(end)
+proof fn marks_count_stutters(excerpt: Excerpt, length: Size, end: Size) {
+  require excerpt.is_marked_for(length), end <= excerpt.size
+  claim stutters_between(excerpt.source.played, length, excerpt.origin, excerpt.origin + end).size
+    == excerpt.marks_before(end)
 
-  if end > 0 { marks_count_stutters(part, length, end - 1) }
+  if end > 0 { marks_count_stutters(excerpt, length, end - 1) }
 }
 
 proof fn a_range_counts_stutters(played: [u8], range: Range, end: Size) {

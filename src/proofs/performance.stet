@@ -1,7 +1,7 @@
 // Why packing keeps the beats.
 part of performance
 
-// A drum's number, or one past the last if it isn't in the kit.
+// A drum's number, or one past the last if it isn't one of them.
 spec fn number_of(drums: [u8], drum: u8) -> Int {
   opaque
 
@@ -21,7 +21,7 @@ spec fn have_same_bits(a: Int, b: Int, depth: Int) -> Bool {
 }
 
 // No drum has two numbers, and the planes have room for them all.
-spec fn is_kit(drums: [u8], depth: Depth) -> Bool {
+spec fn is_numbering(drums: [u8], depth: Depth) -> Bool {
   drums.size <= 1 << depth
     and drums.size <= 1 << max_depth
     and every number in 0..drums.size { number_of(drums, drums[number]) == number }
@@ -108,7 +108,7 @@ proof fn new_plane_is_empty(
   played: [u8],
   drum: u8,
 ) {
-  require packs(words, depth, drums + [drum], played), is_kit(drums, depth)
+  require packs(words, depth, drums + [drum], played), is_numbering(drums, depth)
   require is_played_on(drums, played)
   require every known: u8 {
     if drums.has(known) { number_of(drums + [drum], known) == number_of(drums, known) }
@@ -270,8 +270,8 @@ spec fn is_made_of_flips(numbers: Numbers, count: Int) -> Bool {
   }
 }
 
-proof fn usual_kits_are_renumbered_by_flips(numbers: Numbers, drums: [u8], others: [u8]) {
-  require is_kit(drums, 2), is_kit(others, 2), renumbers(numbers, drums, others)
+proof fn two_planes_are_renumbered_by_flips(numbers: Numbers, drums: [u8], others: [u8]) {
+  require is_numbering(drums, 2), is_numbering(others, 2), renumbers(numbers, drums, others)
   claim is_made_of_flips(numbers, others.size)
 }
 

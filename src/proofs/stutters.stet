@@ -143,21 +143,21 @@ spec fn has_no_starts(played: [u8], from: Int, to: Int, shortest: Int, limit: In
 // The starts are set for the finest level's lengths below `limit`.
 spec fn has_starts(starts: Starts, played: [u8], origin: Int, limit: Int) -> Bool {
   every length in short_limit..limit {
-    every start in origin + 1..origin + excerpt.max_size + 1 {
+    every start in origin + 1..origin + excerpt_size + 1 {
       if opens(played, start, length) { word_bit(starts, start - 1 - origin) }
     }
   }
 }
 
-proof fn clear_lengths_have_nothing(part: Excerpt, from: Int, to: Int) {
-  spec played = part.source.played
+proof fn clear_lengths_have_nothing(excerpt: Excerpt, from: Int, to: Int) {
+  spec played = excerpt.source.played
 
-  require every length in from..to { part.is_clear_of(length) }
+  require every length in from..to { excerpt.is_clear_of(length) }
 
-  claim has_no_starts(played, part.origin, part.origin + excerpt.max_size, from, to)
+  claim has_no_starts(played, excerpt.origin, excerpt.origin + excerpt_size, from, to)
   claim every stutter: Stutter {
     if from <= stutter.length < to
-        and part.origin <= stutter.start <= part.origin + excerpt.max_size {
+        and excerpt.origin <= stutter.start <= excerpt.origin + excerpt_size {
       not stutter.is_in(played)
     }
   }

@@ -88,7 +88,7 @@ proof fn a_zero_field_is_in_the_row(fields: Fields, words: Row, at: Size) {
 }
 
 proof fn a_stutter_clears_a_field(
-  part: Excerpt,
+  excerpt: Excerpt,
   fields: Fields,
   row: Rows,
   length: Length,
@@ -97,20 +97,20 @@ proof fn a_stutter_clears_a_field(
   differences: Row,
 ) {
   require fields.is_right(), 2 * fields.width <= length
-  require part.is_blend(early, row, 0), part.is_blend(late, row, length)
+  require excerpt.is_blend(early, row, 0), excerpt.is_blend(late, row, length)
   require every p in 0..row_size {
     word_bit(differences, p) == (word_bit(early, p) != word_bit(late, p))
   }
 
-  spec first = part.origin + row * row_size
-  claim every at in max(first - fields.width + 1, part.origin)
-      ..min(first + row_size - fields.width, part.origin + part.size) + 1 {
-    if is_played_twice(part.source.played, at, length) { fields.has_zero(differences) }
+  spec first = excerpt.origin + row * row_size
+  claim every at in max(first - fields.width + 1, excerpt.origin)
+      ..min(first + row_size - fields.width, excerpt.origin + excerpt.size) + 1 {
+    if is_played_twice(excerpt.source.played, at, length) { fields.has_zero(differences) }
   } by {
     inside = at - first + fields.width - 1
     field = fields.start_of(inside)
     prove every p in field..field + fields.width { not word_bit(differences, p) } by {
-      performance.same_beats_blend_alike(part.source, part.depth, first + p, length)
+      performance.same_beats_blend_alike(excerpt.source, excerpt.depth, first + p, length)
     }
 
     a_zero_field_is_in_the_row(fields, differences, inside)
@@ -170,7 +170,7 @@ spec fn Excerpt.are_mismatches(self, words: Row, start: Int, length: Int) -> Boo
 }
 
 proof fn a_stutter_leaves_a_flawless_field(
-  part: Excerpt,
+  excerpt: Excerpt,
   fields: Fields,
   row: Rows,
   length: Length,
@@ -182,16 +182,16 @@ proof fn a_stutter_leaves_a_flawless_field(
   require fields.is_right(),
     fields.width <= length,
     length < 2 * fields.width or fields.width == word_size
-  require part.are_mismatches(head, row * row_size, length)
-  require part.are_mismatches(middle, row * row_size + fields.width, length)
-  require part.are_mismatches(tail, row * row_size + length, length)
+  require excerpt.are_mismatches(head, row * row_size, length)
+  require excerpt.are_mismatches(middle, row * row_size + fields.width, length)
+  require excerpt.are_mismatches(tail, row * row_size + length, length)
   require every k in 0..row_words {
     flaws[k] == fields.flaws(head[k], middle[k], tail[k], fields.first_bits(length - fields.width))
   }
 
-  spec first = part.origin + row * row_size
+  spec first = excerpt.origin + row * row_size
   claim every at in first..first + row_size + 1 {
-    if is_played_twice(part.source.played, at, length) { fields.has_zero(flaws) }
+    if is_played_twice(excerpt.source.played, at, length) { fields.has_zero(flaws) }
   } by {
     inside = max(at - first - 1, 0)
     field = fields.start_of(inside)
