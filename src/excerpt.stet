@@ -10,7 +10,7 @@ import ./bits {
   Row, Shift, bit, byte_bit, load_row, low_bits, lowest_bit, or_rows, row_size, row_words,
   store_row, straddle, straddle_rows, word_bit, word_size, xor_rows,
 }
-import ./performance { Performance, Depth, max_depth }
+import ./performance { Performance, Depth, max_depth, usual_depth }
 import ./repeats { echoes, is_played_twice, is_rest, is_silent, repeats, rest_beat }
 
 const max_rows = 16
@@ -269,6 +269,11 @@ inline fn Fields.any_zero(self, found: Row) -> Bool {
   masks.bitmask_x16(k => k < row_words and found[k % row_words] & @high != 0) != 0
 }
 
+// `has_echo` is the cheaper test, but for shorter phrases its fields have 4 bits or fewer. An
+// excerpt has thousands of those, so one would usually match by chance. This only affects the
+// speed.
+const min_echo_length = 16
+
 // Returns the next length below `limit` for which a stutter may start in the excerpt, or on the
 // beat after it. It never passes over one that does, and seldom stops at one that doesn't.
 pub simd fn Excerpt.next_suspect(self, first: Length, limit: Length) -> Length? {
@@ -280,11 +285,10 @@ pub simd fn Excerpt.next_suspect(self, first: Length, limit: Length) -> Length? 
   for row in 0..max_rows + 1 { blend[row] = @read_row(0, row, 0) }
 
   for length in first..min(limit, @remaining / 2 + 1) {
-    if length >= 16 and not @has_echo(blend, length) { continue }
+    if length >= min_echo_length and not @has_echo(blend, length) { continue }
 
-    // Most players use three or four drums, and a constant depth unrolls the loop over planes.
-    if @depth == 2 {
-      if @has_matching_ends(2, length) { return length }
+    if @depth == usual_depth {
+      if @has_matching_ends(usual_depth, length) { return length }
     } else if @has_matching_ends(@depth, length) {
       return length
     }

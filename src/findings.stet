@@ -5,7 +5,7 @@ part proofs/findings
 import ./excerpt { Excerpt }
 import ./notebook { Notebook, short_limit }
 import ./performance { Performance }
-import ./repeats { Range, Stutter, is_played_twice, stutters_between }
+import ./repeats { Range, Stutter, is_played_twice, max_beats, stutters_between }
 
 // `first` is the stutter that finished first. Two can't tie for that: if they ended on one beat,
 // the longer would hold a third that ended sooner.
@@ -110,7 +110,7 @@ pub fn Findings.hear_short(edit self, excerpt: Excerpt, length: Size) {
 }
 
 pub inline fn Findings.hear_range(edit self, range: Range) {
-  proved require range.is_whole(@played), range.length >= short_limit, @played.size <= 1 << 56
+  proved require range.is_whole(@played), range.length >= short_limit, @played.size <= max_beats
   claim @played == old @played
   claim every stutter: Stutter {
     @heard.count_of(stutter) == (old @heard).count_of(stutter) + Int(range.has(stutter))

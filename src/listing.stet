@@ -29,8 +29,8 @@ pub type Listing {
 // What a notebook had for one page.
 type Page { short_lengths: u64 = 0, series: List<Series> = [] }
 
-// The listing of no share at all, for others to join.
-pub fn Listing.new(beats: Performance) -> Listing {
+// Audits nothing. It's the listing of no share at all, for others to join.
+pub fn Listing.empty(beats: Performance) -> Listing {
   claim result.has_ranges and result.played == beats.played and result.heard == []
 
   Listing {
@@ -41,8 +41,12 @@ pub fn Listing.new(beats: Performance) -> Listing {
   }
 }
 
-// An audit without --all, which has no pages.
-pub fn Listing.blank(beats: Performance, edit scratch: stutters.Scratch, share: Share) -> Listing {
+// The audit without --all, whose listing has no pages.
+pub fn Listing.audit_without_ranges(
+  beats: Performance,
+  edit scratch: stutters.Scratch,
+  share: Share,
+) -> Listing {
   claim result.is_of(beats, share)
 
   audit = duel.audit(beats, edit scratch, share)
@@ -56,7 +60,7 @@ pub fn Listing.blank(beats: Performance, edit scratch: stutters.Scratch, share: 
 
 // Runs the same audit in scratch space that has a notebook, and copies the notes out. Only making
 // the notebook and the copy take memory.
-pub fn Listing.of(
+pub fn Listing.audit_with_ranges(
   beats: Performance,
   edit scratch: stutters.Scratch,
   share: Share = Share {},
@@ -74,7 +78,7 @@ pub fn Listing.of(
 
   loop {
     audit = duel.audit(beats, edit scratch, share)
-    if audit.first is none { return Listing.new(beats) }
+    if audit.first is none { return Listing.empty(beats) }
     if scratch.findings.notebook.is_complete {
       pages = copy_pages(scratch.findings.notebook, beats.size / page_size + 1)
       proof the_copy_lists_the_same(

@@ -11,7 +11,7 @@ fn check(beats: [u8]) {
 
   packed = Performance.of(beats)
   audit = duel.audit(packed, edit scratch)
-  expect Listing.of(packed, edit scratch).audit == audit
+  expect Listing.audit_with_ranges(packed, edit scratch).audit == audit
   expect audit.stutter_count == expected.sum(((_, first, last)) => last - first + 1)
   expect audit.first
     == expected.first().map(((length, start, _)) => repeats.Stutter { start, length })
@@ -34,7 +34,8 @@ test "a repeat that finishes at the turn of a page is listed once" {
 test "hammering one drum leaves a few series on each page, and not a range for each length" {
   beats = Performance.of("K".repeat(2 * page_size))
   var scratch = stutters.Scratch.new(beats.size)
-  expect Listing.of(beats, edit scratch).pages.map(page => page.series.size) == [1, 1, 1]
+  expect Listing.audit_with_ranges(beats, edit scratch).pages.map(page => page.series.size)
+    == [1, 1, 1]
 }
 
 test "a notebook that fills up is replaced by a larger one, and nothing is left out" {

@@ -25,7 +25,7 @@ fn Shelf.put_back(edit self, take scratch: stutters.Scratch) { @spare.push(scrat
 
 locked port Spares = Shelf { borrow, put_back }
 
-// Returns each player's audit, in order. The listings are blank unless `lists_ranges` is set.
+// Returns each player's audit, in order. The listings have ranges only if `lists_ranges` is set.
 pub fn audit_all(players: [Player], lists_ranges: Bool) -> List<Listing> {
   // Each is true of that player's whole performance, however many cores there are.
   claim are_true(result, players, lists_ranges)
@@ -146,7 +146,7 @@ fn gather(
   proved require every j in 0..jobs.size { is_report(reports[j], players, jobs[j], lists_ranges) }
   claim are_true(result, players, lists_ranges)
 
-  var listings = players.map(player => Listing.new(player.beats))
+  var listings = players.map(player => Listing.empty(player.beats))
   for j, report in take reports {
     invariant every p in 0..players.size {
       has_reached(listings[p], players[p].beats, lists_ranges, reach(jobs[..j], p))
@@ -199,9 +199,9 @@ fn examine(
   for player in players[job.first..job.end] {
     report.push(
       if lists_ranges {
-        Listing.of(player.beats, edit scratch, job.share)
+        Listing.audit_with_ranges(player.beats, edit scratch, job.share)
       } else {
-        Listing.blank(player.beats, edit scratch, job.share)
+        Listing.audit_without_ranges(player.beats, edit scratch, job.share)
       }
     )
   }

@@ -27,7 +27,7 @@ test "however the work is divided, each player is audited as if alone" (extra: u
   expect listings.size == band.size
   for i, beats in band {
     var scratch = stutters.Scratch.new(beats.size)
-    alone = Listing.of(beats, edit scratch)
+    alone = Listing.audit_with_ranges(beats, edit scratch)
     expect listings[i].audit == alone.audit
     expect ranges(listings[i], beats) == if lists_ranges { ranges(alone, beats) } else { [] }
   }

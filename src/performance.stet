@@ -9,7 +9,7 @@ import ./bits {
   Row, Shift, bit, low_bits, lowest_bit, row_size, row_words, straddle, straddle_rows, word_bit,
   word_size, xor_rows, zeros_below,
 }
-import ./repeats { echoes, is_rest, is_silent, repeats, rest_beat }
+import ./repeats { echoes, is_rest, is_silent, max_beats, repeats, rest_beat }
 
 // Word i of plane p is words[i * depth + p]. The bits after the last beat are zeros, and there are
 // enough of them to read a whole word from any position up to the end.
@@ -29,6 +29,11 @@ pub type Performance {
 // The number of planes.
 pub type Depth = Int where 0 <= it <= max_depth
 pub const max_depth = 8
+
+// Most players use three or four drums, which take two planes. So the busiest code has a fast path
+// for that depth, which gives the same answers. Often it's the same inline function, called with
+// this constant, which unrolls the loop over planes.
+pub const usual_depth = 2
 
 // A word for each plane.
 type Planes = [u64; max_depth]
@@ -113,20 +118,21 @@ inline fn Performance.add_familiar(edit self, bytes: [u8]) -> Size {
 
   block = first_block(bytes)
 
-  // Most players use three or four drums.
-  if @depth == 2 {
-    (familiar, planes) = sort_two_planes(block, @drums)
+  if @depth == usual_depth {
+    (familiar, planes) = sort_usual_depth(block, @drums)
 
     // Here the caller doesn't have to wait for the comparisons to know where it's got to.
     if ~familiar == 0 and bytes.size >= word_size {
-      proof familiar_beats_are_spelled(familiar, planes, 2, @drums, block, bytes, word_size)
-      @add_word(2, word_size, planes, proof_only(bytes[..word_size]))
+      proof familiar_beats_are_spelled(
+        familiar, planes, usual_depth, @drums, block, bytes, word_size,
+      )
+      @add_word(usual_depth, word_size, planes, proof_only(bytes[..word_size]))
       return word_size
     }
 
     count = min(lowest_bit(~familiar), bytes.size)
-    proof familiar_beats_are_spelled(familiar, planes, 2, @drums, block, bytes, count)
-    @add_word(2, count, planes, proof_only(bytes[..count]))
+    proof familiar_beats_are_spelled(familiar, planes, usual_depth, @drums, block, bytes, count)
+    @add_word(usual_depth, count, planes, proof_only(bytes[..count]))
     return count
   }
 
@@ -138,9 +144,9 @@ inline fn Performance.add_familiar(edit self, bytes: [u8]) -> Size {
 }
 
 // Each of these returns a bit for each byte that's one of the drums, and those drums' numbers.
-inline fn sort_two_planes(block: Block, drums: [u8]) -> (u64, Planes) {
-  proved require is_numbering(drums, 2)
-  claim is_sorted_out(result.0, result.1, 2, drums, drums.size, block)
+inline fn sort_usual_depth(block: Block, drums: [u8]) -> (u64, Planes) {
+  proved require is_numbering(drums, usual_depth)
+  claim is_sorted_out(result.0, result.1, usual_depth, drums, drums.size, block)
 
   (zero, one, two) = (hits(block, drums[0]), hits(block, drums[1]), hits(block, drums[2]))
   three = if drums.size > 3 { hits(block, drums[3]) } else { 0 }
@@ -260,8 +266,8 @@ pub simd fn Performance.append(edit self, later: Performance) {
   spec before = @words
   @words.grow_to(padded_words(@size + later.size) * @depth, 0)
   proof zeros_change_nothing(before, @words, @depth, @drums, @played)
-  if @depth == 2 and later.depth == 2 {
-    @add_renumbered(2, true, later, numbers)
+  if @depth == usual_depth and later.depth == usual_depth {
+    @add_renumbered(usual_depth, true, later, numbers)
   } else {
     @add_renumbered(@depth, false, later, numbers)
   }
@@ -284,20 +290,20 @@ fn numbers_in(drums: [u8], others: [u8]) -> Numbers {
 inline fn Performance.add_renumbered(
   edit self,
   depth: Depth,
-  both_have_two_planes: Bool,
+  have_usual_depth: Bool,
   later: Performance,
   numbers: Numbers,
 ) {
   require depth == @depth
   proved require renumbers(numbers, @drums, later.drums)
-  proved require if both_have_two_planes { depth == 2 and later.depth == 2 }
+  proved require if have_usual_depth { depth == usual_depth and later.depth == usual_depth }
   claim @played == old @played + later.played and @drums == old @drums
 
   for index in 0..later.size.ceil_div(word_size) {
     invariant @played == old @played + later.played[..min(index * word_size, later.size)]
 
     count = min(later.size - index * word_size, word_size)
-    planes = if both_have_two_planes {
+    planes = if have_usual_depth {
       proof two_planes_are_renumbered_by_flips(numbers, @drums, later.drums)
       later.renumbered_by_flips(index, numbers)
     } else {
@@ -327,10 +333,10 @@ inline fn Performance.renumbered(self, index: Size, numbers: Numbers, depth: Dep
 
 // Renumbering two bits always comes to flipping some bits for each that's set.
 inline fn Performance.renumbered_by_flips(self, index: Size, numbers: Numbers) -> Planes {
-  proved require @depth == 2, is_made_of_flips(numbers, @drums.size)
-  claim @is_renumbered(index, numbers, result, 2, @drums.size)
+  proved require @depth == usual_depth, is_made_of_flips(numbers, @drums.size)
+  claim @is_renumbered(index, numbers, result, usual_depth, @drums.size)
 
-  (low, high) = (@word(2, 0, index), @word(2, 1, index))
+  (low, high) = (@word(usual_depth, 0, index), @word(usual_depth, 1, index))
   two_planes(flipped(numbers, 0, low, high), flipped(numbers, 1, low, high))
 }
 
@@ -458,8 +464,8 @@ pub inline fn Performance.plane_row(self, plane: Depth, index: Size) -> Row {
   }
 
   var row: Row = [0; row_words]
-  if @depth == 2 and 2 * (index + row_words) < @words.size {
-    // With the usual three or four drums, this is two loads and a shuffle.
+  if @depth == usual_depth and 2 * (index + row_words) < @words.size {
+    // The two planes' words alternate, so this is two loads and a shuffle.
     pairs = @words[2 * index + plane..][..2 * row_words]
     for k in 0..row_words { row[k] = pairs[2 * k] }
     prove every k in 0..row_words { row[k] == word_of(@words, @depth, plane, index + k) }
@@ -550,7 +556,8 @@ inline fn Performance.equal_words(self, first: Size, second: Size, wanted: Int) 
     at += row_words
   }
 
-  count = if depth == 2 { at / 2 } else { at / depth }
+  // Dividing by a constant is only a shift.
+  count = if depth == usual_depth { at / usual_depth } else { at / depth }
   proof equal_words_repeat(self, first, second, at, count)
   count
 }
@@ -597,9 +604,8 @@ pub inline fn Performance.differences(self, first: Size, second: Size) -> u64 {
     echoes(@played, at, second - first) == not bit(result, at - first)
   }
 
-  // Most players use three or four drums, and a constant depth unrolls the loop over planes.
-  differences = if @depth == 2 {
-    @differences_in(2, first, second)
+  differences = if @depth == usual_depth {
+    @differences_in(usual_depth, first, second)
   } else {
     @differences_in(@depth, first, second)
   }

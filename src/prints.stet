@@ -39,6 +39,17 @@ pub fn Prints.new(longest: Size) -> Prints {
   Prints { bytes: List.filled(longest / 8 + max_window / 8 + 2 * row_bytes, u8(0)) }
 }
 
+// A bit of the blend depends on its own beat and the next.
+const blend_span = 1
+
+// The first span is as long as it can be for prints to cover only `min_window` beats.
+const first_span = min_window - 2 * print_size
+
+// The first mix reaches `first_far` bits on, which takes the blend to that span. Any smaller number
+// would be right for `first_near`. It's about a third, so that the steps are uneven, as in `widen`.
+const first_far = first_span - blend_span
+const first_near = 11
+
 // Takes prints that cover `min_window` beats, at the positions from `start` on.
 pub simd fn Prints.take_from(edit self, beats: Performance, start: Size = 0) {
   require start % word_size == 0
@@ -46,14 +57,22 @@ pub simd fn Prints.take_from(edit self, beats: Performance, start: Size = 0) {
 
   (first, used) = (start / 8, beats.size.ceil_div(8))
   store_blend(edit @bytes, beats, first, used)
-  mix(edit @bytes, first, used, 11, 31, proof_only(beats.played), proof_only(1))
-  (@first, @used, @span) = (first, used, 32)
+  mix(
+    edit @bytes,
+    first,
+    used,
+    first_near,
+    first_far,
+    proof_only(beats.played),
+    proof_only(blend_span),
+  )
+  (@first, @used, @span) = (first, used, first_span)
   @played = proof_only(beats.played)
 }
 
 inline fn store_blend(edit bytes: [u8], beats: Performance, first: Size, used: Size) {
   proved require first % 8 == 0, beats.size <= 8 * used
-  claim is_faithful(bytes, beats.played, 8 * first, 1)
+  claim is_faithful(bytes, beats.played, 8 * first, blend_span)
 
   var at = first
   while at < used {

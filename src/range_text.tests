@@ -15,7 +15,7 @@ test "so do numbers on both sides of each power of ten, and the largest" {
   var lines = RangeText.new(), expected = ""
   for power in 1..=17 {
     for below in 0..=2 {
-      number = min(10.pow(power), 1 << 56) - below
+      number = min(10.pow(power), repeats.max_beats) - below
       for last_start in [number - 1, number] {
         range = Range { length: number, first_start: number - 1, last_start }
         lines.add(range)

@@ -4,6 +4,10 @@
 // The beat on which no drum is struck. It's compared like any other, but silence isn't a phrase.
 pub const rest_beat: u8 = '-'
 
+// No performance is longer, since its size is a Size. This isn't a limit of the referee's, but
+// claims have to state it of `played`, because a list in a proof can be any length.
+pub const max_beats = Size.largest()
+
 // A phrase of `length` beats that's played at `start`, and at once again.
 pub data Stutter { start: Size, length: Size }
 
@@ -148,7 +152,7 @@ pub proof fn a_range_shares_its_opening(played: [u8], range: Range, stutter: Stu
 pub spec fn stutters_between(played: [u8], length: Size, from: Size, to: Int) -> List<Stutter> {
   opaque
 
-  require to <= 1 << 56
+  require to <= max_beats
   decreases to
   claim every stutter: Stutter {
     result.count_of(stutter)
@@ -168,7 +172,7 @@ pub spec fn stutters_between(played: [u8], length: Size, from: Size, to: Int) ->
 pub spec fn slow_stutters(played: [u8], longest: Size) -> List<Stutter> {
   opaque
 
-  require played.size <= 1 << 56
+  require played.size <= max_beats
   claim every stutter: Stutter {
     result.count_of(stutter) == Int(stutter.is_in(played) and stutter.length <= longest)
   }
@@ -198,7 +202,7 @@ spec fn closing(played: [u8], start: Int, length: Int) -> Int {
 
 // So a list of each whole range, once, expands to exactly the stutters that were played, each once.
 pub proof fn whole_ranges_expand_to_the_stutters(played: [u8], stutter: Stutter) {
-  require played.size <= 1 << 56
+  require played.size <= max_beats
   claim stutter.is_in(played) == any range: Range { range.is_whole(played) and range.has(stutter) }
   claim every range: Range {
     every other: Range {

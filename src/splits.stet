@@ -10,7 +10,7 @@ import ./findings { Findings }
 import ./notebook { short_limit }
 import ./performance { Performance }
 import ./repeats {
-  Range, Stutter, echoes, is_played_twice, is_rest, is_silent, opening, opens, repeats,
+  Range, Stutter, echoes, is_played_twice, is_rest, is_silent, max_beats, opening, opens, repeats,
 }
 import ./z_array { Matcher, Reading }
 
@@ -222,7 +222,7 @@ inline fn report(
   edit found: Findings,
 ) {
   spec played = old found.played
-  proved require short_limit <= spacing <= from <= length, played.size <= 1 << 56
+  proved require short_limit <= spacing <= from <= length, played.size <= max_beats
   proved require is_quiet(played, spacing, split, from, length)
   proved require matches_ahead(played, split, length, ahead),
     matches_behind(played, spacing, split, length, behind)

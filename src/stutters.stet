@@ -12,7 +12,7 @@ import ./findings { Findings }
 import ./notebook { short_limit }
 import ./performance { Performance }
 import ./prints { Prints }
-import ./repeats { Stutter, echoes, is_played_twice, opening, opens, repeats }
+import ./repeats { Stutter, echoes, is_played_twice, max_beats, opening, opens, repeats }
 import ./splits { Level, is_quiet, reports }
 
 // The last round of halving. Its lengths are few enough for excerpts to try each one, and say which
@@ -42,8 +42,9 @@ pub fn Scratch.new(longest: Size) -> Scratch {
 }
 
 // A share of the search: the splits between two positions, and the short stutters that start
-// there. Shares that cover the performance between them find each stutter once.
-pub data Share { start: Size = 0, end: Size = 1 << 56 }
+// there. Shares that cover the performance between them find each stutter once. The default share
+// is all of any performance.
+pub data Share { start: Size = 0, end: Size = max_beats }
   where start % share_unit == 0, end % share_unit == 0
 
 // The list has each stutter of the share once, and nothing else.

@@ -22,7 +22,7 @@ spec fn is_unplanned_from(jobs: [Job], first: Int) -> Bool {
 }
 
 proof fn one_more_player(before: [Job], jobs: [Job], player: Size) {
-  require before.size > 0, player < 1 << 56
+  require before.size > 0, player < Size.largest()
 
   spec last = before[before.size - 1]
 

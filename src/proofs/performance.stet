@@ -198,7 +198,7 @@ proof fn merging_adds_beats(
   planes: Planes,
   more: [u8],
 ) {
-  require more.size <= word_size, played.size <= 1 << 56
+  require more.size <= word_size, played.size <= max_beats
   require packs(before, depth, drums, played), spells(planes, depth, drums, more)
   require is_merged(before, words, depth, depth, played.size, more.size, planes)
   claim packs(words, depth, drums, played + more)
@@ -319,7 +319,7 @@ spec fn moved_word(words: [u64], depth: Int, position: Size, at: Int) -> u64 {
 }
 
 proof fn moved_word_has_beats(beats: Performance, position: Size, index: Size, plane: Int) {
-  require 0 <= plane < beats.depth, index < 1 << 55
+  require 0 <= plane < beats.depth, index < max_beats / 2
   claim every k in 0..word_size {
     bit(moved_word(beats.words, beats.depth, position, index * beats.depth + plane), k)
       == beats.plane_bit(plane, position + index * word_size + k)

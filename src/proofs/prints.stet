@@ -29,7 +29,7 @@ proof fn same_beats_give_same_bits(
 
 proof fn the_blend_is_faithful(bytes: [u8], beats: Performance, first: Int) {
   require every p in first..beats.size { byte_bit(bytes, p) == beats.blend_bit(beats.depth, p) }
-  claim is_faithful(bytes, beats.played, first, 1)
+  claim is_faithful(bytes, beats.played, first, blend_span)
 
   prove every at in first..beats.size {
     every later in at + 1..beats.size {

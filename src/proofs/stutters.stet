@@ -74,7 +74,7 @@ spec fn split_for(at: Int, spacing: Int) -> Int {
 
 // No level before the one with this spacing has any length from its shortest on.
 spec fn are_left_for(spacing: Int) -> Bool {
-  spacing >= 1 and every length in shortest_for(spacing)..1 << 57 {
+  spacing >= 1 and every length in shortest_for(spacing)..2 * max_beats {
     spacing_for(length, first_spacing) == spacing_for(length, spacing)
   }
 }
