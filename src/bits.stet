@@ -113,9 +113,7 @@ pub proof fn bit_of_byte(word: u64, k: Shift) {
 pub inline fn load_word(bytes: [u8], at: Int) -> u64 {
   claim every k in 0..word_size { bit(result, k) == byte_bit(bytes, 8 * at + k) }
 
-  word = bytes.load_le64(at)
-
-  word
+  bytes.load_le64(at)
 }
 
 inline fn store_word(edit bytes: [u8], at: Int, word: u64) {

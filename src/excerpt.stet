@@ -235,13 +235,11 @@ inline fn Fields.widest_within(limit: Length) -> Fields {
   claim limit < 2 * result.width or result.width == word_size
 
   order = min(limit.bit_width() - 1, 6)
-  fields = Fields {
+  Fields {
     width: 1 << order,
     low: field_ones[order],
     high: field_ones[order] << ((1 << order) - 1),
   }
-
-  fields
 }
 
 const field_ones: List<u64> = List.filled_by(7, order => u64.max_value() / low_bits(1 << order))

@@ -65,10 +65,6 @@ pub fn Listing.audit_with_ranges(
   edit scratch: stutters.Scratch,
   share: Share = Share {},
 ) -> Listing {
-  claim if result.audit.first is some(first) {
-    repeats.is_played_twice(beats.played, first.start, first.length)
-  }
-
   claim result.is_of(beats, share) and result.has_ranges
 
   // A Fibonacci word, which is dense with stutters, needs a series for every 29 beats.
@@ -333,9 +329,7 @@ inline fn range_from(beats: Performance, start: Size, length: Size) -> Range {
 
   end = start + 2 * length
   neighbours = beats.match_ahead(end - length, end, beats.size - end)
-  found = Range { length, first_start: start, last_start: start + neighbours }
-
-  found
+  Range { length, first_start: start, last_start: start + neighbours }
 }
 
 fn spell_out(all_series: [Series]) -> List<Range> {

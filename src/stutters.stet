@@ -234,9 +234,7 @@ fn is_groove(beats: Performance, origin: Size, length: Size) -> Bool {
   }
 
   needed = min(excerpt_size + finest.limit, beats.size - origin - length)
-  if beats.match_ahead(origin, origin + length, needed) < needed { return false }
-
-  true
+  beats.match_ahead(origin, origin + length, needed) >= needed
 }
 
 // Searches those of an excerpt's splits that have a stretch to report.
