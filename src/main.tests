@@ -14,6 +14,12 @@ fn lost(lines: [Str]) -> CommandResult {
   CommandResult { exit_code: 1, stdout: lines.join("\n") + "\n" }
 }
 
+fn nobody_lost(summaries: [Str]) -> CommandResult {
+  CommandResult {
+    stdout: summaries.join("\n") + "\n\nNobody loses: no phrase was played twice running.\n",
+  }
+}
+
 fn refused(message: Str) -> CommandResult {
   CommandResult { exit_code: 2, stderr: "referee: {message}\n" }
 }
@@ -85,10 +91,8 @@ test "a clash of names comes before a bad beat, unless that's on an earlier line
 
 test "an accent makes another player, however it's typed" with scenarios {
   with_referee(() => {
-    expect run_command("judge", input: "Zoe: KS\nZoë: KS\n Zoe\u{308} : H\n") == CommandResult {
-      stdout: "Zoe: 2 beats, clean\nZoë: 3 beats, clean\n\n"
-        + "Nobody loses: no phrase was played twice running.\n",
-    }
+    expect run_command("judge", input: "Zoe: KS\nZoë: KS\n Zoe\u{308} : H\n")
+      == nobody_lost(["Zoe: 2 beats, clean", "Zoë: 3 beats, clean"])
   })
 }
 
@@ -118,9 +122,8 @@ test "a comment can have a number or a colon, and a name can end with a number" 
 test "a comment can't lose the duel" with scenarios {
   indent = each("\u{a0}", "\u{feff}")
   with_referee(() => {
-    expect run_command("judge", input: "Ann: KS\n{indent}# Note: good luck\n") == CommandResult {
-      stdout: "Ann: 2 beats, clean\n\nNobody loses: no phrase was played twice running.\n",
-    }
+    expect run_command("judge", input: "Ann: KS\n{indent}# Note: good luck\n")
+      == nobody_lost(["Ann: 2 beats, clean"])
   })
 }
 
@@ -133,10 +136,8 @@ test "a comment that ends with a lone CR doesn't hide the players after it" with
 
 test "nobody loses a clean duel" with scenarios {
   with_referee(() => {
-    expect run_command("judge", input: "Ann: KSkS\nBo: K\nCy:") == CommandResult {
-      stdout: "Ann: 4 beats, clean\nBo: 1 beat, clean\nCy: 0 beats, clean\n\n"
-        + "Nobody loses: no phrase was played twice running.\n",
-    }
+    expect run_command("judge", input: "Ann: KSkS\nBo: K\nCy:")
+      == nobody_lost(["Ann: 4 beats, clean", "Bo: 1 beat, clean", "Cy: 0 beats, clean"])
   })
 }
 
@@ -235,33 +236,46 @@ test "a score that can't be read gets no verdict" with scenarios {
   })
 }
 
+// This many kilobytes of comments.
+fn padding(kilobytes: Size) -> Text { "#{"-".repeat(998)}\n".repeat(kilobytes) }
+
+// Saves the corrected version over the draft, at each of the referee's file operations in turn.
+// Both are clean, but the start of one and the end of the other make a stutter.
+fn check_saves(command: Str, draft: Str, corrected: Str, operations: Int) {
+  operation = each(1..=operations)
+  with_referee(() => {
+    write_file("entry", draft)
+    (result, save) = sim.pause_at_file_operation(
+      operation,
+      1m,
+      () => run_command("{command} entry"),
+      _ => write_file("entry", corrected),
+    )
+
+    if operation == operations { expect save is none }  // So no operation was left out.
+    if save is none or result.exit_code != 2 {
+      expect result == run_command(command, input: draft)
+    } else {
+      expect result == refused("\"entry\": it has changed since it was read")
+    }
+  })
+}
+
 test "a score that's saved while it's read is judged as one version, or refused" with scenarios {
   set_time_limit(120s)
 
   // The smaller file takes several reads, and the larger is read in pieces.
   (kilobytes, operations) = each((10, 20), (1100, 80))
-  interval = "#{"-".repeat(998)}\n".repeat(kilobytes)
-
-  // Both are clean, but the start of one and the end of the other make a stutter.
-  (draft, corrected) = ("Ann: K\n{interval}Ann: S\n", "Ann: S\n{interval}Ann: K\n")
-  operation = each(1..=operations)
-  with_referee(() => {
-    write_file("score", draft)
-    (result, save) = sim.pause_at_file_operation(
-      operation,
-      1m,
-      () => run_command("judge score"),
-      _ => write_file("score", corrected),
-    )
-
-    if operation == operations { expect save is none }  // So no operation was left out.
-    if save is none or result.exit_code != 2 {
-      expect result == run_command("judge", input: draft)
-    } else {
-      expect result == refused("\"score\": it has changed since it was read")
-    }
-  })
+  interval = padding(kilobytes)
+  check_saves("judge", "Ann: K\n{interval}Ann: S\n", "Ann: S\n{interval}Ann: K\n", operations)
 }
+
+test "a tab that's saved while it's read is judged as one version, or refused" with scenarios {
+  interval = padding(10)
+  check_saves("judge --tab", "Ann:\nK|x\n\n{interval}S|x\n", "Ann:\nS|x\n\n{interval}K|x\n", 20)
+}
+
+const uneven = "the cells and bar lines don't line up with those of a row above it in the staff"
 
 test "a tab is judged by the drums that are struck together" with scenarios {
   ann = "Ann:\nHH|x-x-|x-x-|\nSD|--o-|--o-|\nBD|o---|o---|\n"
@@ -330,19 +344,16 @@ test "a tab's rows can stop short" with scenarios {
       "Ann:\r\nSD|-o--|----|\r\n# no crash today\r\nCC|\r\nBD|o \t\r\n"
         + "Bo:\r\nHH|x-|--|\r\nBD|-o|\r\nSD|--|o",
     )
-    expect run_command("judge --tab final.tab") == CommandResult {
-      stdout: "Ann: 8 beats, clean\nBo: 4 beats, clean\n\n"
-        + "Nobody loses: no phrase was played twice running.\n",
-    }
+    expect run_command("judge --tab final.tab")
+      == nobody_lost(["Ann: 8 beats, clean", "Bo: 4 beats, clean"])
   })
 }
 
 test "a short row can be on top" with scenarios {
   rows = each("CC|x\nHH|x-x-|", "HH|x-x-|\nCC|x", "HH|x-x-\nSD|--o-|")
   with_referee(() => {
-    expect run_command("judge --tab", input: "Ann:\n{rows}\n") == CommandResult {
-      stdout: "Ann: 4 beats, clean\n\nNobody loses: no phrase was played twice running.\n",
-    }
+    expect run_command("judge --tab", input: "Ann:\n{rows}\n")
+      == nobody_lost(["Ann: 4 beats, clean"])
   })
 }
 
@@ -363,7 +374,6 @@ test "a staff is as long as its longest row, wherever that is" with scenarios {
 }
 
 test "the row that's refused is the first that fails to line up with one above it" with scenarios {
-  uneven = "the cells and bar lines don't line up with those of a row above it in the staff"
   with_referee(() => {
     expect run_command("judge --tab", input: "Ann:\nCC|x\nHH|x-x-|x-x-|\nBD|o\nSD|--o-o\n")
       == refused("line 5: {uneven}")
@@ -374,7 +384,6 @@ test "the row that's refused is the first that fails to line up with one above i
 
 test "a short row that has dropped something is refused, and so is a second one" with scenarios {
   top = "Ann:\nHH|x-x-|x-x-|\n"
-  uneven = "the cells and bar lines don't line up with those of a row above it in the staff"
   with_referee(() => {
     expect run_command("judge --tab", input: "{top}BD|o\nSD|--o|\n") == refused("line 4: {uneven}")
     expect run_command("judge --tab", input: "{top}CC|\nBD|o---|\nSD|--o-o\n")
@@ -448,10 +457,7 @@ test "a double-spaced tab's rows are played one after the other" with scenarios 
 test "silence never loses" with scenarios {
   with_referee(() => {
     expect run_command("judge --tab --all", input: "Ann:\nSD|----|----|\nBo:\nCy:\nSD|o---|---o|\n")
-      == CommandResult {
-        stdout: "Ann: 8 beats, clean\nBo: 0 beats, clean\nCy: 8 beats, clean\n\n"
-          + "Nobody loses: no phrase was played twice running.\n",
-      }
+      == nobody_lost(["Ann: 8 beats, clean", "Bo: 0 beats, clean", "Cy: 8 beats, clean"])
   })
 }
 
@@ -569,9 +575,7 @@ test "the same playing gets the slow referee's verdict, however its tab is laid 
 test "a tab that can't be read gets no verdict" with scenarios {
   with_referee(() => {
     expect run_command("judge --tab", input: "Ann:\nHH|x-x-|x-x-|\nSD|--o|---o-|\nann:\n")
-      == refused(
-        "line 3: the cells and bar lines don't line up with those of a row above it in the staff"
-      )
+      == refused("line 3: {uneven}")
     expect run_command(
       "judge --tab",
       input: "Ann:\nHH|x-x-|\nSD|--o-|\n# second bar\nHH|x--x|\nSD|o o-|\n",
@@ -585,34 +589,10 @@ test "a tab that can't be read gets no verdict" with scenarios {
   })
 }
 
-test "a tab that's saved while it's read is judged as one version, or refused" with scenarios {
-  interval = "#{"-".repeat(998)}\n".repeat(10)
-  (draft, corrected) = ("Ann:\nK|x\n\n{interval}S|x\n", "Ann:\nS|x\n\n{interval}K|x\n")
-  operation = each(1..=20)
-  with_referee(() => {
-    write_file("tab", draft)
-    (result, save) = sim.pause_at_file_operation(
-      operation,
-      1m,
-      () => run_command("judge --tab tab"),
-      _ => write_file("tab", corrected),
-    )
-
-    if operation == 20 { expect save is none }  // So no operation was left out.
-    if save is none or result.exit_code != 2 {
-      expect result == run_command("judge --tab", input: draft)
-    } else {
-      expect result == refused("\"tab\": it has changed since it was read")
-    }
-  })
-}
-
 test "the million-beat solo passes its audit" with scenarios {
   set_time_limit(120s)
   with_referee(() => {
-    expect run_command("boast") == CommandResult {
-      stdout: "Referee: 1,000,000 beats, clean\n\nNobody loses: no phrase was played twice running.\n",
-    }
+    expect run_command("boast") == nobody_lost(["Referee: 1,000,000 beats, clean"])
   })
 }
 
