@@ -1,13 +1,13 @@
 import ./slow
 import ./solo
 
-fn audit_all(performances: [Str]) -> List<Audit> {
+fn audit_each(performances: [Str]) -> List<Audit> {
   var scratch = stutters.Scratch.new(performances.sum(beats => beats.size))
   performances.map(beats => audit(Performance.of(beats), edit scratch))
 }
 
 test "the first stutter is the one that finishes first, even if another starts sooner" {
-  expect audit_all(["KSSHKSSH", "KSHKSHH", "KSH"]) == [
+  expect audit_each(["KSSHKSSH", "KSHKSHH", "KSH"]) == [
     Audit { stutter_count: 3, first: Stutter { start: 1, length: 1 } },
     Audit { stutter_count: 2, first: Stutter { start: 0, length: 3 } },
     Audit { stutter_count: 0, first: none },
@@ -30,8 +30,8 @@ test "an audit agrees with a listener who stops at the first stutter" (
 }
 
 test "who loses" {
-  expect losers(audit_all([])) == []
-  expect losers(audit_all(["KSH", "", "SK"])) == []
-  expect losers(audit_all(["KSHKSH", "KSHK", "SKHH", "KSKHH"])) == [2]
-  expect losers(audit_all(["KSHKSH", "KSKS", "SKHH"])) == [1, 2]
+  expect losers(audit_each([])) == []
+  expect losers(audit_each(["KSH", "", "SK"])) == []
+  expect losers(audit_each(["KSHKSH", "KSHK", "SKHH", "KSKHH"])) == [2]
+  expect losers(audit_each(["KSHKSH", "KSKS", "SKHH"])) == [1, 2]
 }

@@ -39,10 +39,9 @@ test "hammering one drum leaves a few series on each page, and not a range for e
 }
 
 test "a notebook that fills up is replaced by a larger one, and nothing is left out" {
-  var shorter = "K", longer = "KS"
-  while longer.size < 1500 { (shorter, longer) = (longer, longer + shorter) }
-  var roomy = stutters.Scratch.new(longer.size), cramped = stutters.Scratch.new(longer.size)
+  beats = medleys.fibonacci_word(1500)
+  var roomy = stutters.Scratch.new(beats.size), cramped = stutters.Scratch.new(beats.size)
   make_room(edit cramped, each(1, 2, 5))
-  expect found.ranges(longer, edit cramped) == found.ranges(longer, edit roomy)
+  expect found.ranges(beats, edit cramped) == found.ranges(beats, edit roomy)
   expect cramped.findings.notebook.count > 5
 }

@@ -36,3 +36,10 @@ pub fn any_medley_with_rests(size: Size) -> List<u8> {
 
   beats
 }
+
+// The first Fibonacci word that's at least this long. It's dense with stutters of many lengths.
+pub fn fibonacci_word(least_size: Size) -> Text {
+  var shorter = "K", longer = "KS"
+  while longer.size < least_size { (shorter, longer) = (longer, longer + shorter) }
+  longer
+}

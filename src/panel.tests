@@ -1,15 +1,6 @@
 import sim
+import ./found
 import ./medleys
-import ./repeats { Range }
-
-fn ranges(listed: Listing, beats: Performance) -> List<Range> {
-  var found = List<Range>()
-  for number in listed.page_numbers() {
-    _ = listed.each_range(beats, number, range => found.push(range))
-  }
-
-  found
-}
 
 test "however the work is divided, each player is audited as if alone" (extra: u8) {
   set_time_limit(120s)
@@ -29,7 +20,8 @@ test "however the work is divided, each player is audited as if alone" (extra: u
     var scratch = stutters.Scratch.new(beats.size)
     alone = Listing.audit_with_ranges(beats, edit scratch)
     expect listings[i].audit == alone.audit
-    expect ranges(listings[i], beats) == if lists_ranges { ranges(alone, beats) } else { [] }
+    expect found.ranges_in(listings[i], beats)
+      == if lists_ranges { found.ranges_in(alone, beats) } else { [] }
   }
 }
 

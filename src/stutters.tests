@@ -66,10 +66,9 @@ test "any bytes can be drums" (beats: List<u8>) {
 }
 
 test "a Fibonacci word, which is dense with stutters of many lengths" {
-  var shorter = "K", longer = "KS"
-  while longer.size < 600 { (shorter, longer) = (longer, longer + shorter) }
-  var scratch = Scratch.new(longer.size)
-  check(longer, edit scratch)
+  beats = medleys.fibonacci_word(600)
+  var scratch = Scratch.new(beats.size)
+  check(beats, edit scratch)
 }
 
 test "hammering one drum gives one range for each length" {
