@@ -22,6 +22,13 @@ pub fn refused(message: Str) -> CommandResult {
   CommandResult { exit_code: 2, stderr: "referee: {message}\n" }
 }
 
+pub fn clash(line: Int, later: Str, earlier: Str) -> CommandResult {
+  refused(
+    "line {line}: \"{later}\" and \"{earlier}\" differ only in capitals or spaces: "
+      + "type one player's name the same way each time, or tell two players further apart"
+  )
+}
+
 test "a second plant is refused" with scenarios {
   second = each("--plant 1000 10", "--plant 5 3", "--all --plant 1000 10")
   with_referee(() => {

@@ -1,6 +1,6 @@
 // Reading a plain score: its names and comments, and the mistakes for which it's refused.
-import server/scenarios { CommandResult, run_command, write_file }
-import ../main { lost, nobody_lost, refused, with_referee }
+import server/scenarios { run_command, write_file }
+import ../main { clash, lost, nobody_lost, refused, with_referee }
 
 test "a byte-order mark is dropped from the start, and the last line needs no ending"
     with scenarios {
@@ -22,13 +22,6 @@ test "rounds that were each saved with a byte-order mark can be joined" with sce
       "  KS  (beats 3 to 4)",
     ])
   })
-}
-
-fn clash(line: Int, later: Str, earlier: Str) -> CommandResult {
-  refused(
-    "line {line}: \"{later}\" and \"{earlier}\" differ only in capitals or spaces: "
-      + "type one player's name the same way each time, or tell two players further apart"
-  )
 }
 
 test "a name that's typed two ways is refused" with scenarios {
@@ -106,5 +99,7 @@ test "a score that can't be read gets no verdict" with scenarios {
       == refused("line 1: the name has a character that can't be printed")
     expect run_command("judge", input: "Ann: K-S")
       == refused("line 1: '-' in column 7 isn't a beat: a beat is a letter from A to Z or a digit")
+    expect run_command("judge", input: "Bo: KS\nZoë: K-S\n")
+      == refused("line 2: '-' in column 7 isn't a beat: a beat is a letter from A to Z or a digit")
   })
 }

@@ -1,8 +1,9 @@
 // Judging drum tabs, and the mistakes for which they're refused.
 import server/scenarios { run_command, write_file }
-import ../main { lost, nobody_lost, refused, with_referee }
+import ../main { clash, lost, nobody_lost, refused, with_referee }
 
 const uneven = "the cells and bar lines don't line up with those of a row above it in the staff"
+const no_kind = "expected a name and a colon, as in \"Ann:\", or a row, as in \"HH|x-x-|\""
 
 test "a tab is judged by the drums that are struck together" with scenarios {
   ann = "Ann:\nHH|x-x-|x-x-|\nSD|--o-|--o-|\nBD|o---|o---|\n"
@@ -137,14 +138,13 @@ test "a row with a repeat sign is refused in a tab, but is a name in a score" wi
 }
 
 test "a repeat sign starts no player in a tab, even if its row has no drum's name" with scenarios {
-  expected = "expected a name and a colon, as in \"Ann:\", or a row, as in \"HH|x-x-|\""
   row = each("Hi-Hat|xxxx|:", "Hi Hat|xxxx|:", "|xxxx|:", "\u{a0}HH|x-x-|:")
   with_referee(() => {
     expect run_command("judge --tab", input: "Ann:\n{row}\nSD|oo--|\n")
-      == refused("line 2: {expected}")
+      == refused("line 2: {no_kind}")
     expect run_command("judge", input: "{row} KS").stdout.contains("|: 2 beats, clean\n")
     expect run_command("judge --tab", input: "Ann:\n# HH|x-x-|:\n{row}\nSD|oo--|\n")
-      == refused("line 3: {expected}")
+      == refused("line 3: {no_kind}")
   })
 }
 
@@ -231,5 +231,28 @@ test "a tab that can't be read gets no verdict" with scenarios {
     expect run_command("judge --tab final.txt")
       == refused("line 2: there's more after the name's colon: put the rows on the lines below it")
     expect run_command("judge --tab", input: "# Nobody came\n") == refused("there are no players")
+    expect run_command("judge --tab", input: "# Nobody came\n\n") == refused("there are no players")
+  })
+}
+
+test "a blank line ends a staff, and 0 is a stroke" with scenarios {
+  with_referee(() => {
+    expect run_command("judge --tab --all", input: "Ann:\nHH|x-x-|\n\nSD|--o-|\nBo:\nSD|0---|\n")
+      == lost([
+        "Ann: 8 beats, 1 stutter, the first ending on beat 4",
+        "  2 beats twice, starting on beat 1",
+        "Bo: 4 beats, clean",
+        "",
+        "Ann loses on beat 4, for playing 2 beats twice running:",
+        "  HH -  (beats 1 to 2)",
+        "  HH -  (beats 3 to 4)",
+      ])
+  })
+}
+
+test "a tab is refused for a blank name, or for a clash of names" with scenarios {
+  with_referee(() => {
+    expect run_command("judge --tab", input: "Ann:\nSD|o-|\n :\n") == refused("line 3: {no_kind}")
+    expect run_command("judge --tab", input: "Ann:\nBo:\nann: K\n") == clash(3, "ann", "Ann")
   })
 }

@@ -108,3 +108,40 @@ test "the losers are those whom a listener would stop first" (band: Band) with s
     expect result.exit_code == if expected.is_empty() { 0 } else { 1 }
   })
 }
+
+test "a tie is listed in full, with a player who has no beats" with scenarios {
+  rounds = "\u{feff}Ann: KS|KS\r\nBo: K S H\r\nCy:\r\n# round 2\r\nBo: H\r\nAnn: K"
+  with_referee(() => {
+    expect run_command("judge --all", input: rounds) == lost([
+      "Ann: 5 beats, 2 stutters, the first ending on beat 4",
+      "  2 beats twice, starting on beats 1 to 2",
+      "Bo: 4 beats, 1 stutter, the first ending on beat 4",
+      "  1 beat twice, starting on beat 3",
+      "Cy: 0 beats, clean",
+      "",
+      "It's a tie: 2 players stuttered on the same beat.",
+      "",
+      "Ann loses on beat 4, for playing 2 beats twice running:",
+      "  KS  (beats 1 to 2)",
+      "  KS  (beats 3 to 4)",
+      "",
+      "Bo loses on beat 4, for playing 1 beat twice running:",
+      "  H  (beat 3)",
+      "  H  (beat 4)",
+    ])
+  })
+}
+
+test "a phrase of 49 beats is the shortest that's shown by its ends" with scenarios {
+  phrase = "KSHSKHSHKSHSKSHKHSKHKSHKHSHKSKHSKSHKSKHSHKHSKHKSC"
+  with_referee(() => {
+    expect run_command("judge", input: "Ann: {phrase}\nBo: {phrase}\nAnn: {phrase}\n") == lost([
+      "Ann: 98 beats, 1 stutter, the first ending on beat 98",
+      "Bo: 49 beats, clean",
+      "",
+      "Ann loses on beat 98, for playing 49 beats twice running:",
+      "  KSHSKHSHKSHSKSHKHSKHKSHK...SHKSKHSKSHKSKHSHKHSKHKSC  (beats 1 to 49)",
+      "  KSHSKHSHKSHSKSHKHSKHKSHK...SHKSKHSKSHKSKHSHKHSKHKSC  (beats 50 to 98)",
+    ])
+  })
+}
