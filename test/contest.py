@@ -1,23 +1,14 @@
 #!/usr/bin/env python3
 # Runs a contest that's large enough to be read, audited and printed on several cores at once,
 # through the built program, $PROGRAM.
-import os
 import random
-import subprocess
+
+from referee import run, solo_beats
 
 SIZE = 300_000
 
-
-def run(*arguments, score=None, cores="4"):
-    done = subprocess.run(
-        [os.environ["PROGRAM"], *arguments],
-        input=score, capture_output=True, timeout=60, env={**os.environ, "STET_CORES": cores},
-    )
-    return done.returncode, done.stdout.decode(), done.stderr.decode()
-
-
 rng = random.Random(2)
-solo = run("solo")[1].replace("Referee:", "").replace(" ", "").replace("\n", "")
+solo = solo_beats()
 players = {
     "Clean": solo[123:123 + SIZE],
     "Forgetful": solo[:200_000] + solo[130_000:200_000] + solo[:30_000],
@@ -29,27 +20,27 @@ players = {
     "Late": solo[:SIZE - 1] + solo[SIZE - 2],
 }
 lines = [f"{name}: {beats[at:at + 61]}\n" for at in range(0, SIZE, 61) for name, beats in players.items()]
-score = "".join(lines).encode()
-with open("contest", "wb") as file:
+score = "".join(lines)
+with open("contest", "w", encoding="utf-8") as file:
     file.write(score)
 
 # A file on several cores gets the verdict that a pipe does on one.
-code, verdict, errors = run("judge", "--all", "contest")
+code, verdict, errors = run("judge", "--all", "contest", cores=4)
 assert (code, errors) == (1, "")
-assert run("judge", "--all", score=score, cores="1") == (code, verdict, errors)
+assert run("judge", "--all", score=score, cores=1) == (code, verdict, errors)
 
 # Each player's lines are what they get alone, and without --all only the ranges are left out.
-alone = [run("judge", "--all", score=f"{name}: {beats}".encode())[1] for name, beats in players.items()]
+alone = [run("judge", "--all", score=f"{name}: {beats}", cores=4)[1] for name, beats in players.items()]
 assert verdict.startswith("".join(own[:own.index("\n\n") + 1] for own in alone) + "\n")
 brief = "".join(line for line in verdict.splitlines(True) if " twice, starting on " not in line)
-assert run("judge", "contest") == (code, brief, errors)
+assert run("judge", "contest", cores=4) == (code, brief, errors)
 
 # Of two mistakes in different pieces, the first is reported, with its line.
 for number in (30_000, 35_000):
     lines[number - 1] = "Animal: K-K\n"
-with open("contest", "wb") as file:
-    file.write("".join(lines).encode())
-code, verdict, errors = run("judge", "contest")
+with open("contest", "w", encoding="utf-8") as file:
+    file.write("".join(lines))
+code, verdict, errors = run("judge", "contest", cores=4)
 assert (code, verdict) == (2, "") and errors.startswith("referee: line 30000: '-' in column 10 "), errors
 
 # Among 200,000 players, the earliest clash of names is found, however far apart its lines are.
@@ -62,13 +53,13 @@ for slips, reason in [
     ({150_000: "PLAYER7: ?\n"}, f"line 150000: {clash}"),
     ({149_999: "Bo: ?\n", 150_000: "PLAYER7: K\n"}, "line 149999: '?' "),
 ]:
-    score = "".join(slips.get(number, line) for number, line in enumerate(crowd, 1)).encode()
-    with open("crowd", "wb") as file:
+    score = "".join(slips.get(number, line) for number, line in enumerate(crowd, 1))
+    with open("crowd", "w", encoding="utf-8") as file:
         file.write(score)
-    code, verdict, errors = run("judge", score=score)
+    code, verdict, errors = run("judge", score=score, cores=4)
     if reason:
         assert (code, verdict) == (2, "") and errors.startswith(f"referee: {reason}"), errors
     else:
         assert (code, verdict.count(": 3 beats, clean\n"), errors) == (0, len(crowd), "")
-    for cores in "134":
+    for cores in 1, 3, 4:
         assert run("judge", "crowd", cores=cores) == (code, verdict, errors)

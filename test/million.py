@@ -1,21 +1,17 @@
 #!/usr/bin/env python3
 # Runs million-beat performances through the built program, $PROGRAM.
-import os
 import random
 import re
-import subprocess
+import unittest
+
+from referee import answer, solo_beats
 
 SIZE = 1_000_000
+SOLO = solo_beats()
 
 
-def run(*arguments, score=""):
-    # A run takes well under a second, and a quadratic search would take many minutes.
-    done = subprocess.run(
-        [os.environ["PROGRAM"], *map(str, arguments)],
-        input=score, capture_output=True, text=True, timeout=20,
-    )
-    assert done.stderr == "", done.stderr
-    return done.returncode, done.stdout
+def clean(name):
+    return 0, f"{name}: 1,000,000 beats, clean\n\nNobody loses: no phrase was played twice running.\n"
 
 
 def ranges(verdict):
@@ -24,49 +20,15 @@ def ranges(verdict):
     return [(int(length), int(first) - 1, int(last or first) - 1) for length, first, last in lines]
 
 
-# The printed solo is a million beats on three drums, and judge says of it just what boast does.
-code, score = run("solo")
-solo = score.replace("Referee:", "").replace(" ", "").replace("\n", "")
-assert code == 0 and len(solo) == SIZE and set(solo) == set("KSH")
-clean = (0, "Referee: 1,000,000 beats, clean\n\nNobody loses: no phrase was played twice running.\n")
-assert run("boast") == clean
-assert run("judge", score=score) == clean
-
-# Repeats are planted at both ends, on and around the top splits, over the whole solo, and at random.
-plants = [(0, 1), (SIZE - 2, 1), (0, SIZE // 2), (1, SIZE // 2 - 1), (499_999, 1), (249_999, 1)]
-plants += [(500_000 - offset, 1000) for offset in (0, 1, 999, 1000, 1001, 1999, 2000)]
-rng = random.Random(1)
-for scale in range(1, 19):
-    length = rng.randint(1 << (scale - 1), 1 << scale)
-    plants.append((rng.randint(0, SIZE - 2 * length), length))
-
-for start, length in plants:
-    spoiled = solo[:start + length] + solo[start:start + length] + solo[start + 2 * length:]
-    code, verdict = run("boast", "--all", "--plant", start + 1, length)
-    assert code == 1 and "\nReferee loses on beat " in verdict, (start, length)
-    assert run("judge", "--all", score="Referee: " + spoiled) == (code, verdict), (start, length)
-
-    # The joins can make other stutters, so losing isn't enough: the planted one has to be listed.
-    found = ranges(verdict)
-    assert sum(size == length and first <= start <= last for size, first, last in found) == 1, (start, length)
-    for size, first, last in found:
-        assert spoiled[first:last + size] == spoiled[first + size:last + 2 * size], (start, length)
-
-# Hammering one drum makes 250 billion stutters, which come as one range for each length.
-code, verdict = run("judge", "--all", score="Animal: " + "K" * SIZE)
-assert code == 1
-assert verdict.startswith("Animal: 1,000,000 beats, 250,000,000,000 stutters, the first ending on beat 2\n")
-assert ranges(verdict) == [(length, 0, SIZE - 2 * length) for length in range(1, SIZE // 2 + 1)]
-
-# As a tab, it's the same solo, in lines of 80 characters at most.
-code, tab = run("solo", "--tab")
-name, _, staves = tab.partition("\n")
-assert (code, name) == (0, "Referee:") and max(map(len, tab.splitlines())) <= 80
-for drum in "KSH":
-    cells = "".join(re.findall(f"^{drum}(.*)", staves, re.M)).replace("|", "")
-    assert cells == "".join("x" if beat == drum else "-" for beat in solo)
-assert {line[:2] for line in staves.splitlines()} == {"K|", "S|", "H|", ""}
-assert run("judge", "--tab", score=tab) == clean
+def plants():
+    """Returns starts and lengths: at both ends, on and around the top splits, over the whole solo, and at random."""
+    chosen = [(0, 1), (SIZE - 2, 1), (0, SIZE // 2), (1, SIZE // 2 - 1), (499_999, 1), (249_999, 1)]
+    chosen += [(500_000 - offset, 1000) for offset in (0, 1, 999, 1000, 1001, 1999, 2000)]
+    rng = random.Random(1)
+    for scale in range(1, 19):
+        length = rng.randint(1 << (scale - 1), 1 << scale)
+        chosen.append((rng.randint(0, SIZE - 2 * length), length))
+    return chosen
 
 
 def nine_rows(strokes, width):
@@ -79,28 +41,89 @@ def nine_rows(strokes, width):
     return "Ann:\n" + "\n".join(staves[bar] for bar in bars)
 
 
-# A silence has as many repeats as hammering does, but none is a stutter, however the tab is cut.
-for width in (1, 64, SIZE):
-    for strokes in ([], [0], [SIZE // 2]):
-        assert run("judge", "--tab", "--all", score=nine_rows(strokes, width)) == (0, clean[1].replace("Referee", "Ann"))
+def judge_staff(rows):
+    return answer("judge", "--tab", "--all", score="\n".join(["Ann:", *rows]))
 
-    # Two strokes make a phrase of the rests between them.
-    code, verdict = run("judge", "--tab", "--all", score=nine_rows([300_000, 700_000], width))
-    assert code == 1 and ranges(verdict) == [(400_000, 0, 200_000)]
-    assert verdict.startswith("Ann: 1,000,000 beats, 200,001 stutters, the first ending on beat 800,000\n")
 
-# Under a first row of a million beats, the other 31 drums stop at their last stroke, or at once.
-rows = ["HH|" + "-" * SIZE, "SD|" + "-" * 300_000 + "x" + "-" * 399_999 + "x"] + [f"D{drum}|" for drum in range(30)]
-filled = [name + "|" + cells.ljust(SIZE, "-") for name, cells in (row.split("|") for row in rows)]
-code, verdict = run("judge", "--tab", "--all", score="\n".join(["Ann:", *rows]))
-assert code == 1 and ranges(verdict) == [(400_000, 0, 200_000)]
-assert run("judge", "--tab", "--all", score="\n".join(["Ann:", *filled])) == (code, verdict)
+class TheSolo(unittest.TestCase):
+    def test_it_is_a_million_beats_on_three_drums(self):
+        assert len(SOLO) == SIZE and set(SOLO) == set("KSH")
 
-# The long row can come last too, or below 31 others that are each longer than the one above.
-assert run("judge", "--tab", "--all", score="\n".join(["Ann:", *reversed(rows)])) == (code, verdict)
-stairs = [f"D{drum}|" + "-" * (drum * 32_000) for drum in range(30)]
-assert run("judge", "--tab", "--all", score="\n".join(["Ann:", *sorted(stairs + rows[:2], key=len)])) == (code, verdict)
+    def test_judge_says_of_it_just_what_boast_does(self):
+        assert answer("boast") == clean("Referee")
+        assert answer("judge", score=answer("solo")[1]) == clean("Referee")
 
-# A million digits that just miss being a count are a million strokes.
-code, verdict = run("judge", "--tab", score="Ann:\nSD||x" + "2" * (SIZE - 2) + "x")
-assert code == 1 and verdict.startswith("Ann: 1,000,000 beats, 250,000,000,000 stutters,")
+    def test_as_a_tab_it_is_the_same_solo_in_lines_of_80_characters_at_most(self):
+        code, tab = answer("solo", "--tab")
+        name, _, staves = tab.partition("\n")
+        assert (code, name) == (0, "Referee:") and max(map(len, tab.splitlines())) <= 80
+        for drum in "KSH":
+            cells = "".join(re.findall(f"^{drum}(.*)", staves, re.M)).replace("|", "")
+            assert cells == "".join("x" if beat == drum else "-" for beat in SOLO)
+        assert {line[:2] for line in staves.splitlines()} == {"K|", "S|", "H|", ""}
+        assert answer("judge", "--tab", score=tab) == clean("Referee")
+
+    def test_a_planted_repeat_is_caught(self):
+        for start, length in plants():
+            spoiled = SOLO[:start + length] + SOLO[start:start + length] + SOLO[start + 2 * length:]
+            code, verdict = answer("boast", "--all", "--plant", start + 1, length)
+            assert code == 1 and "\nReferee loses on beat " in verdict, (start, length)
+            assert answer("judge", "--all", score="Referee: " + spoiled) == (code, verdict), (start, length)
+
+            # The joins can make other stutters, so losing isn't enough: the planted one has to be listed.
+            found = ranges(verdict)
+            assert sum(size == length and first <= start <= last for size, first, last in found) == 1, (start, length)
+            for size, first, last in found:
+                assert spoiled[first:last + size] == spoiled[first + size:last + 2 * size], (start, length)
+
+
+class OneDrum(unittest.TestCase):
+    def test_hammering_makes_250_billion_stutters_in_one_range_for_each_length(self):
+        code, verdict = answer("judge", "--all", score="Animal: " + "K" * SIZE)
+        assert code == 1
+        assert verdict.startswith("Animal: 1,000,000 beats, 250,000,000,000 stutters, the first ending on beat 2\n")
+        assert ranges(verdict) == [(length, 0, SIZE - 2 * length) for length in range(1, SIZE // 2 + 1)]
+
+    def test_a_million_digits_that_just_miss_being_a_count_are_strokes(self):
+        code, verdict = answer("judge", "--tab", score="Ann:\nSD||x" + "2" * (SIZE - 2) + "x")
+        assert code == 1 and verdict.startswith("Ann: 1,000,000 beats, 250,000,000,000 stutters,")
+
+
+class Silence(unittest.TestCase):
+    STAFF_WIDTHS = 1, 64, SIZE
+
+    def test_it_has_as_many_repeats_as_hammering_but_no_stutter(self):
+        for width in self.STAFF_WIDTHS:
+            for strokes in [], [0], [SIZE // 2]:
+                tab = nine_rows(strokes, width)
+                assert answer("judge", "--tab", "--all", score=tab) == clean("Ann"), (width, strokes)
+
+    def test_two_strokes_make_a_phrase_of_the_rests_between_them(self):
+        for width in self.STAFF_WIDTHS:
+            code, verdict = answer("judge", "--tab", "--all", score=nine_rows([300_000, 700_000], width))
+            assert code == 1 and ranges(verdict) == [(400_000, 0, 200_000)], width
+            assert verdict.startswith("Ann: 1,000,000 beats, 200,001 stutters, the first ending on beat 800,000\n")
+
+
+class ShortRows(unittest.TestCase):
+    # Under a first row of a million beats, the other 31 drums stop at their last stroke, or at once.
+    ROWS = ["HH|" + "-" * SIZE, "SD|" + "-" * 300_000 + "x" + "-" * 399_999 + "x"]
+    ROWS += [f"D{drum}|" for drum in range(30)]
+
+    def test_their_strokes_are_judged_where_they_stand(self):
+        code, verdict = judge_staff(self.ROWS)
+        assert code == 1 and ranges(verdict) == [(400_000, 0, 200_000)]
+
+    def test_filling_them_out_changes_nothing(self):
+        filled = [name + "|" + cells.ljust(SIZE, "-") for name, cells in (row.split("|") for row in self.ROWS)]
+        assert judge_staff(filled) == judge_staff(self.ROWS)
+
+    def test_the_long_row_can_come_last(self):
+        assert judge_staff(reversed(self.ROWS)) == judge_staff(self.ROWS)
+
+    def test_each_row_can_be_longer_than_the_one_above(self):
+        stairs = [f"D{drum}|" + "-" * (drum * 32_000) for drum in range(30)]
+        assert judge_staff(sorted(stairs + self.ROWS[:2], key=len)) == judge_staff(self.ROWS)
+
+
+unittest.main(verbosity=2)

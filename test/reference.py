@@ -1,21 +1,12 @@
 #!/usr/bin/env python3
 # Compares all that the built program, $PROGRAM, says about long performances with what a search of
 # another kind finds. That one has no halving, Z-arrays, fingerprints or packing.
-import os
 import random
 import re
-import subprocess
+
+from referee import answer, solo_beats
 
 SIZE = 1_000_000
-
-
-def run(*arguments, cores="4"):
-    done = subprocess.run(
-        [os.environ["PROGRAM"], *arguments],
-        capture_output=True, text=True, timeout=60, env={**os.environ, "STET_CORES": cores},
-    )
-    assert done.stderr == "", done.stderr
-    return done.stdout
 
 
 def common(beats, first, second):
@@ -101,13 +92,14 @@ def check(score, expected, cores, notation=()):
         file.write(score)
     brief = [line for line in expected if not line.startswith(" ")]
     for options, lines in (["--all"], expected), ([], brief):
-        printed = run("judge", *notation, *options, "score", cores=cores).split("\n\n")[0].split("\n")
+        _, verdict = answer("judge", *notation, *options, "score", cores=cores)
+        printed = verdict.split("\n\n")[0].split("\n")
         for got, wanted in zip(printed + [None], lines + [None]):
             assert got == wanted, f"on {cores} cores, expected {wanted!r}, but got {got!r}"
 
 
 rng = random.Random(3)
-solo = run("solo").replace("Referee:", "").replace(" ", "").replace("\n", "").encode()
+solo = solo_beats().encode()
 players = {
     "Solo": solo,
     "Medley": medley(SIZE, b"KSH"),
@@ -121,7 +113,7 @@ assert reports["Solo"] == ["Solo: 1,000,000 beats, clean"]
 
 # Alone, a player's performance is cut into shares, in different places for each number of cores.
 for name, beats in players.items():
-    for cores in "1234":
+    for cores in 1, 2, 3, 4:
         check(name.encode() + b": " + beats, reports[name], cores)
 
 # Together, they take turns at the lines of the file, and at each core's scratch space.
@@ -130,7 +122,7 @@ score = b"".join(
     for at in range(0, SIZE, 997)
     for name, beats in players.items()
 )
-check(score, sum(reports.values(), []), "4")
+check(score, sum(reports.values(), []), 4)
 
 
 def as_tab(name, beats, has_short_rows):
@@ -160,5 +152,5 @@ for name, beats in drummers.items():
     expected = report(name, beats)
     for has_short_rows in False, True:
         tab = as_tab(name, beats, has_short_rows)
-        for cores in "14":
+        for cores in 1, 4:
             check(tab, expected, cores, ["--tab"])
