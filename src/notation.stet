@@ -6,7 +6,7 @@ import ./names
 
 pub const bars_per_line = 5
 
-pub fn decode_line(line: [u8]) -> Str { line.utf8() else fail Mistake.not_utf8 }
+pub inline fn decode_line(line: [u8]) -> Str { line.utf8() else fail Mistake.not_utf8 }
 
 pub fn trim_blanks(text: Str) -> Str { unicode.trim_where(text, names.is_blank) }
 

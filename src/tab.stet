@@ -98,6 +98,7 @@ type Kind = blank | comment | name | row
 fn kind_of(line: [u8]) -> Kind {
   // Nearly every line is settled by its first byte, and needn't be decoded.
   first = line.get(line.skip(0, spacing)) else return :blank
+  if first == '#' { return :comment }
   if not letters_and_digits.has(first) {
     text = line.utf8_lossy()
     visible = trim_blanks(text)
