@@ -16,17 +16,13 @@ import ./player { Player }
 import ./roster { Roster }
 import ./staff { Staff, bar_line, is_stroke }
 
-// What one player has played, in their kit's beats. A staff can be too short to be worth packing,
-// so the beats wait in `unpacked` until the whole tab has been read.
-pub type Part {
-  kit: Kit = Kit.new(),
-  unpacked: List<u8> = [],
-  beats: Performance = Performance.new(),
-}
+// What one player has played, in their kit's beats.
+pub data Part { kit: Kit = Kit.new(), beats: List<u8> = [] }
 
 pub type Tab {
   pub readonly roster: Roster<Part>,
-  player: Size = 0,  // who was named last
+  packed: List<Performance> = [],  // each part's beats, once `pack` has been called
+  player: Size = 0,                // who was named last
   staff: Staff,
   last_row: Int = 0,  // its line
 
@@ -65,7 +61,7 @@ pub fn Tab.end_staff(edit self) {
     for at, set in @staff.columns {
       if @staff.longest_row[at] == bar_line { continue }
       beat = part.kit.beat_for(set) else fail BadLine { number: @last_row, mistake: :too_many_sets }
-      part.unpacked.push(beat)
+      part.beats.push(beat)
     }
 
     @staff.clear()
@@ -74,18 +70,18 @@ pub fn Tab.end_staff(edit self) {
   if @bad_comment is some(bad) { fail bad }
 }
 
-// Packs each part's beats for the search. Call this once the last staff has ended.
+// Packs each part's beats for the search. A staff can be too short to be worth packing, so this is
+// done once, when the last has ended.
 pub fn Tab.pack(edit self) {
-  claim if (old @roster).has_distinct_names() { @roster.has_distinct_names() }
-
-  for player in 0..@roster.entries.size {
-    edit part = @roster.playing_of(player)
-    part.beats.extend(replace(edit part.unpacked, []))
-  }
+  @packed = @roster.entries.map((_, part) => Performance.of(part.beats))
 }
 
 pub fn Tab.players(self) -> List<Player> {
-  @roster.entries.map((name, part) => Player { name, beats: part.beats, kit: part.kit })
+  List.filled_by(@roster.entries.size, player => Player {
+    name: @roster.entries.key_at(player),
+    beats: @packed[player],
+    kit: @roster.playing_of(player).kit,
+  })
 }
 
 const spacing = ascii_set(" \t")

@@ -8,8 +8,10 @@ with Fs, Disk, FileInfo, FileControl = FakeDisk.new()
 fn read(notation: [u8]) -> List<(Text, Text)> {
   Fs.files["tab"] = copy notation
   tab = reading.read_tab("tab")
-  tab.roster.entries.map((name, part) => {
-    (copy name, part.beats.beats(0, part.beats.size).map(beat => part.kit.spell(beat)).join(" "))
+  tab.players().map(player => {
+    kit = player.kit else panic("a tab's players have kits")
+    beats = player.beats.beats(0, player.beats.size)
+    (copy player.name, beats.map(beat => kit.spell(beat)).join(" "))
   })
 }
 
