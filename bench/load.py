@@ -64,14 +64,14 @@ def crowd():
     return "".join(f"Player {number}: KSHK\n" for number in range(200_000))
 
 
-def nine_rows(staff_size):
+def nine_rows(staff_size, size=SIZE):
     """A tab of 200 sets of drums and the rest, at random."""
     rng = random.Random(8)
-    beats = rng.choices([0, *rng.sample(range(1, 512), 200)], k=SIZE)
+    beats = rng.choices([0, *rng.sample(range(1, 512), 200)], k=size)
     rows = ["".join("-x"[beat >> drum & 1] for beat in beats) for drum in range(9)]
     return "Ann:\n" + "\n".join(
         "".join(f"D{drum}|{cells[at:at + staff_size]}|\n" for drum, cells in enumerate(rows))
-        for at in range(0, SIZE, staff_size)
+        for at in range(0, size, staff_size)
     )
 
 
