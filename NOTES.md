@@ -31,7 +31,7 @@ None.
 - Lines end with LF or CR LF. A comment that goes on after any other line break, such as a lone CR, is refused, since it could hide a player.
 - Only a tab has rests. In a plain score, a `-` among the beats refuses the whole score, with its line and column. So does anything else there but an ASCII letter or digit, a space, a tab or a `|`.
 - In a tab, a line of any kind of space is blank, and so ends a staff.
-- A row needs no closing bar line. A drum counts toward a player's 32 as soon as a row names it, even if it's never struck.
+- A drum counts toward a player's 32 as soon as a row names it, even if it's never struck.
 
 ### Which mistake is reported
 - A clash of names is reported on the first line that has the later spelling. The message quotes both, as a verdict would print them.

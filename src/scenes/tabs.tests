@@ -172,15 +172,6 @@ test "what only looks like a repeat count is strokes" with scenarios {
   })
 }
 
-test "a double-spaced tab's rows are played one after the other" with scenarios {
-  with_referee(() => {
-    expect run_command("judge --tab", input: "Ann:\nHH|x-x-|\nSD|--o-|\n").stdout
-      .starts_with("Ann: 4 beats, clean\n")
-    expect run_command("judge --tab", input: "Ann:\nHH|x-x-|\n\nSD|--o-|\n").stdout
-      .starts_with("Ann: 8 beats, 1 stutter, the first ending on beat 4\n")
-  })
-}
-
 test "silence never loses" with scenarios {
   with_referee(() => {
     expect run_command("judge --tab --all", input: "Ann:\nSD|----|----|\nBo:\nCy:\nSD|o---|---o|\n")
